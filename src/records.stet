@@ -1,0 +1,127 @@
+// Records, with their values in one form however a provider spells them.
+import addr { Addr }
+import codec
+import ./names { Name }
+import ./syntax { Invalid, quote }
+
+// How the words of a value are read. Those from `text` on take all the words that remain.
+pub type Slot = ipv4 | ipv6 | host | number | string | tag | text | hex | base64 | words | settings
+
+// The types of record that are compared. ALIAS isn't a standard type: a provider answers lookups of
+// addresses there with those of the target.
+pub table Kind | layout: List<Slot> {
+  a            | [:ipv4]
+  aaaa         | [:ipv6]
+  afsdb        | [:number, :host]
+  alias        | [:host]
+  caa          | [:number, :tag, :string]
+  cert         | [:tag, :number, :tag, :base64]
+  cname        | [:host]
+  dhcid        | [:base64]
+  ds           | [:number, :number, :number, :hex]
+  hinfo        | [:string, :string]
+  https        | [:number, :host, :settings]
+  kx           | [:number, :host]
+  loc          | [:words]
+  mx           | [:number, :host]
+  naptr        | [:number, :number, :tag, :tag, :string, :host]
+  ns           | [:host]
+  openpgpkey   | [:base64]
+  ptr          | [:host]
+  rp           | [:host, :host]
+  smimea       | [:number, :number, :number, :hex]
+  spf          | [:text]
+  srv          | [:number, :number, :number, :host]
+  sshfp        | [:number, :number, :hex]
+  svcb         | [:number, :host, :settings]
+  tlsa         | [:number, :number, :number, :hex]
+  txt          | [:text]
+  uri          | [:number, :number, :string]
+}
+
+pub fn Kind.text(self) -> Text { @name.upper_ascii() }
+
+pub fn parse_kind(word: [u8]) -> Kind? {
+  name = (try word.utf8()).lower_ascii()
+  if name == "aname" { :alias } else { Kind.from_name(name) }
+}
+
+// Addresses and hosts are kept apart from the rest, since they name servers, which can move.
+pub type Field = address(Addr) | host(Name) | other(Text)
+
+pub fn Field.text(self) -> Text {
+  match self {
+    :address(address) => "{address}"
+    :host(name) => name.text()
+    :other(text) => text
+  }
+}
+
+pub data Value { fields: List<Field> }
+
+pub fn Value.text(self) -> Text { @fields.map(field => field.text()).join(" ") }
+
+pub fn Value.hosts(self) -> List<Name> {
+  @fields.filter_map(field => if field is :host(name) { name } else { none })
+}
+
+pub data Record { owner: Name, kind: Kind, value: Value, line: Int }
+
+// Reads the words that follow a record's type. They have lost their quotes, but not their escapes.
+pub fn parse_value(kind: Kind, words: [List<u8>], origin: Name) -> Value {
+  if words.first() is some(first) and first == `\#`.bytes {
+    fail Invalid { message: "write the {kind.text()} record's value in its usual form, not in hex" }
+  }
+
+  var fields = List<Field>(), at = 0
+  for slot in kind.layout {
+    if at == words.size {
+      if slot is :settings { break }
+      fail Invalid { message: "the {kind.text()} record's value is incomplete" }
+    }
+
+    takes_rest = slot is :text | :hex | :base64 | :words | :settings
+    end = if takes_rest { words.size } else { at + 1 }
+    fields.push(parse_field(slot, words[at..end], origin))
+    at = end
+  }
+
+  if words.get(at) is some(extra) {
+    fail Invalid { message: "{quote(extra)} is left over after the {kind.text()} record's value" }
+  }
+
+  Value { fields }
+}
+
+fn parse_field(slot: Slot, words: [List<u8>], origin: Name) -> Field {
+  word = words.flat_map(each => each)
+  match slot {
+    :ipv4 => {
+      some(:v4(bits)) = addr.parse(word) else fail is_not(word, "an IPv4 address")
+      :address(:v4(bits))
+    }
+    :ipv6 => {
+      some(:v6(high, low)) = addr.parse(word) else fail is_not(word, "an IPv6 address")
+      :address(:v6(high, low))
+    }
+    :host => :host(names.parse(word, origin))
+    :number => :other("{parse_number(word) else fail is_not(word, "a number from 0 to 65535")}")
+    :tag => :other(string_text(syntax.unescape(word).lower_ascii()))
+    // Providers cut a long text into strings at different places, and its readers join them again.
+    :string | :text => :other(string_text(words.flat_map(each => syntax.unescape(each))))
+    :hex => :other(codec.hex(codec.from_hex(word) else fail is_not(word, "hexadecimal")))
+    :base64 => :other(codec.base64(codec.from_base64(word) else fail is_not(word, "base64")))
+    :words => :other(words.map(each => word_text(each).upper_ascii()).join(" "))
+    :settings => :other(words.map(each => word_text(each)).sorted().join(" "))
+  }
+}
+
+fn parse_number(word: [u8]) -> u16? { u16.of(try word.parse_digits(10)) }
+
+fn string_text(bytes: [u8]) -> Text { "\"{syntax.escape(bytes, `\"`)}\"" }
+
+fn word_text(word: [u8]) -> Text { syntax.escape(syntax.unescape(word), `\" `) }
+
+fn is_not(word: [u8], expected: Str) -> Invalid {
+  Invalid { message: "{quote(word)} isn't {expected}" }
+}

@@ -1,0 +1,33 @@
+// The words are separated by "|", since some of them hold spaces.
+fn value(kind: Kind, words: Str) -> Text {
+  split = words.split('|').map(word => copy word.bytes)
+  parse_value(kind, split, names.parse_full("example.com")).text()
+}
+
+test "types are read in any case" {
+  expect parse_kind("Mx") == :mx and parse_kind("ANAME") == :alias and parse_kind("CNAM") is none
+}
+
+test "each value has one form" {
+  expect value(:aaaa, "2001:DB8:0:0::0001") == "2001:db8::1"
+  expect value(:mx, "010|Mail") == "10 mail.example.com"
+  expect value(:srv, "0|5|443|SIP.example.NET.") == "0 5 443 sip.example.net"
+  expect value(:caa, "0|ISSUE|ca.example") == `0 "issue" "ca.example"`
+  expect value(:ds, "1|8|2|AB|cd") == "1 8 2 abcd"
+  expect value(:openpgpkey, "QU|JD") == "QUJD"
+  expect value(:https, "1|.|port=8443|alpn=h2") == "1 . alpn=h2 port=8443"
+  expect value(:https, "0|CDN") == "0 cdn.example.com"
+}
+
+test "a text is joined, and keeps its case" {
+  expect value(:txt, `v=DKIM1\; |p=Ab|Cd`) == `"v=DKIM1; p=AbCd"`
+  expect value(:txt, "") == `""`
+}
+
+test "a malformed value is refused" {
+  expect value(:a, each("::1", "192.0.2", "192.0.2.256", "192.0.2.1|x")) fails Invalid { .. }
+  expect value(:aaaa, "192.0.2.1") fails Invalid { .. }
+  expect value(:mx, each("mail", "10", "65536|mail", "-1|mail")) fails Invalid { .. }
+  expect value(:ds, "1|8|2|abc") fails Invalid { .. }
+  expect value(:txt, `\#|2|0141`) fails Invalid { .. }
+}
