@@ -2,6 +2,9 @@
 
 // A mistake in the input, in words for the person who has to mend it.
 pub data Invalid { message: Text }
+pub data InvalidLine { line: Int, message: Text }
+
+pub fn Invalid.at(self, line: Int) -> InvalidLine { InvalidLine { line, message: @message } }
 
 // Reads the byte at `at`, or the escape that starts there, and moves past it. `\065` is the byte
 // with that decimal value, and a backslash before anything else stands for that character.
