@@ -1,0 +1,120 @@
+// Reads the records in a zone file, with every name written out in full.
+import ./entries { Entry }
+import ./names { Name }
+import ./records { Record }
+import ./syntax { Invalid, quote }
+
+// Each provider makes these for itself, so they always differ and are left out.
+const provider_types: List<Text> = [
+  "SOA", "DNSKEY", "CDNSKEY", "CDS", "RRSIG", "NSEC", "NSEC3", "NSEC3PARAM", "ZONEMD",
+]
+
+const time_characters = ascii_set("0123456789smhdwSMHDW")
+
+// What an entry says. A record with no owner has that of the one before it.
+type Statement =
+  | origin(List<u8>)
+  | default_time_to_live
+  | record(owner: List<u8>?, type_name: Text, value: List<List<u8>>)
+
+// Returns the domain that a file says it's for: the owner of its SOA record, or else an $ORIGIN
+// that comes before all of its records.
+pub fn find_domain(file: [Entry]) -> Name? {
+  var origin = names.root(), opening_origin: Name? = none
+  for entry in file {
+    {
+      match parse_statement(entry) {
+        :origin(word) => origin = parse_top_name(word, origin)
+        :default_time_to_live => {}
+        :record(owner, type_name, _) => {
+          if opening_origin is none { opening_origin = origin }
+          if type_name == "SOA" and owner is some(word) {
+            return unless_root(parse_top_name(word, origin))
+          }
+        }
+      }
+    } catch e {
+      fail e.at(entry.line)
+    }
+  }
+
+  unless_root(opening_origin else origin)
+}
+
+fn unless_root(name: Name) -> Name? {
+  if name.depth() > 0 { name } else { none }
+}
+
+pub fn read(file: [Entry], domain: Name) -> List<Record> {
+  var reader = Reader { domain, origin: domain, owner: domain }
+  for entry in file {
+    reader.read(entry) catch e { fail e.at(entry.line) }
+  }
+
+  reader.records
+}
+
+type Reader { domain: Name, origin: Name, owner: Name, records: List<Record> = [] }
+
+fn Reader.read(edit self, entry: Entry) {
+  match parse_statement(entry) {
+    :origin(word) => @origin = parse_top_name(word, @origin)
+    :default_time_to_live => {}
+    :record(owner, type_name, words) => {
+      is_soa = type_name == "SOA"
+      if owner is some(word) {
+        @owner = if is_soa { parse_top_name(word, @origin) } else { names.parse(word, @origin) }
+      }
+
+      if is_soa and @owner != @domain {
+        fail Invalid { message: "this file is for {@owner.text()}, not {@domain.text()}" }
+      }
+
+      if provider_types.has(type_name) { return }
+      kind = records.parse_kind(type_name) else fail Invalid {
+        message: "{quote(type_name)} isn't a type of record that can be compared",
+      }
+
+      value = records.parse_value(kind, words, @origin)
+      @records.push(Record { owner: @owner, kind, value, line: entry.line })
+    }
+  }
+}
+
+// Some providers leave the final dot off the domain's name in $ORIGIN and in the SOA record, where
+// it can't have been meant as a relative name.
+fn parse_top_name(word: [u8], origin: Name) -> Name {
+  if names.parse_full(word) == origin { origin } else { names.parse(word, origin) }
+}
+
+fn parse_statement(entry: Entry) -> Statement {
+  first = entry.words[0]
+  if first.starts_with("$") { return parse_directive(first, entry.words[1..]) }
+
+  var at = if entry.is_indented { 0 } else { 1 }
+  while at < entry.words.size and is_class_or_time(entry.words[at]) { at += 1 }
+  type_word = entry.words.get(at) else fail Invalid { message: "the record has no type" }
+  owner: List<u8>? = if entry.is_indented { none } else { first }
+  :record(owner, type_word.utf8_lossy().upper_ascii(), entry.words[at + 1..])
+}
+
+fn parse_directive(directive: [u8], words: [List<u8>]) -> Statement {
+  if directive.equals_no_case_ascii("$ORIGIN") {
+    [name] = words else fail Invalid { message: "$ORIGIN needs one name" }
+    return :origin(name)
+  }
+
+  if directive.equals_no_case_ascii("$TTL") {
+    if words.size != 1 or not is_time(words[0]) { fail Invalid { message: "$TTL needs one time" } }
+    return :default_time_to_live
+  }
+
+  fail Invalid { message: "{quote(directive)} isn't supported, so write its records out in full" }
+}
+
+fn is_class_or_time(word: [u8]) -> Bool { word.equals_no_case_ascii("IN") or is_time(word) }
+
+// A time to live, such as 300 or 1h30m.
+fn is_time(word: [u8]) -> Bool {
+  word.first() is some('0'..='9') and word.all(byte => time_characters.has(byte))
+}

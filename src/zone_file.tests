@@ -1,0 +1,66 @@
+import ./syntax { InvalidLine }
+
+fn listing(file: Str) -> List<Text> {
+  read(entries.split(file), names.parse_full("example.com")).map(record => {
+    "{record.line} {record.owner.text()} {record.kind.text()} {record.value.text()}"
+  })
+}
+
+fn domain_of(file: Str) -> Text? { find_domain(entries.split(file)).map(name => name.text()) }
+
+test "owners and targets are expanded by the origin that's in force" {
+  file = """
+    $TTL 1h
+    @ IN SOA ns1 admin ( 1 2
+      3 4 5 )
+      IN 300 MX 10 mail
+    WWW 1h30m in cname @
+    $origin lab
+    db A 192.0.2.1
+    $ORIGIN example.com.
+      PTR db
+    in.example.com. A 192.0.2.2
+    300 A 192.0.2.3
+    """
+  expect listing(file) == [
+    "4 example.com MX 10 mail.example.com",
+    "5 www.example.com CNAME example.com",
+    "7 db.lab.example.com A 192.0.2.1",
+    "9 db.lab.example.com PTR db.example.com",
+    "10 in.example.com A 192.0.2.2",
+    "11 300.example.com A 192.0.2.3",
+  ]
+}
+
+test "the domain may lack its final dot in $ORIGIN and SOA, but nowhere else" {
+  expect listing("$ORIGIN example.com\nexample.com SOA x\nexample.com A 192.0.2.1")
+    == ["3 example.com.example.com A 192.0.2.1"]
+}
+
+test "the records that sign a zone are left out" {
+  expect listing("@ DNSKEY 257 3 13 AA==\nabc NSEC3 1 0 0 - def A\n RRSIG x").is_empty()
+}
+
+test "what can't be compared is refused, with its line" {
+  line = each(
+    "www CNAM x",
+    "www 300 IN",
+    "www CH A 192.0.2.1",
+    " www A 192.0.2.1",
+    "old DNAME example.net.",
+    "example.net. SOA x",
+    "$INCLUDE other",
+    "$GENERATE 1-9 h$ A 192.0.2.$",
+    "$ORIGIN",
+    "$TTL soon",
+  )
+  expect listing("; first\n{line}") fails InvalidLine { line: 2, .. }
+}
+
+test "a file names its domain by its SOA record, or by an opening $ORIGIN" {
+  expect domain_of("Example.com. SOA x") == "example.com"
+  expect domain_of("$ORIGIN com.\nexample SOA x") == "example.com"
+  expect domain_of("$ORIGIN example.com.\nwww A 192.0.2.1\n$ORIGIN lab") == "example.com"
+  expect domain_of("@ SOA x") is none
+  expect domain_of("www A 192.0.2.1\n$ORIGIN lab.example.com.") is none
+}
