@@ -1,0 +1,94 @@
+// One side's records, arranged by name, and the rules for which of them a name falls under.
+import ./names { Label, Name }
+import ./records { Kind, Record, Value }
+import ./syntax { Invalid }
+
+// The records of one type at one name. They're a set, so their order and repeats are forgotten.
+// `line` is where the first of them is written.
+pub data RecordSet { values: Set<Value>, line: Int }
+
+// A name exists if it has records, or if a name below it has.
+pub type Zone { pub readonly domain: Name, nodes: Map<List<Label>, Map<Kind, RecordSet>> }
+
+// Where a name's answers come from.
+pub type Place = outside | delegated(cut: Name) | explicit | wildcard(owner: Name) | missing
+
+pub fn Zone.new(domain: Name) -> Zone {
+  Zone { domain, nodes: Map.of_pairs([(domain.labels, Map())]) }
+}
+
+pub fn build(domain: Name, listed: [Record]) -> Zone {
+  var zone = Zone(domain)
+  for record in listed {
+    if not is_compared(record, domain) { continue }
+    zone.add(record) catch e { fail e.at(record.line) }
+  }
+
+  zone
+}
+
+// A server ignores records outside its domain, and the domain's own name servers are meant to
+// change.
+fn is_compared(record: Record, domain: Name) -> Bool {
+  record.owner.is_within(domain) and not (record.owner == domain and record.kind is :ns)
+}
+
+fn Zone.add(edit self, record: Record) {
+  owner = record.owner
+  if record.kind is :ns and owner.is_wildcard() {
+    fail Invalid { message: "a wildcard can't be delegated" }
+  }
+
+  // The providers that allow a CNAME at the domain itself serve it as an ALIAS.
+  kind: Kind = if record.kind is :cname and owner == @domain { :alias } else { record.kind }
+  for depth in @domain.depth()..owner.depth() {
+    _ = @nodes.get_or_insert(owner.labels[..depth], Map())
+  }
+
+  edit sets = @nodes.get_or_insert(owner.labels, Map())
+  edit set = sets.get_or_insert(kind, RecordSet { values: Set(), line: record.line })
+  set.values.add(record.value)
+
+  // Servers differ in what they make of these, so there would be no one answer to compare.
+  if kind is :cname | :alias and set.values.size > 1 {
+    fail Invalid { message: "{owner.text()} is an alias for two different names" }
+  }
+
+  if sets.has(:cname) and sets.size > 1 {
+    fail Invalid { message: "{owner.text()} has a CNAME record, so it can't have others" }
+  }
+}
+
+pub fn Zone.has(self, name: Name) -> Bool { @nodes.has(name.labels) }
+
+// Returns the records that are written at exactly this name.
+pub fn Zone.records(self, owner: Name, kind: Kind) -> read RecordSet? {
+  (try @nodes.get(owner.labels)).get(kind)
+}
+
+// The depth of the nearest name that exists, at or above one that's in the domain.
+pub fn Zone.existing_depth(self, name: Name) -> Size {
+  var depth = name.depth()
+  while depth > 0 and not @nodes.has(name.labels[..depth]) { depth -= 1 }
+  depth
+}
+
+// The highest delegation at or above a name, since that hides any that are below it.
+fn Zone.find_cut(self, name: Name) -> Name? {
+  for depth in @domain.depth() + 1..=name.depth() {
+    sets = try @nodes.get(name.labels[..depth])
+    if sets.has(:ns) { return name.ancestor(depth) }
+  }
+
+  none
+}
+
+// This follows RFC 4592: only the wildcard that's directly below the nearest existing name applies.
+pub fn Zone.locate(self, name: Name) -> Place {
+  if not name.is_within(@domain) { return :outside }
+  if @find_cut(name) is some(cut) { return :delegated(cut) }
+  if @has(name) { return :explicit }
+
+  wildcard = name.ancestor(@existing_depth(name)).wildcard()
+  if @has(wildcard) { :wildcard(wildcard) } else { :missing }
+}
