@@ -39,7 +39,11 @@ pub table Kind | layout: List<Slot> {
   uri          | [:number, :number, :string]
 }
 
+pub const address_kinds: List<Kind> = [:a, :aaaa]
+
 pub fn Kind.text(self) -> Text { @name.upper_ascii() }
+
+pub fn Kind.is_address(self) -> Bool { self is :a | :aaaa }
 
 pub fn parse_kind(word: [u8]) -> Kind? {
   name = (try word.utf8()).lower_ascii()
@@ -64,6 +68,9 @@ pub fn Value.text(self) -> Text { @fields.map(field => field.text()).join(" ") }
 pub fn Value.hosts(self) -> List<Name> {
   @fields.filter_map(field => if field is :host(name) { name } else { none })
 }
+
+// Values in the order in which they're shown.
+pub fn sorted_texts(values: Set<Value>) -> List<Text> { values.map(value => value.text()).sorted() }
 
 pub data Record { owner: Name, kind: Kind, value: Value, line: Int }
 

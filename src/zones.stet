@@ -7,6 +7,8 @@ import ./syntax { Invalid }
 // `line` is where the first of them is written.
 pub data RecordSet { values: Set<Value>, line: Int }
 
+pub data RecordKey { owner: Name, kind: Kind }
+
 // A name exists if it has records, or if a name below it has.
 pub type Zone { pub readonly domain: Name, nodes: Map<List<Label>, Map<Kind, RecordSet>> }
 
@@ -66,6 +68,10 @@ pub fn Zone.records(self, owner: Name, kind: Kind) -> read RecordSet? {
   (try @nodes.get(owner.labels)).get(kind)
 }
 
+pub fn Zone.values(self, owner: Name, kind: Kind) -> Set<Value> {
+  if @records(owner, kind) is some(set) { set.values } else { Set() }
+}
+
 // The depth of the nearest name that exists, at or above one that's in the domain.
 pub fn Zone.existing_depth(self, name: Name) -> Size {
   var depth = name.depth()
@@ -91,4 +97,24 @@ pub fn Zone.locate(self, name: Name) -> Place {
 
   wildcard = name.ancestor(@existing_depth(name)).wildcard()
   if @has(wildcard) { :wildcard(wildcard) } else { :missing }
+}
+
+// Returns which records a server would use for a name and a type, before it follows any alias.
+pub fn Zone.source(self, name: Name, kind: Kind) -> RecordKey? {
+  match @locate(name) {
+    :outside | :missing => none
+    // DS records sit at a delegation, but belong to the domain above it.
+    :delegated(cut) if cut == name and kind is :ds => @source_at(cut, kind)
+    :delegated(cut) => RecordKey { owner: cut, kind: :ns }
+    :explicit => @source_at(name, kind)
+    :wildcard(owner) => @source_at(owner, kind)
+  }
+}
+
+fn Zone.source_at(self, owner: Name, kind: Kind) -> RecordKey? {
+  sets = try @nodes.get(owner.labels)
+  if sets.has(kind) { return RecordKey { owner, kind } }
+  if sets.has(:cname) { return RecordKey { owner, kind: :cname } }
+  if sets.has(:alias) and kind.is_address() { return RecordKey { owner, kind: :alias } }
+  none
 }

@@ -1,0 +1,77 @@
+// What one side would answer to a lookup, once its aliases have been followed.
+import ./names { Name }
+import ./records { Kind, Value, address_kinds }
+import ./zones { Zone }
+
+// What the person who asked ends up with. How it was reached isn't part of it, and nor is whether
+// an empty answer says that the name exists.
+pub type Answer =
+  | records(Set<Value>)
+  | nothing
+  | outside(Name)  // An alias leads out of the domain, to a name that neither file speaks for.
+  | referral(Referral)
+  | alias_loop
+
+// The lookup is sent on to a delegated subdomain's servers, which will be asked about `name`.
+pub data Referral { name: Name, servers: Set<Value>, glue: Set<Glue> }
+
+// The address of a name server that's itself in a delegated subdomain, and so can't be looked up.
+pub data Glue { server: Name, kind: Kind, value: Value }
+
+// `path` has the name that was asked for, and then each alias's target, in order.
+pub data Lookup { path: Set<Name>, answer: Answer }
+
+pub fn Lookup.last_name(self) -> read Name { @path.key_at(@path.size - 1) }
+
+pub type Step = follow(Name) | stop(Answer)
+
+pub fn look_up(zone: Zone, name: Name, kind: Kind) -> Lookup {
+  var path = Set<Name>(), current = name
+  while path.add(current) {
+    match take step(zone, current, kind) {
+      :follow(target) => current = target
+      :stop(answer) => return Lookup { path, answer }
+    }
+  }
+
+  Lookup { path, answer: :alias_loop }
+}
+
+pub fn step(zone: Zone, name: Name, kind: Kind) -> Step {
+  source = zone.source(name, kind)
+    else return :stop(if name.is_within(zone.domain) { :nothing } else { :outside(name) })
+  values = zone.values(source.owner, source.kind)
+  match source.kind {
+    :cname | :alias => :follow(values.key_at(0).hosts()[0])
+    :ns => :stop(:referral(Referral { name, servers: values, glue: find_glue(zone, values) }))
+    else => :stop(:records(values))
+  }
+}
+
+fn find_glue(zone: Zone, servers: Set<Value>) -> Set<Glue> {
+  var glue = Set<Glue>()
+  for server in servers.keys().flat_map(value => value.hosts()) {
+    if zone.locate(server) is not :delegated(_) { continue }
+    for kind in address_kinds {
+      for value in zone.values(server, kind) { glue.add(Glue { server, kind, value }) }
+    }
+  }
+
+  glue
+}
+
+pub fn Answer.text(self) -> Text {
+  match self {
+    :records(values) => records.sorted_texts(values).join(", ")
+    :nothing => "no answer"
+    :outside(name) => "whatever {name.text()} answers"
+    :referral(referral) => referral.text()
+    :alias_loop => "an alias loop"
+  }
+}
+
+fn Referral.text(self) -> Text {
+  text = "{@name.text()} is delegated to {records.sorted_texts(@servers).join(", ")}"
+  glue = @glue.map(each => "{each.server.text()} at {each.value.text()}").sorted()
+  if glue.is_empty() { text } else { "{text}, with {glue.join(", ")}" }
+}
