@@ -19,6 +19,10 @@ pub Name is Equal, Ordered
 
 pub fn root() -> Name { Name { labels: [] } }
 
+pub fn of(labels: [Label]) -> Name {
+  Name { labels: labels.map(label => label.map(byte => byte.lower_ascii())) }
+}
+
 pub fn Name.depth(self) -> Size { @labels.size }
 
 pub fn Name.ancestor(self, depth: Size) -> Name {
@@ -70,10 +74,10 @@ pub fn parse(word: [u8], origin: Name) -> Name {
       fail Invalid { message: "each part of the name {quote(word)} needs 1 to 63 characters" }
     }
 
-    labels.push(label.map(byte => byte.lower_ascii()))
+    labels.push(label)
   }
 
-  name = Name { labels }
+  name = of(labels)
   if not name.fits() {
     fail Invalid { message: "the name {quote(word)} is too long" }
   }

@@ -9,6 +9,8 @@ pub data RecordSet { values: Set<Value>, line: Int }
 
 pub data RecordKey { owner: Name, kind: Kind }
 
+pub fn RecordKey.order(self) -> (Name, Int) { (@owner, Int(@kind)) }
+
 // A name exists if it has records, or if a name below it has.
 pub type Zone { pub readonly domain: Name, nodes: Map<List<Label>, Map<Kind, RecordSet>> }
 
@@ -117,4 +119,14 @@ fn Zone.source_at(self, owner: Name, kind: Kind) -> RecordKey? {
   if sets.has(:cname) { return RecordKey { owner, kind: :cname } }
   if sets.has(:alias) and kind.is_address() { return RecordKey { owner, kind: :alias } }
   none
+}
+
+// The name and type of every set of records, sorted so that each name precedes those below it.
+pub fn Zone.record_keys(self) -> List<RecordKey> {
+  var keys = List<RecordKey>()
+  for labels, sets in @nodes {
+    for kind, _ in sets { keys.push(RecordKey { owner: names.of(labels), kind }) }
+  }
+
+  keys.sorted_by(key => key.order())
 }
