@@ -15,7 +15,7 @@ pub type Answer =
 // The lookup is sent on to a delegated subdomain's servers, which will be asked about `name`.
 pub data Referral { name: Name, servers: Set<Value>, glue: Set<Glue> }
 
-// The address of a name server that's itself in a delegated subdomain, and so can't be looked up.
+// The address of a name server that's in the subdomain it serves, and so can't be looked up.
 pub data Glue { server: Name, kind: Kind, value: Value }
 
 // `path` has the name that was asked for, and then each alias's target, in order.
@@ -43,15 +43,15 @@ pub fn step(zone: Zone, name: Name, kind: Kind) -> Step {
   values = zone.values(source.owner, source.kind)
   match source.kind {
     :cname | :alias => :follow(values.key_at(0).hosts()[0])
-    :ns => :stop(:referral(Referral { name, servers: values, glue: find_glue(zone, values) }))
+    :ns => :stop(:referral(Referral { name, servers: values, glue: find_glue(zone, source.owner) }))
     else => :stop(:records(values))
   }
 }
 
-fn find_glue(zone: Zone, servers: Set<Value>) -> Set<Glue> {
+fn find_glue(zone: Zone, cut: Name) -> Set<Glue> {
   var glue = Set<Glue>()
-  for server in servers.keys().flat_map(value => value.hosts()) {
-    if zone.locate(server) is not :delegated(_) { continue }
+  for server in zone.values(cut, :ns).keys().flat_map(value => value.hosts()) {
+    if not server.is_within(cut) { continue }
     for kind in address_kinds {
       for value in zone.values(server, kind) { glue.add(Glue { server, kind, value }) }
     }

@@ -47,3 +47,8 @@ test "a loop ends the lookup" {
   file = each("a CNAME a", "a CNAME b\nb CNAME c\nc CNAME b", "* CNAME b", "a ALIAS b\nb CNAME a")
   expect answer(file, "a", :a) == "an alias loop"
 }
+
+test "a server in another delegated subdomain needs no glue" {
+  expect answer("lab NS ns.dev\ndev NS x.net.\nns.dev A 192.0.2.1", "lab", :a)
+    == "lab.example.com is delegated to ns.dev.example.com"
+}
