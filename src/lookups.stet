@@ -12,6 +12,8 @@ pub type Answer =
   | referral(Referral)
   | alias_loop
 
+pub fn Answer.is_failure(self) -> Bool { self is :nothing | :alias_loop }
+
 // The lookup is sent on to a delegated subdomain's servers, which will be asked about `name`.
 pub data Referral { name: Name, servers: Set<Value>, glue: Set<Glue> }
 
