@@ -1,6 +1,6 @@
 // Runs the trial lookups on both sides, and groups the changed answers by their cause.
 import ./causes { Side }
-import ./lookups { Answer, look_up }
+import ./lookups { Answer, Lookup, look_up }
 import ./names { Name }
 import ./records { Kind }
 import ./trials { Trials }
@@ -17,8 +17,8 @@ pub table Severity | heading: Str {
 pub data Change {
   name: Name,
   kind: Kind,
-  before: Answer,
-  after: Answer,
+  before: Lookup,
+  after: Lookup,
   severity: Severity,
   cause: RecordKey,
 }
@@ -51,7 +51,7 @@ fn try_lookup(before: Side, after: Side, name: Name, kind: Kind) -> Change? {
 
   severity = rate(was.answer, now.answer)
   cause = causes.blame(before, after, causes.parting_name(was, now), kind)
-  Change { name, kind, before: was.answer, after: now.answer, severity, cause }
+  Change { name, kind, before: was, after: now, severity, cause }
 }
 
 fn rate(before: Answer, after: Answer) -> Severity {

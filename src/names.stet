@@ -68,7 +68,7 @@ pub fn parse(word: [u8], origin: Name) -> Name {
   is_absolute = written[written.size - 1].is_empty()
   if is_absolute { _ = written.pop() }
 
-  var labels: List<Label> = if is_absolute { [] } else { origin.labels }
+  var labels: List<Label> = if is_absolute { [] } else { copy origin.labels }
   for label in reverse written {
     if not (1 <= label.size <= max_label_bytes) {
       fail Invalid { message: "each part of the name {quote(word)} needs 1 to 63 characters" }

@@ -1,0 +1,64 @@
+// Writes the result of a check for a person to read.
+import ./checks { Check }
+import ./findings { Change, Finding }
+import ./lookups { Lookup }
+import ./records
+import ./zones { RecordKey, Zone }
+
+pub fn write(check: Check) -> Text {
+  count = check.findings.size.with_noun("finding", "findings")
+  var text = "{check.before.domain.text()}: {count} from {check.trial_count} trial lookups\n"
+  for at, finding in check.findings {
+    if at == 0 or check.findings[at - 1].severity() != finding.severity() {
+      text.add(heading(finding.severity().heading))
+    }
+
+    text.add("\n{at + 1}. {describe_cause(check, finding.cause())}")
+    text.add(describe_changes(check, finding))
+  }
+
+  text
+}
+
+fn heading(title: Str) -> Text { "\n== {title} ==\n" }
+
+fn describe_cause(check: Check, cause: RecordKey) -> Text {
+  before = describe_records("old", check.before, cause)
+  after = describe_records("new", check.after, cause)
+  verb = if before is none { "added" } else if after is none { "removed" } else { "changed" }
+  "{cause.owner.text()} {cause.kind.text()} was {verb}\n{before else ""}{after else ""}"
+}
+
+fn describe_records(side: Str, zone: Zone, key: RecordKey) -> Text? {
+  set = try zone.records(key.owner, key.kind)
+  "   {side} file, line {set.line}: {records.sorted_texts(set.values).join(", ")}\n"
+}
+
+// Lookups of one name that changed in the same way are shown as one.
+fn describe_changes(check: Check, finding: Finding) -> Text {
+  var text = ""
+  for alike in finding.changes.chunks_by(change => (change.name, describe_answers(check, change))) {
+    name = alike[0].name
+    kinds = alike.map(change => change.kind.text()).join(", ")
+    gap = if name.is_wildcard() { " (or any unlisted name in its place)" } else { "" }
+    text.add("   lookup {name.text()} {kinds}{gap}\n{describe_answers(check, alike[0])}")
+  }
+
+  text
+}
+
+fn describe_answers(check: Check, change: Change) -> Text {
+  before = describe_answer(check.before, change, change.before)
+  after = describe_answer(check.after, change, change.after)
+  "     old: {before}\n     new: {after}\n"
+}
+
+// Says where the lookup ended up, if an alias or a wildcard took it to another name.
+fn describe_answer(zone: Zone, change: Change, lookup: Lookup) -> Text {
+  text = lookup.answer.text()
+  if lookup.answer is not :records(_) | :nothing { return text }
+
+  end = lookup.last_name()
+  source = if zone.locate(end) is :wildcard(owner) { owner } else { end }
+  if source == change.name { text } else { "{text} (from {source.text()})" }
+}
