@@ -1,14 +1,12 @@
 // Cuts a record file into entries, and those into words (RFC 1035, section 5.1).
 import ./syntax { Invalid, InvalidLine }
 
-const byte_order_mark: [u8; 3] = [0xef, 0xbb, 0xbf]
-
 // One line, or several that parentheses join. Its words keep their escapes, but not their quotes.
 pub data Entry { line: Int, is_indented: Bool, words: List<List<u8>> }
 
 // Returns the entries that have any words.
 pub fn split(file: [u8]) -> List<Entry> {
-  text = file.strip_prefix(byte_order_mark) else file
+  text = syntax.without_byte_order_mark(file)
   var entries = List<Entry>(), open_parentheses = 0, number = 0
   var entry = Entry { line: 1, is_indented: false, words: [] }
   for line in text.split('\n') {

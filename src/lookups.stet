@@ -18,7 +18,11 @@ pub fn Answer.is_failure(self) -> Bool { self is :nothing | :alias_loop }
 pub data Referral { name: Name, servers: Set<Value>, glue: Set<Glue> }
 
 // The address of a name server that's in the subdomain it serves, and so can't be looked up.
-pub data Glue { server: Name, kind: Kind, value: Value }
+pub data Glue { server: Name, value: Value }
+
+pub fn Referral.addresses_of(self, server: Name) -> Set<Value> {
+  Set.of(@glue.filter_map(each => if each.server == server { each.value } else { none }))
+}
 
 // `path` has the name that was asked for, and then each alias's target, in order.
 pub data Lookup { path: Set<Name>, answer: Answer }
@@ -55,7 +59,7 @@ fn find_glue(zone: Zone, cut: Name) -> Set<Glue> {
   for server in zone.values(cut, :ns).keys().flat_map(value => value.hosts()) {
     if not server.is_within(cut) { continue }
     for kind in address_kinds {
-      for value in zone.values(server, kind) { glue.add(Glue { server, kind, value }) }
+      for value in zone.values(server, kind) { glue.add(Glue { server, value }) }
     }
   }
 

@@ -6,6 +6,8 @@ pub data InvalidLine { line: Int, message: Text }
 
 pub fn Invalid.at(self, line: Int) -> InvalidLine { InvalidLine { line, message: @message } }
 
+pub fn without_byte_order_mark(file: [u8]) -> [u8] { file.strip_prefix("\u{feff}") else file }
+
 // Reads the byte at `at`, or the escape that starts there, and moves past it. `\065` is the byte
 // with that decimal value, and a backslash before anything else stands for that character.
 pub fn read_byte(word: [u8], edit at: Size) -> u8 {

@@ -1,0 +1,107 @@
+// The table of intended server moves, and which changed answers it explains.
+import addr
+import ./lookups { Lookup, Referral }
+import ./names
+import ./records { Field, Value }
+import ./syntax { Invalid, quote }
+
+// For each address or host name that moves, the ones that take its place.
+pub type Moves { pub readonly destinations: Map<Field, Set<Field>> }
+
+pub fn Moves.new() -> Moves { Moves { destinations: Map() } }
+
+// Reads lines such as `192.0.2.1 -> 198.51.100.1`. A comment starts with # or ;.
+pub fn parse(file: [u8]) -> Moves {
+  var moves = Moves(), number = 0
+  for line in syntax.without_byte_order_mark(file).split('\n') {
+    number += 1
+    moves.add_line(line.cut('#').0.cut(';').0) catch e { fail e.at(number) }
+  }
+
+  moves
+}
+
+fn Moves.add_line(edit self, line: [u8]) {
+  if line.trim().is_empty() { return }
+
+  (left, right) = line.cut_bytes("->")
+  from_words = left.words().list()
+  to_words = (right else []).words().list()
+  if from_words.size != 1 or to_words.is_empty() {
+    fail Invalid { message: "expected a move, such as 192.0.2.1 -> 198.51.100.1" }
+  }
+
+  from = parse_server(from_words[0])
+  for word in to_words {
+    to = parse_server(word)
+    if family(to) != family(from) {
+      fail Invalid { message: "{from.text()} can only move to {family(from)}" }
+    }
+
+    @destinations.get_or_insert(from, Set()).add(to)
+  }
+}
+
+fn parse_server(word: [u8]) -> Field {
+  if addr.parse(word) is some(address) { return :address(address) }
+
+  // A mistyped address mustn't pass for a host's name.
+  name = names.parse_full(word)
+  is_host = word.all(byte => byte.is_letter() or byte is '0'..='9' | '.' | '-' | '_')
+    and name.depth() >= 2
+    and name.labels[0].any(byte => byte.is_letter())
+  if not is_host {
+    fail Invalid { message: "{quote(word)} isn't an address or a full host name" }
+  }
+
+  :host(name)
+}
+
+table family(server: Field) -> Str {
+  :address(:v4(_))    => "an IPv4 address"
+  :address(:v6(_, _)) => "an IPv6 address"
+  else                => "a host name"
+}
+
+// Returns what these values would be after the moves. Each is made once, so two servers can swap.
+pub fn Moves.apply(self, values: Set<Value>) -> Set<Value> {
+  Set.of(values.keys().flat_map(value => @apply_to_value(value)))
+}
+
+fn Moves.apply_to_value(self, value: Value) -> List<Value> {
+  var moved: List<Value> = [Value { fields: [] }]
+  for field in value.fields {
+    choices: List<Field> = if @destinations.get(field) is some(to) { to.keys() } else { [field] }
+    moved = moved.flat_map(start => choices.map(next => Value { fields: start.fields + [next] }))
+  }
+
+  moved
+}
+
+// Whether the table accounts for the whole of a change.
+pub fn Moves.explain(self, before: Lookup, after: Lookup) -> Bool {
+  if after.answer.is_failure() { return false }
+  if @explain_alias(before, after) { return true }
+
+  match (before.answer, after.answer) {
+    (:records(was), :records(now)) => @apply(was) == now
+    (:referral(was), :referral(now)) => @explain_referral(was, now)
+    else => false
+  }
+}
+
+// Whether the lookup used to reach a host that has moved, and an alias now takes it to the new one.
+fn Moves.explain_alias(self, before: Lookup, after: Lookup) -> Bool {
+  before.path.any(from => {
+    destinations = @destinations.get(:host(from)) else return false
+    destinations.any(to => to is :host(host) and after.path.has(host) and not before.path.has(host))
+  })
+}
+
+// Only the servers that stay have old glue to compare with.
+fn Moves.explain_referral(self, before: Referral, after: Referral) -> Bool {
+  if before.name != after.name or @apply(before.servers) != after.servers { return false }
+
+  staying = before.servers.intersection(after.servers).keys().flat_map(value => value.hosts())
+  staying.all(server => @apply(before.addresses_of(server)) == after.addresses_of(server))
+}

@@ -1,0 +1,71 @@
+import ./samples { name, zone }
+import ./syntax { InvalidLine }
+
+const planned = """
+  # The web servers swap, and the mail server is split in two.
+  192.0.2.1 -> 192.0.2.2
+  192.0.2.2->192.0.2.1  ; no spaces needed
+  2001:DB8::1 -> 2001:db8::2
+
+  MX.old.net. -> mx1.new.net mx2.new.net
+  web.example.com -> lb.new.net
+  ns.lab.example.com -> ns.new.net
+  """
+
+fn is_explained(old_file: Str, new_file: Str, kind: records.Kind) -> Bool {
+  parse(planned).explain(
+    lookups.look_up(zone(old_file), name("lab"), kind),
+    lookups.look_up(zone(new_file), name("lab"), kind),
+  )
+}
+
+test "an address moves once, and only where the table says" {
+  expect is_explained("lab A 192.0.2.1", "lab A 192.0.2.2", :a)
+  expect is_explained("lab AAAA 2001:db8::1", "lab AAAA 2001:db8:0::2", :aaaa)
+  expect not is_explained(
+    "lab A 192.0.2.1",
+    each("lab A 192.0.2.3", "lab A 192.0.2.2\nlab A 192.0.2.1", "lab TXT gone"),
+    :a,
+  )
+  expect not is_explained("lab AAAA 2001:db8::2", "lab AAAA 2001:db8::1", :aaaa)
+}
+
+test "a host that moves takes the rest of its record with it" {
+  was = "lab MX 10 mx.old.net."
+  expect is_explained(was, "lab MX 10 mx2.new.net.\nlab MX 10 mx1.new.net.", :mx)
+  expect not is_explained(was, "lab MX 10 mx1.new.net.", :mx)
+  expect not is_explained(was, "lab MX 10 mx1.new.net.\nlab MX 20 mx2.new.net.", :mx)
+}
+
+test "an alias may follow its target's move" {
+  was = "lab CNAME web\nweb A 192.0.2.9"
+  expect is_explained(
+    was,
+    each("lab CNAME lb.new.net.", "lab CNAME web\nweb CNAME lb.new.net."),
+    :a,
+  )
+  expect not is_explained(was, "lab CNAME other.new.net.", :a)
+  expect is_explained("lab CNAME mx.old.net.", "lab CNAME mx2.new.net.", :a)
+}
+
+test "a delegation's servers and glue may move" {
+  was = "lab NS ns.lab\nns.lab A 192.0.2.9\nlab NS b.lab\nb.lab A 192.0.2.1"
+  expect is_explained(was, "lab NS ns.new.net.\nlab NS b.lab\nb.lab A 192.0.2.2", :a)
+  expect not is_explained(was, "lab NS ns.new.net.\nlab NS b.lab\nb.lab A 192.0.2.3", :a)
+  expect not is_explained(was, "lab NS ns.new.net.", :a)
+}
+
+test "a malformed move is refused, with its line" {
+  line = each(
+    "192.0.2.1",
+    "192.0.2.1 ->",
+    "a.net b.net -> c.net",
+    "a.net -> b.net -> c.net",
+    "192.0.2.1 -> ::1",
+    "192.0.2.1 -> a.net",
+    "192.0.2.256 -> 192.0.2.257",
+    "web -> lb",
+    "a.net -> .",
+  )
+  expect parse("\n{line}") fails InvalidLine { line: 2, .. }
+}
