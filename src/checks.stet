@@ -1,14 +1,27 @@
 // The whole check, from two zones to all that the report says.
 import ./findings { Finding }
+import ./moves { Moves }
 import ./trials
 import ./zones { Zone }
 
-pub data Check { before: Zone, after: Zone, trial_count: Int, findings: List<Finding> }
+pub data Check {
+  before: Zone,
+  after: Zone,
+  trial_count: Int,
+  intended_count: Int,
+  findings: List<Finding>,
+}
 
-pub fn run(take before: Zone, take after: Zone) -> Check {
+pub fn run(take before: Zone, take after: Zone, planned: Moves) -> Check {
   tried = trials.choose(before, after)
-  found = findings.find(before, after, tried)
-  Check { before, after, trial_count: tried.count(), findings: found }
+  outcome = findings.find(before, after, planned, tried)
+  Check {
+    before,
+    after,
+    trial_count: tried.count(),
+    intended_count: outcome.intended_count,
+    findings: outcome.findings,
+  }
 }
 
 pub fn Check.passed(self) -> Bool { @findings.is_empty() }

@@ -1,6 +1,7 @@
 // Runs the trial lookups on both sides, and groups the changed answers by their cause.
 import ./causes { Side }
 import ./lookups { Answer, Lookup, look_up }
+import ./moves { Moves }
 import ./names { Name }
 import ./records { Kind }
 import ./trials { Trials }
@@ -29,29 +30,37 @@ pub data Finding { changes: List<Change> } where changes.size > 0
 pub fn Finding.cause(self) -> read RecordKey { @changes[0].cause }
 pub fn Finding.severity(self) -> Severity { @changes[0].severity }
 
-pub fn find(before: Zone, after: Zone, tried: Trials) -> List<Finding> {
-  group(find_changes(Side(before), Side(after), tried))
-}
+// `intended_count` is how many lookups changed just as the table of moves says.
+pub data Outcome { findings: List<Finding>, intended_count: Int }
 
-fn find_changes(before: Side, after: Side, tried: Trials) -> List<Change> {
-  var changes = List<Change>()
+pub fn find(before: Zone, after: Zone, planned: Moves, tried: Trials) -> Outcome {
+  judge = Judge { before: Side(before), after: Side(after), planned }
+  var changes = List<Change>(), intended_count = 0
   for name in tried.names {
     for kind in tried.kinds {
-      if try_lookup(before, after, name, kind) is some(change) { changes.push(change) }
+      match take judge.try_lookup(name, kind) {
+        :same => {}
+        :intended => intended_count += 1
+        :changed(change) => changes.push(change)
+      }
     }
   }
 
-  changes
+  Outcome { findings: group(changes), intended_count }
 }
 
-fn try_lookup(before: Side, after: Side, name: Name, kind: Kind) -> Change? {
-  was = look_up(before.zone, name, kind)
-  now = look_up(after.zone, name, kind)
-  if was.answer == now.answer { return none }
+type Judge { before: Side, after: Side, planned: read Moves }
+type Verdict = same | intended | changed(Change)
+
+fn Judge.try_lookup(self, name: Name, kind: Kind) -> Verdict {
+  was = look_up(@before.zone, name, kind)
+  now = look_up(@after.zone, name, kind)
+  if was.answer == now.answer { return :same }
+  if @planned.explain(was, now) { return :intended }
 
   severity = rate(was.answer, now.answer)
-  cause = causes.blame(before, after, causes.parting_name(was, now), kind)
-  Change { name, kind, before: was, after: now, severity, cause }
+  cause = causes.blame(@before, @after, causes.parting_name(was, now), kind)
+  :changed(Change { name, kind, before: was, after: now, severity, cause })
 }
 
 fn rate(before: Answer, after: Answer) -> Severity {

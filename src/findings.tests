@@ -5,10 +5,10 @@ fn short(name: Name) -> Text {
 }
 
 // One line for each finding: its severity, its cause and its lookups.
-fn outline(old_file: Str, new_file: Str) -> List<Text> {
+fn outline(old_file: Str, new_file: Str, planned: Str = "") -> List<Text> {
   before = zone(old_file)
   after = zone(new_file)
-  find(before, after, trials.choose(before, after)).map(finding => {
+  find(before, after, moves.parse(planned), trials.choose(before, after)).findings.map(finding => {
     asked = finding.changes.map(change => "{short(change.name)} {change.kind.text()}").join(", ")
     cause = finding.cause()
     "{finding.severity().name} by {short(cause.owner)} {cause.kind.text()}: {asked}"
@@ -44,4 +44,11 @@ test "a new name takes itself and the gap below it away from a wildcard" {
 test "aliases to different names in one delegated subdomain differ" {
   expect outline("lab NS x.net.\nwww CNAME a.lab", "lab NS x.net.\nwww CNAME b.lab")
     == ["changed_answer by www CNAME: www A, www AAAA, www MX"]
+}
+
+test "a planned move is no finding, and nor is one that wasn't made" {
+  planned = "192.0.2.1 -> 192.0.2.2"
+  old_file = "a A 192.0.2.1\nb A 192.0.2.1\nc A 192.0.2.1"
+  new_file = "a A 192.0.2.2\nb A 192.0.2.1\nc A 192.0.2.3"
+  expect outline(old_file, new_file, planned) == ["changed_answer by c A: c A"]
 }

@@ -1,4 +1,4 @@
-// movecheck OLD NEW [--domain NAME]
+// movecheck OLD NEW [--moves FILE] [--domain NAME]
 //
 // Reads the files, and prints the report. The other modules use no ports.
 import cli
@@ -6,6 +6,7 @@ import io
 import system
 import ./checks { Check }
 import ./entries { Entry }
+import ./moves { Moves }
 import ./names { Name }
 import ./report
 import ./syntax { InvalidLine }
@@ -16,11 +17,15 @@ import ./zones { Zone }
 data Options {
   old_file: cli.File,  // the zone file from the old provider
   new_file: cli.File,  // the zone file for the new provider
+  moves: cli.File?,    // the intended server moves, as lines of OLD -> NEW
   domain: Text?,       // the domain, if neither file has an SOA record or an $ORIGIN to name it
 }
 
 Options is cli.Cli {
-  old_file as "OLD", new_file as "NEW", domain as "-d --domain NAME"
+  old_file as "OLD"
+  new_file as "NEW"
+  moves as "-m --moves FILE"
+  domain as "-d --domain NAME"
 }
 
 // Why the files couldn't be compared.
@@ -33,8 +38,17 @@ fn in_file<T>(file: cli.File, work: fn() -> T fails InvalidLine) -> T {
   }
 }
 
+fn read_file(file: cli.File) -> List<u8> {
+  io.read(file.path()) catch e { fail BadInput { message: "{e.unquoted()}" } }
+}
+
+fn read_moves(file: cli.File) -> Moves {
+  bytes = read_file(file)
+  in_file(file, () => moves.parse(bytes))
+}
+
 fn read_entries(file: cli.File) -> List<Entry> {
-  bytes = io.read(file.path()) catch e { fail BadInput { message: "{e.unquoted()}" } }
+  bytes = read_file(file)
   in_file(file, () => entries.split(bytes))
 }
 
@@ -58,7 +72,8 @@ fn check_files(options: Options) -> Check {
   domain = choose_domain(options, old_entries, new_entries)
   before = read_zone(options.old_file, old_entries, domain)
   after = read_zone(options.new_file, new_entries, domain)
-  checks.run(before, after)
+  planned = if options.moves is some(file) { read_moves(file) } else { Moves() }
+  checks.run(before, after, planned)
 }
 
 fn report_error(exit_code: u8, message: Str) -> u8 {

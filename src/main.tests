@@ -61,6 +61,26 @@ test "the report shows each cause with its lookups" with scenarios {
   })
 }
 
+test "a table of moves explains the changes that it lists" with scenarios {
+  with_files(
+    "$ORIGIN example.com.\n@ A 192.0.2.1\nwww CNAME @",
+    "@ A 192.0.2.2\nwww CNAME @",
+    () => {
+      expect run_command("old new").exit_code == 1
+
+      write_file("moves", "192.0.2.1 -> 192.0.2.2")
+      expect run_command("old new --moves moves") == CommandResult {
+        stdout: "example.com: 0 findings from 6 trial lookups\n"
+          + "2 answers changed as the table of moves intends\n",
+      }
+
+      write_file("moves", "192.0.2.1 -> ::1")
+      expect run_command("old new --moves moves")
+        == refusal("moves:1: 192.0.2.1 can only move to an IPv4 address")
+    },
+  )
+}
+
 test "input that can't be compared exits with 2" with scenarios {
   with_files("www A 192.0.2.1", "\nwww A nowhere", () => {
     expect run_command("old gone") == refusal("gone: no such file or folder")

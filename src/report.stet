@@ -8,6 +8,11 @@ import ./zones { RecordKey, Zone }
 pub fn write(check: Check) -> Text {
   count = check.findings.size.with_noun("finding", "findings")
   var text = "{check.before.domain.text()}: {count} from {check.trial_count} trial lookups\n"
+  if check.intended_count > 0 {
+    intended = check.intended_count.with_noun("answer", "answers")
+    text.add("{intended} changed as the table of moves intends\n")
+  }
+
   for at, finding in check.findings {
     if at == 0 or check.findings[at - 1].severity() != finding.severity() {
       text.add(heading(finding.severity().heading))
