@@ -1,6 +1,7 @@
 // Runs the trial lookups on both sides, and groups the changed answers by their cause.
 import ./causes { Side }
 import ./lookups { Answer, Lookup, look_up }
+import ./mail
 import ./moves { Moves }
 import ./names { Name }
 import ./records { Kind }
@@ -9,6 +10,8 @@ import ./zones { RecordKey, Zone }
 
 // The worst comes first.
 pub table Severity | heading: Str {
+  lost_mail        | "Lost mail delivery"
+  changed_mail     | "Other changes to mail"
   lost_answer      | "Lost answers"
   changed_answer   | "Changed answers"
   new_answer       | "New answers"
@@ -22,6 +25,7 @@ pub data Change {
   after: Lookup,
   severity: Severity,
   cause: RecordKey,
+  lost_mail: List<Name>,  // the names whose mail this change stops
 }
 
 // The changes that one record caused, with the worst first.
@@ -34,7 +38,8 @@ pub fn Finding.severity(self) -> Severity { @changes[0].severity }
 pub data Outcome { findings: List<Finding>, intended_count: Int }
 
 pub fn find(before: Zone, after: Zone, planned: Moves, tried: Trials) -> Outcome {
-  judge = Judge { before: Side(before), after: Side(after), planned }
+  survey = mail.survey(before, after, planned, tried.names)
+  judge = Judge { before: Side(before), after: Side(after), planned, survey }
   var changes = List<Change>(), intended_count = 0
   for name in tried.names {
     for kind in tried.kinds {
@@ -49,18 +54,27 @@ pub fn find(before: Zone, after: Zone, planned: Moves, tried: Trials) -> Outcome
   Outcome { findings: group(changes), intended_count }
 }
 
-type Judge { before: Side, after: Side, planned: read Moves }
+type Judge { before: Side, after: Side, planned: read Moves, survey: mail.Survey }
 type Verdict = same | intended | changed(Change)
 
 fn Judge.try_lookup(self, name: Name, kind: Kind) -> Verdict {
   was = look_up(@before.zone, name, kind)
   now = look_up(@after.zone, name, kind)
   if was.answer == now.answer { return :same }
-  if @planned.explain(was, now) { return :intended }
 
-  severity = rate(was.answer, now.answer)
+  lost_mail: List<Name> = @survey.losses.get((name, kind)) else []
+  if lost_mail.is_empty() and @planned.explain(was, now) { return :intended }
+
+  severity: Severity = if not lost_mail.is_empty() {
+    :lost_mail
+  } else if @survey.concerns_mail(name, kind, was.answer, now.answer) {
+    :changed_mail
+  } else {
+    rate(was.answer, now.answer)
+  }
+
   cause = causes.blame(@before, @after, causes.parting_name(was, now), kind)
-  :changed(Change { name, kind, before: was, after: now, severity, cause })
+  :changed(Change { name, kind, before: was, after: now, severity, cause, lost_mail })
 }
 
 fn rate(before: Answer, after: Answer) -> Severity {

@@ -52,3 +52,54 @@ test "a planned move is no finding, and nor is one that wasn't made" {
   new_file = "a A 192.0.2.2\nb A 192.0.2.1\nc A 192.0.2.3"
   expect outline(old_file, new_file, planned) == ["changed_answer by c A: c A"]
 }
+
+const mail_zone = "@ MX 10 mail\nmail A 192.0.2.25\n@ A 192.0.2.80\n"
+
+test "lost mail comes first, then other changes to mail" {
+  old_file = "a TXT x\nb TXT \"v=spf1 mx\"\nz MX 10 mx.example.net."
+  expect outline(old_file, "b TXT \"v=spf1 a\"")
+    == ["lost_mail by z MX: z MX", "changed_mail by b TXT: b TXT", "lost_answer by a TXT: a TXT"]
+}
+
+test "mail is lost when its records go, or lead nowhere" {
+  mx = each("", "@ MX 0 .", "@ MX 10 mail.example.com", "@ MX 10 circle\ncircle CNAME circle")
+  expect outline(mail_zone, mail_zone.replace("@ MX 10 mail", mx))[0] == "lost_mail by @ MX: @ MX"
+}
+
+test "mail is lost when its last server loses its address" {
+  expect outline(mail_zone, "@ MX 20 mail\n@ A 192.0.2.80")
+    == ["lost_mail by mail A: mail A", "changed_mail by @ MX: @ MX"]
+
+  backup = "@ MX 20 mx.example.net.\n"
+  expect outline(backup + mail_zone, backup + "@ MX 10 mail\n@ A 192.0.2.80")
+    == ["changed_mail by mail A: mail A"]
+}
+
+test "a planned move doesn't hide lost mail" {
+  moved = mail_zone.replace("10 mail", "10 mx")
+  planned = "mail.example.com -> mx.example.com"
+  expect outline(mail_zone, moved, planned) == ["lost_mail by @ MX: @ MX"]
+  expect outline(mail_zone, moved + "mx A 192.0.2.26", planned) == ["new_answer by mx A: mx A"]
+}
+
+test "mail isn't lost if the name's own address is its mail server's" {
+  expect outline("@ MX 10 @\n@ A 192.0.2.1", "@ A 192.0.2.2", "192.0.2.1 -> 192.0.2.2")
+    == ["changed_mail by @ MX: @ MX"]
+}
+
+test "only the domain itself is taken to get mail with no MX record" {
+  expect outline("@ A 192.0.2.1\nwww A 192.0.2.1", "")
+    == ["lost_mail by @ A: @ A", "lost_answer by www A: www A"]
+}
+
+test "a new name loses the mail that a wildcard took for it" {
+  wildcard = "* MX 10 mx.example.net.\n"
+  expect outline(wildcard, wildcard + "shop A 192.0.2.1")
+    == ["lost_mail by shop A: shop MX, *.shop MX, shop A"]
+}
+
+test "signing keys concern mail, and other texts beside a sender policy don't" {
+  policy = "@ TXT \"v=spf1 mx\"\n"
+  expect outline(policy + "@ TXT x\nk._domainkey TXT y", policy)
+    == ["changed_mail by k._domainkey TXT: k._domainkey TXT", "changed_answer by @ TXT: @ TXT"]
+}

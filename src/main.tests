@@ -61,6 +61,26 @@ test "the report shows each cause with its lookups" with scenarios {
   })
 }
 
+test "the report says whose mail is lost" with scenarios {
+  routes = "$ORIGIN example.com.\n@ MX 10 mail\nlists CNAME @\n"
+  expected = """
+    example.com: 1 finding from 9 trial lookups
+
+    == Lost mail delivery ==
+
+    1. mail.example.com A was removed
+       old file, line 4: 192.0.2.25
+       mail is lost for example.com, lists.example.com
+       lookup mail.example.com A
+         old: 192.0.2.25
+         new: no answer
+
+    """
+  with_files(routes + "mail A 192.0.2.25", routes, () => {
+    expect run_command("old new") == CommandResult { exit_code: 1, stdout: expected }
+  })
+}
+
 test "a table of moves explains the changes that it lists" with scenarios {
   with_files(
     "$ORIGIN example.com.\n@ A 192.0.2.1\nwww CNAME @",

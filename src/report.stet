@@ -19,6 +19,7 @@ pub fn write(check: Check) -> Text {
     }
 
     text.add("\n{at + 1}. {describe_cause(check, finding.cause())}")
+    text.add(describe_lost_mail(finding))
     text.add(describe_changes(check, finding))
   }
 
@@ -37,6 +38,12 @@ fn describe_cause(check: Check, cause: RecordKey) -> Text {
 fn describe_records(side: Str, zone: Zone, key: RecordKey) -> Text? {
   set = try zone.records(key.owner, key.kind)
   "   {side} file, line {set.line}: {records.sorted_texts(set.values).join(", ")}\n"
+}
+
+fn describe_lost_mail(finding: Finding) -> Text {
+  recipients = Set.of(finding.changes.flat_map(change => change.lost_mail)).into_list().sorted()
+  if recipients.is_empty() { return "" }
+  "   mail is lost for {recipients.map(name => name.text()).join(", ")}\n"
 }
 
 // Lookups of one name that changed in the same way are shown as one.
