@@ -1,4 +1,4 @@
-import ./samples { name, zone }
+import ./samples { name, short, zone }
 
 fn cause(old_file: Str, new_file: Str, asked: Str, kind: Kind) -> Text {
   before = zone(old_file)
@@ -8,7 +8,7 @@ fn cause(old_file: Str, new_file: Str, asked: Str, kind: Kind) -> Text {
     lookups.look_up(after, name(asked), kind),
   )
   key = blame(Side(before), Side(after), parting, kind)
-  "{key.owner.text().trim_suffix(".example.com")} {key.kind.text()}"
+  "{short(key.owner)} {key.kind.text()}"
 }
 
 // Undoing a change has the same cause as making it.

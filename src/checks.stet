@@ -1,5 +1,6 @@
 // The whole check, from two zones to all that the report says.
 import ./findings { Finding }
+import ./loops { Loop }
 import ./moves { Moves }
 import ./trials
 import ./zones { Zone }
@@ -10,18 +11,24 @@ pub data Check {
   trial_count: Int,
   intended_count: Int,
   findings: List<Finding>,
+  old_loops: List<Loop>,
+  new_loops: List<Loop>,
 }
 
 pub fn run(take before: Zone, take after: Zone, planned: Moves) -> Check {
   tried = trials.choose(before, after)
   outcome = findings.find(before, after, planned, tried)
+  old_loops = loops.find(before, tried.names)
+  new_loops = loops.find(after, tried.names)
   Check {
     before,
     after,
     trial_count: tried.count(),
     intended_count: outcome.intended_count,
     findings: outcome.findings,
+    old_loops,
+    new_loops,
   }
 }
 
-pub fn Check.passed(self) -> Bool { @findings.is_empty() }
+pub fn Check.passed(self) -> Bool { @findings.is_empty() and @new_loops.is_empty() }

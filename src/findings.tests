@@ -1,8 +1,4 @@
-import ./samples { zone }
-
-fn short(name: Name) -> Text {
-  name.text().trim_suffix(".example.com").replace("example.com", "@")
-}
+import ./samples { short, zone }
 
 // One line for each finding: its severity, its cause and its lookups.
 fn outline(old_file: Str, new_file: Str, planned: Str = "") -> List<Text> {

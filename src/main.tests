@@ -81,6 +81,16 @@ test "the report says whose mail is lost" with scenarios {
   })
 }
 
+test "loops are listed even if no answer differs, and one in the new file fails" with scenarios {
+  heading = "example.com: 0 findings from 9 trial lookups\n\n== Alias loops ==\n\n"
+  members = "a.example.com -> b.example.com -> a.example.com\n"
+  with_files("$ORIGIN example.com.\nb CNAME a\na CNAME b", "a A 192.0.2.1", () => {
+    expect run_command("old old")
+      == CommandResult { exit_code: 1, stdout: "{heading}new file: {members}old file: {members}" }
+    expect run_command("old new").stdout.ends_with("== Alias loops ==\n\nold file: {members}")
+  })
+}
+
 test "a table of moves explains the changes that it lists" with scenarios {
   with_files(
     "$ORIGIN example.com.\n@ A 192.0.2.1\nwww CNAME @",

@@ -2,6 +2,7 @@
 import ./checks { Check }
 import ./findings { Change, Finding }
 import ./lookups { Lookup }
+import ./loops { Loop }
 import ./records
 import ./zones { RecordKey, Zone }
 
@@ -23,10 +24,20 @@ pub fn write(check: Check) -> Text {
     text.add(describe_changes(check, finding))
   }
 
-  text
+  all_loops = check.new_loops.map(each => describe_loop("new", each))
+    + check.old_loops.map(each => describe_loop("old", each))
+  text + section("Alias loops", all_loops)
 }
 
 fn heading(title: Str) -> Text { "\n== {title} ==\n" }
+
+fn section(title: Str, lines: [Text]) -> Text {
+  if lines.is_empty() { "" } else { "{heading(title)}\n{lines.join("\n")}\n" }
+}
+
+fn describe_loop(side: Str, members: Loop) -> Text {
+  "{side} file: {members.map(name => name.text()).join(" -> ")} -> {members[0].text()}"
+}
 
 fn describe_cause(check: Check, cause: RecordKey) -> Text {
   before = describe_records("old", check.before, cause)

@@ -11,3 +11,8 @@ pub fn name(word: Str) -> Name { names.parse(word, domain()) }
 pub fn zone(file: Str) -> Zone {
   zones.build(domain(), zone_file.read(entries.split(file), domain()))
 }
+
+// The reverse of `name`.
+pub fn short(full: Name) -> Text {
+  full.text().trim_suffix(".example.com").replace("example.com", "@")
+}

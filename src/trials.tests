@@ -1,8 +1,8 @@
-import ./samples { zone }
+import ./samples { short, zone }
 
 fn tried_names(before: Str, after: Str) -> Text {
   tried = choose(zone(before), zone(after)).names
-  tried.map(name => name.text().trim_suffix(".example.com").replace("example.com", "@")).join(" ")
+  tried.map(name => short(name)).join(" ")
 }
 
 test "every name that either file lists or points at is tried" {
