@@ -3,6 +3,7 @@ import ./findings { Finding }
 import ./loops { Loop }
 import ./moves { Moves }
 import ./trials
+import ./warnings
 import ./zones { Zone }
 
 pub data Check {
@@ -13,6 +14,7 @@ pub data Check {
   findings: List<Finding>,
   old_loops: List<Loop>,
   new_loops: List<Loop>,
+  warnings: List<Text>,
 }
 
 pub fn run(take before: Zone, take after: Zone, planned: Moves) -> Check {
@@ -20,6 +22,7 @@ pub fn run(take before: Zone, take after: Zone, planned: Moves) -> Check {
   outcome = findings.find(before, after, planned, tried)
   old_loops = loops.find(before, tried.names)
   new_loops = loops.find(after, tried.names)
+  warned = warnings.find(before, after, planned)
   Check {
     before,
     after,
@@ -28,6 +31,7 @@ pub fn run(take before: Zone, take after: Zone, planned: Moves) -> Check {
     findings: outcome.findings,
     old_loops,
     new_loops,
+    warnings: warned,
   }
 }
 

@@ -104,6 +104,12 @@ test "a table of moves explains the changes that it lists" with scenarios {
           + "2 answers changed as the table of moves intends\n",
       }
 
+      unmoved = run_command("old old --moves moves")
+      expect unmoved.exit_code == 0
+      expect unmoved.stdout.contains(
+        "== Warnings ==\n\nnew file, line 2: example.com A still points"
+      )
+
       write_file("moves", "192.0.2.1 -> ::1")
       expect run_command("old new --moves moves")
         == refusal("moves:1: 192.0.2.1 can only move to an IPv4 address")

@@ -26,7 +26,7 @@ pub fn write(check: Check) -> Text {
 
   all_loops = check.new_loops.map(each => describe_loop("new", each))
     + check.old_loops.map(each => describe_loop("old", each))
-  text + section("Alias loops", all_loops)
+  text + section("Alias loops", all_loops) + section("Warnings", check.warnings)
 }
 
 fn heading(title: Str) -> Text { "\n== {title} ==\n" }

@@ -1,7 +1,7 @@
 // One side's records, arranged by name, and the rules for which of them a name falls under.
 import ./names { Label, Name }
 import ./records { Kind, Record, Value }
-import ./syntax { Invalid }
+import ./syntax { Invalid, InvalidLine }
 
 // The records of one type at one name. They're a set, so their order and repeats are forgotten.
 // `line` is where the first of them is written.
@@ -12,7 +12,11 @@ pub data RecordKey { owner: Name, kind: Kind }
 pub fn RecordKey.order(self) -> (Name, Int) { (@owner, Int(@kind)) }
 
 // A name exists if it has records, or if a name below it has.
-pub type Zone { pub readonly domain: Name, nodes: Map<List<Label>, Map<Kind, RecordSet>> }
+pub type Zone {
+  pub readonly domain: Name,
+  pub readonly strays: List<Record> = [],  // These are outside the domain, so servers ignore them.
+  nodes: Map<List<Label>, Map<Kind, RecordSet>>,
+}
 
 // Where a name's answers come from.
 pub type Place = outside | delegated(cut: Name) | explicit | wildcard(owner: Name) | missing
@@ -24,17 +28,24 @@ pub fn Zone.new(domain: Name) -> Zone {
 pub fn build(domain: Name, listed: [Record]) -> Zone {
   var zone = Zone(domain)
   for record in listed {
-    if not is_compared(record, domain) { continue }
-    zone.add(record) catch e { fail e.at(record.line) }
+    if not record.owner.is_within(domain) {
+      zone.strays.push(record)
+    } else if not names_provider(record, domain) {
+      zone.add(record) catch e { fail e.at(record.line) }
+    }
+  }
+
+  // Two files for some other domain would otherwise seem to agree.
+  if listed.first() is some(first) and zone.strays.size == listed.size {
+    fail InvalidLine { line: first.line, message: "none of the records is in {domain.text()}" }
   }
 
   zone
 }
 
-// A server ignores records outside its domain, and the domain's own name servers are meant to
-// change.
-fn is_compared(record: Record, domain: Name) -> Bool {
-  record.owner.is_within(domain) and not (record.owner == domain and record.kind is :ns)
+// The domain's own name servers are meant to change, so they're left out.
+fn names_provider(record: Record, domain: Name) -> Bool {
+  record.owner == domain and record.kind is :ns
 }
 
 fn Zone.add(edit self, record: Record) {

@@ -45,3 +45,7 @@ test "records with no one meaning are refused, in either order" {
   )
   expect zone(file) fails InvalidLine { line: 2, .. }
 }
+
+test "a file with only another domain's records is refused" {
+  expect zone("\nwww.example.net. A 192.0.2.1") fails InvalidLine { line: 2, .. }
+}

@@ -1,0 +1,41 @@
+// What the owner should know that isn't a changed answer, and so can't be a finding.
+import ./moves { Moves }
+import ./records { Field }
+import ./zones { Zone }
+
+pub fn find(before: Zone, after: Zone, planned: Moves) -> List<Text> {
+  moves_not_made(before, after, planned) + strays("new", after) + strays("old", before)
+}
+
+fn strays(side: Str, zone: Zone) -> List<Text> {
+  zone.strays.sorted_by(record => (record.owner, Int(record.kind))).map(record => {
+    "{side} file, line {record.line}: {record.owner.text()} {record.kind.text()} is outside "
+      + "{zone.domain.text()}, so it was ignored"
+  })
+}
+
+fn moves_not_made(before: Zone, after: Zone, planned: Moves) -> List<Text> {
+  arrivals = Set.of(planned.destinations.values().flat_map(servers => servers.keys()))
+  var lines = List<Text>()
+  for key in after.record_keys() {
+    set = after.records(key.owner, key.kind) else panic("a zone has the records that it lists")
+
+    // A server that others move to may rightly be named, unless its own records were left as they
+    // were, as when a swap is forgotten.
+    is_left_behind =
+      set.values == before.values(key.owner, key.kind) and set.values != planned.apply(set.values)
+    fields = Set<Field>.of(set.values.keys().flat_map(value => value.fields))
+    stale = fields.filter(field => {
+      planned.destinations.has(field) and (is_left_behind or not arrivals.has(field))
+    })
+
+    for server in stale.map(field => field.text()).sorted() {
+      lines.push(
+        "new file, line {set.line}: {key.owner.text()} {key.kind.text()} still points at {server}, "
+          + "which was meant to move"
+      )
+    }
+  }
+
+  lines
+}

@@ -1,0 +1,23 @@
+import ./samples { zone }
+
+fn warn(old_file: Str, new_file: Str, planned: Str) -> List<Text> {
+  find(zone(old_file), zone(new_file), moves.parse(planned))
+}
+
+test "a new record that points at a server that moves gets a warning" {
+  expect warn(each("", "a MX 1 mx.old.net."), "\na MX 1 mx.old.net.", "mx.old.net -> mx.new.net")
+    == ["new file, line 2: a.example.com MX still points at mx.old.net, which was meant to move"]
+}
+
+test "a swap gets a warning only if it wasn't made" {
+  swap = "192.0.2.1 -> 192.0.2.2\n192.0.2.2 -> 192.0.2.1"
+  both = "a A 192.0.2.1\na A 192.0.2.2"
+  expect warn("a A 192.0.2.1", "a A 192.0.2.2", swap).is_empty()
+  expect warn(both, both, swap).is_empty()
+  expect warn("a A 192.0.2.1", "a A 192.0.2.1", swap).size == 1
+}
+
+test "a record outside the domain gets a warning" {
+  expect warn("a TXT x\nwww. A 192.0.2.1", "", "")
+    == ["old file, line 2: www A is outside example.com, so it was ignored"]
+}
