@@ -1,0 +1,185 @@
+// These tests hold the whole check to the rules in NOTES.md, on random zones.
+import random { Rng }
+import ./model { Line, answer, every_name }
+import ./report
+import ./samples { zone }
+
+const zones_per_seed = 5
+
+fn for_random_pairs<E>(seed: u64, test_pair: fn([Line], [Line], edit Rng) fails E) {
+  var rng = random.new(seed)
+  for _ in 0..zones_per_seed {
+    (before, after) = model.random_pair(edit rng)
+    test_pair(before, after, edit rng)
+  }
+}
+
+fn compare(before: [Line], after: [Line], planned: Str = "") -> Check {
+  run(zone(model.write(before)), zone(model.write(after)), moves.parse(planned))
+}
+
+fn Check.changes(self) -> List<findings.Change> { @findings.flat_map(finding => finding.changes) }
+
+// Whether a reported name speaks for one that was asked about: itself, or the gap that it's in.
+fn stands_for(reported: Str, asked: Str) -> Bool {
+  reported == asked or (reported.starts_with("*.") and asked.ends_with(".{model.parent(reported)}"))
+}
+
+test "each finding shows the model's answers, and blames a record that differs" (seed: u64) {
+  for_random_pairs(seed, (before, after, _) => {
+    found = compare(before, after).findings
+    expect Set.of(found.map(finding => finding.cause())).size == found.size
+    for finding in found {
+      owner = finding.cause().owner.text()
+      blamed = finding.cause().kind.text()
+      expect model.values(before, owner, blamed) != model.values(after, owner, blamed)
+
+      for change in finding.changes {
+        was = answer(before, change.name.text(), change.kind.text())
+        now = answer(after, change.name.text(), change.kind.text())
+        expect was != now and change.cause == finding.cause()
+        expect change.before.answer.text() == was and change.after.answer.text() == now
+      }
+    }
+  })
+}
+
+// A referral begins with the name that was asked for, which this leaves out.
+fn unnamed_answer(lines: [Line], name: Str, kind: Str) -> Text {
+  answer(lines, name, kind).trim_prefix("{name} is ")
+}
+
+// An answer's values, servers and glue, in no order.
+fn parts(text: Str) -> Set<Text> {
+  Set.of(text.replace("with ", "").split_text(", ").map(part => copy part))
+}
+
+test "every changed answer is reported, unless a move explains it" (seed: u64, has_move: Bool) {
+  for_random_pairs(seed, (before, after, _) => {
+    changes = compare(before, after, if has_move { "192.0.2.1 -> 192.0.2.2" } else { "" }).changes()
+    has_ds = (before + after).any(line => line.kind == "DS")
+    for kind in ["A", "AAAA", "MX", "DS"] {
+      if kind == "DS" and not has_ds { continue }
+      reported =
+        changes.filter(change => change.kind.text() == kind).map(change => change.name.text())
+      for name in every_name() {
+        was = answer(before, name, kind)
+        now = answer(after, name, kind)
+        if was == now { continue }
+        if has_move and parts(was.replace("192.0.2.1", "192.0.2.2")) == parts(now) { continue }
+
+        expect reported.any(shown => {
+          stands_for(shown, name)
+            and unnamed_answer(before, shown, kind) == unnamed_answer(before, name, kind)
+            and unnamed_answer(after, shown, kind) == unnamed_answer(after, name, kind)
+        })
+      }
+    }
+  })
+}
+
+fn has_address(lines: [Line], host: Str) -> Bool {
+  ["A", "AAAA"].any(kind => not ["no answer", "an alias loop"].has(answer(lines, host, kind)))
+}
+
+fn has_mail_server(lines: [Line], name: Str) -> Bool {
+  answer(lines, name, "MX").split_text(", ").any(value => {
+    value.strip_prefix("10 ") is some(host) and has_address(lines, host)
+  })
+}
+
+fn bounces(lines: [Line], name: Str) -> Bool {
+  mx = answer(lines, name, "MX")
+  if mx == "no answer" { return not has_address(lines, name) }
+  mx == "an alias loop" or (mx.starts_with("10 ") and not has_mail_server(lines, name))
+}
+
+test "mail that starts to bounce is reported first, whatever was planned" (seed: u64) {
+  planned =
+    "a.example.com -> b.example.com\nx.net -> a.example.com\nb.example.com -> a.b.example.com"
+  for_random_pairs(seed, (before, after, _) => {
+    found = compare(before, after, planned).findings
+    first = found[..found.count(finding => finding.severity() is :lost_mail)]
+    expect first.all(finding => finding.severity() is :lost_mail)
+
+    lost = first.flat_map(finding => finding.changes).flat_map(change => change.lost_mail)
+    for name in every_name() {
+      if has_mail_server(before, name) and bounces(after, name) {
+        expect lost.any(reported => stands_for(reported.text(), name))
+      }
+    }
+
+    expect lost.all(
+      name => not bounces(before, name.text()) and not has_mail_server(after, name.text())
+    )
+  })
+}
+
+test "a loop is reported just where a lookup goes round one" (seed: u64) {
+  for_random_pairs(seed, (before, after, _) => {
+    check = compare(before, after)
+    for (lines, reported) in [(before, check.old_loops[..]), (after, check.new_loops[..])] {
+      goes_round = every_name().filter(name => {
+        ["A", "AAAA", "MX"].any(kind => answer(lines, name, kind) == "an alias loop")
+      })
+
+      expect reported.is_empty() == goes_round.is_empty()
+      expect reported.all(members => members.all(name => goes_round.has(name.text())))
+    }
+  })
+}
+
+// Writes the same records in another order and another case, with some of the names relative.
+fn respell(lines: [Line], edit rng: Rng) -> Text {
+  var written = model.write(lines).lines().map(line => {
+    spelled = if rng.below(2) == 0 { line.replace(".example.com.", "") } else { copy line }
+    spelled.bytes
+      .map(byte => if rng.below(2) == 0 { byte.upper_ascii() } else { byte })
+      .utf8_lossy()
+  })
+
+  rng.shuffle(edit written)
+  written.join("\n")
+}
+
+fn without_line_numbers(text: Str) -> List<Text> {
+  text.lines()
+    .map(line => if line.contains(" file, line ") { line.cut(':').1 else line } else { line })
+}
+
+test "record order and letter case change nothing in the report but line numbers" (seed: u64) {
+  for_random_pairs(seed, (before, after, rng) => {
+    expect run(zone(model.write(before)), zone(respell(before, edit rng)), Moves()).findings
+      .is_empty()
+
+    respelled = run(zone(respell(before, edit rng)), zone(respell(after, edit rng)), Moves())
+    expect without_line_numbers(report.write(respelled))
+      == without_line_numbers(report.write(compare(before, after)))
+  })
+}
+
+const sample = """
+  $ORIGIN example.com.
+  @ 1h IN SOA ns admin ( 1 2
+    3 4 5 ) ; comment
+    MX 10 mail
+  mail AAAA ::1
+  *.a\\.b CNAME @
+  t TXT "a\\"\\065" b
+  lab NS ns.lab
+  lab DS 1 8 2 ab
+  h HTTPS 1 . alpn="h2"
+  """
+
+test "a damaged file is compared or refused" (damage: List<(u16, u8?)>) {
+  var file = copy sample.bytes
+  for (position, new_byte) in damage.first_items(4) {
+    at = Int(position) % file.size
+    if new_byte is some(byte) { file[at] = byte } else { _ = file.remove(at) }
+  }
+
+  _ = moves.parse(file) catch _ { Moves() }
+  damaged = zone(file.utf8_lossy()) catch _ { return }
+  expect report.write(run(zone(sample), damaged, Moves())).bytes
+    .all(byte => byte is '\n' | ' '..='~')
+}

@@ -1,0 +1,129 @@
+// A slow, plain name server for the tests to compare with, and random zones to give it. It works on
+// text, and calls nothing of the program's.
+import random { Rng }
+
+pub const apex = "example.com"
+
+// Names are in full and in lower case.
+pub data Line { owner: Text, kind: Text, value: Text }
+
+pub fn is_under(name: Str, above: Str) -> Bool { name == above or name.ends_with(".{above}") }
+
+pub fn parent(name: Str) -> Text { name.cut('.').1 else panic("the name is below the domain") }
+
+pub fn values(lines: [Line], owner: Str, kind: Str) -> List<Text> {
+  found = lines.filter(line => line.owner == owner and line.kind == kind).map(line => line.value)
+  Set.of(found).into_list().sorted()
+}
+
+fn exists(lines: [Line], name: Str) -> Bool {
+  name == apex or lines.any(line => is_under(line.owner, name))
+}
+
+pub fn answer(lines: [Line], name: Str, kind: Str) -> Text {
+  var current: Text = name
+
+  // A lookup that follows more aliases than there are has used one twice.
+  for _ in 0..=lines.size {
+    if not is_under(current, apex) { return "whatever {current} answers" }
+
+    cuts = lines.filter(line => line.kind == "NS" and is_under(current, line.owner))
+    if cuts.min_by(line => line.owner.size) is some(cut)
+        and not (kind == "DS" and cut.owner == current) {
+      return referral(lines, current, cut.owner)
+    }
+
+    var owner = copy current
+    if not exists(lines, owner) {
+      while not exists(lines, owner) { owner = parent(owner) }
+      owner = "*.{owner}"
+    }
+
+    found = values(lines, owner, kind)
+    if not found.is_empty() { return found.join(", ") }
+
+    var targets = values(lines, owner, "CNAME")
+    if kind == "A" or kind == "AAAA" { targets += values(lines, owner, "ALIAS") }
+    current = targets.first() else return "no answer"
+  }
+
+  "an alias loop"
+}
+
+fn referral(lines: [Line], name: Str, cut: Str) -> Text {
+  servers = values(lines, cut, "NS")
+  glue = servers.filter(server => is_under(server, cut)).flat_map(server => {
+    (values(lines, server, "A") + values(lines, server, "AAAA")).map(at => "{server} at {at}")
+  })
+
+  text = "{name} is delegated to {servers.join(", ")}"
+  if glue.is_empty() { text } else { "{text}, with {glue.sorted().join(", ")}" }
+}
+
+// Zones use the labels a, b and *, two deep. So this has all of their names, and a name in each
+// gap.
+pub fn every_name() -> List<Text> {
+  var all: List<Text> = [apex], level: List<Text> = [apex]
+  for _ in 0..3 {
+    level = level.flat_map(above => ["a.{above}", "b.{above}", "*.{above}", "z.{above}"])
+    all += level
+  }
+
+  all
+}
+
+fn random_name(edit rng: Rng) -> Text {
+  var name: Text = apex
+  for _ in 0..[0, 1, 1, 1, 2, 2][rng.below(6)] { name = "{["a", "b", "*"][rng.below(3)]}.{name}" }
+  name
+}
+
+fn random_line(edit rng: Rng) -> Line {
+  owner = random_name(edit rng)
+  host: Text = if rng.below(6) == 0 { "x.net" } else { random_name(edit rng) }
+  number = 1 + rng.below(3)
+  match rng.below(12) {
+    0..=2 => Line { owner, kind: "A", value: "192.0.2.{number}" }
+    3 => Line { owner, kind: "AAAA", value: "::{number}" }
+    4..=5 => Line { owner, kind: "MX", value: "10 {host}" }
+    6..=8 => Line { owner, kind: "CNAME", value: host }
+    9 => Line { owner, kind: "ALIAS", value: host }
+    10 => Line { owner, kind: "NS", value: host }
+    else => Line { owner, kind: "DS", value: "{number} 8 2 ab" }
+  }
+}
+
+// Whether a server would accept the record beside the others. The domain's own NS records and a
+// CNAME there have plain tests of their own.
+fn may_add(lines: [Line], new: Line) -> Bool {
+  if new.kind == "NS" and new.owner.starts_with("*") { return false }
+  if new.owner == apex and (new.kind == "NS" or new.kind == "CNAME") { return false }
+  not lines.filter(line => line.owner == new.owner).any(line => {
+    line.kind == "CNAME" or new.kind == "CNAME" or (line.kind == "ALIAS" and new.kind == "ALIAS")
+  })
+}
+
+fn add_random_lines(edit lines: List<Line>, count: Int, edit rng: Rng) {
+  for _ in 0..count {
+    line = random_line(edit rng)
+    if may_add(lines, line) { lines.push(line) }
+  }
+}
+
+// Returns a zone, and a copy with a few records dropped and added.
+pub fn random_pair(edit rng: Rng) -> (List<Line>, List<Line>) {
+  var before = List<Line>()
+  add_random_lines(edit before, rng.below(14), edit rng)
+  var after = before.filter(_ => rng.below(5) > 0)
+  add_random_lines(edit after, rng.below(4), edit rng)
+  (before, after)
+}
+
+pub fn write(lines: [Line]) -> Text {
+  lines
+    .map(line => {
+      dot = if ["MX", "CNAME", "ALIAS", "NS"].has(line.kind) { "." } else { "" }
+      "{line.owner}. {line.kind} {line.value}{dot}\n"
+    })
+    .join("")
+}
