@@ -1,6 +1,6 @@
 // Runs the trial lookups on both sides, and groups the changed answers by their cause.
 import ./causes { Side }
-import ./lookups { Answer, Lookup, look_up }
+import ./lookups { Answer, Ending, look_up }
 import ./mail
 import ./moves { Moves }
 import ./names { Name }
@@ -21,8 +21,8 @@ pub table Severity | heading: Str {
 pub data Change {
   name: Name,
   kind: Kind,
-  before: Lookup,
-  after: Lookup,
+  before: Ending,
+  after: Ending,
   severity: Severity,
   cause: RecordKey,
   lost_mail: List<Name>,  // the names whose mail this change stops
@@ -74,7 +74,15 @@ fn Judge.try_lookup(self, name: Name, kind: Kind) -> Verdict {
   }
 
   cause = causes.blame(@before, @after, causes.parting_name(was, now), kind)
-  :changed(Change { name, kind, before: was, after: now, severity, cause, lost_mail })
+  :changed(Change {
+    name,
+    kind,
+    before: was.ending(),
+    after: now.ending(),
+    severity,
+    cause,
+    lost_mail,
+  })
 }
 
 fn rate(before: Answer, after: Answer) -> Severity {

@@ -29,6 +29,11 @@ pub data Lookup { path: Set<Name>, answer: Answer }
 
 pub fn Lookup.last_name(self) -> read Name { @path.key_at(@path.size - 1) }
 
+// A lookup without its path. Keeping the path of every name on a long chain would take gigabytes.
+pub data Ending { last_name: Name, answer: Answer }
+
+pub fn Lookup.ending(self) -> Ending { Ending { last_name: @last_name(), answer: @answer } }
+
 pub type Step = follow(Name) | stop(Answer)
 
 pub fn look_up(zone: Zone, name: Name, kind: Kind) -> Lookup {

@@ -1,14 +1,15 @@
 // Writes the result of a check for a person to read.
 import ./checks { Check }
 import ./findings { Change, Finding }
-import ./lookups { Lookup }
+import ./lookups { Ending }
 import ./loops { Loop }
 import ./records
 import ./zones { RecordKey, Zone }
 
 pub fn write(check: Check) -> Text {
   count = check.findings.size.with_noun("finding", "findings")
-  var text = "{check.before.domain.text()}: {count} from {check.trial_count} trial lookups\n"
+  var text =
+    "{check.before.domain.text()}: {count} from {check.trial_count.with_commas()} trial lookups\n"
   if check.intended_count > 0 {
     intended = check.intended_count.with_noun("answer", "answers")
     text.add("{intended} changed as the table of moves intends\n")
@@ -77,11 +78,11 @@ fn describe_answers(check: Check, change: Change) -> Text {
 }
 
 // Says where the lookup ended up, if an alias or a wildcard took it to another name.
-fn describe_answer(zone: Zone, change: Change, lookup: Lookup) -> Text {
-  text = lookup.answer.text()
-  if lookup.answer is not :records(_) | :nothing { return text }
+fn describe_answer(zone: Zone, change: Change, ending: Ending) -> Text {
+  text = ending.answer.text()
+  if ending.answer is not :records(_) | :nothing { return text }
 
-  end = lookup.last_name()
+  end = ending.last_name
   source = if zone.locate(end) is :wildcard(owner) { owner } else { end }
   if source == change.name { text } else { "{text} (from {source.text()})" }
 }

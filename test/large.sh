@@ -1,0 +1,44 @@
+#!/bin/sh
+# Runs the built program, $PROGRAM, on a very large zone and on a very long chain of aliases.
+set -eu
+
+# Prints a zone of 200,000 records, whose hosts' addresses begin with the given number.
+large_zone() {
+  awk -v net="$1" 'BEGIN {
+    print "$ORIGIN example.com.\n* A 192.0.2.1"
+    for (i = 0; i < 50000; i++) {
+      printf "h%d A %d.0.%d.%d\n TXT \"host %d\"\n MX 10 mail.example.net.\n", i, net, i / 256, i % 256, i
+      printf "w%d CNAME h%d\n", i, i
+    }
+  }'
+}
+
+# Prints 500 aliases in a row, and then the given record.
+chain() {
+  awk -v last="$1" 'BEGIN {
+    print "$ORIGIN example.com."
+    for (i = 0; i < 500; i++) printf "c%d CNAME c%d\n", i, i + 1
+    print "c500 " last
+  }'
+}
+
+# Runs the program with the arguments after the first two, and checks its exit code and first line.
+expect_summary() {
+  expected="$1 example.com: $2"
+  shift 2
+  code=0
+  "$PROGRAM" "$@" > out || code=$?
+  actual="$code $(head -n 1 out)"
+  [ "$actual" = "$expected" ] || { echo "$*: expected '$expected', but got '$actual'"; exit 1; }
+}
+
+large_zone 10 > old.zone
+large_zone 11 > new.zone
+awk '$2 == "A" && $1 != "*" { to = $3; sub(/^10/, "11", to); print $3 " -> " to }' old.zone > moves
+expect_summary 1 '50,000 findings from 400,008 trial lookups' old.zone new.zone
+expect_summary 0 '0 findings from 400,008 trial lookups' old.zone new.zone --moves moves
+
+chain 'A 192.0.2.1' > old.zone
+chain 'CNAME c0' > new.zone
+expect_summary 1 '1 finding from 1,506 trial lookups' old.zone new.zone
+[ "$(grep -c '^new file: c0.example.com -> c1.example.com' out)" = 1 ]
