@@ -18,6 +18,12 @@ pub data Check {
 }
 
 pub fn run(take before: Zone, take after: Zone, planned: Moves) -> Check {
+  claim every finding in result.findings {
+    every change in finding.changes { findings.is_real(change, old before, old after) }
+  }
+
+  claim findings.is_worst_first(result.findings)
+
   tried = trials.choose(before, after)
   outcome = findings.find(before, after, planned, tried)
   old_loops = loops.find(before, tried.names)

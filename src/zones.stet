@@ -26,8 +26,20 @@ pub fn Zone.new(domain: Name) -> Zone {
 }
 
 pub fn build(domain: Name, listed: [Record]) -> Zone {
+  // Each name in the domain that's listed exists.
+  claim if succeeds {
+    every record in listed {
+      if record.owner.is_within(domain) { result.has(record.owner) }
+    }
+  }
+
   var zone = Zone(domain)
-  for record in listed {
+  for at, record in listed {
+    invariant zone.has(domain)
+    invariant every done in listed[..at] {
+      if done.owner.is_within(domain) { zone.has(done.owner) }
+    }
+
     if not record.owner.is_within(domain) {
       zone.strays.push(record)
     } else if not names_provider(record, domain) {
@@ -49,6 +61,9 @@ fn names_provider(record: Record, domain: Name) -> Bool {
 }
 
 fn Zone.add(edit self, record: Record) {
+  claim if succeeds { @has(record.owner) }
+  claim every labels, _ in old @nodes { @nodes.has(labels) }
+
   owner = record.owner
   if record.kind is :ns and owner.is_wildcard() {
     fail Invalid { message: "a wildcard can't be delegated" }
@@ -114,6 +129,11 @@ pub fn Zone.locate(self, name: Name) -> Place {
 
 // Returns which records a server would use for a name and a type, before it follows any alias.
 pub fn Zone.source(self, name: Name, kind: Kind) -> RecordKey? {
+  // A name that exists is answered by its own records or by a delegation, and never by a wildcard.
+  claim if @has(name) and result is some(key) {
+    key.owner == name or (key.kind is :ns and name.is_within(key.owner))
+  }
+
   match @locate(name) {
     :outside | :missing => none
     // DS records sit at a delegation, but belong to the domain above it.
