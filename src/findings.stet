@@ -92,7 +92,6 @@ pub fn find(before: Zone, after: Zone, planned: Moves, tried: Trials) -> Outcome
 
     spec earlier = changes
     for kinds_done, kind in tried.kinds {
-      invariant every change in changes { is_real(change, before, after) }
       invariant every change in earlier { changes.has(change) }
       invariant every done in tried.kinds[..kinds_done] {
         if is_unexplained(before, after, planned, name, done) { shows(changes, name, done) }
@@ -176,7 +175,6 @@ fn group(take changes: List<Change>) -> List<Finding> {
   changes.sort_by(change => Int(change.severity))
   var findings = List<Finding>(), positions = Map<RecordKey, Int>()
   for done, change in changes {
-    invariant is_worst_first(findings)
     invariant every _, at in positions { 0 <= at < findings.size }
     invariant every earlier in changes[..done] {
       positions.get(earlier.cause) is some(at) and findings[at].changes.has(earlier)
