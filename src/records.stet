@@ -5,7 +5,19 @@ import ./names { Name }
 import ./syntax { Invalid, quote }
 
 // How the words of a value are read. Those from `text` on take all the words that remain.
-pub type Slot = ipv4 | ipv6 | host | number | string | tag | text | hex | base64 | words | settings
+pub type Slot =
+  | ipv4
+  | ipv6
+  | host
+  | number
+  | string
+  | issuer
+  | tag
+  | text
+  | hex
+  | base64
+  | words
+  | settings
 
 // The types of record that are compared. ALIAS isn't a standard type: a provider answers lookups of
 // addresses there with those of the target.
@@ -14,7 +26,7 @@ pub table Kind | layout: List<Slot> {
   aaaa         | [:ipv6]
   afsdb        | [:number, :host]
   alias        | [:host]
-  caa          | [:number, :tag, :string]
+  caa          | [:number, :tag, :issuer]
   cert         | [:tag, :number, :tag, :base64]
   cname        | [:host]
   dhcid        | [:base64]
@@ -114,13 +126,27 @@ fn parse_field(slot: Slot, words: [List<u8>], origin: Name) -> Field {
     :host => :host(names.parse(word, origin))
     :number => :other("{parse_number(word) else fail is_not(word, "a number from 0 to 65535")}")
     :tag => :other(string_text(syntax.unescape(word).lower_ascii()))
+    :string => :other(string_text(syntax.unescape(word)))
+    :issuer => :other(string_text(fold_issuer(syntax.unescape(word))))
     // Providers cut a long text into strings at different places, and its readers join them again.
-    :string | :text => :other(string_text(words.flat_map(each => syntax.unescape(each))))
+    :text => :other(string_text(fold_sender_policy(words.flat_map(each => syntax.unescape(each)))))
     :hex => :other(codec.hex(codec.from_hex(word) else fail is_not(word, "hexadecimal")))
     :base64 => :other(codec.base64(codec.from_base64(word) else fail is_not(word, "base64")))
     :words => :other(words.map(each => word_text(each).upper_ascii()).join(" "))
     :settings => :other(words.map(each => word_text(each)).sorted().join(" "))
   }
+}
+
+// A CAA value starts with the issuer's domain name, unless it's a URL to send reports to.
+fn fold_issuer(value: [u8]) -> List<u8> {
+  end = value.find_or_end(';')
+  if value[..end].has(':') { value } else { value[..end].lower_ascii() + value[end..] }
+}
+
+// An SPF policy is made of names and keywords, whose case matters only in a macro (RFC 7208).
+fn fold_sender_policy(text: [u8]) -> List<u8> {
+  folded = text.lower_ascii()
+  if folded.starts_with("v=spf1 ") and not text.has('%') { folded } else { text }
 }
 
 fn parse_number(word: [u8]) -> u16? { u16.of(try word.parse_digits(10)) }

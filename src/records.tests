@@ -31,3 +31,11 @@ test "a malformed value is refused" {
   expect value(:ds, "1|8|2|abc") fails Invalid { .. }
   expect value(:txt, `\#|2|0141`) fails Invalid { .. }
 }
+
+test "the names in a sender policy or a CAA record lose their case too" {
+  expect value(:txt, "v=spf1 Include:|Mail.Example.NET -ALL")
+    == `"v=spf1 include:mail.example.net -all"`
+  expect value(:txt, `v=spf1 exists:%{L}.example.net`) == `"v=spf1 exists:%{L}.example.net"`
+  expect value(:caa, "0|issue|CA.Example; id=Ab") == `0 "issue" "ca.example; id=Ab"`
+  expect value(:caa, "0|iodef|https://ca.example/Ab") == `0 "iodef" "https://ca.example/Ab"`
+}
