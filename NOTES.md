@@ -18,3 +18,35 @@
 5. Every alias loop is reported, and none hangs the check.
 6. Lost mail delivery comes first, and no planned move hides it.
 7. The record that a finding blames really differs between the two files.
+
+## Other rules
+
+Answers:
+- Only where a lookup ends counts. An alias and a record that give the same address don't differ.
+- "No such name" and "no records of that type" are both "no answer".
+- A lookup stops where it leaves the file. Aliases to two different outside names differ, and so do
+  referrals with different servers, or different addresses for servers inside the subdomain.
+- An ALIAS answers A and AAAA lookups that its name has no records for. A CNAME at the domain itself
+  is read as an ALIAS.
+- A text's strings are joined. Its case counts, except in an SPF policy that has no macros.
+- LOC values, and the settings in HTTPS and SVCB records, are compared word for word.
+
+Mail:
+- Mail is lost for a name that had an MX host with an address, and now has none. Falling back to the
+  name's own address is a loss too, unless that's an old mail server's, or where it moved to.
+- With no MX record, only the domain itself is taken to have received mail, at its own address.
+- A host outside the file is taken to have an address. A delegated subdomain's mail isn't known, so
+  dropping the delegation is a lost answer.
+- Other changes to MX records, to old mail servers' addresses, and to SPF, DKIM and DMARC come second.
+
+Moves:
+- Each move is made once, so servers can swap. Lines with the same left side add up.
+- An answer that's only partly moved is a finding.
+- An alias that now leads to a moved host's replacement is intended, if it still gets an answer.
+- Moves aren't applied inside texts, so an updated SPF policy is a finding.
+
+Files:
+- A record outside the domain is ignored with a warning, and a file with only those is refused.
+- A CNAME beside other records, an alias with two targets, a delegated wildcard and a name that isn't
+  ASCII are refused.
+- The domain's name may lack its final dot in `$ORIGIN` and as the SOA record's owner.

@@ -143,3 +143,19 @@ test "a reader that goes away ends the tool with 141" with scenarios {
     expect process.wait_for_exit(1m) == 141
   })
 }
+
+const example_old: [u8] = embed "../example/old.zone"
+const example_new: [u8] = embed "../example/new.zone"
+const example_moves: [u8] = embed "../example/moves.txt"
+
+test "the README's example" with scenarios {
+  with_files(example_old.utf8_lossy(), example_new.utf8_lossy(), () => {
+    write_file("moves", example_moves)
+    lines = run_command("old new --moves moves").stdout.lines().map(line => copy line)
+    expect lines[0] == "example.com: 2 findings from 56 trial lookups"
+    expect lines.filter(line => line.contains(" was ") and line.get(1) == '.') == [
+      "1. mail.example.com A was removed",
+      "2. _acme-challenge.wiki.apps.example.com TXT was added",
+    ]
+  })
+}
