@@ -46,7 +46,7 @@ explains isn't a finding, unless mail is lost by it.
     192.0.2.80 -> 198.51.100.80    # an address moves to another of its family
     mx.oldhost.example -> mx1.newhost.example mx2.newhost.example
 
-A zone of 200,000 records takes about 4 seconds and 400 MB. The time grows with the square of an alias
+A zone of 200,000 records takes about 5 seconds and 400 MB. The time grows with the square of an alias
 chain's length, so a chain of 2,000, far more than any resolver follows, takes about 15 seconds.
 
 ## What's proved, and what's tested
