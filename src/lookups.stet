@@ -20,12 +20,15 @@ pub data Referral { name: Name, servers: Set<Value>, glue: Set<Glue> }
 // The address of a name server that's in the subdomain it serves, and so can't be looked up.
 pub data Glue { server: Name, value: Value }
 
+pub fn Referral.hosts(self) -> List<Name> { @servers.keys().flat_map(value => value.hosts()) }
+
 pub fn Referral.addresses_of(self, server: Name) -> Set<Value> {
   Set.of(@glue.filter_map(each => if each.server == server { each.value } else { none }))
 }
 
-// `path` has the name that was asked for, and then each alias's target, in order.
-pub data Lookup { path: Set<Name>, answer: Answer }
+// `path` has the name that was asked for, and then each alias's target, in order. If the answer is
+// a referral, `cut` is the subdomain that's delegated.
+pub data Lookup { path: Set<Name>, answer: Answer, cut: Name? = none }
 
 pub fn Lookup.last_name(self) -> read Name { @path.key_at(@path.size - 1) }
 
@@ -41,7 +44,10 @@ pub fn look_up(zone: Zone, name: Name, kind: Kind) -> Lookup {
   while path.add(current) {
     match take step(zone, current, kind) {
       :follow(target) => current = target
-      :stop(answer) => return Lookup { path, answer }
+      :stop(answer) => {
+        cut: Name? = if answer is :referral(_) { zone.find_cut(current) } else { none }
+        return Lookup { path, answer, cut }
+      }
     }
   }
 

@@ -1,7 +1,7 @@
 // The table of intended server moves, and which changed answers it explains.
 import addr
 import ./lookups { Lookup, Referral }
-import ./names
+import ./names { Name }
 import ./records { Field, Value }
 import ./syntax { Invalid, quote }
 
@@ -85,7 +85,7 @@ pub fn Moves.explain(self, before: Lookup, after: Lookup) -> Bool {
 
   match (before.answer, after.answer) {
     (:records(was), :records(now)) => @apply(was) == now
-    (:referral(was), :referral(now)) => @explain_referral(was, now)
+    (:referral(was), :referral(now)) => after.cut is some(cut) and @explain_referral(was, now, cut)
     else => false
   }
 }
@@ -98,10 +98,27 @@ fn Moves.explain_alias(self, before: Lookup, after: Lookup) -> Bool {
   })
 }
 
-// Only the servers that stay have old glue to compare with.
-fn Moves.explain_referral(self, before: Referral, after: Referral) -> Bool {
+// `cut` is the subdomain that the new file delegates.
+fn Moves.explain_referral(self, before: Referral, after: Referral, cut: Name) -> Bool {
   if before.name != after.name or @apply(before.servers) != after.servers { return false }
 
-  staying = before.servers.intersection(after.servers).keys().flat_map(value => value.hosts())
-  staying.all(server => @apply(before.addresses_of(server)) == after.addresses_of(server))
+  old_servers = before.hosts()
+  new_servers = after.hosts()
+  old_servers.all(server => {
+    expected = @apply(before.addresses_of(server))
+    if new_servers.has(server) and after.addresses_of(server) != expected { return false }
+
+    // No lookup reaches a server inside the subdomain, so only here can its glue be checked.
+    heirs = new_servers.filter(heir => {
+      @sends(server, heir) and heir.is_within(cut) and not old_servers.has(heir)
+    })
+
+    inherited = Set.of(heirs.flat_map(heir => after.addresses_of(heir).keys()))
+    heirs.is_empty()
+      or (inherited == expected and heirs.all(heir => not after.addresses_of(heir).is_empty()))
+  })
+}
+
+fn Moves.sends(self, from: Name, to: Name) -> Bool {
+  @destinations.get(:host(from)) is some(hosts) and hosts.has(:host(to))
 }

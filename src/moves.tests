@@ -10,6 +10,8 @@ const planned = """
   MX.old.net. -> mx1.new.net mx2.new.net
   web.example.com -> lb.new.net
   ns.lab.example.com -> ns.new.net
+  dns.lab.example.com -> c.lab.example.com d.lab.example.com
+  dns.old.net -> c.lab.example.com
   """
 
 fn is_explained(old_file: Str, new_file: Str, kind: records.Kind) -> Bool {
@@ -53,6 +55,29 @@ test "a delegation's servers and glue may move" {
   expect is_explained(was, "lab NS ns.new.net.\nlab NS b.lab\nb.lab A 192.0.2.2", :a)
   expect not is_explained(was, "lab NS ns.new.net.\nlab NS b.lab\nb.lab A 192.0.2.3", :a)
   expect not is_explained(was, "lab NS ns.new.net.", :a)
+}
+
+test "a name server's replacements inside the subdomain need its addresses as glue" {
+  was = "lab NS dns.lab\ndns.lab A 192.0.2.1\ndns.lab A 192.0.2.9"
+  servers = "lab NS c.lab\nlab NS d.lab\n"
+  expect is_explained(was, servers + "c.lab A 192.0.2.2\nd.lab A 192.0.2.9", :a)
+
+  wrong_glue = each(
+    "",
+    "c.lab A 192.0.2.2\nc.lab A 192.0.2.9",
+    "c.lab A 192.0.2.2\nd.lab A 192.0.2.2",
+    "c.lab A 192.0.2.1\nd.lab A 192.0.2.9",
+    "c.lab A 192.0.2.2\nd.lab A 192.0.2.9\nd.lab AAAA ::1",
+  )
+  expect not is_explained(was, servers + wrong_glue, :a)
+}
+
+test "glue for a server that had none is never explained" {
+  expect not is_explained(
+    "lab NS dns.old.net.",
+    "lab NS c.lab\n" + each("", "c.lab A 192.0.2.9"),
+    :a,
+  )
 }
 
 test "a malformed move is refused, with its line" {

@@ -108,7 +108,7 @@ pub fn Zone.existing_depth(self, name: Name) -> Size {
 }
 
 // The highest delegation at or above a name, since that hides any that are below it.
-fn Zone.find_cut(self, name: Name) -> Name? {
+pub fn Zone.find_cut(self, name: Name) -> Name? {
   for depth in @domain.depth() + 1..=name.depth() {
     sets = try @nodes.get(name.labels[..depth])
     if sets.has(:ns) { return name.ancestor(depth) }
