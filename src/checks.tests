@@ -1,6 +1,7 @@
 // These tests hold the whole check to the rules in NOTES.md, on random zones.
 import random { Rng }
-import ./model { Line, answer, every_name }
+import ./model { Line, Reply, answer, every_name, resolve }
+import ./model_moves { Migration }
 import ./report
 import ./samples { zone }
 
@@ -16,6 +17,14 @@ fn for_random_pairs<E>(seed: u64, test_pair: fn([Line], [Line], edit Rng) fails 
 
 fn compare(before: [Line], after: [Line], planned: Str = "") -> Check {
   run(zone(model.write(before)), zone(model.write(after)), moves.parse(planned))
+}
+
+fn for_random_migrations<E>(seed: u64, test_migration: fn(Migration, Check) fails E) {
+  var rng = random.new(seed)
+  for _ in 0..zones_per_seed {
+    made = model_moves.random_migration(edit rng)
+    test_migration(made, compare(made.before, made.after, model_moves.write(made.plan)))
+  }
 }
 
 fn Check.changes(self) -> List<findings.Change> { @findings.flat_map(finding => finding.changes) }
@@ -54,26 +63,52 @@ fn parts(text: Str) -> Set<Text> {
   Set.of(text.replace("with ", "").split_text(", ").map(part => copy part))
 }
 
+// Expects each lookup whose answers differ to be reported, or one that goes the same way.
+fn expect_reported(
+  before: [Line],
+  after: [Line],
+  check: Check,
+  is_excused: fn(Reply, Reply) -> Bool,
+) {
+  changes = check.changes()
+  has_ds = (before + after).any(line => line.kind == "DS")
+  for kind in ["A", "AAAA", "MX", "DS"] {
+    if kind == "DS" and not has_ds { continue }
+    reported =
+      changes.filter(change => change.kind.text() == kind).map(change => change.name.text())
+    for name in every_name() {
+      was = resolve(before, name, kind)
+      now = resolve(after, name, kind)
+      if was.text() == now.text() or is_excused(was, now) { continue }
+
+      expect reported.any(shown => {
+        stands_for(shown, name)
+          and unnamed_answer(before, shown, kind) == unnamed_answer(before, name, kind)
+          and unnamed_answer(after, shown, kind) == unnamed_answer(after, name, kind)
+      })
+    }
+  }
+}
+
 test "every changed answer is reported, unless a move explains it" (seed: u64, has_move: Bool) {
   for_random_pairs(seed, (before, after, _) => {
-    changes = compare(before, after, if has_move { "192.0.2.1 -> 192.0.2.2" } else { "" }).changes()
-    has_ds = (before + after).any(line => line.kind == "DS")
-    for kind in ["A", "AAAA", "MX", "DS"] {
-      if kind == "DS" and not has_ds { continue }
-      reported =
-        changes.filter(change => change.kind.text() == kind).map(change => change.name.text())
-      for name in every_name() {
-        was = answer(before, name, kind)
-        now = answer(after, name, kind)
-        if was == now { continue }
-        if has_move and parts(was.replace("192.0.2.1", "192.0.2.2")) == parts(now) { continue }
+    check = compare(before, after, if has_move { "192.0.2.1 -> 192.0.2.2" } else { "" })
+    expect_reported(before, after, check, (was, now) => {
+      has_move and parts(was.text().replace("192.0.2.1", "192.0.2.2")) == parts(now.text())
+    })
+  })
+}
 
-        expect reported.any(shown => {
-          stands_for(shown, name)
-            and unnamed_answer(before, shown, kind) == unnamed_answer(before, name, kind)
-            and unnamed_answer(after, shown, kind) == unnamed_answer(after, name, kind)
-        })
-      }
+test "with any table of moves, just the changes that it explains are left out" (seed: u64) {
+  for_random_migrations(seed, (made, check) => {
+    expect_reported(made.before, made.after, check, (was, now) => {
+      model_moves.explains(made.plan, was, now)
+    })
+
+    for change in check.changes().filter(change => change.lost_mail.is_empty()) {
+      was = resolve(made.before, change.name.text(), change.kind.text())
+      now = resolve(made.after, change.name.text(), change.kind.text())
+      expect not model_moves.explains(made.plan, was, now)
     }
   })
 }

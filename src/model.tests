@@ -20,17 +20,28 @@ fn exists(lines: [Line], name: Str) -> Bool {
   name == apex or lines.any(line => is_under(line.owner, name))
 }
 
-pub fn answer(lines: [Line], name: Str, kind: Str) -> Text {
-  var current: Text = name
+// `glue` has an address for each server that's inside the subdomain `cut`.
+pub data Delegation { name: Text, cut: Text, servers: List<Text>, glue: List<Line> }
+
+pub type End = found(List<Text>) | nothing | outside(Text) | referred(Delegation) | goes_round
+
+// `path` has each name that the lookup passed through.
+pub data Reply { path: List<Text>, end: End }
+
+pub fn Reply.is_failure(self) -> Bool { @end is :nothing | :goes_round }
+
+pub fn resolve(lines: [Line], name: Str, kind: Str) -> Reply {
+  var current: Text = name, path = List<Text>()
 
   // A lookup that follows more aliases than there are has used one twice.
   for _ in 0..=lines.size {
-    if not is_under(current, apex) { return "whatever {current} answers" }
+    path.push(current)
+    if not is_under(current, apex) { return Reply { path, end: :outside(current) } }
 
     cuts = lines.filter(line => line.kind == "NS" and is_under(current, line.owner))
     if cuts.min_by(line => line.owner.size) is some(cut)
         and not (kind == "DS" and cut.owner == current) {
-      return referral(lines, current, cut.owner)
+      return Reply { path, end: :referred(delegation(lines, current, cut.owner)) }
     }
 
     var owner = copy current
@@ -40,25 +51,42 @@ pub fn answer(lines: [Line], name: Str, kind: Str) -> Text {
     }
 
     found = values(lines, owner, kind)
-    if not found.is_empty() { return found.join(", ") }
+    if not found.is_empty() { return Reply { path, end: :found(found) } }
 
     var targets = values(lines, owner, "CNAME")
     if kind == "A" or kind == "AAAA" { targets += values(lines, owner, "ALIAS") }
-    current = targets.first() else return "no answer"
+    current = targets.first() else return Reply { path, end: :nothing }
   }
 
-  "an alias loop"
+  Reply { path, end: :goes_round }
 }
 
-fn referral(lines: [Line], name: Str, cut: Str) -> Text {
+pub fn Line.is_address(self) -> Bool { @kind == "A" or @kind == "AAAA" }
+
+fn delegation(lines: [Line], name: Str, cut: Str) -> Delegation {
   servers = values(lines, cut, "NS")
-  glue = servers.filter(server => is_under(server, cut)).flat_map(server => {
-    (values(lines, server, "A") + values(lines, server, "AAAA")).map(at => "{server} at {at}")
+  glue = lines.filter(line => {
+    line.is_address() and servers.has(line.owner) and is_under(line.owner, cut)
   })
 
-  text = "{name} is delegated to {servers.join(", ")}"
-  if glue.is_empty() { text } else { "{text}, with {glue.sorted().join(", ")}" }
+  Delegation { name, cut, servers, glue }
 }
+
+pub fn Reply.text(self) -> Text {
+  match @end {
+    :found(found) => found.join(", ")
+    :nothing => "no answer"
+    :outside(name) => "whatever {name} answers"
+    :goes_round => "an alias loop"
+    :referred(to) => {
+      text = "{to.name} is delegated to {to.servers.join(", ")}"
+      glue = Set.of(to.glue.map(line => "{line.owner} at {line.value}")).into_list().sorted()
+      if glue.is_empty() { text } else { "{text}, with {glue.join(", ")}" }
+    }
+  }
+}
+
+pub fn answer(lines: [Line], name: Str, kind: Str) -> Text { resolve(lines, name, kind).text() }
 
 // Zones use the labels a, b and *, two deep. So this has all of their names, and a name in each
 // gap.
@@ -72,7 +100,7 @@ pub fn every_name() -> List<Text> {
   all
 }
 
-fn random_name(edit rng: Rng) -> Text {
+pub fn random_name(edit rng: Rng) -> Text {
   var name: Text = apex
   for _ in 0..[0, 1, 1, 1, 2, 2][rng.below(6)] { name = "{["a", "b", "*"][rng.below(3)]}.{name}" }
   name
@@ -95,7 +123,7 @@ fn random_line(edit rng: Rng) -> Line {
 
 // Whether a server would accept the record beside the others. The domain's own NS records and a
 // CNAME there have plain tests of their own.
-fn may_add(lines: [Line], new: Line) -> Bool {
+pub fn may_add(lines: [Line], new: Line) -> Bool {
   if new.kind == "NS" and new.owner.starts_with("*") { return false }
   if new.owner == apex and (new.kind == "NS" or new.kind == "CNAME") { return false }
   not lines.filter(line => line.owner == new.owner).any(line => {
@@ -103,7 +131,7 @@ fn may_add(lines: [Line], new: Line) -> Bool {
   })
 }
 
-fn add_random_lines(edit lines: List<Line>, count: Int, edit rng: Rng) {
+pub fn add_random_lines(edit lines: List<Line>, count: Int, edit rng: Rng) {
   for _ in 0..count {
     line = random_line(edit rng)
     if may_add(lines, line) { lines.push(line) }

@@ -1,3 +1,6 @@
+import random
+import ./model
+import ./model_moves
 import ./samples { name, zone }
 import ./syntax { InvalidLine }
 
@@ -78,6 +81,29 @@ test "glue for a server that had none is never explained" {
     "lab NS c.lab\n" + each("", "c.lab A 192.0.2.9"),
     :a,
   )
+}
+
+// This tries only the names that have records, so it gets through many more zones than the tests of
+// the whole check.
+test "the table explains just what the model says that it does" (seed: u64) {
+  var rng = random.new(seed)
+  for _ in 0..20 {
+    made = model_moves.random_migration(edit rng)
+    plan = parse(model_moves.write(made.plan))
+    before = zone(model.write(made.before))
+    after = zone(model.write(made.after))
+    for owner in Set.of(made.before.map(line => line.owner)) {
+      for kind in [records.Kind.a, :aaaa, :mx] {
+        asked = name("{owner}.")
+        was = model.resolve(made.before, owner, kind.text())
+        now = model.resolve(made.after, owner, kind.text())
+        expect plan.explain(
+          lookups.look_up(before, asked, kind),
+          lookups.look_up(after, asked, kind),
+        ) == model_moves.explains(made.plan, was, now)
+      }
+    }
+  }
 }
 
 test "a malformed move is refused, with its line" {

@@ -1,0 +1,151 @@
+// A plain reading of the rules for moves in NOTES.md, and random moves to try it on. Like the plain
+// name server, it works on text and calls nothing of the program's.
+import random { Rng }
+import ./model { Delegation, Line, Reply, is_under }
+
+pub data Move { from: Text, to: Text }
+
+pub fn write(plan: [Move]) -> Text { plan.map(move => "{move.from} -> {move.to}\n").join("") }
+
+fn destinations(plan: [Move], server: Str) -> List<Text> {
+  plan.filter(move => move.from == server).map(move => move.to)
+}
+
+// In these zones, a value's server is its last word.
+fn server_of(value: Str) -> Text { value.words().last() else panic("a value has a word") }
+
+fn moved(plan: [Move], value: Str) -> List<Text> {
+  server = server_of(value)
+  to = destinations(plan, server)
+  if to.is_empty() { [value] } else { to.map(each => value.trim_suffix(server) + each) }
+}
+
+fn becomes(plan: [Move], was: [Text], now: [Text]) -> Bool {
+  Set.of(was.flat_map(value => moved(plan, value))) == Set.of(now)
+}
+
+fn glue_of(delegation: Delegation, servers: [Text]) -> List<Text> {
+  delegation.glue.filter(line => servers.has(line.owner)).map(line => line.value)
+}
+
+fn explains_delegation(plan: [Move], was: Delegation, now: Delegation) -> Bool {
+  if was.name != now.name or not becomes(plan, was.servers, now.servers) { return false }
+
+  for server in was.servers {
+    old_glue = glue_of(was, [server])
+    if now.servers.has(server) and not becomes(plan, old_glue, glue_of(now, [server])) {
+      return false
+    }
+
+    heirs =
+      destinations(plan, server).filter(to => is_under(to, now.cut) and not was.servers.has(to))
+    if heirs.any(heir => glue_of(now, [heir]).is_empty()) { return false }
+    if not heirs.is_empty() and not becomes(plan, old_glue, glue_of(now, heirs)) { return false }
+  }
+
+  true
+}
+
+pub fn explains(plan: [Move], was: Reply, now: Reply) -> Bool {
+  if now.is_failure() { return false }
+
+  for move in plan {
+    if was.path.has(move.from) and now.path.has(move.to) and not was.path.has(move.to) {
+      return true
+    }
+  }
+
+  match (was.end, now.end) {
+    (:found(old_values), :found(new_values)) => becomes(plan, old_values, new_values)
+    (:referred(old_side), :referred(new_side)) => explains_delegation(plan, old_side, new_side)
+    else => false
+  }
+}
+
+// Two zones, and the moves that were meant to turn the first into the second.
+pub data Migration { before: List<Line>, after: List<Line>, plan: List<Move> }
+
+fn add(edit lines: List<Line>, line: Line) {
+  if model.may_add(lines, line) { lines.push(line) }
+}
+
+fn random_address(kind: Str, edit rng: Rng) -> Text {
+  if kind == "A" { "192.0.2.{1 + rng.below(3)}" } else { "::{1 + rng.below(3)}" }
+}
+
+// The table takes no wildcards. Half of these hosts are directly below `near`, if there's room.
+fn random_host(near: Str, edit rng: Rng) -> Text {
+  host: Text = match rng.below(6) {
+    0 => ["x.net", "y.net"][rng.below(2)]
+    1..=3 if near.count(".") < 3 => "{["a", "b"][rng.below(2)]}.{near}"
+    else => model.random_name(edit rng)
+  }
+
+  host.replace("*", "a")
+}
+
+// Adds a record that names one or two servers, and their addresses. Random lines seldom line up so.
+fn add_service(edit lines: List<Line>, edit rng: Rng) {
+  owner = model.random_name(edit rng)
+  kind: Text = ["MX", "MX", "NS", "NS", "CNAME", "ALIAS"][rng.below(6)]
+  for _ in 0..=rng.below(2) {
+    host = random_host(owner, edit rng)
+    add(edit lines, Line { owner, kind, value: if kind == "MX" { "10 {host}" } else { host } })
+    if not is_under(host, model.apex) { continue }
+
+    for _ in 0..=rng.below(2) {
+      family: Text = ["A", "A", "AAAA"][rng.below(3)]
+      add(edit lines, Line { owner: host, kind: family, value: random_address(family, edit rng) })
+    }
+  }
+}
+
+// Most of the moves are of servers that the zone names. They may split, merge, chain or swap.
+fn random_plan(lines: [Line], edit rng: Rng) -> List<Move> {
+  var plan = List<Move>()
+  for _ in 0..rng.below(5) {
+    line = rng.choice(lines) else break
+    from = server_of(line.value)
+    if line.kind == "DS" or from.contains("*") { continue }
+
+    for _ in 0..=rng.below(4) / 3 {
+      to = if line.is_address() {
+        random_address(line.kind, edit rng)
+      } else {
+        random_host(line.owner, edit rng)
+      }
+
+      plan.push(Move { from, to })
+    }
+  }
+
+  plan
+}
+
+// Makes the moves, but now and then forgets one or drops a record.
+fn carry_out(lines: [Line], plan: [Move], edit rng: Rng) -> List<Line> {
+  var after = List<Line>()
+  for line in lines {
+    new_values: List<Text> = if rng.below(10) == 0 { [line.value] } else { moved(plan, line.value) }
+    heirs =
+      destinations(plan, line.owner).filter(to => line.is_address() and is_under(to, model.apex))
+    for owner in [line.owner] + heirs {
+      for value in new_values {
+        if rng.below(10) > 0 { add(edit after, Line { owner, kind: line.kind, value }) }
+      }
+    }
+  }
+
+  after
+}
+
+pub fn random_migration(edit rng: Rng) -> Migration {
+  var before = List<Line>()
+  for _ in 0..=rng.below(3) { add_service(edit before, edit rng) }
+  model.add_random_lines(edit before, rng.below(4), edit rng)
+
+  plan = random_plan(before, edit rng)
+  var after = carry_out(before, plan, edit rng)
+  model.add_random_lines(edit after, rng.below(3), edit rng)
+  Migration { before, after, plan }
+}
