@@ -1,7 +1,7 @@
 // These tests hold the whole check to the rules in NOTES.md, on random zones.
 import random { Rng }
 import ./model { Line, Reply, answer, every_name, resolve }
-import ./model_moves { Migration }
+import ./model_moves { Migration, Move }
 import ./report
 import ./samples { zone }
 
@@ -29,9 +29,14 @@ fn for_random_migrations<E>(seed: u64, test_migration: fn(Migration, Check) fail
 
 fn Check.changes(self) -> List<findings.Change> { @findings.flat_map(finding => finding.changes) }
 
-// Whether a reported name speaks for one that was asked about: itself, or the gap that it's in.
-fn stands_for(reported: Str, asked: Str) -> Bool {
-  reported == asked or (reported.starts_with("*.") and asked.ends_with(".{model.parent(reported)}"))
+// The name that speaks for another in a report: itself if a file lists it, or else its gap.
+fn stand_in(lines: [Line], name: Str) -> Text {
+  var listed: Text = name
+  while listed != model.apex and not lines.any(line => line.mentions(listed)) {
+    listed = model.parent(listed)
+  }
+
+  if listed == name { listed } else { "*.{listed}" }
 }
 
 test "each finding shows the model's answers, and blames a record that differs" (seed: u64) {
@@ -81,11 +86,10 @@ fn expect_reported(
       now = resolve(after, name, kind)
       if was.text() == now.text() or is_excused(was, now) { continue }
 
-      expect reported.any(shown => {
-        stands_for(shown, name)
-          and unnamed_answer(before, shown, kind) == unnamed_answer(before, name, kind)
-          and unnamed_answer(after, shown, kind) == unnamed_answer(after, name, kind)
-      })
+      shown = stand_in(before + after, name)
+      expect reported.has(shown)
+      expect unnamed_answer(before, shown, kind) == unnamed_answer(before, name, kind)
+      expect unnamed_answer(after, shown, kind) == unnamed_answer(after, name, kind)
     }
   }
 }
@@ -117,11 +121,13 @@ fn has_address(lines: [Line], host: Str) -> Bool {
   ["A", "AAAA"].any(kind => not ["no answer", "an alias loop"].has(answer(lines, host, kind)))
 }
 
-fn has_mail_server(lines: [Line], name: Str) -> Bool {
-  answer(lines, name, "MX").split_text(", ").any(value => {
-    value.strip_prefix("10 ") is some(host) and has_address(lines, host)
-  })
+// Those of the name's MX hosts that have an address.
+fn mail_servers(lines: [Line], name: Str) -> List<Text> {
+  :found(values) = resolve(lines, name, "MX").end else return []
+  values.map(value => model.server_of(value)).filter(host => has_address(lines, host))
 }
+
+fn has_mail_server(lines: [Line], name: Str) -> Bool { not mail_servers(lines, name).is_empty() }
 
 fn bounces(lines: [Line], name: Str) -> Bool {
   mx = answer(lines, name, "MX")
@@ -129,25 +135,65 @@ fn bounces(lines: [Line], name: Str) -> Bool {
   mx == "an alias loop" or (mx.starts_with("10 ") and not has_mail_server(lines, name))
 }
 
-test "mail that starts to bounce is reported first, whatever was planned" (seed: u64) {
-  planned =
-    "a.example.com -> b.example.com\nx.net -> a.example.com\nb.example.com -> a.b.example.com"
-  for_random_pairs(seed, (before, after, _) => {
-    found = compare(before, after, planned).findings
-    first = found[..found.count(finding => finding.severity() is :lost_mail)]
-    expect first.all(finding => finding.severity() is :lost_mail)
+// With no MX record, a sender tries the name's own address.
+fn falls_back(lines: [Line], name: Str) -> Bool {
+  answer(lines, name, "MX") == "no answer" and has_address(lines, name)
+}
 
-    lost = first.flat_map(finding => finding.changes).flat_map(change => change.lost_mail)
-    for name in every_name() {
-      if has_mail_server(before, name) and bounces(after, name) {
-        expect lost.any(reported => stands_for(reported.text(), name))
-      }
-    }
-
-    expect lost.all(
-      name => not bounces(before, name.text()) and not has_mail_server(after, name.text())
-    )
+// Whether the name's own address is that of an old mail server, or of where one moved to.
+fn keeps_a_server(made: Migration, name: Str) -> Bool {
+  mail_servers(made.before, name).any(server => {
+    ["A", "AAAA"].any(kind => {
+      was = resolve(made.before, server, kind)
+      now = resolve(made.after, name, kind)
+      not was.is_failure()
+        and (was.text() == now.text() or model_moves.explains(made.plan, was, now))
+    })
   })
+}
+
+fn loses_mail(made: Migration, name: Str) -> Bool {
+  if not has_mail_server(made.before, name) {
+    return name == model.apex and falls_back(made.before, name) and bounces(made.after, name)
+  }
+
+  bounces(made.after, name) or (falls_back(made.after, name) and not keeps_a_server(made, name))
+}
+
+// Expects the report to begin with the lost mail, and to name just those who lose it.
+fn expect_lost_mail(made: Migration, check: Check) {
+  first = check.findings[..check.findings.count(finding => finding.severity() is :lost_mail)]
+  expect first.all(finding => finding.severity() is :lost_mail)
+  expect first.all(finding => finding.changes.any(change => not change.lost_mail.is_empty()))
+
+  lost = first.flat_map(finding => finding.changes).flat_map(change => change.lost_mail)
+  for name in every_name() {
+    if loses_mail(made, name) {
+      shown = stand_in(made.before + made.after, name)
+      expect lost.any(reported => reported.text() == shown)
+    }
+  }
+
+  for name in lost.map(each => each.text()) {
+    expect loses_mail(made, name)
+    expect not bounces(made.before, name) and not has_mail_server(made.after, name)
+  }
+}
+
+test "mail that starts to bounce is reported first, whatever was planned" (seed: u64) {
+  plan = [
+    Move { from: "a.example.com", to: "b.example.com" },
+    Move { from: "x.net", to: "a.example.com" },
+    Move { from: "b.example.com", to: "a.b.example.com" },
+  ]
+  for_random_pairs(seed, (before, after, _) => {
+    check = compare(before, after, model_moves.write(plan))
+    expect_lost_mail(Migration { before, after, plan }, check)
+  })
+}
+
+test "mail that bounces or falls back to another server is lost, with any moves" (seed: u64) {
+  for_random_migrations(seed, expect_lost_mail)
 }
 
 test "a loop is reported just where a lookup goes round one" (seed: u64) {

@@ -83,6 +83,16 @@ test "mail isn't lost if the name's own address is its mail server's" {
     == ["changed_mail by @ MX: @ MX"]
 }
 
+test "a move of the web server doesn't excuse mail that falls back to it" {
+  expect outline(mail_zone, "mail A 192.0.2.25\n@ A 192.0.2.81", "192.0.2.80 -> 192.0.2.81")
+    == ["lost_mail by @ MX: @ MX"]
+}
+
+test "mail that falls back to only some of its server's addresses is lost" {
+  hosts = "mail A 192.0.2.1\nmail A 192.0.2.2\n@ A 192.0.2.1\n"
+  expect outline(hosts + "@ MX 10 mail", hosts) == ["lost_mail by @ MX: @ MX"]
+}
+
 test "only the domain itself is taken to get mail with no MX record" {
   expect outline("@ A 192.0.2.1\nwww A 192.0.2.1", "")
     == ["lost_mail by @ A: @ A", "lost_answer by www A: www A"]

@@ -11,6 +11,14 @@ pub fn is_under(name: Str, above: Str) -> Bool { name == above or name.ends_with
 
 pub fn parent(name: Str) -> Text { name.cut('.').1 else panic("the name is below the domain") }
 
+// In these zones, a value's server is its last word.
+pub fn server_of(value: Str) -> Text { value.words().last() else panic("a value has a word") }
+
+// Whether the record belongs to or points at this name, or one below it.
+pub fn Line.mentions(self, name: Str) -> Bool {
+  is_under(@owner, name) or is_under(server_of(@value), name)
+}
+
 pub fn values(lines: [Line], owner: Str, kind: Str) -> List<Text> {
   found = lines.filter(line => line.owner == owner and line.kind == kind).map(line => line.value)
   Set.of(found).into_list().sorted()

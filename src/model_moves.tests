@@ -1,7 +1,7 @@
 // A plain reading of the rules for moves in NOTES.md, and random moves to try it on. Like the plain
 // name server, it works on text and calls nothing of the program's.
 import random { Rng }
-import ./model { Delegation, Line, Reply, is_under }
+import ./model { Delegation, Line, Reply, is_under, server_of }
 
 pub data Move { from: Text, to: Text }
 
@@ -10,9 +10,6 @@ pub fn write(plan: [Move]) -> Text { plan.map(move => "{move.from} -> {move.to}\
 fn destinations(plan: [Move], server: Str) -> List<Text> {
   plan.filter(move => move.from == server).map(move => move.to)
 }
-
-// In these zones, a value's server is its last word.
-fn server_of(value: Str) -> Text { value.words().last() else panic("a value has a word") }
 
 fn moved(plan: [Move], value: Str) -> List<Text> {
   server = server_of(value)
@@ -95,7 +92,13 @@ fn add_service(edit lines: List<Line>, edit rng: Rng) {
 
     for _ in 0..=rng.below(2) {
       family: Text = ["A", "A", "AAAA"][rng.below(3)]
-      add(edit lines, Line { owner: host, kind: family, value: random_address(family, edit rng) })
+      value = random_address(family, edit rng)
+      add(edit lines, Line { owner: host, kind: family, value })
+
+      // Mail can fall back to this, which may or may not be its server's.
+      if kind == "MX" and rng.below(2) == 0 {
+        add(edit lines, Line { owner, kind: family, value: random_address(family, edit rng) })
+      }
     }
   }
 }
@@ -122,7 +125,7 @@ fn random_plan(lines: [Line], edit rng: Rng) -> List<Move> {
   plan
 }
 
-// Makes the moves, but now and then forgets one or drops a record.
+// Makes the moves, but now and then forgets one or drops a record, most often an MX.
 fn carry_out(lines: [Line], plan: [Move], edit rng: Rng) -> List<Line> {
   var after = List<Line>()
   for line in lines {
@@ -131,7 +134,8 @@ fn carry_out(lines: [Line], plan: [Move], edit rng: Rng) -> List<Line> {
       destinations(plan, line.owner).filter(to => line.is_address() and is_under(to, model.apex))
     for owner in [line.owner] + heirs {
       for value in new_values {
-        if rng.below(10) > 0 { add(edit after, Line { owner, kind: line.kind, value }) }
+        is_dropped = rng.below(if line.kind == "MX" { 3 } else { 10 }) == 0
+        if not is_dropped { add(edit after, Line { owner, kind: line.kind, value }) }
       }
     }
   }
