@@ -210,6 +210,27 @@ test "a loop is reported just where a lookup goes round one" (seed: u64) {
   })
 }
 
+// A loop's links, which are the same wherever it's begun.
+fn links(members: [Text]) -> List<Text> {
+  List.filled_by(members.size, at => "{members[at]} -> {members[(at + 1) % members.size]}").sorted()
+}
+
+test "each of several loops is reported once, with just its own names in order" (seed: u64) {
+  var rng = random.new(seed)
+  for _ in 0..zones_per_seed {
+    before = model.random_aliases(edit rng)
+    after = model.random_aliases(edit rng)
+    check = compare(before, after)
+    for (lines, reported) in [(before[..], check.old_loops[..]), (after[..], check.new_loops[..])] {
+      expected = Set.of(model.loops(lines).map(members => links(members))).into_list()
+      found = reported.map(members => links(members.map(name => name.text())))
+      expect found.sorted() == expected.sorted()
+    }
+
+    expect check.passed() == (check.findings.is_empty() and model.loops(after).is_empty())
+  }
+}
+
 // Writes the same records in another order and another case, with some of the names relative.
 fn respell(lines: [Line], edit rng: Rng) -> Text {
   var written = model.write(lines).lines().map(line => {

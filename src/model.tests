@@ -108,6 +108,19 @@ pub fn every_name() -> List<Text> {
   all
 }
 
+// The loop that each lookup goes round, if it does.
+pub fn loops(lines: [Line]) -> List<List<Text>> {
+  every_name().flat_map(name => {
+    ["A", "AAAA", "MX"].filter_map(kind => {
+      reply = resolve(lines, name, kind)
+      if reply.end is not :goes_round { return none }
+
+      // By its end, the lookup is in the loop.
+      Set.of(resolve(lines, try reply.path.last(), kind).path).keys()
+    })
+  })
+}
+
 pub fn random_name(edit rng: Rng) -> Text {
   var name: Text = apex
   for _ in 0..[0, 1, 1, 1, 2, 2][rng.below(6)] { name = "{["a", "b", "*"][rng.below(3)]}.{name}" }
@@ -153,6 +166,20 @@ pub fn random_pair(edit rng: Rng) -> (List<Line>, List<Line>) {
   var after = before.filter(_ => rng.below(5) > 0)
   add_random_lines(edit after, rng.below(4), edit rng)
   (before, after)
+}
+
+// Returns a zone that's mostly aliases, many to themselves, so that it often has several loops.
+pub fn random_aliases(edit rng: Rng) -> List<Line> {
+  var lines = List<Line>()
+  add_random_lines(edit lines, rng.below(4), edit rng)
+  for _ in 0..8 {
+    owner = random_name(edit rng)
+    value: Text = if rng.below(5) == 0 { owner } else { random_name(edit rng) }
+    line = Line { owner, kind: ["CNAME", "ALIAS"][rng.below(2)], value }
+    if may_add(lines, line) { lines.push(line) }
+  }
+
+  lines
 }
 
 pub fn write(lines: [Line]) -> Text {
