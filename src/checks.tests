@@ -39,22 +39,66 @@ fn stand_in(lines: [Line], name: Str) -> Text {
   if listed == name { listed } else { "*.{listed}" }
 }
 
+fn expect_true_findings(before: [Line], after: [Line], found: [findings.Finding]) {
+  expect Set.of(found.map(finding => finding.cause())).size == found.size
+  for finding in found {
+    owner = finding.cause().owner.text()
+    blamed = finding.cause().kind.text()
+    expect model.values(before, owner, blamed) != model.values(after, owner, blamed)
+
+    for change in finding.changes {
+      was = answer(before, change.name.text(), change.kind.text())
+      now = answer(after, change.name.text(), change.kind.text())
+      expect was != now and change.cause == finding.cause()
+      expect change.before.answer.text() == was and change.after.answer.text() == now
+    }
+  }
+}
+
 test "each finding shows the model's answers, and blames a record that differs" (seed: u64) {
   for_random_pairs(seed, (before, after, _) => {
-    found = compare(before, after).findings
-    expect Set.of(found.map(finding => finding.cause())).size == found.size
-    for finding in found {
-      owner = finding.cause().owner.text()
-      blamed = finding.cause().kind.text()
-      expect model.values(before, owner, blamed) != model.values(after, owner, blamed)
+    expect_true_findings(before, after, compare(before, after).findings)
+  })
+}
 
-      for change in finding.changes {
-        was = answer(before, change.name.text(), change.kind.text())
-        now = answer(after, change.name.text(), change.kind.text())
-        expect was != now and change.cause == finding.cause()
-        expect change.before.answer.text() == was and change.after.answer.text() == now
-      }
-    }
+test "the findings are as true where servers have moved" (seed: u64) {
+  for_random_migrations(seed, (made, check) => {
+    expect_true_findings(made.before, made.after, check.findings)
+  })
+}
+
+// Reads each lookup back from a printed report, as "NAME TYPE: OLD -> NEW".
+fn printed_lookups(text: Str) -> List<Text> {
+  lines = text.lines().map(line => line.cut_text(" (").0)
+  var shown = List<Text>()
+  for at, line in lines {
+    some((name, some(kinds))) =
+      line.strip_prefix("   lookup ").map(rest => rest.cut(' ')) else continue
+    was = lines[at + 1].trim_prefix("     old: ")
+    now = lines[at + 2].trim_prefix("     new: ")
+    for kind in kinds.split_text(", ") { shown.push("{name} {kind}: {was} -> {now}") }
+  }
+
+  shown
+}
+
+test "the printed report has every change, loss of mail and loop, in order" (seed: u64) {
+  for_random_migrations(seed, (made, check) => {
+    text = report.write(check)
+    expect printed_lookups(text) == check.changes().map(change => {
+      name = change.name.text()
+      kind = change.kind.text()
+      "{name} {kind}: {answer(made.before, name, kind)} -> {answer(made.after, name, kind)}"
+    })
+
+    printed_losses = text.lines()
+      .filter_map(line => line.strip_prefix("   mail is lost for "))
+      .flat_map(rest => rest.split_text(", ").map(name => copy name))
+    lost = check.changes().flat_map(change => change.lost_mail).map(name => name.text())
+    expect Set.of(printed_losses) == Set.of(lost)
+
+    expect text.count("\nold file: ") == check.old_loops.size
+    expect text.count("\nnew file: ") == check.new_loops.size
   })
 }
 
@@ -231,9 +275,9 @@ test "each of several loops is reported once, with just its own names in order" 
   }
 }
 
-// Writes the same records in another order and another case, with some of the names relative.
-fn respell(lines: [Line], edit rng: Rng) -> Text {
-  var written = model.write(lines).lines().map(line => {
+// Writes the same lines in another order and another case, with some of a zone's names relative.
+fn respell(file: Str, edit rng: Rng) -> Text {
+  var written = file.lines().map(line => {
     spelled = if rng.below(2) == 0 { line.replace(".example.com.", "") } else { copy line }
     spelled.bytes
       .map(byte => if rng.below(2) == 0 { byte.upper_ascii() } else { byte })
@@ -251,12 +295,30 @@ fn without_line_numbers(text: Str) -> List<Text> {
 
 test "record order and letter case change nothing in the report but line numbers" (seed: u64) {
   for_random_pairs(seed, (before, after, rng) => {
-    expect run(zone(model.write(before)), zone(respell(before, edit rng)), Moves()).findings
-      .is_empty()
+    expect run(
+      zone(model.write(before)),
+      zone(respell(model.write(before), edit rng)),
+      Moves(),
+    ).findings.is_empty()
 
-    respelled = run(zone(respell(before, edit rng)), zone(respell(after, edit rng)), Moves())
+    respelled = run(
+      zone(respell(model.write(before), edit rng)),
+      zone(respell(model.write(after), edit rng)),
+      Moves(),
+    )
     expect without_line_numbers(report.write(respelled))
       == without_line_numbers(report.write(compare(before, after)))
+  })
+}
+
+test "order and letter case change nothing with a table of moves, or in it" (seed: u64) {
+  var rng = random.new(seed)
+  for_random_migrations(seed, (made, check) => {
+    before = zone(respell(model.write(made.before), edit rng))
+    after = zone(respell(model.write(made.after), edit rng))
+    planned = moves.parse(respell(model_moves.write(made.plan), edit rng))
+    expect without_line_numbers(report.write(run(before, after, planned)))
+      == without_line_numbers(report.write(check))
   })
 }
 

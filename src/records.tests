@@ -19,6 +19,38 @@ test "each value has one form" {
   expect value(:https, "0|CDN") == "0 cdn.example.com"
 }
 
+// A value that lost a part as it was read would hide a change to that part.
+test "values that differ in any one word stay different" {
+  (kind, written) = each(
+    (Kind.afsdb, "1|a"),
+    (Kind.caa, "0|issue|a"),
+    (Kind.cert, "1|2|3|QUJ1"),
+    (Kind.dhcid, "QUJ1"),
+    (Kind.ds, "1|8|2|a1|b1"),
+    (Kind.hinfo, "a|b"),
+    (Kind.https, "1|a|port=1|alpn=h1"),
+    (Kind.kx, "1|a"),
+    (Kind.loc, "51|N|1|W|1m"),
+    (Kind.mx, "1|a"),
+    (Kind.naptr, "1|2|a|b|c|d"),
+    (Kind.rp, "a|b"),
+    (Kind.smimea, "1|2|3|a1"),
+    (Kind.spf, "v=spf1 a| mx"),
+    (Kind.srv, "1|2|3|a"),
+    (Kind.sshfp, "1|2|a1"),
+    (Kind.svcb, "1|a|port=1"),
+    (Kind.tlsa, "1|2|3|a1"),
+    (Kind.txt, "a|b"),
+    (Kind.uri, "1|2|a"),
+  )
+  words = written.split('|').map(word => copy word)
+  for at, word in words {
+    var changed = copy words
+    changed[at] = "{word[..word.size - 1]}9"
+    expect value(kind, changed.join("|")) != value(kind, written)
+  }
+}
+
 test "a text is joined, and keeps its case" {
   expect value(:txt, `v=DKIM1\; |p=Ab|Cd`) == `"v=DKIM1; p=AbCd"`
   expect value(:txt, "") == `""`

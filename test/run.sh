@@ -29,5 +29,10 @@ expect_text out 'www.example.com A was changed'
 expect_exit 2 "$PROGRAM" old.zone missing
 expect_text err 'no such file or folder'
 
+if [ -c /dev/full ]; then
+  expect_exit 3 sh -c '"$0" old.zone old.zone > /dev/full' "$PROGRAM"
+  expect_text err 'the report is incomplete'
+fi
+
 expect_exit 0 "$PROGRAM" --help
 expect_text out usage
