@@ -39,9 +39,40 @@ pub fn Lookup.ending(self) -> Ending { Ending { last_name: @last_name(), answer:
 
 pub type Step = follow(Name) | stop(Answer)
 
+// The name's own records decide what becomes of a lookup that reaches it.
+spec fn heeds_own_records(lookup: Lookup, zone: Zone, name: Name, kind: Kind) -> Bool {
+  match zone.own_kind(name, kind) {
+    none => lookup.answer is :nothing
+    some(:cname | :alias) => any target in lookup.path { is_alias(zone, name, kind, target) }
+    some(:ns) => lookup.answer is :referral(_)
+    some(_) => lookup.answer is :records(values) and values == zone.values(name, kind)
+  }
+}
+
+spec fn is_alias(zone: Zone, name: Name, kind: Kind, target: Name) -> Bool {
+  zone.own_kind(name, kind) is some(own)
+    and own is :cname | :alias
+    and any value in zone.values(name, own) { value.fields.has(:host(target)) }
+}
+
 pub fn look_up(zone: Zone, name: Name, kind: Kind) -> Lookup {
+  claim result.path.has(name)
+
+  // No wildcard answers for a listed name, whether it was asked for or an alias led to it.
+  claim every reached in result.path {
+    if zone.speaks_for(reached) { heeds_own_records(result, zone, reached, kind) }
+  }
+
   var path = Set<Name>(), current = name
   while path.add(current) {
+    invariant path.has(name) or current == name
+    invariant every passed in path {
+      if zone.speaks_for(passed) {
+        is_alias(zone, passed, kind, current)
+          or any target in path { is_alias(zone, passed, kind, target) }
+      }
+    }
+
     match take step(zone, current, kind) {
       :follow(target) => current = target
       :stop(answer) => {
@@ -55,6 +86,15 @@ pub fn look_up(zone: Zone, name: Name, kind: Kind) -> Lookup {
 }
 
 pub fn step(zone: Zone, name: Name, kind: Kind) -> Step {
+  claim if zone.speaks_for(name) {
+    match zone.own_kind(name, kind) {
+      none => result is :stop(:nothing)
+      some(:cname | :alias) => result is :follow(target) and is_alias(zone, name, kind, target)
+      some(:ns) => result is :stop(:referral(_))
+      some(_) => result is :stop(:records(values)) and values == zone.values(name, kind)
+    }
+  }
+
   source = zone.source(name, kind)
     else return :stop(if name.is_within(zone.domain) { :nothing } else { :outside(name) })
   values = zone.values(source.owner, source.kind)

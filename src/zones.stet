@@ -25,6 +25,22 @@ pub fn Zone.new(domain: Name) -> Zone {
   Zone { domain, nodes: Map.of_pairs([(domain.labels, Map())]) }
 }
 
+pub spec fn Zone.holds(self, owner: Name, kind: Kind, value: Value) -> Bool {
+  @records(owner, kind) is some(set) and set.values.has(value)
+}
+
+// The record gives this value to this name and type.
+spec fn gives(record: Record, domain: Name, owner: Name, kind: Kind, value: Value) -> Bool {
+  record.owner == owner
+    and record.value == value
+    and owner.is_within(domain)
+    and match record.kind {
+      :ns => kind is :ns and owner != domain
+      :cname => kind == if owner == domain { Kind.alias } else { Kind.cname }
+      else => kind == record.kind
+    }
+}
+
 pub fn build(domain: Name, listed: [Record]) -> Zone {
   // Each name in the domain that's listed exists.
   claim if succeeds {
@@ -33,8 +49,22 @@ pub fn build(domain: Name, listed: [Record]) -> Zone {
     }
   }
 
+  // The zone holds just what's listed, in whatever order that comes.
+  claim if succeeds {
+    every owner: Name, kind: Kind, value: Value {
+      result.holds(owner, kind, value)
+        == any record in listed { gives(record, domain, owner, kind, value) }
+    }
+  }
+
   var zone = Zone(domain)
   for at, record in listed {
+    invariant zone.domain == domain
+    invariant every owner: Name, kind: Kind, value: Value {
+      zone.holds(owner, kind, value)
+        == any done in listed[..at] { gives(done, domain, owner, kind, value) }
+    }
+
     invariant zone.has(domain)
     invariant every done in listed[..at] {
       if done.owner.is_within(domain) { zone.has(done.owner) }
@@ -63,6 +93,12 @@ fn names_provider(record: Record, domain: Name) -> Bool {
 fn Zone.add(edit self, record: Record) {
   claim if succeeds { @has(record.owner) }
   claim every labels, _ in old @nodes { @nodes.has(labels) }
+  claim if succeeds and record.owner.is_within(@domain) and not names_provider(record, @domain) {
+    every name: Name, of: Kind, value: Value {
+      @holds(name, of, value)
+        == ((old self).holds(name, of, value) or gives(record, @domain, name, of, value))
+    }
+  }
 
   owner = record.owner
   if record.kind is :ns and owner.is_wildcard() {
@@ -72,6 +108,10 @@ fn Zone.add(edit self, record: Record) {
   // The providers that allow a CNAME at the domain itself serve it as an ALIAS.
   kind: Kind = if record.kind is :cname and owner == @domain { :alias } else { record.kind }
   for depth in @domain.depth()..owner.depth() {
+    invariant every name: Name, of: Kind, value: Value {
+      @holds(name, of, value) == (old self).holds(name, of, value)
+    }
+
     _ = @nodes.get_or_insert(owner.labels[..depth], Map())
   }
 
@@ -127,11 +167,33 @@ pub fn Zone.locate(self, name: Name) -> Place {
   if @has(wildcard) { :wildcard(wildcard) } else { :missing }
 }
 
+// The name exists, and no delegation at or above it takes it out of the file's hands.
+pub spec fn Zone.speaks_for(self, name: Name) -> Bool {
+  @has(name) and name.is_within(@domain) and every depth in @domain.depth() + 1..=name.depth() {
+    not (@nodes.get(name.labels[..depth]) is some(sets) and sets.has(:ns))
+  }
+}
+
+// The type of the name's own records that a lookup of `kind` has to use.
+pub spec fn Zone.own_kind(self, name: Name, kind: Kind) -> Kind? {
+  if @records(name, kind) is not none { return kind }
+  if @records(name, :cname) is not none { return :cname }
+  if kind is :a | :aaaa and @records(name, :alias) is not none { :alias } else { none }
+}
+
 // Returns which records a server would use for a name and a type, before it follows any alias.
 pub fn Zone.source(self, name: Name, kind: Kind) -> RecordKey? {
   // A name that exists is answered by its own records or by a delegation, and never by a wildcard.
   claim if @has(name) and result is some(key) {
     key.owner == name or (key.kind is :ns and name.is_within(key.owner))
+  }
+
+  // It goes unanswered only if it has nothing to answer with.
+  claim if @speaks_for(name) {
+    match @own_kind(name, kind) {
+      some(own) => result is some(key) and key.owner == name and key.kind == own
+      none => result is none
+    }
   }
 
   match @locate(name) {
