@@ -55,7 +55,26 @@ spec fn is_alias(zone: Zone, name: Name, kind: Kind, target: Name) -> Bool {
     and any value in zone.values(name, own) { value.fields.has(:host(target)) }
 }
 
+// Every name that an alias points at.
+spec fn targets(zone: Zone) -> [Name] {
+  (zone.all_values(:cname) + zone.all_values(:alias))
+    .flat_map(value => value.fields)
+    .filter_map(field => if field is :host(name) { name } else { none })
+}
+
+proof fn is_target(zone: Zone, value: Value, target: Name) {
+  require zone.all_values(:cname).has(value) or zone.all_values(:alias).has(value)
+  require value.fields.has(:host(target))
+
+  claim targets(zone).has(target)
+
+  values = zone.all_values(:cname) + zone.all_values(:alias)
+  prove values.has(value)
+  prove values.flat_map(each => each.fields).has(:host(target))
+}
+
 pub fn look_up(zone: Zone, name: Name, kind: Kind) -> Lookup {
+  claim terminates
   claim result.path.has(name)
 
   // No wildcard answers for a listed name, whether it was asked for or an alias led to it.
@@ -63,9 +82,12 @@ pub fn look_up(zone: Zone, name: Name, kind: Kind) -> Lookup {
     if zone.speaks_for(reached) { heeds_own_records(result, zone, reached, kind) }
   }
 
+  spec reachable = [name] + targets(zone)
   var path = Set<Name>(), current = name
   while path.add(current) {
     invariant path.has(name) or current == name
+    invariant reachable.has(current) and every passed in path { reachable.has(passed) }
+    decreases reachable.count(each => not path.has(each))
     invariant every passed in path {
       if zone.speaks_for(passed) {
         is_alias(zone, passed, kind, current)
@@ -86,6 +108,7 @@ pub fn look_up(zone: Zone, name: Name, kind: Kind) -> Lookup {
 }
 
 pub fn step(zone: Zone, name: Name, kind: Kind) -> Step {
+  claim if result is :follow(target) { targets(zone).has(target) }
   claim if zone.speaks_for(name) {
     match zone.own_kind(name, kind) {
       none => result is :stop(:nothing)
@@ -99,7 +122,15 @@ pub fn step(zone: Zone, name: Name, kind: Kind) -> Step {
     else return :stop(if name.is_within(zone.domain) { :nothing } else { :outside(name) })
   values = zone.values(source.owner, source.kind)
   match source.kind {
-    :cname | :alias => :follow(values.key_at(0).hosts()[0])
+    :cname | :alias => {
+      value = values.key_at(0)
+      target = value.hosts()[0]
+      prove zone.holds(source.owner, source.kind, value)
+      prove value.fields.has(:host(target))
+      prove zone.all_values(source.kind).has(value)
+      proof is_target(zone, value, target)
+      :follow(target)
+    }
     :ns => :stop(:referral(Referral { name, servers: values, glue: find_glue(zone, source.owner) }))
     else => :stop(:records(values))
   }

@@ -140,6 +140,15 @@ pub fn Zone.values(self, owner: Name, kind: Kind) -> Set<Value> {
   if @records(owner, kind) is some(set) { set.values } else { Set() }
 }
 
+// The value of each record of one type.
+pub spec fn Zone.all_values(self, kind: Kind) -> [Value] {
+  claim every owner: Name, value: Value {
+    if @holds(owner, kind, value) { result.has(value) }
+  }
+
+  @nodes.values().flat_map(sets => if sets.get(kind) is some(set) { set.values.keys() } else { [] })
+}
+
 // The depth of the nearest name that exists, at or above one that's in the domain.
 pub fn Zone.existing_depth(self, name: Name) -> Size {
   var depth = name.depth()
