@@ -46,7 +46,7 @@ fn differs(before: Zone, after: Zone, key: RecordKey) -> Bool {
 fn blame_delegation(before: Zone, after: Zone, delegation: RecordKey) -> RecordKey {
   if differs(before, after, delegation) { return delegation }
 
-  servers = before.values(delegation.owner, :ns).keys().flat_map(value => value.hosts())
+  servers = records.hosts(before.values(delegation.owner, :ns))
   glue = servers
     .filter(server => server.is_within(delegation.owner))
     .sorted()

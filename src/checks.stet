@@ -24,10 +24,15 @@ pub fn run(take before: Zone, take after: Zone, planned: Moves) -> Check {
 
   claim findings.is_worst_first(result.findings)
 
+  claim loops.are_all(result.old_loops, old before)
+  claim loops.are_all(result.new_loops, old after)
+
   tried = trials.choose(before, after)
   outcome = findings.find(before, after, planned, tried)
   old_loops = loops.find(before, tried.names)
   new_loops = loops.find(after, tried.names)
+  proof loops.members_are_listed(before)
+  proof loops.members_are_listed(after)
   warned = warnings.find(before, after, planned)
   Check {
     before,

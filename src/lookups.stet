@@ -20,7 +20,7 @@ pub data Referral { name: Name, servers: Set<Value>, glue: Set<Glue> }
 // The address of a name server that's in the subdomain it serves, and so can't be looked up.
 pub data Glue { server: Name, value: Value }
 
-pub fn Referral.hosts(self) -> List<Name> { @servers.keys().flat_map(value => value.hosts()) }
+pub fn Referral.hosts(self) -> List<Name> { records.hosts(@servers) }
 
 pub fn Referral.addresses_of(self, server: Name) -> Set<Value> {
   Set.of(@glue.filter_map(each => if each.server == server { each.value } else { none }))
@@ -55,6 +55,22 @@ spec fn is_alias(zone: Zone, name: Name, kind: Kind, target: Name) -> Bool {
     and any value in zone.values(name, own) { value.fields.has(:host(target)) }
 }
 
+// The name that an alias sends a lookup on to.
+pub spec fn next(zone: Zone, name: Name, kind: Kind) -> Name? {
+  if step(zone, name, kind) returns _ and step(zone, name, kind) is :follow(target) {
+    target
+  } else {
+    none
+  }
+}
+
+// An alias leads from each of these names to the one after it, and none comes twice.
+pub spec fn is_chain(zone: Zone, kind: Kind, chain: [Name]) -> Bool {
+  chain.size > 0
+    and chain.all_distinct(name => name)
+    and every at in 1..chain.size { next(zone, chain[at - 1], kind) == chain[at] }
+}
+
 // Every name that an alias points at.
 spec fn targets(zone: Zone) -> [Name] {
   (zone.all_values(:cname) + zone.all_values(:alias))
@@ -75,7 +91,14 @@ proof fn is_target(zone: Zone, value: Value, target: Name) {
 
 pub fn look_up(zone: Zone, name: Name, kind: Kind) -> Lookup {
   claim terminates
-  claim result.path.has(name)
+
+  // The lookup follows every alias, and is called a loop just if one leads back into its path.
+  spec chain = result.path.keys()
+  claim is_chain(zone, kind, chain) and chain[0] == name
+  claim match next(zone, chain[chain.size - 1], kind) {
+    some(target) => result.answer is :alias_loop and chain.has(target)
+    none => result.answer is not :alias_loop
+  }
 
   // No wildcard answers for a listed name, whether it was asked for or an alias led to it.
   claim every reached in result.path {
@@ -85,7 +108,14 @@ pub fn look_up(zone: Zone, name: Name, kind: Kind) -> Lookup {
   spec reachable = [name] + targets(zone)
   var path = Set<Name>(), current = name
   while path.add(current) {
-    invariant path.has(name) or current == name
+    invariant if path.is_empty() {
+      current == name
+    } else {
+      is_chain(zone, kind, path.keys())
+        and path.keys()[0] == name
+        and next(zone, path.keys()[path.size - 1], kind) == current
+    }
+
     invariant reachable.has(current) and every passed in path { reachable.has(passed) }
     decreases reachable.count(each => not path.has(each))
     invariant every passed in path {
@@ -108,6 +138,11 @@ pub fn look_up(zone: Zone, name: Name, kind: Kind) -> Lookup {
 }
 
 pub fn step(zone: Zone, name: Name, kind: Kind) -> Step {
+  claim result is not :stop(:alias_loop)
+  claim if result is :follow(target) {
+    name.is_within(zone.domain) and (zone.lists(target) or not target.is_within(zone.domain))
+  }
+
   claim if result is :follow(target) { targets(zone).has(target) }
   claim if zone.speaks_for(name) {
     match zone.own_kind(name, kind) {
@@ -138,7 +173,7 @@ pub fn step(zone: Zone, name: Name, kind: Kind) -> Step {
 
 fn find_glue(zone: Zone, cut: Name) -> Set<Glue> {
   var glue = Set<Glue>()
-  for server in zone.values(cut, :ns).keys().flat_map(value => value.hosts()) {
+  for server in records.hosts(zone.values(cut, :ns)) {
     if not server.is_within(cut) { continue }
     for kind in address_kinds {
       for value in zone.values(server, kind) { glue.add(Glue { server, value }) }

@@ -2,7 +2,7 @@
 import ./lookups { Answer, look_up }
 import ./moves { Moves }
 import ./names { Name }
-import ./records { Kind, Value, address_kinds }
+import ./records { Kind, Value, address_kinds, hosts }
 import ./zones { Zone }
 
 // Where a sender would take mail for a name (RFC 5321, section 5.1).
@@ -45,8 +45,6 @@ fn route(zone: Zone, name: Name) -> Route {
     :alias_loop => :nowhere
   }
 }
-
-fn hosts(values: Set<Value>) -> List<Name> { values.keys().flat_map(value => value.hosts()) }
 
 // A host that the file doesn't speak for is taken to have one.
 fn has_address(zone: Zone, host: Name) -> Bool {

@@ -20,6 +20,10 @@ pub Name is Equal, Ordered
 pub fn root() -> Name { Name { labels: [] } }
 
 pub fn of(labels: [Label]) -> Name {
+  claim every name: Name {
+    if name.labels == labels { result == name }
+  }
+
   Name { labels: labels.map(label => label.map(byte => byte.lower_ascii())) }
 }
 

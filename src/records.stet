@@ -78,7 +78,18 @@ pub data Value { fields: List<Field> }
 pub fn Value.text(self) -> Text { @fields.map(field => field.text()).join(" ") }
 
 pub fn Value.hosts(self) -> List<Name> {
+  claim every name: Name { result.has(name) == @fields.has(:host(name)) }
+
   @fields.filter_map(field => if field is :host(name) { name } else { none })
+}
+
+// The names that any of these values points at.
+pub fn hosts(values: Set<Value>) -> List<Name> {
+  claim every name: Name {
+    result.has(name) == any value in values { value.fields.has(:host(name)) }
+  }
+
+  values.keys().flat_map(value => value.hosts())
 }
 
 // Values in the order in which they're shown.

@@ -29,6 +29,18 @@ pub spec fn Zone.holds(self, owner: Name, kind: Kind, value: Value) -> Bool {
   @records(owner, kind) is some(set) and set.values.has(value)
 }
 
+// A record belongs to this name or points at it, and it's in the domain.
+pub spec fn Zone.lists(self, name: Name) -> Bool {
+  name.is_within(@domain) and any owner: Name, kind: Kind, value: Value {
+    @holds(owner, kind, value) and (owner == name or value.fields.has(:host(name)))
+  }
+}
+
+// The file has a record of this type, and it's one that answers lookups itself.
+pub spec fn Zone.answers_with(self, kind: Kind) -> Bool {
+  kind is not :cname | :alias | :ns and any owner: Name { @records(owner, kind) is not none }
+}
+
 // The record gives this value to this name and type.
 spec fn gives(record: Record, domain: Name, owner: Name, kind: Kind, value: Value) -> Bool {
   record.owner == owner
@@ -225,9 +237,30 @@ fn Zone.source_at(self, owner: Name, kind: Kind) -> RecordKey? {
 
 // The name and type of every set of records, sorted so that each name precedes those below it.
 pub fn Zone.record_keys(self) -> List<RecordKey> {
+  claim every owner: Name, kind: Kind {
+    if @records(owner, kind) is not none { result.has(RecordKey { owner, kind }) }
+  }
+
   var keys = List<RecordKey>()
   for labels, sets in @nodes {
-    for kind, _ in sets { keys.push(RecordKey { owner: names.of(labels), kind }) }
+    invariant every owner: Name, kind: Kind {
+      if @records(owner, kind) is not none and not _rest.has(owner.labels) {
+        keys.has(RecordKey { owner, kind })
+      }
+    }
+
+    spec earlier = keys
+    name = names.of(labels)
+    for kind, _ in sets {
+      invariant every key in earlier { keys.has(key) }
+      invariant every done: Kind {
+        if sets.has(done) and not _rest.has(done) {
+          keys.has(RecordKey { owner: name, kind: done })
+        }
+      }
+
+      keys.push(RecordKey { owner: name, kind })
+    }
   }
 
   keys.sorted_by(key => key.order())

@@ -1,0 +1,99 @@
+// Lemmas about chains of aliases, for the claims in loops.stet.
+part of loops
+
+proof fn rotation_is_loop(zone: Zone, kind: Kind, members: [Name], first: Int) {
+  require is_loop(zone, kind, members), 0 <= first < members.size
+
+  claim is_loop(zone, kind, members[first..] + members[..first])
+  claim every name in members { (members[first..] + members[..first]).has(name) }
+}
+
+// A chain that meets a loop can't end, and can't come back to a name after the one where they met.
+proof fn ends_in_its_loop(zone: Zone, kind: Kind, chain: [Name]) {
+  require is_chain(zone, kind, chain)
+
+  claim every at, name in chain {
+    if is_in_loop(zone, kind, name) {
+      next(zone, chain[chain.size - 1], kind) is some(target) and not chain[at + 1..].has(target)
+    }
+  }
+
+  prove every at, name in chain {
+    if is_in_loop(zone, kind, name) {
+      next(zone, chain[chain.size - 1], kind) is some(target) and not chain[at + 1..].has(target)
+    }
+  } by {
+    prove every members: Loop {
+      if is_loop(zone, kind, members) and members.has(name) {
+        next(zone, chain[chain.size - 1], kind) is some(target) and not chain[at + 1..].has(target)
+      }
+    } by {
+      stays_in_loop(zone, kind, members, chain, at)
+    }
+  }
+}
+
+proof fn stays_in_loop(zone: Zone, kind: Kind, members: [Name], chain: [Name], at: Int) {
+  require is_loop(zone, kind, members), is_chain(zone, kind, chain)
+  require 0 <= at < chain.size and members.has(chain[at])
+
+  claim members.has(chain[chain.size - 1])
+  claim next(zone, chain[chain.size - 1], kind) is some(target) and not chain[at + 1..].has(target)
+  decreases chain.size - at
+
+  leads_on(zone, kind, members, chain[at])
+  if at + 1 < chain.size {
+    prove next(zone, chain[at], kind) == chain[at + 1]
+    stays_in_loop(zone, kind, members, chain, at + 1)
+    has_one_way_in(zone, kind, members, chain[at], chain[chain.size - 1])
+    prove chain[at] != chain[chain.size - 1]
+  }
+}
+
+spec fn after(members: [Name], at: Int) -> Int {
+  if at + 1 == members.size { 0 } else { at + 1 }
+}
+
+proof fn leads_on(zone: Zone, kind: Kind, members: [Name], name: Name) {
+  require is_loop(zone, kind, members), members.has(name)
+
+  claim members.find(name) is some(at) and next(zone, name, kind) == members[after(members, at)]
+  claim next(zone, name, kind) is some(target) and members.has(target)
+
+  if members.find(name) is some(at) and at + 1 < members.size {
+    prove next(zone, members[at + 1 - 1], kind) == members[at + 1]
+  }
+}
+
+proof fn has_one_way_in(zone: Zone, kind: Kind, members: [Name], one: Name, other: Name) {
+  require is_loop(zone, kind, members), members.has(one), members.has(other)
+
+  claim one == other or next(zone, one, kind) != next(zone, other, kind)
+
+  leads_on(zone, kind, members, one)
+  leads_on(zone, kind, members, other)
+}
+
+// So looking up the addresses of the listed names meets every loop.
+pub proof fn members_are_listed(zone: Zone) {
+  claim every name: Name, kind: Kind {
+    if is_in_loop(zone, kind, name) { zone.lists(name) }
+  }
+
+  prove every name: Name, kind: Kind, members: Loop {
+    if is_loop(zone, kind, members) and members.has(name) { zone.lists(name) }
+  } by {
+    member_is_listed(zone, kind, members, name)
+  }
+}
+
+proof fn member_is_listed(zone: Zone, kind: Kind, members: [Name], name: Name) {
+  require is_loop(zone, kind, members), members.has(name)
+
+  claim zone.lists(name)
+
+  leads_on(zone, kind, members, name)
+  if members.find(name) is some(at) {
+    prove next(zone, members[if at == 0 { members.size - 1 } else { at - 1 }], kind) == name
+  }
+}
