@@ -39,6 +39,7 @@ pub data Outcome { findings: List<Finding>, intended_count: Int }
 
 // The change shows what each side answers to its lookup, and the two answers differ.
 pub spec fn is_real(change: Change, before: Zone, after: Zone) -> Bool {
+  opaque
   change.before.answer == look_up(before, change.name, change.kind).answer
     and change.after.answer == look_up(after, change.name, change.kind).answer
     and change.before.answer != change.after.answer
@@ -56,7 +57,7 @@ pub spec fn is_worst_first(found: [Finding]) -> Bool {
 spec fn is_unexplained(before: Zone, after: Zone, planned: Moves, name: Name, kind: Kind) -> Bool {
   was = look_up(before, name, kind)
   now = look_up(after, name, kind)
-  was.answer != now.answer and not planned.explain(was, now)
+  was.answer != now.answer and not planned.account_for(was, now)
 }
 
 spec fn shows(changes: [Change], name: Name, kind: Kind) -> Bool {
@@ -120,7 +121,7 @@ fn Judge.try_lookup(self, name: Name, kind: Kind) -> Verdict {
   spec old_lookup = look_up(@before.zone, name, kind)
   spec new_lookup = look_up(@after.zone, name, kind)
   claim (result is :same) == (old_lookup.answer == new_lookup.answer)
-  claim if result is :intended { @planned.explain(old_lookup, new_lookup) }
+  claim if result is :intended { @planned.account_for(old_lookup, new_lookup) }
   claim if @survey.losses.get((name, kind)) is some(lost) and not lost.is_empty() {
     result is :same or (result is :changed(change) and change.severity is :lost_mail)
   }
@@ -163,7 +164,9 @@ fn rate(before: Answer, after: Answer) -> Severity {
 // The worst finding comes first, since each is placed where its worst change is met.
 fn group(take changes: List<Change>) -> List<Finding> {
   claim every finding in result {
-    every change in finding.changes { (old changes).has(change) }
+    every change in finding.changes {
+      any given in old changes { identical(given, change) }
+    }
   }
 
   claim every change in old changes {

@@ -20,10 +20,23 @@ pub data Referral { name: Name, servers: Set<Value>, glue: Set<Glue> }
 // The address of a name server that's in the subdomain it serves, and so can't be looked up.
 pub data Glue { server: Name, value: Value }
 
+pub spec fn Referral.names(self, server: Name) -> Bool {
+  any value in @servers { value.fields.has(:host(server)) }
+}
+
 pub fn Referral.hosts(self) -> List<Name> { records.hosts(@servers) }
 
-pub fn Referral.addresses_of(self, server: Name) -> Set<Value> {
-  Set.of(@glue.filter_map(each => if each.server == server { each.value } else { none }))
+pub spec fn Referral.has_glue(self, server: Name, value: Value) -> Bool {
+  @glue.has(Glue { server, value })
+}
+
+// Returns the glue that these servers have between them.
+pub fn Referral.addresses_of(self, servers: [Name]) -> Set<Value> {
+  claim every value: Value {
+    result.has(value) == any server in servers { @has_glue(server, value) }
+  }
+
+  Set.of(@glue.filter_map(each => if servers.has(each.server) { each.value } else { none }))
 }
 
 // `path` has the name that was asked for, and then each alias's target, in order. If the answer is

@@ -1,4 +1,6 @@
 // The table of intended server moves, and which changed answers it explains.
+part move_rules
+
 import addr
 import ./lookups { Lookup, Referral }
 import ./names { Name }
@@ -65,21 +67,42 @@ table family(server: Field) -> Str {
 
 // Returns what these values would be after the moves. Each is made once, so two servers can swap.
 pub fn Moves.apply(self, values: Set<Value>) -> Set<Value> {
+  claim @carry(values, result)
+
   Set.of(values.keys().flat_map(value => @apply_to_value(value)))
 }
 
 fn Moves.apply_to_value(self, value: Value) -> List<Value> {
+  claim every other: Value { result.has(other) == @turn(value.fields, other.fields) }
+
   var moved: List<Value> = [Value { fields: [] }]
-  for field in value.fields {
+  for at, field in value.fields {
+    invariant every other: Value { moved.has(other) == @turn(value.fields[..at], other.fields) }
+
     choices: List<Field> = if @destinations.get(field) is some(to) { to.keys() } else { [field] }
-    moved = moved.flat_map(start => choices.map(next => Value { fields: start.fields + [next] }))
+    prove every next: Field { choices.has(next) == @allow(field, next) }
+    moved = extend_each(moved, choices)
   }
 
   moved
 }
 
+// Returns each of the values with each of the choices as one more field.
+fn extend_each(starts: [Value], choices: [Field]) -> List<Value> {
+  claim every value: Value {
+    result.has(value)
+      == (value.fields.last() is some(last)
+        and choices.has(last)
+        and starts.has(Value { fields: value.fields[..value.fields.size - 1] }))
+  }
+
+  starts.flat_map(start => choices.map(next => Value { fields: start.fields + [next] }))
+}
+
 // Whether the table accounts for the whole of a change.
 pub fn Moves.explain(self, before: Lookup, after: Lookup) -> Bool {
+  claim if result { @account_for(before, after) }
+
   if after.answer.is_failure() { return false }
   if @explain_alias(before, after) { return true }
 
@@ -100,23 +123,39 @@ fn Moves.explain_alias(self, before: Lookup, after: Lookup) -> Bool {
 
 // `cut` is the subdomain that the new file delegates.
 fn Moves.explain_referral(self, before: Referral, after: Referral, cut: Name) -> Bool {
-  if before.name != after.name or @apply(before.servers) != after.servers { return false }
+  claim if result {
+    before.name == after.name and @carry(before.servers, after.servers) and every server: Name {
+      if before.names(server) { @carry_glue(before, after, cut, server) }
+    }
+  }
+
+  before.name == after.name
+    and @apply(before.servers) == after.servers
+    and before.hosts().all(server => @explain_glue(before, after, cut, server))
+}
+
+fn Moves.explain_glue(self, before: Referral, after: Referral, cut: Name, server: Name) -> Bool {
+  claim if result { @carry_glue(before, after, cut, server) }
 
   old_servers = before.hosts()
   new_servers = after.hosts()
-  old_servers.all(server => {
-    expected = @apply(before.addresses_of(server))
-    if new_servers.has(server) and after.addresses_of(server) != expected { return false }
+  expected = @apply(before.addresses_of([server]))
+  prove every value: Value { expected.has(value) == @moves_glue_to(before, server, value) }
+  if new_servers.has(server) and after.addresses_of([server]) != expected { return false }
 
-    // No lookup reaches a server inside the subdomain, so only here can its glue be checked.
-    heirs = new_servers.filter(heir => {
-      @sends(server, heir) and heir.is_within(cut) and not old_servers.has(heir)
-    })
-
-    inherited = Set.of(heirs.flat_map(heir => after.addresses_of(heir).keys()))
-    heirs.is_empty()
-      or (inherited == expected and heirs.all(heir => not after.addresses_of(heir).is_empty()))
+  // No lookup reaches a server inside the subdomain, so only here can its glue be checked.
+  heirs = new_servers.filter(heir => {
+    @sends(server, heir) and heir.is_within(cut) and not old_servers.has(heir)
   })
+
+  prove every heir: Name {
+    heirs.has(heir) == @is_heir(before, after, cut, server, heir)
+  }
+
+  if heirs.is_empty() { return true }
+
+  after.addresses_of(heirs) == expected
+    and heirs.all(heir => after.glue.any(glue => glue.server == heir))
 }
 
 fn Moves.sends(self, from: Name, to: Name) -> Bool {

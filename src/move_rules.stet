@@ -1,0 +1,80 @@
+// What it takes for the table to explain a change, as NOTES.md has it. The claims about what's left
+// out of the findings rest on this, so it calls none of the code that decides that.
+part of moves
+
+spec fn Moves.allow(self, from: Field, to: Field) -> Bool {
+  if @destinations.get(from) is some(listed) { listed.has(to) } else { to == from }
+}
+
+// Each server that the table lists has moved once, and all else is as it was.
+spec fn Moves.turn(self, from: [Field], to: [Field]) -> Bool {
+  from.size == to.size and every at in 0..from.size { @allow(from[at], to[at]) }
+}
+
+spec fn Moves.lead_to(self, was: Set<Value>, value: Value) -> Bool {
+  any start in was { @turn(start.fields, value.fields) }
+}
+
+// The new values are all that the old ones turn into, and no others.
+spec fn Moves.carry(self, was: Set<Value>, now: Set<Value>) -> Bool {
+  every value: Value { now.has(value) == @lead_to(was, value) }
+}
+
+pub spec fn Moves.account_for(self, before: Lookup, after: Lookup) -> Bool {
+  if after.answer is :nothing | :alias_loop { return false }
+
+  is_redirected = any from in before.path {
+    any to in after.path { @replace_host(from, to) and not before.path.has(to) }
+  }
+
+  is_redirected or match (before.answer, after.answer) {
+    (:records(was), :records(now)) => @carry(was, now)
+    (:referral(was), :referral(now)) => was.name == now.name
+      and @carry(was.servers, now.servers)
+      and after.cut is some(cut)
+      and every server: Name {
+        if was.names(server) { @carry_glue(was, now, cut, server) }
+      }
+    else => false
+  }
+}
+
+spec fn Moves.replace_host(self, from: Name, to: Name) -> Bool {
+  @destinations.has(:host(from)) and @allow(:host(from), :host(to))
+}
+
+spec fn Moves.is_heir(
+  self,
+  was: Referral,
+  now: Referral,
+  cut: Name,
+  server: Name,
+  heir: Name,
+) -> Bool {
+  @replace_host(server, heir) and heir.is_within(cut) and now.names(heir) and not was.names(heir)
+}
+
+spec fn Moves.moves_glue_to(self, was: Referral, server: Name, value: Value) -> Bool {
+  any start: Value {
+    was.has_glue(server, start) and @turn(start.fields, value.fields)
+  }
+}
+
+// An old server's addresses are still its own if it stays, and are shared among any heirs.
+spec fn Moves.carry_glue(self, was: Referral, now: Referral, cut: Name, server: Name) -> Bool {
+  is_kept = every value: Value {
+    now.has_glue(server, value) == @moves_glue_to(was, server, value)
+  }
+
+  is_shared = every value: Value {
+    @moves_glue_to(was, server, value) == any heir: Name {
+      @is_heir(was, now, cut, server, heir) and now.has_glue(heir, value)
+    }
+  }
+
+  (is_kept or not now.names(server)) and every heir: Name {
+    if @is_heir(was, now, cut, server, heir) {
+      is_shared and any glue in now.glue { glue.server == heir }
+    }
+  }
+}
