@@ -24,10 +24,19 @@ pub fn run(take before: Zone, take after: Zone, planned: Moves) -> Check {
 
   claim findings.is_worst_first(result.findings)
 
+  // The claims on `trials.choose` say what's among the trials.
+  spec trial = trials.choose(old before, old after)
+  claim findings.is_complete(result.findings, old before, old after, planned, trial)
+  claim every name in trial.names {
+    findings.reports_any_loss(result.findings, old before, old after, planned, name)
+      and findings.reports_any_bounce(result.findings, old before, old after, name)
+  }
+
   claim loops.are_all(result.old_loops, old before)
   claim loops.are_all(result.new_loops, old after)
 
   tried = trials.choose(before, after)
+  prove identical(tried, trial)
   outcome = findings.find(before, after, planned, tried)
   old_loops = loops.find(before, tried.names)
   new_loops = loops.find(after, tried.names)

@@ -1,4 +1,6 @@
 // Runs the trial lookups on both sides, and groups the changed answers by their cause.
+part proofs/findings
+
 import ./causes { Side }
 import ./lookups { Answer, Ending, look_up }
 import ./mail
@@ -64,41 +66,124 @@ spec fn shows(changes: [Change], name: Name, kind: Kind) -> Bool {
   any change in changes { change.name == name and change.kind == kind }
 }
 
+// No trial whose answers differ is left out, unless a move explains it.
+pub spec fn is_complete(
+  found: [Finding],
+  before: Zone,
+  after: Zone,
+  planned: Moves,
+  tried: Trials,
+) -> Bool {
+  opaque
+  every name in tried.names {
+    every kind in tried.kinds {
+      if is_unexplained(before, after, planned, name, kind) {
+        any finding in found { shows(finding.changes, name, kind) }
+      }
+    }
+  }
+}
+
+spec fn shows_loss(changes: [Change], recipient: Name) -> Bool {
+  any change in changes {
+    change.severity is :lost_mail and change.lost_mail.has(recipient)
+  }
+}
+
+// A finding that's listed under lost mail says that this name's mail is lost.
+spec fn reports_loss(found: [Finding], recipient: Name) -> Bool {
+  opaque
+  any finding in found {
+    finding.severity() is :lost_mail and shows_loss(finding.changes, recipient)
+  }
+}
+
+// If this name's mail is lost, that's reported.
+pub spec fn reports_any_loss(
+  found: [Finding],
+  before: Zone,
+  after: Zone,
+  planned: Moves,
+  name: Name,
+) -> Bool {
+  opaque
+  not mail.loses_mail(before, after, planned, name) or reports_loss(found, name)
+}
+
+// If its mail had a server and now bounces, that's reported. No table of moves has a say in it.
+pub spec fn reports_any_bounce(found: [Finding], before: Zone, after: Zone, name: Name) -> Bool {
+  opaque
+  not (mail.has_mail_server(before, name) and mail.bounces(after, name))
+    or reports_loss(found, name)
+}
+
 pub fn find(before: Zone, after: Zone, planned: Moves, tried: Trials) -> Outcome {
+  proved require every name: Name {
+    if after.lists(name) { tried.names.has(name) }
+  }
+
+  proved require tried.kinds.has(:a), tried.kinds.has(:aaaa), tried.kinds.has(:mx)
+
   claim every finding in result.findings {
     every change in finding.changes { is_real(change, before, after) }
   }
 
   claim is_worst_first(result.findings)
-
-  // No trial whose answers differ is left out, unless a move explains it.
+  claim is_complete(result.findings, before, after, planned, tried)
   claim every name in tried.names {
-    every kind in tried.kinds {
-      if is_unexplained(before, after, planned, name, kind) {
-        any finding in result.findings { shows(finding.changes, name, kind) }
-      }
-    }
+    reports_any_loss(result.findings, before, after, planned, name)
+      and reports_any_bounce(result.findings, before, after, name)
   }
 
   survey = mail.survey(before, after, planned, tried.names)
   judge = Judge { before: Side(before), after: Side(after), planned, survey }
+  (changes, intended_count) = judge.try_all(tried)
+  spec ungrouped = changes
+  found = group(changes)
+  prove every name in tried.names {
+    reports_any_loss(found, before, after, planned, name)
+      and reports_any_bounce(found, before, after, name)
+  } by {
+    loss_is_reported(judge, tried, ungrouped, found, name)
+  }
+
+  Outcome { findings: found, intended_count }
+}
+
+type Judge { before: Side, after: Side, planned: read Moves, survey: mail.Survey }
+type Verdict = same | intended | changed(Change)
+
+// The changes have this lookup if they should, with all the mail that it loses.
+spec fn Judge.has_dealt_with(self, changes: [Change], name: Name, kind: Kind) -> Bool {
+  differs = look_up(@before.zone, name, kind).answer != look_up(@after.zone, name, kind).answer
+  (shows(changes, name, kind)
+      or not is_unexplained(@before.zone, @after.zone, @planned, name, kind))
+    and every recipient: Name {
+      if differs and @survey.blames((name, kind), recipient) { shows_loss(changes, recipient) }
+    }
+}
+
+// Returns the changes, and how many more were intended.
+fn Judge.try_all(self, tried: Trials) -> (List<Change>, Int) {
+  claim every change in result.0 { is_real(change, @before.zone, @after.zone) }
+  claim every name in tried.names {
+    every kind in tried.kinds { @has_dealt_with(result.0, name, kind) }
+  }
+
   var changes = List<Change>(), intended_count = 0
   for names_done, name in tried.names {
-    invariant every change in changes { is_real(change, before, after) }
+    invariant every change in changes { is_real(change, @before.zone, @after.zone) }
     invariant every done in tried.names[..names_done] {
-      every kind in tried.kinds {
-        if is_unexplained(before, after, planned, done, kind) { shows(changes, done, kind) }
-      }
+      every kind in tried.kinds { @has_dealt_with(changes, done, kind) }
     }
 
     spec earlier = changes
     for kinds_done, kind in tried.kinds {
-      invariant every change in earlier { changes.has(change) }
-      invariant every done in tried.kinds[..kinds_done] {
-        if is_unexplained(before, after, planned, name, done) { shows(changes, name, done) }
-      }
+      invariant every change in changes { is_real(change, @before.zone, @after.zone) }
+      invariant earlier.is_prefix_of(changes)
+      invariant every done in tried.kinds[..kinds_done] { @has_dealt_with(changes, name, done) }
 
-      match take judge.try_lookup(name, kind) {
+      match take @try_lookup(name, kind) {
         :same => {}
         :intended => intended_count += 1
         :changed(change) => changes.push(change)
@@ -106,11 +191,8 @@ pub fn find(before: Zone, after: Zone, planned: Moves, tried: Trials) -> Outcome
     }
   }
 
-  Outcome { findings: group(changes), intended_count }
+  (changes, intended_count)
 }
-
-type Judge { before: Side, after: Side, planned: read Moves, survey: mail.Survey }
-type Verdict = same | intended | changed(Change)
 
 fn Judge.try_lookup(self, name: Name, kind: Kind) -> Verdict {
   claim if result is :changed(change) {
@@ -122,8 +204,12 @@ fn Judge.try_lookup(self, name: Name, kind: Kind) -> Verdict {
   spec new_lookup = look_up(@after.zone, name, kind)
   claim (result is :same) == (old_lookup.answer == new_lookup.answer)
   claim if result is :intended { @planned.account_for(old_lookup, new_lookup) }
-  claim if @survey.losses.get((name, kind)) is some(lost) and not lost.is_empty() {
-    result is :same or (result is :changed(change) and change.severity is :lost_mail)
+  claim every recipient: Name {
+    if @survey.blames((name, kind), recipient) and result is not :same {
+      result is :changed(change)
+        and change.severity is :lost_mail
+        and change.lost_mail.has(recipient)
+    }
   }
 
   was = look_up(@before.zone, name, kind)

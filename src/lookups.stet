@@ -14,6 +14,10 @@ pub type Answer =
 
 pub fn Answer.is_failure(self) -> Bool { self is :nothing | :alias_loop }
 
+pub spec fn Answer.names(self, host: Name) -> Bool {
+  self is :records(values) and any value in values { value.fields.has(:host(host)) }
+}
+
 // The lookup is sent on to a delegated subdomain's servers, which will be asked about `name`.
 pub data Referral { name: Name, servers: Set<Value>, glue: Set<Glue> }
 
@@ -84,6 +88,17 @@ pub spec fn is_chain(zone: Zone, kind: Kind, chain: [Name]) -> Bool {
     and every at in 1..chain.size { next(zone, chain[at - 1], kind) == chain[at] }
 }
 
+// Any records in the answer are written somewhere in the file.
+pub spec fn is_from_file(answer: Answer, zone: Zone, kind: Kind) -> Bool {
+  if answer is :records(values) {
+    any owner: Name {
+      every value in values { zone.holds(owner, kind, value) }
+    }
+  } else {
+    true
+  }
+}
+
 // Every name that an alias points at.
 spec fn targets(zone: Zone) -> [Name] {
   (zone.all_values(:cname) + zone.all_values(:alias))
@@ -112,6 +127,9 @@ pub fn look_up(zone: Zone, name: Name, kind: Kind) -> Lookup {
     some(target) => result.answer is :alias_loop and chain.has(target)
     none => result.answer is not :alias_loop
   }
+
+  claim if not name.is_within(zone.domain) { result.answer is :outside(_) }
+  claim is_from_file(result.answer, zone, kind)
 
   // No wildcard answers for a listed name, whether it was asked for or an alias led to it.
   claim every reached in result.path {
@@ -152,9 +170,9 @@ pub fn look_up(zone: Zone, name: Name, kind: Kind) -> Lookup {
 
 pub fn step(zone: Zone, name: Name, kind: Kind) -> Step {
   claim result is not :stop(:alias_loop)
-  claim if result is :follow(target) {
-    name.is_within(zone.domain) and (zone.lists(target) or not target.is_within(zone.domain))
-  }
+  claim if not name.is_within(zone.domain) { result is :stop(:outside(_)) }
+  claim if result is :stop(answer) { is_from_file(answer, zone, kind) }
+  claim if result is :follow(target) { zone.lists(target) or not target.is_within(zone.domain) }
 
   claim if result is :follow(target) { targets(zone).has(target) }
   claim if zone.speaks_for(name) {

@@ -1,4 +1,6 @@
 // Works out whose mail could be delivered before and can't be now, and which lookups show it.
+part mail_rules, proofs/mail
+
 import ./lookups { Answer, look_up }
 import ./moves { Moves }
 import ./names { Name }
@@ -18,22 +20,84 @@ pub data Survey {
   old_servers: Set<Name>,
 }
 
-pub fn survey(before: Zone, after: Zone, planned: Moves, recipients: [Name]) -> Survey {
-  var found = Survey { losses: Map(), old_servers: Set() }
-  for name in recipients {
-    old_route = route(before, name)
-    if old_route is :servers(servers) { found.old_servers.extend(servers) }
-    if not is_lost(before, after, planned, name, old_route) { continue }
+// This lookup's answers differ, and it's sure to be tried if the recipient is.
+pub spec fn can_show(before: Zone, after: Zone, recipient: Name, lookup: (Name, Kind)) -> Bool {
+  (name, kind) = lookup
+  kind is :a | :aaaa | :mx
+    and (name == recipient or after.lists(name))
+    and look_up(before, name, kind).answer != look_up(after, name, kind).answer
+}
 
-    for lookup in evidence(after, name, old_route) {
-      found.losses.get_or_insert(lookup, []).push(name)
+pub spec fn Survey.blames(self, lookup: (Name, Kind), recipient: Name) -> Bool {
+  @losses.get(lookup) is some(lost) and lost.has(recipient)
+}
+
+// The survey has a lookup that shows this recipient's loss, if there is one.
+pub spec fn Survey.covers(
+  self,
+  before: Zone,
+  after: Zone,
+  planned: Moves,
+  recipient: Name,
+) -> Bool {
+  opaque
+  not loses_mail(before, after, planned, recipient) or any lookup: (Name, Kind) {
+    @blames(lookup, recipient) and can_show(before, after, recipient, lookup)
+  }
+}
+
+pub fn survey(before: Zone, after: Zone, planned: Moves, recipients: [Name]) -> Survey {
+  claim every name in recipients { result.covers(before, after, planned, name) }
+
+  var found = Survey { losses: Map(), old_servers: Set() }
+  for at, name in recipients {
+    invariant every done in recipients[..at] { found.covers(before, after, planned, done) }
+
+    spec earlier = found
+    found.visit(before, after, planned, name)
+    prove every done in recipients[..at] { found.covers(before, after, planned, done) } by {
+      still_covers(earlier, found, before, after, planned, done)
     }
   }
 
   found
 }
 
+fn Survey.visit(edit self, before: Zone, after: Zone, planned: Moves, name: Name) {
+  claim @covers(before, after, planned, name)
+  claim every lookup: (Name, Kind), other: Name {
+    if (old self).blames(lookup, other) { @blames(lookup, other) }
+  }
+
+  old_route = route(before, name)
+  if old_route is :servers(servers) { @old_servers.extend(servers) }
+  if is_lost(before, after, planned, name, old_route) {
+    @add_loss(name, evidence(before, after, name, old_route))
+  } else {
+    proof nothing_to_cover(self, before, after, planned, name)
+  }
+}
+
+fn Survey.add_loss(edit self, recipient: Name, shown_by: [(Name, Kind)]) {
+  claim every lookup in shown_by { @blames(lookup, recipient) }
+  claim every lookup: (Name, Kind), name: Name {
+    if (old self).blames(lookup, name) { @blames(lookup, name) }
+  }
+
+  for at, lookup in shown_by {
+    invariant every done in shown_by[..at] { @blames(done, recipient) }
+    invariant every other: (Name, Kind), name: Name {
+      if (old self).blames(other, name) { @blames(other, name) }
+    }
+
+    @losses.get_or_insert(lookup, []).push(recipient)
+  }
+}
+
 fn route(zone: Zone, name: Name) -> Route {
+  claim is_route(result, zone, name)
+  claim if result is :own_address | :nowhere { lists_mail_hosts(zone, name) }
+
   match look_up(zone, name, :mx).answer {
     :records(values) => {
       // The host "." says that the name takes no mail (RFC 7505).
@@ -48,10 +112,18 @@ fn route(zone: Zone, name: Name) -> Route {
 
 // A host that the file doesn't speak for is taken to have one.
 fn has_address(zone: Zone, host: Name) -> Bool {
+  claim result == is_reachable(zone, host)
+  claim result or host.is_within(zone.domain)
+
   address_kinds.any(kind => not look_up(zone, host, kind).answer.is_failure())
 }
 
 fn is_lost(before: Zone, after: Zone, planned: Moves, name: Name, old_route: Route) -> Bool {
+  proved require is_route(old_route, before, name)
+
+  claim if loses_mail(before, after, planned, name) { result }
+  claim if result { is_cut_off(after, name, old_route) }
+
   match old_route {
     :servers(servers) => match route(after, name) {
       :nowhere => true
@@ -67,6 +139,8 @@ fn is_lost(before: Zone, after: Zone, planned: Moves, name: Name, old_route: Rou
 }
 
 fn is_same_server(before: Zone, after: Zone, planned: Moves, server: Name, name: Name) -> Bool {
+  claim if result { takes_over(before, after, planned, server, name) }
+
   address_kinds.any(kind => {
     was = look_up(before, server, kind)
     now = look_up(after, name, kind)
@@ -76,15 +150,35 @@ fn is_same_server(before: Zone, after: Zone, planned: Moves, server: Name, name:
 
 // If the hosts that used to take the mail are still meant to, they must have lost their addresses.
 // Otherwise it's the MX lookup that changed.
-fn evidence(after: Zone, name: Name, old_route: Route) -> List<(Name, Kind)> {
-  kept: List<Name> = match (old_route, look_up(after, name, :mx).answer) {
+fn evidence(before: Zone, after: Zone, name: Name, old_route: Route) -> List<(Name, Kind)> {
+  proved require is_route(old_route, before, name)
+  proved require look_up(before, name, :mx) returns _
+  proved require is_cut_off(after, name, old_route)
+
+  claim any lookup in result { can_show(before, after, name, lookup) }
+
+  now = look_up(after, name, :mx).answer
+  kept: List<Name> = match (old_route, now) {
     (:servers(servers), :records(values)) => hosts(values).filter(host => servers.has(host))
     (:own_address, :nothing) => [name]
     else => []
   }
 
-  if kept.is_empty() { return [(name, :mx)] }
-  Set.of(kept).keys().flat_map(host => address_kinds.map(kind => (host, kind)))
+  prove every host: Name { kept.has(host) == is_kept(after, name, old_route, host) }
+  if kept.is_empty() {
+    proof mx_shows_loss(before, after, name, old_route)
+    return [(name, :mx)]
+  }
+
+  prove kept.has(kept[0])
+  proof address_shows_loss(before, after, name, old_route, kept[0])
+  address_lookups(kept)
+}
+
+fn address_lookups(servers: [Name]) -> List<(Name, Kind)> {
+  claim every server in servers { result.has((server, :a)) and result.has((server, :aaaa)) }
+
+  Set.of(servers).keys().flat_map(host => [(host, Kind.a), (host, Kind.aaaa)])
 }
 
 // Whether a changed lookup is one that mail servers make, to deliver mail or to check its sender.

@@ -1,0 +1,56 @@
+// Lemmas that carry a loss of mail from the survey to the findings.
+part of findings
+
+proof fn loss_is_reported(
+  judge: Judge,
+  tried: Trials,
+  changes: [Change],
+  found: [Finding],
+  name: Name,
+) {
+  spec before = judge.before.zone
+  spec after = judge.after.zone
+
+  require tried.names.has(name), judge.survey.covers(before, after, judge.planned, name)
+  require every host: Name {
+    if after.lists(host) { tried.names.has(host) }
+  }
+
+  require tried.kinds.has(:a), tried.kinds.has(:aaaa), tried.kinds.has(:mx)
+  require every asked in tried.names {
+    every kind in tried.kinds { judge.has_dealt_with(changes, asked, kind) }
+  }
+
+  require every change in changes {
+    any finding in found { finding.changes.has(change) }
+  }
+
+  require is_worst_first(found)
+
+  claim reports_any_loss(found, before, after, judge.planned, name)
+  claim reports_any_bounce(found, before, after, name)
+
+  if mail.loses_mail(before, after, judge.planned, name) {
+    prove every lookup: (Name, Kind) {
+      if judge.survey.blames(lookup, name) and mail.can_show(before, after, name, lookup) {
+        shows_loss(changes, name)
+      }
+    } by {
+      prove tried.names.has(lookup.0) and tried.kinds.has(lookup.1)
+      prove judge.has_dealt_with(changes, lookup.0, lookup.1)
+    }
+
+    grouping_keeps_loss(changes, found, name)
+  }
+}
+
+proof fn grouping_keeps_loss(changes: [Change], found: [Finding], recipient: Name) {
+  require every change in changes {
+    any finding in found { finding.changes.has(change) }
+  }
+
+  require is_worst_first(found)
+  require shows_loss(changes, recipient)
+
+  claim reports_loss(found, recipient)
+}
