@@ -18,6 +18,7 @@ pub data Check {
 }
 
 pub fn run(take before: Zone, take after: Zone, planned: Moves) -> Check {
+  claim terminates
   claim every finding in result.findings {
     every change in finding.changes { findings.is_real(change, old before, old after) }
   }
