@@ -148,7 +148,6 @@ pub fn look_up(zone: Zone, name: Name, kind: Kind) -> Lookup {
     }
 
     invariant reachable.has(current) and every passed in path { reachable.has(passed) }
-    decreases reachable.count(each => not path.has(each))
     invariant every passed in path {
       if zone.speaks_for(passed) {
         is_alias(zone, passed, kind, current)
@@ -156,6 +155,10 @@ pub fn look_up(zone: Zone, name: Name, kind: Kind) -> Lookup {
       }
     }
 
+    decreases reachable.size - path.size
+
+    // No name comes twice, so the path can't outgrow the names that there are.
+    proof pigeonhole(path.keys(), each => each, reachable)
     match take step(zone, current, kind) {
       :follow(target) => current = target
       :stop(answer) => {
@@ -173,7 +176,6 @@ pub fn step(zone: Zone, name: Name, kind: Kind) -> Step {
   claim if not name.is_within(zone.domain) { result is :stop(:outside(_)) }
   claim if result is :stop(answer) { is_from_file(answer, zone, kind) }
   claim if result is :follow(target) { zone.lists(target) or not target.is_within(zone.domain) }
-
   claim if result is :follow(target) { targets(zone).has(target) }
   claim if zone.speaks_for(name) {
     match zone.own_kind(name, kind) {

@@ -41,8 +41,19 @@ pub fn find(zone: Zone, starts: [Name]) -> List<Loop> {
   }
 
   // A lookup of an address follows every alias that another type would, and ALIAS records too.
-  found = Set.of(find_for(zone, starts, :a) + find_for(zone, starts, :aaaa))
-  found.into_list().sorted()
+  merge(find_for(zone, starts, :a), find_for(zone, starts, :aaaa))
+}
+
+fn merge(one: [Loop], other: [Loop]) -> List<Loop> {
+  claim every members: Loop {
+    result.has(members) == (one.has(members) or other.has(members))
+  }
+
+  claim every name: Name {
+    if show(one, name) or show(other, name) { show(result, name) }
+  }
+
+  Set.of(one + other).into_list().sorted()
 }
 
 fn find_for(zone: Zone, starts: [Name], kind: Kind) -> List<Loop> {
