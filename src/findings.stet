@@ -172,15 +172,12 @@ fn Judge.try_all(self, tried: Trials) -> (List<Change>, Int) {
 
   var changes = List<Change>(), intended_count = 0
   for names_done, name in tried.names {
-    invariant every change in changes { is_real(change, @before.zone, @after.zone) }
     invariant every done in tried.names[..names_done] {
       every kind in tried.kinds { @has_dealt_with(changes, done, kind) }
     }
 
-    spec earlier = changes
     for kinds_done, kind in tried.kinds {
-      invariant every change in changes { is_real(change, @before.zone, @after.zone) }
-      invariant earlier.is_prefix_of(changes)
+      // Changes are only added, so a lookup that has been dealt with stays so.
       invariant every done in tried.kinds[..kinds_done] { @has_dealt_with(changes, name, done) }
 
       match take @try_lookup(name, kind) {

@@ -97,7 +97,6 @@ fn loop_in(zone: Zone, lookup: Lookup, kind: Kind) -> Loop {
   members = lookup.path.keys()[entry..]
   first = members.find_min_by(name => name) else panic("a loop has a name")
   proof ends_in_its_loop(zone, kind, lookup.path.keys())
-  prove is_loop(zone, kind, members)
   proof rotation_is_loop(zone, kind, members, first)
   members[first..] + members[..first]
 }

@@ -77,10 +77,10 @@ fn Moves.apply_to_value(self, value: Value) -> List<Value> {
 
   var moved: List<Value> = [Value { fields: [] }]
   for at, field in value.fields {
+    // `moved` has all that the fields so far can turn into.
     invariant every other: Value { moved.has(other) == @turn(value.fields[..at], other.fields) }
 
     choices: List<Field> = if @destinations.get(field) is some(to) { to.keys() } else { [field] }
-    prove every next: Field { choices.has(next) == @allow(field, next) }
     moved = extend_each(moved, choices)
   }
 

@@ -85,7 +85,6 @@ fn add_names_of(zone: Zone, key: RecordKey, edit listed: Set<Name>) {
   add_with_ancestors(key.owner, zone.domain, edit listed)
   hosts = records.hosts(zone.values(key.owner, key.kind))
   for at, host in hosts {
-    invariant every name in old listed { listed.has(name) }
     invariant if key.owner.is_within(zone.domain) { listed.has(key.owner) }
     invariant every done in hosts[..at] {
       if done.is_within(zone.domain) { listed.has(done) }

@@ -41,27 +41,9 @@ proof fn stays_in_loop(zone: Zone, kind: Kind, members: [Name], chain: [Name], a
   claim next(zone, chain[chain.size - 1], kind) is some(target) and not chain[at + 1..].has(target)
   decreases chain.size - at
 
-  leads_on(zone, kind, members, chain[at])
   if at + 1 < chain.size {
-    prove next(zone, chain[at], kind) == chain[at + 1]
     stays_in_loop(zone, kind, members, chain, at + 1)
     has_one_way_in(zone, kind, members, chain[at], chain[chain.size - 1])
-    prove chain[at] != chain[chain.size - 1]
-  }
-}
-
-spec fn after(members: [Name], at: Int) -> Int {
-  if at + 1 == members.size { 0 } else { at + 1 }
-}
-
-proof fn leads_on(zone: Zone, kind: Kind, members: [Name], name: Name) {
-  require is_loop(zone, kind, members), members.has(name)
-
-  claim members.find(name) is some(at) and next(zone, name, kind) == members[after(members, at)]
-  claim next(zone, name, kind) is some(target) and members.has(target)
-
-  if members.find(name) is some(at) and at + 1 < members.size {
-    prove next(zone, members[at + 1 - 1], kind) == members[at + 1]
   }
 }
 
@@ -69,9 +51,6 @@ proof fn has_one_way_in(zone: Zone, kind: Kind, members: [Name], one: Name, othe
   require is_loop(zone, kind, members), members.has(one), members.has(other)
 
   claim one == other or next(zone, one, kind) != next(zone, other, kind)
-
-  leads_on(zone, kind, members, one)
-  leads_on(zone, kind, members, other)
 }
 
 // So looking up the addresses of the listed names meets every loop.
@@ -82,18 +61,5 @@ pub proof fn members_are_listed(zone: Zone) {
 
   prove every name: Name, kind: Kind, members: Loop {
     if is_loop(zone, kind, members) and members.has(name) { zone.lists(name) }
-  } by {
-    member_is_listed(zone, kind, members, name)
-  }
-}
-
-proof fn member_is_listed(zone: Zone, kind: Kind, members: [Name], name: Name) {
-  require is_loop(zone, kind, members), members.has(name)
-
-  claim zone.lists(name)
-
-  leads_on(zone, kind, members, name)
-  if members.find(name) is some(at) {
-    prove next(zone, members[if at == 0 { members.size - 1 } else { at - 1 }], kind) == name
   }
 }

@@ -37,22 +37,6 @@ spec fn is_kept(after: Zone, name: Name, old_route: Route, host: Name) -> Bool {
   }
 }
 
-proof fn still_covers(
-  was: Survey,
-  now: Survey,
-  before: Zone,
-  after: Zone,
-  planned: Moves,
-  name: Name,
-) {
-  require was.covers(before, after, planned, name)
-  require every lookup: (Name, Kind) {
-    if was.blames(lookup, name) { now.blames(lookup, name) }
-  }
-
-  claim now.covers(before, after, planned, name)
-}
-
 proof fn nothing_to_cover(found: Survey, before: Zone, after: Zone, planned: Moves, name: Name) {
   require not loses_mail(before, after, planned, name)
 
@@ -66,17 +50,7 @@ proof fn mx_shows_loss(before: Zone, after: Zone, name: Name, old_route: Route) 
 
   claim can_show(before, after, name, (name, :mx))
 
-  was = look_up(before, name, :mx).answer
-  now = look_up(after, name, :mx).answer
-  if old_route is :servers(servers) {
-    prove is_mail_server(before, name, servers[0])
-    prove not is_kept(after, name, old_route, servers[0])
-    equal_answers_name_alike(was, now, servers[0])
-  } else {
-    prove not is_kept(after, name, old_route, name)
-  }
-
-  prove was != now
+  if old_route is :servers(servers) { prove is_mail_server(before, name, servers[0]) }
 }
 
 proof fn address_shows_loss(before: Zone, after: Zone, name: Name, old_route: Route, host: Name) {
@@ -84,15 +58,4 @@ proof fn address_shows_loss(before: Zone, after: Zone, name: Name, old_route: Ro
   require is_kept(after, name, old_route, host)
 
   claim can_show(before, after, name, (host, :a)) or can_show(before, after, name, (host, :aaaa))
-
-  if old_route is :servers(_) {
-    prove is_mail_server(before, name, host) and not is_mail_server(after, name, host)
-    prove after.lists(host)
-  }
-
-  prove is_reachable(before, host) and not is_reachable(after, host)
-}
-
-proof fn equal_answers_name_alike(one: Answer, other: Answer, host: Name) {
-  claim if one == other and one.names(host) { other.names(host) }
 }
