@@ -8,6 +8,8 @@
   section of its own, and one in the new file makes the exit code 1.
 - **Do the domain's own NS and SOA records count?** Changing them is the move itself, so they aren't
   compared. Nor are the records that sign a zone, or times to live.
+- **Does moving a name server explain its replacement's glue?** Only if that's the old server's address,
+  or one that the table moves it to. Nothing else in the report would show a mistake there.
 
 ## Rules that must always hold
 

@@ -51,17 +51,33 @@ chain's length, so a chain of 2,000, far more than any resolver follows, takes a
 
 ## What's proved, and what's tested
 
-Proved, for any check that finishes:
+The proofs cover the check itself, from the records that were read to the findings and loops. They
+say nothing of a run that panics, and it's only tested that none does.
 
-- Every finding has a lookup, and each of its lookups gets different answers from the two sides.
-- Every trial lookup whose answers differ is in a finding, unless the moves are judged to explain it.
-- Findings are sorted worst first. A changed lookup that was found to lose mail gets the worst rating,
-  whatever the moves say.
-- The records chosen to answer for a listed name are its own or a delegation's, never a wildcard's.
-- A name never holds a capital letter once it has been read.
+- **The check always ends,** whatever loops the files have.
+- **Findings are real.** Each has a lookup, and each of its lookups gets different answers from the two
+  sides.
+- **No changed trial is left out,** unless the table of moves explains it by the rules in NOTES.md,
+  which src/move_rules.stet states apart from the code. The trials include the domain and each name in
+  it that a record belongs to or points at. Each is tried with A, AAAA, MX and every other type in
+  either file, except CNAME, ALIAS and NS. It's only tested that the trials stand for all other names,
+  and that a change which the table explains is in fact left out.
+- **Lost mail comes first.** Findings are sorted worst first. If a tried name loses its mail by the
+  rules in NOTES.md (src/mail_rules.stet), a finding under "Lost mail delivery" names it. Where it had a
+  mail server and its mail now bounces, that holds whatever the table says. It's only tested that no
+  other name is said to lose mail.
+- **A listed name beats a wildcard.** When a lookup reaches a listed name that isn't delegated, directly
+  or through an alias, it gets that name's own records, follows its own alias, or gets no answer if it
+  has neither. Which wildcard or delegation answers for any other name is only tested.
+- **Every alias loop is found.** Each name that an address lookup goes round for ever, in either file,
+  is in a reported loop, and each reported loop is real. That it's listed only once is tested.
+- **Order and case are forgotten as records are stored.** A zone holds just the records that were read,
+  in whatever order they came, apart from the domain's own NS records and those outside it. A name never
+  holds a capital letter. That the report then comes out the same is only tested.
 
-The rest is only tested. On random zones, against a plain name server that shares no code with it:
-that lookups get the right answers, that the trials cover every other name, that lost mail and loops
-are found, that the blamed record differs between the files, and that record order and letter case
-change only the report's line numbers. By examples: reading the files, which record is blamed, which
-changes a move explains, and the report's wording. It hasn't been compared with a real name server.
+The claims on findings, mail and loops take the program's own lookups as given. Those lookups, and all
+that's called tested above, are compared on random zones and random tables of moves with a plain name
+server and a plain reading of the rules, which share no code with the program. The same tests check that
+the blamed record differs between the files, and that the printed report has every change, loss and
+loop. Only examples test reading the files and the table, which record is blamed, the warnings, the
+exit codes and the report's wording. It hasn't been compared with a real name server.
