@@ -78,6 +78,16 @@ test "a planned move doesn't hide lost mail" {
   expect outline(mail_zone, moved + "mx A 192.0.2.26", planned) == ["new_answer by mx A: mx A"]
 }
 
+test "a host's move doesn't excuse the MX and TXT records that an alias drops" {
+  old_file = "shop A 192.0.2.1\nshop MX 10 mx.example.net.\nshop TXT x"
+  expect outline(old_file, "shop CNAME lb.new.net.", "shop.example.com -> lb.new.net")
+    == ["changed_mail by shop CNAME: shop MX, shop TXT"]
+
+  hosts = "a MX 10 mx.example.net.\nb MX 10 other.example.net.\n"
+  expect outline(hosts + "www CNAME a", hosts + "www CNAME b", "a.example.com -> b.example.com")
+    == ["changed_mail by www CNAME: www MX"]
+}
+
 test "mail isn't lost if the name's own address is its mail server's" {
   expect outline("@ MX 10 @\n@ A 192.0.2.1", "@ A 192.0.2.2", "192.0.2.1 -> 192.0.2.2")
     == ["changed_mail by @ MX: @ MX"]
