@@ -1,6 +1,6 @@
 // What one side would answer to a lookup, once its aliases have been followed.
 import ./names { Name }
-import ./records { Kind, Value, address_kinds }
+import ./records { Field, Kind, Value, address_kinds }
 import ./zones { Zone }
 
 // What the person who asked ends up with. How it was reached isn't part of it, and nor is whether
@@ -14,9 +14,11 @@ pub type Answer =
 
 pub fn Answer.is_failure(self) -> Bool { self is :nothing | :alias_loop }
 
-pub spec fn Answer.names(self, host: Name) -> Bool {
-  self is :records(values) and any value in values { value.fields.has(:host(host)) }
+pub spec fn Answer.has(self, field: Field) -> Bool {
+  self is :records(values) and any value in values { value.fields.has(field) }
 }
+
+pub spec fn Answer.names(self, host: Name) -> Bool { @has(:host(host)) }
 
 // The lookup is sent on to a delegated subdomain's servers, which will be asked about `name`.
 pub data Referral { name: Name, servers: Set<Value>, glue: Set<Glue> }

@@ -9,6 +9,7 @@ import ./syntax { Invalid, quote }
 
 // For each address or host name that moves, the ones that take its place.
 pub type Moves { pub readonly destinations: Map<Field, Set<Field>> }
+  claim every _, servers in @destinations { servers.size > 0 }
 
 pub fn Moves.new() -> Moves { Moves { destinations: Map() } }
 
@@ -102,6 +103,14 @@ fn extend_each(starts: [Value], choices: [Field]) -> List<Value> {
 // Whether the table accounts for the whole of a change.
 pub fn Moves.explain(self, before: Lookup, after: Lookup) -> Bool {
   claim if result { @account_for(before, after) }
+
+  // A host may take new addresses as it moves. Anything else that an answer had, such as a mail
+  // server or a text, is still there unless the table moves that very thing.
+  claim every field: Field {
+    if result and before.answer.has(field) and field is not :address(_) {
+      after.answer.has(field) or @destinations.has(field)
+    }
+  }
 
   if after.answer.is_failure() { return false }
   if @explain_alias(before, after) { return true }
