@@ -45,7 +45,8 @@ Mail:
 Moves:
 - Each move is made once, so servers can swap. Lines with the same left side add up.
 - An answer that's only partly moved is a finding.
-- An alias that now leads to a moved host's replacement is intended, if it still gets an answer.
+- An alias that now leads to a moved host's replacement is intended, if it still gets an answer. That
+  excuses new addresses, but no change to other records that the old file gave, such as MX or TXT.
 - A name server's replacements inside the subdomain that they serve each need glue, and between them
   just the old server's addresses, after the moves. So glue for a server that had none is a finding.
 - Moves aren't applied inside texts, so an updated SPF policy is a finding.

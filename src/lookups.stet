@@ -14,6 +14,13 @@ pub type Answer =
 
 pub fn Answer.is_failure(self) -> Bool { self is :nothing | :alias_loop }
 
+pub fn Answer.has_more_than_addresses(self) -> Bool {
+  claim result == any field: Field { @has(field) and field is not :address(_) }
+
+  self is :records(values)
+    and values.any(value => value.fields.any(field => field is not :address(_)))
+}
+
 pub spec fn Answer.has(self, field: Field) -> Bool {
   self is :records(values) and any value in values { value.fields.has(field) }
 }

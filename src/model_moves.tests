@@ -46,8 +46,13 @@ fn explains_delegation(plan: [Move], was: Delegation, now: Delegation) -> Bool {
 pub fn explains(plan: [Move], was: Reply, now: Reply) -> Bool {
   if now.is_failure() { return false }
 
+  // In these zones, only an address is a single word.
+  had_other_records = was.end is :found(values) and values.any(value => value.has(' '))
   for move in plan {
-    if was.path.has(move.from) and now.path.has(move.to) and not was.path.has(move.to) {
+    if not had_other_records
+        and was.path.has(move.from)
+        and now.path.has(move.to)
+        and not was.path.has(move.to) {
       return true
     }
   }

@@ -27,7 +27,11 @@ pub spec fn Moves.account_for(self, before: Lookup, after: Lookup) -> Bool {
     any to in after.path { @replace_host(from, to) and not before.path.has(to) }
   }
 
-  is_redirected or match (before.answer, after.answer) {
+  had_only_addresses = every field: Field {
+    if before.answer.has(field) { field is :address(_) }
+  }
+
+  (is_redirected and had_only_addresses) or match (before.answer, after.answer) {
     (:records(was), :records(now)) => @carry(was, now)
     (:referral(was), :referral(now)) => was.name == now.name
       and @carry(was.servers, now.servers)

@@ -69,17 +69,25 @@ table family(server: Field) -> Str {
 // Returns what these values would be after the moves. Each is made once, so two servers can swap.
 pub fn Moves.apply(self, values: Set<Value>) -> Set<Value> {
   claim @carry(values, result)
+  claim every value in values {
+    every field in value.fields {
+      @destinations.has(field) or any moved in result { moved.fields.has(field) }
+    }
+  }
 
   Set.of(values.keys().flat_map(value => @apply_to_value(value)))
 }
 
 fn Moves.apply_to_value(self, value: Value) -> List<Value> {
   claim every other: Value { result.has(other) == @turn(value.fields, other.fields) }
+  claim result.size > 0
+    and every field in value.fields { @destinations.has(field) or result[0].fields.has(field) }
 
   var moved: List<Value> = [Value { fields: [] }]
   for at, field in value.fields {
     // `moved` has all that the fields so far can turn into.
     invariant every other: Value { moved.has(other) == @turn(value.fields[..at], other.fields) }
+    invariant moved.size > 0
 
     choices: List<Field> = if @destinations.get(field) is some(to) { to.keys() } else { [field] }
     moved = extend_each(moved, choices)
@@ -90,6 +98,7 @@ fn Moves.apply_to_value(self, value: Value) -> List<Value> {
 
 // Returns each of the values with each of the choices as one more field.
 fn extend_each(starts: [Value], choices: [Field]) -> List<Value> {
+  claim if starts.size > 0 and choices.size > 0 { result.size > 0 }
   claim every value: Value {
     result.has(value)
       == (value.fields.last() is some(last)
@@ -113,7 +122,7 @@ pub fn Moves.explain(self, before: Lookup, after: Lookup) -> Bool {
   }
 
   if after.answer.is_failure() { return false }
-  if @explain_alias(before, after) { return true }
+  if not before.answer.has_more_than_addresses() and @explain_alias(before, after) { return true }
 
   match (before.answer, after.answer) {
     (:records(was), :records(now)) => @apply(was) == now
