@@ -136,6 +136,35 @@ test "files for two different domains are refused" with scenarios {
   })
 }
 
+test "an SOA record in either file outranks an opening $ORIGIN" with scenarios {
+  lab_first = "$ORIGIN lab.example.com.\na A 192.0.2.1\n$ORIGIN example.com.\n"
+  soa = each("@ SOA x", "@ NS ns.example.net.\n SOA x", "$ORIGIN lab\n$ORIGIN example.com\n@ SOA x")
+  with_files(lab_first + "@ MX 10 x.net.", lab_first + soa, () => {
+    expect run_command("old new").stdout.contains("mail is lost for example.com\n")
+  })
+}
+
+test "an opening $ORIGIN isn't taken for the domain if it leaves records out" with scenarios {
+  lab = "$ORIGIN lab.example.com.\na A 192.0.2.1\n"
+  with_files(lab + "example.com. MX 10 x.net.", lab, () => {
+    expect run_command(each("old new", "new old")) == refusal(
+      "old:3: example.com is outside the $ORIGIN lab.example.com, so give the domain with --domain"
+    )
+  })
+}
+
+test "files that open with different origins need --domain" with scenarios {
+  with_files(
+    "$ORIGIN com.\nexample NS x.net.\n MX 10 x.net.",
+    "$ORIGIN example.com.\n@ NS x.net.",
+    () => {
+      expect run_command("old new") == refusal(
+        "the domain could be com or example.com, so give it with --domain"
+      )
+    },
+  )
+}
+
 test "a reader that goes away ends the tool with 141" with scenarios {
   with_files("", "", () => {
     process = start_command("old new -d example.com")

@@ -35,6 +35,8 @@ test "owners and targets are expanded by the origin that's in force" {
 test "the domain may lack its final dot in $ORIGIN and SOA, but nowhere else" {
   expect listing("$ORIGIN example.com\nexample.com SOA x\nexample.com A 192.0.2.1")
     == ["3 example.com.example.com A 192.0.2.1"]
+  expect listing("$ORIGIN com\na TXT x\n$ORIGIN example.com\nb TXT x")
+    == [`2 a.com.example.com TXT "x"`, `4 b.example.com TXT "x"`]
 }
 
 test "the records that sign a zone are left out" {
