@@ -1,4 +1,5 @@
 // These tests run the real main on a simulated machine.
+import random { Rng }
 import server/scenarios { CommandResult, run_command, start_command, write_file }
 
 fn with_files(old_file: Str, new_file: Str, scene: fn()) {
@@ -163,6 +164,41 @@ test "files that open with different origins need --domain" with scenarios {
       )
     },
   )
+}
+
+// Writes records in any order, each under an origin that's at or above its owner.
+fn scatter(records: [(Str, Str)], edit rng: Rng) -> Text {
+  var blocks = records.map(((owner, rest)) => {
+    match rng.below(3) {
+      0 => "$ORIGIN {owner}.\n@ {rest}\n"
+      1 => "$ORIGIN example.com\n{owner.trim_suffix(".example.com").replace("example.com", "@")} {rest}\n"
+      else => "{owner}. {rest}\n"
+    }
+  })
+
+  rng.shuffle(edit blocks)
+  blocks.join("")
+}
+
+test "in any layout, the whole domain is compared or --domain is asked for" (
+  seed: u64,
+  has_soa: (Bool, Bool),
+) with scenarios {
+  var rng = random.new(seed)
+  var kept: List<(Str, Str)> = [("a.lab.example.com", "TXT x"), ("lab.example.com", "TXT y")]
+  var with_mail = kept + [("example.com", "MX 10 x.net.")]
+  if has_soa.0 { with_mail.push(("example.com", "SOA x")) }
+  if has_soa.1 { kept.push(("example.com", "SOA x")) }
+
+  with_files(scatter(with_mail, edit rng), scatter(kept, edit rng), () => {
+    ran = run_command("old new")
+    if ran.exit_code == 2 {
+      expect has_soa == (false, false) and ran.stderr.ends_with("with --domain\n")
+    } else {
+      expect ran.exit_code == 1 and ran.stdout.starts_with("example.com: 1 finding ")
+      expect ran.stdout.contains("mail is lost for example.com\n")
+    }
+  })
 }
 
 test "a reader that goes away ends the tool with 141" with scenarios {
