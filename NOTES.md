@@ -52,7 +52,10 @@ Moves:
 - Moves aren't applied inside texts, so an updated SPF policy is a finding.
 
 Files:
+- `--domain` names the domain, or else an SOA record in either file. An opening `$ORIGIN` does only if
+  the files don't open with different ones, and neither has a record outside it, or only delegated ones.
 - A record outside the domain is ignored with a warning, and a file with only those is refused.
 - A CNAME beside other records, an alias with two targets, a delegated wildcard and a name that isn't
   ASCII are refused.
-- The domain's name may lack its final dot in `$ORIGIN` and as the SOA record's owner.
+- The domain's name may lack its final dot in `$ORIGIN` and as the SOA record's owner. So may a name
+  above the domain, unless it's a single label.

@@ -8,9 +8,10 @@ import ./checks { Check }
 import ./entries { Entry }
 import ./moves { Moves }
 import ./names { Name }
+import ./records { Record }
 import ./report
 import ./syntax { InvalidLine }
-import ./zone_file
+import ./zone_file { Domain }
 import ./zones { Zone }
 
 // Compares a domain's old and new zone files by the answers that they would give.
@@ -52,18 +53,51 @@ fn read_entries(file: cli.File) -> List<Entry> {
   in_file(file, () => entries.split(bytes))
 }
 
-fn choose_domain(options: Options, old_entries: [Entry], new_entries: [Entry]) -> Name {
+fn choose_domain(options: Options, old_entries: [Entry], new_entries: [Entry]) -> Domain {
   if options.domain is some(given) {
-    return names.parse_full(given) catch e { fail BadInput { message: "--domain: {e.message}" } }
+    name = names.parse_full(given) catch e { fail BadInput { message: "--domain: {e.message}" } }
+    return Domain { name }
   }
 
-  in_file(options.old_file, () => zone_file.find_domain(old_entries))
-    else in_file(options.new_file, () => zone_file.find_domain(new_entries))
-    else fail BadInput { message: "neither file names its domain, so give it with --domain" }
+  var guesses = Set<Name>()
+  for (file, listed) in [(options.old_file, old_entries), (options.new_file, new_entries)] {
+    domain = in_file(file, () => zone_file.find_domain(listed)) else continue
+    if not domain.is_guess { return domain }
+    guesses.add(domain.name)
+  }
+
+  if guesses.size == 1 { return Domain { name: guesses.key_at(0), is_guess: true } }
+
+  problem: Text = if guesses.is_empty() {
+    "neither file names its domain"
+  } else {
+    "the domain could be {guesses.map(name => name.text()).join(" or ")}"
+  }
+
+  fail BadInput { message: "{problem}, so give it with --domain" }
 }
 
-fn read_zone(file: cli.File, listed: [Entry], domain: Name) -> Zone {
-  in_file(file, () => zones.build(domain, zone_file.read(listed, domain)))
+fn read_zone(file: cli.File, listed: [Entry], domain: Domain) -> Zone {
+  in_file(file, () => {
+    written = zone_file.read(listed, domain.name)
+    zone = zones.build(domain.name, written)
+    if domain.is_guess { check_guess(zone, written) }
+    zone
+  })
+}
+
+// A guess below the real domain leaves records outside it, and one above makes them all seem
+// delegated. Either way they would go unchecked.
+fn check_guess(zone: Zone, written: [Record]) {
+  advice = "the $ORIGIN {zone.domain.text()}, so give the domain with --domain"
+  if zone.strays.first() is some(stray) {
+    fail InvalidLine { line: stray.line, message: "{stray.owner.text()} is outside {advice}" }
+  }
+
+  if written.first() is some(first)
+      and written.all(record => zone.locate(record.owner) is :delegated(_)) {
+    fail InvalidLine { line: first.line, message: "every record is delegated from {advice}" }
+  }
 }
 
 fn check_files(options: Options) -> Check {

@@ -154,13 +154,15 @@ test "an opening $ORIGIN isn't taken for the domain if it leaves records out" wi
   })
 }
 
-test "files that open with different origins need --domain" with scenarios {
+test "an opening $ORIGIN above the domain isn't taken for it" with scenarios {
   with_files(
     "$ORIGIN com.\nexample NS x.net.\n MX 10 x.net.",
     "$ORIGIN example.com.\n@ NS x.net.",
     () => {
-      expect run_command("old new") == refusal(
-        "the domain could be com or example.com, so give it with --domain"
+      expect run_command("old new")
+        == refusal("the domain could be com or example.com, so give it with --domain")
+      expect run_command("old old") == refusal(
+        "old:2: every record is delegated from the $ORIGIN com, so give the domain with --domain"
       )
     },
   )

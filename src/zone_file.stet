@@ -17,20 +17,22 @@ type Statement =
   | default_time_to_live
   | record(owner: List<u8>?, type_name: Text, value: List<List<u8>>)
 
+// A domain is a guess if only an $ORIGIN names it, since that may be above or below the real one.
+pub data Domain { name: Name, is_guess: Bool = false }
+
 // Returns the domain that a file says it's for: the owner of its SOA record, or else an $ORIGIN
 // that comes before all of its records.
-pub fn find_domain(file: [Entry]) -> Name? {
-  var origin = names.root(), opening_origin: Name? = none
+pub fn find_domain(file: [Entry]) -> Domain? {
+  var origin = names.root(), owner = names.root(), opening_origin: Name? = none
   for entry in file {
     {
       match parse_statement(entry) {
-        :origin(word) => origin = parse_top_name(word, origin)
+        :origin(word) => origin = parse_top_name(word, origin, origin)
         :default_time_to_live => {}
-        :record(owner, type_name, _) => {
+        :record(written_owner, type_name, _) => {
           if opening_origin is none { opening_origin = origin }
-          if type_name == "SOA" and owner is some(word) {
-            return unless_root(parse_top_name(word, origin))
-          }
+          if written_owner is some(word) { owner = parse_top_name(word, origin, origin) }
+          if type_name == "SOA" and owner.depth() > 0 { return Domain { name: owner } }
         }
       }
     } catch e {
@@ -38,11 +40,8 @@ pub fn find_domain(file: [Entry]) -> Name? {
     }
   }
 
-  unless_root(opening_origin else origin)
-}
-
-fn unless_root(name: Name) -> Name? {
-  if name.depth() > 0 { name } else { none }
+  name = opening_origin else origin
+  if name.depth() > 0 { Domain { name, is_guess: true } } else { none }
 }
 
 pub fn read(file: [Entry], domain: Name) -> List<Record> {
@@ -58,12 +57,16 @@ type Reader { domain: Name, origin: Name, owner: Name, records: List<Record> = [
 
 fn Reader.read(edit self, entry: Entry) {
   match parse_statement(entry) {
-    :origin(word) => @origin = parse_top_name(word, @origin)
+    :origin(word) => @origin = parse_top_name(word, @origin, @domain)
     :default_time_to_live => {}
     :record(owner, type_name, words) => {
       is_soa = type_name == "SOA"
       if owner is some(word) {
-        @owner = if is_soa { parse_top_name(word, @origin) } else { names.parse(word, @origin) }
+        @owner = if is_soa {
+          parse_top_name(word, @origin, @domain)
+        } else {
+          names.parse(word, @origin)
+        }
       }
 
       if is_soa and @owner != @domain {
@@ -82,9 +85,11 @@ fn Reader.read(edit self, entry: Entry) {
 }
 
 // Some providers leave the final dot off the domain's name in $ORIGIN and in the SOA record, where
-// it can't have been meant as a relative name.
-fn parse_top_name(word: [u8], origin: Name) -> Name {
-  if names.parse_full(word) == origin { origin } else { names.parse(word, origin) }
+// it can't have been meant as a relative name. `known` is the domain, or may be a name below it.
+fn parse_top_name(word: [u8], origin: Name, known: Name) -> Name {
+  full = names.parse_full(word)
+  is_full = full == origin or (full.depth() >= 2 and known.is_within(full))
+  if is_full { full } else { names.parse(word, origin) }
 }
 
 fn parse_statement(entry: Entry) -> Statement {

@@ -6,7 +6,9 @@ fn listing(file: Str) -> List<Text> {
   })
 }
 
-fn domain_of(file: Str) -> Text? { find_domain(entries.split(file)).map(name => name.text()) }
+fn domain_of(file: Str) -> Text? {
+  find_domain(entries.split(file)).map(domain => domain.name.text())
+}
 
 test "owners and targets are expanded by the origin that's in force" {
   file = """
@@ -64,5 +66,6 @@ test "a file names its domain by its SOA record, or by an opening $ORIGIN" {
   expect domain_of("$ORIGIN com.\nexample SOA x") == "example.com"
   expect domain_of("$ORIGIN example.com.\nwww A 192.0.2.1\n$ORIGIN lab") == "example.com"
   expect domain_of("@ SOA x") is none
+  expect domain_of("$ORIGIN example.com.\n@ NS x\n SOA x") == "example.com"
   expect domain_of("www A 192.0.2.1\n$ORIGIN lab.example.com.") is none
 }
