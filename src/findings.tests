@@ -42,6 +42,12 @@ test "aliases to different names in one delegated subdomain differ" {
     == ["changed_answer by www CNAME: www A, www AAAA, www MX"]
 }
 
+test "glue counts for a server in another delegated subdomain" {
+  servers = "lab NS ns.dev\ndev NS ns.lab\n"
+  found = outline(servers + "ns.dev A 192.0.2.1", servers + each("", "ns.dev A 192.0.2.2"))
+  expect found.size == 1 and found[0].starts_with("changed_answer by ns.dev A: lab A,")
+}
+
 test "a planned move is no finding, and nor is one that wasn't made" {
   planned = "192.0.2.1 -> 192.0.2.2"
   old_file = "a A 192.0.2.1\nb A 192.0.2.1\nc A 192.0.2.1"
