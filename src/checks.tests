@@ -161,6 +161,18 @@ test "with any table of moves, just the changes that it explains are left out" (
   })
 }
 
+test "a name server's address can't change unnoticed, wherever it's written" (seed: u64) {
+  for_random_pairs(seed, (lines, _, rng) => {
+    server = "ns.{model.random_name(edit rng)}"
+    served = lines + [Line { owner: "lab.example.com", kind: "NS", value: server }]
+    check = compare(
+      served + [Line { owner: server, kind: "A", value: "192.0.2.1" }],
+      served + [Line { owner: server, kind: "A", value: "192.0.2.2" }],
+    )
+    expect check.findings.map(finding => finding.cause().owner.text()) == [server]
+  })
+}
+
 fn has_address(lines: [Line], host: Str) -> Bool {
   ["A", "AAAA"].any(kind => not ["no answer", "an alias loop"].has(answer(lines, host, kind)))
 }
