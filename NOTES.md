@@ -27,7 +27,7 @@ Answers:
 - Only where a lookup ends counts. An alias and a record that give the same address don't differ.
 - "No such name" and "no records of that type" are both "no answer".
 - A lookup stops where it leaves the file. Aliases to two different outside names differ, and so do
-  referrals with different servers, or different addresses for servers inside the subdomain.
+  referrals with different servers, or different addresses for servers in any delegated subdomain.
 - An ALIAS answers A and AAAA lookups that its name has no records for. A CNAME at the domain itself
   is read as an ALIAS.
 - A text's strings are joined. Its case counts, except in an SPF policy that has no macros.
@@ -47,8 +47,9 @@ Moves:
 - An answer that's only partly moved is a finding.
 - An alias that now leads to a moved host's replacement is intended, if it still gets an answer. That
   excuses new addresses, but no change to other records that the old file gave, such as MX or TXT.
-- A name server's replacements inside the subdomain that they serve each need glue, and between them
-  just the old server's addresses, after the moves. So glue for a server that had none is a finding.
+- A name server's replacements in delegated subdomains need, between them, just the old server's glue,
+  after the moves. Each one inside the subdomain that it serves needs some. So glue for a server that
+  had none is a finding.
 - Moves aren't applied inside texts, so an updated SPF policy is a finding.
 
 Files:

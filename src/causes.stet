@@ -46,13 +46,23 @@ fn differs(before: Zone, after: Zone, key: RecordKey) -> Bool {
 fn blame_delegation(before: Zone, after: Zone, delegation: RecordKey) -> RecordKey {
   if differs(before, after, delegation) { return delegation }
 
-  servers = records.hosts(before.values(delegation.owner, :ns))
-  glue = servers
-    .filter(server => server.is_within(delegation.owner))
-    .sorted()
-    .flat_map(server => { address_kinds.map(kind => RecordKey { owner: server, kind }) })
-  glue.first_where(key => differs(before, after, key))
+  was = lookups.find_glue(before, delegation.owner)
+  now = lookups.find_glue(after, delegation.owner)
+  server = was.difference(now)
+      .union(now.difference(was))
+      .map(glue => glue.server)
+      .min_by(name => name)
     else panic("referrals to the same servers differ only in their glue")
+
+  // Either its address changed, or only one side delegates the subdomain that it's in.
+  addresses = address_kinds.map(kind => RecordKey { owner: server, kind })
+  cuts = [before.find_cut(server), after.find_cut(server)].filter_map(cut => RecordKey {
+    owner: try cut,
+    kind: :ns,
+  })
+
+  (addresses + cuts).first_where(key => differs(before, after, key))
+    else panic("glue comes from an address and a delegation")
 }
 
 // On the `nearer` side, the name or one above it exists, and on the other it doesn't.

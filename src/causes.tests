@@ -46,3 +46,8 @@ test "the highest delegation is blamed, or else its glue" {
   expect_cause("a.lab NS x.net.", "lab NS y.net.", "a.lab", "lab NS")
   expect_cause("lab NS n.lab\nn.lab AAAA ::1", "lab NS n.lab\nn.lab AAAA ::2", "lab", "n.lab AAAA")
 }
+
+test "the delegation that turns a server's address into glue is blamed" {
+  served = "lab NS n.dev\nn.dev A 192.0.2.1\n"
+  expect_cause(served, served + "dev NS x.net.", "lab", "dev NS")
+}

@@ -30,7 +30,7 @@ pub spec fn Answer.names(self, host: Name) -> Bool { @has(:host(host)) }
 // The lookup is sent on to a delegated subdomain's servers, which will be asked about `name`.
 pub data Referral { name: Name, servers: Set<Value>, glue: Set<Glue> }
 
-// The address of a name server that's in the subdomain it serves, and so can't be looked up.
+// The address of a name server that's in a delegated subdomain, and so can't be looked up.
 pub data Glue { server: Name, value: Value }
 
 pub spec fn Referral.names(self, server: Name) -> Bool {
@@ -52,9 +52,13 @@ pub fn Referral.addresses_of(self, servers: [Name]) -> Set<Value> {
   Set.of(@glue.filter_map(each => if servers.has(each.server) { each.value } else { none }))
 }
 
-// `path` has the name that was asked for, and then each alias's target, in order. If the answer is
-// a referral, `cut` is the subdomain that's delegated.
-pub data Lookup { path: Set<Name>, answer: Answer, cut: Name? = none }
+// `cut` is the subdomain that's delegated. `hidden` has those of its servers that are in it, or in
+// another delegated subdomain.
+pub data Delegation { cut: Name, hidden: List<Name> }
+
+// `path` has the name that was asked for, and then each alias's target, in order. There's a
+// `delegation` if the answer is a referral.
+pub data Lookup { path: Set<Name>, answer: Answer, delegation: Delegation? = none }
 
 pub fn Lookup.last_name(self) -> read Name { @path.key_at(@path.size - 1) }
 
@@ -171,8 +175,8 @@ pub fn look_up(zone: Zone, name: Name, kind: Kind) -> Lookup {
     match take step(zone, current, kind) {
       :follow(target) => current = target
       :stop(answer) => {
-        cut: Name? = if answer is :referral(_) { zone.find_cut(current) } else { none }
-        return Lookup { path, answer, cut }
+        delegation = if answer is :referral(_) { find_delegation(zone, current) } else { none }
+        return Lookup { path, answer, delegation }
       }
     }
   }
@@ -213,10 +217,18 @@ pub fn step(zone: Zone, name: Name, kind: Kind) -> Step {
   }
 }
 
-fn find_glue(zone: Zone, cut: Name) -> Set<Glue> {
+fn find_delegation(zone: Zone, name: Name) -> Delegation? {
+  cut = try zone.find_cut(name)
+  Delegation { cut, hidden: hidden_servers(zone, cut) }
+}
+
+fn hidden_servers(zone: Zone, cut: Name) -> List<Name> {
+  records.hosts(zone.values(cut, :ns)).filter(server => zone.locate(server) is :delegated(_))
+}
+
+pub fn find_glue(zone: Zone, cut: Name) -> Set<Glue> {
   var glue = Set<Glue>()
-  for server in records.hosts(zone.values(cut, :ns)) {
-    if not server.is_within(cut) { continue }
+  for server in hidden_servers(zone, cut) {
     for kind in address_kinds {
       for value in zone.values(server, kind) { glue.add(Glue { server, value }) }
     }

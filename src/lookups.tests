@@ -48,7 +48,7 @@ test "a loop ends the lookup" {
   expect answer(file, "a", :a) == "an alias loop"
 }
 
-test "a server in another delegated subdomain needs no glue" {
+test "a server in another delegated subdomain comes with its glue" {
   expect answer("lab NS ns.dev\ndev NS x.net.\nns.dev A 192.0.2.1", "lab", :a)
-    == "lab.example.com is delegated to ns.dev.example.com"
+    == "lab.example.com is delegated to ns.dev.example.com, with ns.dev.example.com at 192.0.2.1"
 }

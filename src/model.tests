@@ -28,8 +28,15 @@ fn exists(lines: [Line], name: Str) -> Bool {
   name == apex or lines.any(line => is_under(line.owner, name))
 }
 
-// `glue` has an address for each server that's inside the subdomain `cut`.
-pub data Delegation { name: Text, cut: Text, servers: List<Text>, glue: List<Line> }
+// `hidden` has the servers that are in `cut` or another delegated subdomain, and `glue` has their
+// addresses.
+pub data Delegation {
+  name: Text,
+  cut: Text,
+  servers: List<Text>,
+  hidden: List<Text>,
+  glue: List<Line>,
+}
 
 pub type End = found(List<Text>) | nothing | outside(Text) | referred(Delegation) | goes_round
 
@@ -73,11 +80,10 @@ pub fn Line.is_address(self) -> Bool { @kind == "A" or @kind == "AAAA" }
 
 fn delegation(lines: [Line], name: Str, cut: Str) -> Delegation {
   servers = values(lines, cut, "NS")
-  glue = lines.filter(line => {
-    line.is_address() and servers.has(line.owner) and is_under(line.owner, cut)
-  })
-
-  Delegation { name, cut, servers, glue }
+  hidden =
+    servers.filter(server => lines.any(line => line.kind == "NS" and is_under(server, line.owner)))
+  glue = lines.filter(line => line.is_address() and hidden.has(line.owner))
+  Delegation { name, cut, servers, hidden, glue }
 }
 
 pub fn Reply.text(self) -> Text {

@@ -34,9 +34,11 @@ fn explains_delegation(plan: [Move], was: Delegation, now: Delegation) -> Bool {
       return false
     }
 
-    heirs =
-      destinations(plan, server).filter(to => is_under(to, now.cut) and not was.servers.has(to))
-    if heirs.any(heir => glue_of(now, [heir]).is_empty()) { return false }
+    heirs = destinations(plan, server).filter(to => now.hidden.has(to) and not was.servers.has(to))
+    if heirs.any(heir => is_under(heir, now.cut) and glue_of(now, [heir]).is_empty()) {
+      return false
+    }
+
     if not heirs.is_empty() and not becomes(plan, old_glue, glue_of(now, heirs)) { return false }
   }
 

@@ -35,9 +35,9 @@ pub spec fn Moves.account_for(self, before: Lookup, after: Lookup) -> Bool {
     (:records(was), :records(now)) => @carry(was, now)
     (:referral(was), :referral(now)) => was.name == now.name
       and @carry(was.servers, now.servers)
-      and after.cut is some(cut)
+      and after.delegation is some(to)
       and every server: Name {
-        if was.names(server) { @carry_glue(was, now, cut, server) }
+        if was.names(server) { @carry_glue(was, now, to, server) }
       }
     else => false
   }
@@ -51,11 +51,11 @@ spec fn Moves.is_heir(
   self,
   was: Referral,
   now: Referral,
-  cut: Name,
+  to: Delegation,
   server: Name,
   heir: Name,
 ) -> Bool {
-  @replace_host(server, heir) and heir.is_within(cut) and now.names(heir) and not was.names(heir)
+  @replace_host(server, heir) and to.hidden.has(heir) and now.names(heir) and not was.names(heir)
 }
 
 spec fn Moves.moves_glue_to(self, was: Referral, server: Name, value: Value) -> Bool {
@@ -65,20 +65,20 @@ spec fn Moves.moves_glue_to(self, was: Referral, server: Name, value: Value) -> 
 }
 
 // An old server's addresses are still its own if it stays, and are shared among any heirs.
-spec fn Moves.carry_glue(self, was: Referral, now: Referral, cut: Name, server: Name) -> Bool {
+spec fn Moves.carry_glue(self, was: Referral, now: Referral, to: Delegation, server: Name) -> Bool {
   is_kept = every value: Value {
     now.has_glue(server, value) == @moves_glue_to(was, server, value)
   }
 
   is_shared = every value: Value {
     @moves_glue_to(was, server, value) == any heir: Name {
-      @is_heir(was, now, cut, server, heir) and now.has_glue(heir, value)
+      @is_heir(was, now, to, server, heir) and now.has_glue(heir, value)
     }
   }
 
   (is_kept or not now.names(server)) and every heir: Name {
-    if @is_heir(was, now, cut, server, heir) {
-      is_shared and any glue in now.glue { glue.server == heir }
+    if @is_heir(was, now, to, server, heir) {
+      is_shared and (not heir.is_within(to.cut) or any glue in now.glue { glue.server == heir })
     }
   }
 }

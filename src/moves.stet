@@ -2,7 +2,7 @@
 part move_rules
 
 import addr
-import ./lookups { Lookup, Referral }
+import ./lookups { Delegation, Lookup, Referral }
 import ./names { Name }
 import ./records { Field, Value }
 import ./syntax { Invalid, quote }
@@ -126,7 +126,8 @@ pub fn Moves.explain(self, before: Lookup, after: Lookup) -> Bool {
 
   match (before.answer, after.answer) {
     (:records(was), :records(now)) => @apply(was) == now
-    (:referral(was), :referral(now)) => after.cut is some(cut) and @explain_referral(was, now, cut)
+    (:referral(was), :referral(now)) =>
+      after.delegation is some(to) and @explain_referral(was, now, to)
     else => false
   }
 }
@@ -139,21 +140,27 @@ fn Moves.explain_alias(self, before: Lookup, after: Lookup) -> Bool {
   })
 }
 
-// `cut` is the subdomain that the new file delegates.
-fn Moves.explain_referral(self, before: Referral, after: Referral, cut: Name) -> Bool {
+// `to` is the new file's delegation.
+fn Moves.explain_referral(self, before: Referral, after: Referral, to: Delegation) -> Bool {
   claim if result {
     before.name == after.name and @carry(before.servers, after.servers) and every server: Name {
-      if before.names(server) { @carry_glue(before, after, cut, server) }
+      if before.names(server) { @carry_glue(before, after, to, server) }
     }
   }
 
   before.name == after.name
     and @apply(before.servers) == after.servers
-    and before.hosts().all(server => @explain_glue(before, after, cut, server))
+    and before.hosts().all(server => @explain_glue(before, after, to, server))
 }
 
-fn Moves.explain_glue(self, before: Referral, after: Referral, cut: Name, server: Name) -> Bool {
-  claim if result { @carry_glue(before, after, cut, server) }
+fn Moves.explain_glue(
+  self,
+  before: Referral,
+  after: Referral,
+  to: Delegation,
+  server: Name,
+) -> Bool {
+  claim if result { @carry_glue(before, after, to, server) }
 
   old_servers = before.hosts()
   new_servers = after.hosts()
@@ -161,19 +168,17 @@ fn Moves.explain_glue(self, before: Referral, after: Referral, cut: Name, server
   prove every value: Value { expected.has(value) == @moves_glue_to(before, server, value) }
   if new_servers.has(server) and after.addresses_of([server]) != expected { return false }
 
-  // No lookup reaches a server inside the subdomain, so only here can its glue be checked.
+  // No lookup reaches a server in a delegated subdomain, so only here can its glue be checked.
   heirs = new_servers.filter(heir => {
-    @sends(server, heir) and heir.is_within(cut) and not old_servers.has(heir)
+    @sends(server, heir) and to.hidden.has(heir) and not old_servers.has(heir)
   })
 
-  prove every heir: Name {
-    heirs.has(heir) == @is_heir(before, after, cut, server, heir)
-  }
+  prove every heir: Name { heirs.has(heir) == @is_heir(before, after, to, server, heir) }
 
   if heirs.is_empty() { return true }
 
   after.addresses_of(heirs) == expected
-    and heirs.all(heir => after.glue.any(glue => glue.server == heir))
+    and heirs.all(heir => not heir.is_within(to.cut) or after.glue.any(glue => glue.server == heir))
 }
 
 fn Moves.sends(self, from: Name, to: Name) -> Bool {

@@ -15,6 +15,8 @@ const planned = """
   ns.lab.example.com -> ns.new.net
   dns.lab.example.com -> c.lab.example.com d.lab.example.com
   dns.old.net -> c.lab.example.com
+  ns.old.net -> ns.dev.example.com
+  e.lab.example.com -> ns.dev.example.com
   """
 
 fn is_explained(old_file: Str, new_file: Str, kind: records.Kind) -> Bool {
@@ -81,6 +83,15 @@ test "glue for a server that had none is never explained" {
     "lab NS c.lab\n" + each("", "c.lab A 192.0.2.9"),
     :a,
   )
+}
+
+test "a replacement in another delegated subdomain has just the old server's glue, if any" {
+  now = "lab NS ns.dev\ndev NS x.net.\n"
+  expect is_explained("lab NS ns.old.net.", now, :a)
+
+  was = "lab NS e.lab\ne.lab A 192.0.2.9"
+  expect is_explained(was, now + "ns.dev A 192.0.2.9", :a)
+  expect not is_explained(was, now + each("", "ns.dev A 192.0.2.8"), :a)
 }
 
 // This tries only the names that have records, so it gets through many more zones than the tests of
