@@ -104,6 +104,17 @@ test "a move of the web server doesn't excuse mail that falls back to it" {
     == ["lost_mail by @ MX: @ MX"]
 }
 
+test "mail is lost if it falls back to where its server has moved from" {
+  swap = "192.0.2.25 -> 192.0.2.80\n192.0.2.80 -> 192.0.2.25"
+  expect outline(mail_zone, "mail A 192.0.2.80\n@ A 192.0.2.25", swap)
+    == ["lost_mail by @ MX: @ MX"]
+  expect outline(
+    "@ MX 10 a.net.\n@ ALIAS b.net.",
+    "@ ALIAS a.net.",
+    "a.net -> b.net\nb.net -> a.net",
+  ) == ["lost_mail by @ MX: @ MX"]
+}
+
 test "mail that falls back to only some of its server's addresses is lost" {
   hosts = "mail A 192.0.2.1\nmail A 192.0.2.2\n@ A 192.0.2.1\n"
   expect outline(hosts + "@ MX 10 mail", hosts) == ["lost_mail by @ MX: @ MX"]
