@@ -29,6 +29,10 @@ fn for_random_migrations<E>(seed: u64, test_migration: fn(Migration, Check) fail
 
 fn Check.changes(self) -> List<findings.Change> { @findings.flat_map(finding => finding.changes) }
 
+fn Check.losers(self) -> Set<Text> {
+  Set.of(@changes().flat_map(change => change.lost_mail).map(name => name.text()))
+}
+
 // The name that speaks for another in a report: itself if a file lists it, or else its gap.
 fn stand_in(lines: [Line], name: Str) -> Text {
   var listed: Text = name
@@ -250,6 +254,23 @@ test "mail that starts to bounce is reported first, whatever was planned" (seed:
 
 test "mail that bounces or falls back to another server is lost, with any moves" (seed: u64) {
   for_random_migrations(seed, expect_lost_mail)
+}
+
+test "renumbering every server as planned doesn't change whose mail is lost" (seed: u64) {
+  next = Map.of_pairs<Text, Text>([
+    ("192.0.2.1", "192.0.2.2"),
+    ("192.0.2.2", "192.0.2.3"),
+    ("192.0.2.3", "192.0.2.1"),
+    ("::1", "::2"),
+    ("::2", "::1"),
+  ])
+  planned = next.map((from, to) => "{from} -> {to}").join("\n")
+  for_random_migrations(seed, (made, _) => {
+    renumbered =
+      made.after.map(line => Line { ..line, value: next.get(line.value) else line.value })
+    expect compare(made.before, renumbered, planned).losers()
+      == compare(made.before, made.after).losers()
+  })
 }
 
 test "a loop is reported just where a lookup goes round one" (seed: u64) {

@@ -29,14 +29,15 @@ pub spec fn bounces(zone: Zone, name: Name) -> Bool {
     and not falls_back(zone, name)
 }
 
-// The name's own address is the server's, or is where that moved to.
+// The name's own address is the server's and stays so, or is where that moved to.
 spec fn takes_over(before: Zone, after: Zone, planned: Moves, server: Name, name: Name) -> Bool {
   any kind: Kind {
     was = look_up(before, server, kind)
     now = look_up(after, name, kind)
     kind is :a | :aaaa
       and is_answered(before, server, kind)
-      and (was.answer == now.answer or planned.account_for(was, now))
+      and ((was.answer == now.answer and not planned.vacate(was.answer))
+        or planned.account_for(was, now))
   }
 }
 

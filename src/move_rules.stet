@@ -43,6 +43,15 @@ pub spec fn Moves.account_for(self, before: Lookup, after: Lookup) -> Bool {
   }
 }
 
+// The table moves a server away from where this answer leads.
+pub spec fn Moves.vacate(self, answer: Answer) -> Bool {
+  match answer {
+    :outside(host) => not @allow(:host(host), :host(host))
+    :referral(referral) => not @allow(:host(referral.name), :host(referral.name))
+    else => any field: Field { answer.has(field) and not @allow(field, field) }
+  }
+}
+
 spec fn Moves.replace_host(self, from: Name, to: Name) -> Bool {
   @destinations.has(:host(from)) and @allow(:host(from), :host(to))
 }

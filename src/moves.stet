@@ -2,7 +2,7 @@
 part move_rules
 
 import addr
-import ./lookups { Delegation, Lookup, Referral }
+import ./lookups { Answer, Delegation, Lookup, Referral }
 import ./names { Name }
 import ./records { Field, Value }
 import ./syntax { Invalid, quote }
