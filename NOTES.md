@@ -35,7 +35,7 @@ Answers:
 
 Mail:
 - Mail is lost for a name that had an MX host with an address, and now has none. Falling back to the
-  name's own address is a loss too, unless that's an old mail server's, or where it moved to. For
+  name's own address is a loss too, unless that's where an old mail server is after the moves. For
   that, all of the name's A records, or all of its AAAA records, have to match the server's.
 - With no MX record, only the domain itself is taken to have received mail, at its own address.
 - A host outside the file is taken to have an address. A delegated subdomain's mail isn't known, so

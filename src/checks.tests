@@ -200,14 +200,14 @@ fn falls_back(lines: [Line], name: Str) -> Bool {
   answer(lines, name, "MX") == "no answer" and has_address(lines, name)
 }
 
-// Whether the name's own address is that of an old mail server, or of where one moved to.
+// Whether the name's own address is where an old mail server stays, or moves to.
 fn keeps_a_server(made: Migration, name: Str) -> Bool {
   mail_servers(made.before, name).any(server => {
     ["A", "AAAA"].any(kind => {
       was = resolve(made.before, server, kind)
       now = resolve(made.after, name, kind)
-      not was.is_failure()
-        and (was.text() == now.text() or model_moves.explains(made.plan, was, now))
+      stays = was.text() == now.text() and not model_moves.leaves(made.plan, was)
+      not was.is_failure() and (stays or model_moves.explains(made.plan, was, now))
     })
   })
 }

@@ -136,7 +136,8 @@ fn is_same_server(before: Zone, after: Zone, planned: Moves, server: Name, name:
   address_kinds.any(kind => {
     was = look_up(before, server, kind)
     now = look_up(after, name, kind)
-    not was.answer.is_failure() and (was.answer == now.answer or planned.explain(was, now))
+    stays = was.answer == now.answer and not planned.move_away_from(was.answer)
+    not was.answer.is_failure() and (stays or planned.explain(was, now))
   })
 }
 

@@ -66,6 +66,12 @@ pub fn explains(plan: [Move], was: Reply, now: Reply) -> Bool {
   }
 }
 
+// Whether the plan takes a server away from the addresses or the host that a reply ends at.
+pub fn leaves(plan: [Move], reply: Reply) -> Bool {
+  places: List<Text> = if reply.end is :found(values) { values } else { reply.path.last_items(1) }
+  places.any(place => not moved(plan, place).has(place))
+}
+
 // Two zones, and the moves that were meant to turn the first into the second.
 pub data Migration { before: List<Line>, after: List<Line>, plan: List<Move> }
 

@@ -181,6 +181,22 @@ fn Moves.explain_glue(
     and heirs.all(heir => not heir.is_within(to.cut) or after.glue.any(glue => glue.server == heir))
 }
 
+// Whether a server is meant to leave the addresses, or the host, that an answer leads to.
+pub fn Moves.move_away_from(self, answer: Answer) -> Bool {
+  claim result == @vacate(answer)
+
+  match answer {
+    :records(values) => values.any(value => value.fields.any(field => @removes(field)))
+    :outside(host) => @removes(:host(host))
+    :referral(referral) => @removes(:host(referral.name))
+    :nothing | :alias_loop => false
+  }
+}
+
+fn Moves.removes(self, server: Field) -> Bool {
+  @destinations.get(server) is some(to) and not to.has(server)
+}
+
 fn Moves.sends(self, from: Name, to: Name) -> Bool {
   @destinations.get(:host(from)) is some(hosts) and hosts.has(:host(to))
 }
