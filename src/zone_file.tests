@@ -45,6 +45,11 @@ test "the records that sign a zone are left out" {
   expect listing("@ DNSKEY 257 3 13 AA==\nabc NSEC3 1 0 0 - def A\n RRSIG x").is_empty()
 }
 
+test "an SOA record doesn't swallow the records after it" {
+  expect listing("@ SOA a b 1 2 3 4 5\r@ MX 10 mail\r") == ["2 example.com MX 10 mail.example.com"]
+  expect listing("@ SOA a b ( 1 2 3 4 5 ) @ MX 10 mail") fails InvalidLine { line: 1, .. }
+}
+
 test "what can't be compared is refused, with its line" {
   line = each(
     "www CNAM x",
