@@ -50,6 +50,25 @@ test "an SOA record doesn't swallow the records after it" {
   expect listing("@ SOA a b ( 1 2 3 4 5 ) @ MX 10 mail") fails InvalidLine { line: 1, .. }
 }
 
+test "a record that follows a line that's left out is read or refused, but never dropped" {
+  left_out = each(
+    "$TTL 1h",
+    "$ORIGIN example.com.",
+    "@ SOA a b ( 1 2 3 4 5 )",
+    "@ DNSKEY 257 3 13 AA==",
+    "@ CDS 1 13 2 ab",
+    "@ RRSIG MX 13 2 300 20270201000000 20270101000000 1 example.com. QUJD TXT AA==",
+    "@ NSEC a A NS SOA MX TXT AAAA RRSIG NSEC",
+    "abc NSEC3 1 0 0 - def CNAME RRSIG",
+  )
+  record = each("@ MX 10 mail", "www 300 IN A 192.0.2.1", "www IN CNAME web", "@ TXT \"v=spf1 mx\"")
+  expect listing(left_out + each("", " ; note") + each("\n", "\r\n", "\r") + record)
+    == listing("\n{record}")
+  if left_out.starts_with("$") or left_out.starts_with("@ SOA") {
+    expect listing("{left_out} {record}") fails InvalidLine { line: 1, .. }
+  }
+}
+
 test "what can't be compared is refused, with its line" {
   line = each(
     "www CNAM x",
