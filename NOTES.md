@@ -60,3 +60,4 @@ Files:
   ASCII are refused.
 - The domain's name may lack its final dot in `$ORIGIN` and as the SOA record's owner. So may a name
   above the domain, unless it's a single label.
+- A line may end in LF, CR LF or CR alone.

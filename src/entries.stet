@@ -6,10 +6,9 @@ pub data Entry { line: Int, is_indented: Bool, words: List<List<u8>> }
 
 // Returns the entries that have any words.
 pub fn split(file: [u8]) -> List<Entry> {
-  text = syntax.without_byte_order_mark(file)
   var entries = List<Entry>(), open_parentheses = 0, number = 0
   var entry = Entry { line: 1, is_indented: false, words: [] }
-  for line in text.split('\n') {
+  for line in syntax.lines(file) {
     number += 1
     if open_parentheses == 0 {
       entry = Entry { line: number, is_indented: line.first() is some(' ' | '\t'), words: [] }
@@ -41,7 +40,7 @@ fn read_words(line: [u8], edit words: List<List<u8>>, edit open_parentheses: Int
   }
 }
 
-fn ends_word(byte: u8) -> Bool { byte is ' ' | '\t' | '\r' | ';' | '(' | ')' }
+fn ends_word(byte: u8) -> Bool { byte is ' ' | '\t' | ';' | '(' | ')' }
 
 // Quotes may also begin partway through a word, as in alpn="h2,h3".
 fn read_word(line: [u8], edit at: Size) -> List<u8> {

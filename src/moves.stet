@@ -16,7 +16,7 @@ pub fn Moves.new() -> Moves { Moves { destinations: Map() } }
 // Reads lines such as `192.0.2.1 -> 198.51.100.1`. A comment starts with # or ;.
 pub fn parse(file: [u8]) -> Moves {
   var moves = Moves(), number = 0
-  for line in syntax.without_byte_order_mark(file).split('\n') {
+  for line in syntax.lines(file) {
     number += 1
     moves.add_line(line.cut('#').0.cut(';').0) catch e { fail e.at(number) }
   }

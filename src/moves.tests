@@ -117,6 +117,10 @@ test "the table explains just what the model says that it does" (seed: u64) {
   }
 }
 
+test "a comment ends with its line, however that ends" {
+  expect parse(planned.replace("\n", each("\r", "\r\n"))) == parse(planned)
+}
+
 test "a malformed move is refused, with its line" {
   line = each(
     "192.0.2.1",

@@ -6,7 +6,11 @@ pub data InvalidLine { line: Int, message: Text }
 
 pub fn Invalid.at(self, line: Int) -> InvalidLine { InvalidLine { line, message: @message } }
 
-pub fn without_byte_order_mark(file: [u8]) -> [u8] { file.strip_prefix("\u{feff}") else file }
+// A line may end in LF, CR LF or CR alone, and the first may begin with a byte order mark.
+pub fn lines(file: [u8]) -> List<[u8]> {
+  text = file.strip_prefix("\u{feff}") else file
+  text.split('\n').list().flat_map(line => (line.strip_suffix("\r") else line).split('\r').list())
+}
 
 // Reads the byte at `at`, or the escape that starts there, and moves past it. `\065` is the byte
 // with that decimal value, and a backslash before anything else stands for that character.

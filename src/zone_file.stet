@@ -9,6 +9,8 @@ const provider_types: List<Text> = [
   "SOA", "DNSKEY", "CDNSKEY", "CDS", "RRSIG", "NSEC", "NSEC3", "NSEC3PARAM", "ZONEMD",
 ]
 
+const soa_words = 7  // This comes from RFC 1035.
+
 const time_characters = ascii_set("0123456789smhdwSMHDW")
 
 // What an entry says. A record with no owner has that of the one before it.
@@ -71,6 +73,10 @@ fn Reader.read(edit self, entry: Entry) {
 
       if is_soa and @owner != @domain {
         fail Invalid { message: "this file is for {@owner.text()}, not {@domain.text()}" }
+      }
+
+      if is_soa and words.get(soa_words) is some(extra) {
+        fail Invalid { message: "{quote(extra)} is left over after the SOA record's value" }
       }
 
       if provider_types.has(type_name) { return }
