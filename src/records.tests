@@ -19,6 +19,16 @@ test "each value has one form" {
   expect value(:https, "0|CDN") == "0 cdn.example.com"
 }
 
+test "a value that servers would send alike is the same, however it's spelled" {
+  (kind, one, other) = each(
+    (Kind.loc, "52|22|23|N|4|53|32|E|-2m", "52|22|23.000|N|4|53|32.000|E|-2.00m|1m|10000m|10m"),
+    (Kind.https, "1|.|ipv6hint=2001:DB8:0::1", "1|.|ipv6hint=2001:db8::1"),
+    (Kind.cert, "PKIX|1|RSASHA256|QUJD", "1|1|8|QUJD"),
+    (Kind.ds, "1|ecdsap256sha256|2|ab", "1|13|2|ab"),
+  )
+  expect value(kind, one) == value(kind, other)
+}
+
 // A value that lost a part as it was read would hide a change to that part.
 test "values that differ in any one word stay different" {
   (kind, written) = each(
