@@ -1,3 +1,5 @@
+import random { Rng }
+
 // The words are separated by "|", since some of them hold spaces.
 fn value(kind: Kind, words: Str) -> Text {
   split = words.split('|').map(word => copy word.bytes)
@@ -27,6 +29,76 @@ test "a value that servers would send alike is the same, however it's spelled" {
     (Kind.ds, "1|ecdsap256sha256|2|ab", "1|13|2|ab"),
   )
   expect value(kind, one) == value(kind, other)
+}
+
+// Each of these is a part of a value. It lists what the part may mean, and each meaning's
+// spellings.
+type Part = List<List<Text>>
+
+const algorithm_part: Part = [
+  ["8", "08", "RSASHA256"],
+  ["13", "EcdsaP256Sha256"],
+  ["15", "ED25519"],
+]
+
+const location_parts: List<Part> = [
+  [
+    ["0|N", "0|0|0.000|s"],
+    ["5|N", "05|0|n"],
+    ["5|S"],
+    ["5|1|N"],
+    ["5|0|1|N", "5|00|1.0|N"],
+    ["5|0|0.1|N", "5|0|0.100|N"],
+    ["5|0|0.001|N"],
+  ],
+  [["0|E", "0|W"], ["179|59|59.9|E", "179|59|59.900|e"], ["179|59|59.9|W"]],
+  [
+    ["0", "-0.00m|1m"],
+    ["2m", "2.00M|1|10000.00m|10m"],
+    ["-2"],
+    ["2.5", "2.50m"],
+    ["2.05"],
+    ["2|20m", "2|25|10000"],
+    ["2|1|20"],
+    ["2|1|10000|20"],
+  ],
+]
+
+const service_parts: List<Part> = [
+  [["1|."]],
+  [["port=443", "port=0443"], ["port=8443"]],
+  [["ipv6hint=::a,::b", "ipv6hint=0::B,::000a"], ["ipv6hint=::a"]],
+  [["ipv4hint=192.0.2.1,192.0.2.2", "ipv4hint=192.0.2.2,192.0.2.1"], ["ipv4hint=192.0.2.1"]],
+  [["mandatory=alpn,port", "mandatory=port,alpn"], ["no-default-alpn", "no-default-alpn="]],
+  [["alpn=h2,h3"], ["alpn=h3,h2"], ["alpn=H2,h3"]],
+]
+
+const certificate_parts: List<Part> = [
+  [["1", "PKIX"], ["3", "pgp"]],
+  [["1"]],
+  algorithm_part,
+  [["QUJD", "QU|JD"]],
+]
+
+fn spell(parts: [Part], meanings: [Int], edit rng: Rng) -> Text {
+  var words = List<Text>()
+  for at, part in parts {
+    words.push(rng.choice(part[meanings[at]]) else panic("it has a spelling"))
+  }
+
+  words.join("|")
+}
+
+test "two values are the same just if each part means the same" (seed: u64) {
+  (kind, parts) =
+    each((Kind.loc, location_parts), (Kind.svcb, service_parts), (Kind.cert, certificate_parts))
+  var rng = random.new(seed)
+  one = parts.map(part => Int(rng.below(part.size)))
+  var other = copy one
+  at = rng.below(parts.size)
+  other[at] = rng.below(parts[at].size)
+  is_same = value(kind, spell(parts, one, edit rng)) == value(kind, spell(parts, other, edit rng))
+  expect is_same == (one == other)
 }
 
 // A value that lost a part as it was read would hide a change to that part.
