@@ -31,7 +31,8 @@ Answers:
 - An ALIAS answers A and AAAA lookups that its name has no records for. A CNAME at the domain itself
   is read as an ALIAS.
 - A text's strings are joined. Its case counts, except in an SPF policy that has no macros.
-- LOC values, and the settings in HTTPS and SVCB records, are compared word for word.
+- Values are compared as a server would send them. But a malformed LOC value, and an HTTPS or SVCB
+  setting that's written by its number, as in `key3=`, are compared word for word.
 
 Mail:
 - Mail is lost for a name that had an MX host with an address, and now has none. Falling back to the

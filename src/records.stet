@@ -2,6 +2,7 @@
 import addr { Addr }
 import codec
 import ./names { Name }
+import ./spellings
 import ./syntax { Invalid, quote }
 
 // How the words of a value are read. Those from `text` on take all the words that remain.
@@ -10,13 +11,15 @@ pub type Slot =
   | ipv6
   | host
   | number
+  | algorithm
+  | certificate_type
   | string
   | issuer
   | tag
   | text
   | hex
   | base64
-  | words
+  | location
   | settings
 
 // The types of record that are compared. ALIAS isn't a standard type: a provider answers lookups of
@@ -27,14 +30,14 @@ pub table Kind | layout: List<Slot> {
   afsdb        | [:number, :host]
   alias        | [:host]
   caa          | [:number, :tag, :issuer]
-  cert         | [:tag, :number, :tag, :base64]
+  cert         | [:certificate_type, :number, :algorithm, :base64]
   cname        | [:host]
   dhcid        | [:base64]
-  ds           | [:number, :number, :number, :hex]
+  ds           | [:number, :algorithm, :number, :hex]
   hinfo        | [:string, :string]
   https        | [:number, :host, :settings]
   kx           | [:number, :host]
-  loc          | [:words]
+  loc          | [:location]
   mx           | [:number, :host]
   naptr        | [:number, :number, :tag, :tag, :string, :host]
   ns           | [:host]
@@ -110,7 +113,7 @@ pub fn parse_value(kind: Kind, words: [List<u8>], origin: Name) -> Value {
       fail Invalid { message: "the {kind.text()} record's value is incomplete" }
     }
 
-    takes_rest = slot is :text | :hex | :base64 | :words | :settings
+    takes_rest = slot is :text | :hex | :base64 | :location | :settings
     end = if takes_rest { words.size } else { at + 1 }
     fields.push(parse_field(slot, words[at..end], origin))
     at = end
@@ -136,6 +139,9 @@ fn parse_field(slot: Slot, words: [List<u8>], origin: Name) -> Field {
     }
     :host => :host(names.parse(word, origin))
     :number => :other("{parse_number(word) else fail is_not(word, "a number from 0 to 65535")}")
+    :algorithm => parse_code(word, spellings.algorithms) else fail is_not(word, "an algorithm")
+    :certificate_type =>
+      parse_code(word, spellings.certificate_types) else fail is_not(word, "a type of certificate")
     :tag => :other(string_text(syntax.unescape(word).lower_ascii()))
     :string => :other(string_text(syntax.unescape(word)))
     :issuer => :other(string_text(fold_issuer(syntax.unescape(word))))
@@ -143,8 +149,11 @@ fn parse_field(slot: Slot, words: [List<u8>], origin: Name) -> Field {
     :text => :other(string_text(fold_sender_policy(words.flat_map(each => syntax.unescape(each)))))
     :hex => :other(codec.hex(codec.from_hex(word) else fail is_not(word, "hexadecimal")))
     :base64 => :other(codec.base64(codec.from_base64(word) else fail is_not(word, "base64")))
-    :words => :other(words.map(each => word_text(each).upper_ascii()).join(" "))
-    :settings => :other(words.map(each => word_text(each)).sorted().join(" "))
+    :location => {
+      written = words.map(each => word_text(each).upper_ascii())
+      :other(spellings.location(written) else written.join(" "))
+    }
+    :settings => :other(words.map(each => spellings.setting(word_text(each))).sorted().join(" "))
   }
 }
 
@@ -161,6 +170,12 @@ fn fold_sender_policy(text: [u8]) -> List<u8> {
 }
 
 fn parse_number(word: [u8]) -> u16? { u16.of(try word.parse_digits(10)) }
+
+// Reads a number, or one of the names that stand for one.
+fn parse_code(word: [u8], codes: Map<Text, u16>) -> Field? {
+  code = try (parse_number(word) else codes.get(word_text(word).upper_ascii()))
+  :other("{code}")
+}
 
 fn string_text(bytes: [u8]) -> Text { "\"{syntax.escape(bytes, `\"`)}\"" }
 
