@@ -153,3 +153,7 @@ test "the names in a sender policy or a CAA record lose their case too" {
   expect value(:caa, "0|issue|CA.Example; id=Ab") == `0 "issue" "ca.example; id=Ab"`
   expect value(:caa, "0|iodef|https://ca.example/Ab") == `0 "iodef" "https://ca.example/Ab"`
 }
+
+test "a macro doesn't make the case of a sender policy's names count" {
+  expect value(:txt, `v=spf1 exists:%{i}.Example.NET`) == `"v=spf1 exists:%{i}.example.net"`
+}
