@@ -157,3 +157,11 @@ test "the names in a sender policy or a CAA record lose their case too" {
 test "a macro doesn't make the case of a sender policy's names count" {
   expect value(:txt, `v=spf1 exists:%{i}.Example.NET`) == `"v=spf1 exists:%{i}.example.net"`
 }
+
+test "in a sender policy, only the case of a macro's letter counts" {
+  policy = `v=spf1 include:a.net exists:%{ir}.%%{x.%{l1r-}.b.net -all`
+  at = each(0..policy.size)
+  respelled = policy[..at] + policy[at..at + 1].upper_ascii() + policy[at + 1..]
+  is_macro_letter = policy[at..].starts_with("ir}") or policy[at..].starts_with("l1r-}")
+  expect (value(:txt, respelled) != value(:txt, policy)) == is_macro_letter
+}
