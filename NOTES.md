@@ -30,7 +30,7 @@ Answers:
   referrals with different servers, or different addresses for servers in any delegated subdomain.
 - An ALIAS answers A and AAAA lookups that its name has no records for. A CNAME at the domain itself
   is read as an ALIAS.
-- A text's strings are joined. Its case counts, except in an SPF policy that has no macros.
+- A text's strings are joined. Its case counts, but in an SPF policy only that of a macro's letter.
 - Values are compared as a server would send them. But a malformed LOC value, and an HTTPS or SVCB
   setting that's written by its number, as in `key3=`, are compared word for word.
 

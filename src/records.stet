@@ -163,10 +163,17 @@ fn fold_issuer(value: [u8]) -> List<u8> {
   if value[..end].has(':') { value } else { value[..end].lower_ascii() + value[end..] }
 }
 
-// An SPF policy is made of names and keywords, whose case matters only in a macro (RFC 7208).
+// An SPF policy is made of names and keywords. Case matters only in a macro's letter (RFC 7208).
 fn fold_sender_policy(text: [u8]) -> List<u8> {
-  folded = text.lower_ascii()
-  if folded.starts_with("v=spf1 ") and not text.has('%') { folded } else { text }
+  var folded = text.lower_ascii(), follows_percent = false
+  if not folded.starts_with("v=spf1 ") { return text }
+
+  for at, byte in text {
+    if follows_percent and byte == '{' and at + 1 < text.size { folded[at + 1] = text[at + 1] }
+    follows_percent = byte == '%' and not follows_percent
+  }
+
+  folded
 }
 
 fn parse_number(word: [u8]) -> u16? { u16.of(try word.parse_digits(10)) }
