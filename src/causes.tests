@@ -41,6 +41,11 @@ test "a record that hides a wildcard is blamed, even from below" {
   expect_cause("* A 192.0.2.1", "* A 192.0.2.1\nx TXT new", "y.x", "x TXT")
 }
 
+test "a wildcard that was only rewritten isn't blamed for a name that hides it" {
+  web = "web A 192.0.2.1\n"
+  expect_cause(web + "* A 192.0.2.1", web + "* CNAME web\n_acme.x TXT new", "x", "_acme.x TXT")
+}
+
 test "the highest delegation is blamed, or else its glue" {
   expect_cause("a.lab A 192.0.2.1", "a.lab A 192.0.2.1\nlab NS x.net.", "a.lab", "lab NS")
   expect_cause("a.lab NS x.net.", "lab NS y.net.", "a.lab", "lab NS")
