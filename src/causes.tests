@@ -46,6 +46,15 @@ test "a wildcard that was only rewritten isn't blamed for a name that hides it" 
   expect_cause(web + "* A 192.0.2.1", web + "* CNAME web\n_acme.x TXT new", "x", "_acme.x TXT")
 }
 
+test "how each side writes a wildcard doesn't move the blame for another record" {
+  forms = ["*.a A 192.0.2.1", "*.a CNAME web", "*.a ALIAS web", "* A 192.0.2.1", "* CNAME web"].map(
+    wildcard => "web A 192.0.2.1\n{wildcard}\n"
+  )
+  owner = each("x.a", "y.x.a", "z.y.x.a", "*.x.a", "other.x.a")
+  (kind, value) = each(("TXT", "new"), ("A", "192.0.2.2"), ("AAAA", "::1"), ("CNAME", "x.net."))
+  expect_cause(each(forms), "{each(forms)}{owner} {kind} {value}", "y.x.a", "{owner} {kind}")
+}
+
 test "the highest delegation is blamed, or else its glue" {
   expect_cause("a.lab A 192.0.2.1", "a.lab A 192.0.2.1\nlab NS x.net.", "a.lab", "lab NS")
   expect_cause("a.lab NS x.net.", "lab NS y.net.", "a.lab", "lab NS")
