@@ -70,9 +70,10 @@ fn blame_nearer(nearer: Side, other: Zone, name: Name, kind: Kind) -> RecordKey 
   if nearer.zone.source(name, kind) is some(source) { return source }
 
   wildcard = other.source(name, kind) else panic("one of the sides has an answer")
-  if nearer.zone.records(wildcard.owner, wildcard.kind) is none { return wildcard }
-
-  // Both sides have the wildcard, so blame the first record that keeps it from covering the name.
   existing = name.ancestor(nearer.zone.existing_depth(name))
+  above = List.filled_by(existing.depth(), depth => name.ancestor(depth).wildcard())
+  if above.all(each => nearer.zone.source(each, kind) is none) { return wildcard }
+
+  // Both sides have a wildcard, so blame the first record that keeps it from covering the name.
   nearer.keys[nearer.keys.partition_point(key => key.owner < existing)]
 }
