@@ -48,20 +48,15 @@ fn blame_delegation(before: Zone, after: Zone, delegation: RecordKey) -> RecordK
 
   was = lookups.find_glue(before, delegation.owner)
   now = lookups.find_glue(after, delegation.owner)
-  server = was.difference(now)
-      .union(now.difference(was))
-      .map(glue => glue.server)
-      .min_by(name => name)
+  changed = was.difference(now).union(now.difference(was))
+  server = changed.map(glue => glue.server).min_by(name => name)
     else panic("referrals to the same servers differ only in their glue")
 
   // Either its address changed, or only one side delegates the subdomain that it's in.
-  addresses = address_kinds.map(kind => RecordKey { owner: server, kind })
-  cuts = [before.find_cut(server), after.find_cut(server)].filter_map(cut => RecordKey {
-    owner: try cut,
-    kind: :ns,
-  })
-
-  (addresses + cuts).first_where(key => differs(before, after, key))
+  cuts = [before.find_cut(server), after.find_cut(server)].filter_map(cut => cut)
+  suspects = address_kinds.map(kind => RecordKey { owner: server, kind })
+    + cuts.map(owner => RecordKey { owner, kind: :ns })
+  suspects.first_where(key => differs(before, after, key))
     else panic("glue comes from an address and a delegation")
 }
 
