@@ -10,6 +10,19 @@
   compared. Nor are the records that sign a zone, or times to live.
 - **Does moving a name server explain its replacement's glue?** Only if that's the old server's address,
   or one that the table moves it to. Nothing else in the report would show a mistake there.
+- **May a wildcard stand in for a server?** Today it may. If MX or an alias moves as planned to a host that
+  was never added, and a wildcard answers for it, nothing is reported. A mail server whose own address
+  gives way to a wildcard's comes second. Both could count as lost mail, at the cost of false alarms.
+- **Is mail lost if it falls back to only some of its servers' addresses?** Today it is, though it may
+  well arrive. It could come second instead.
+- **Is mail lost if the file only suggests it?** Today an MX host outside the file has an address, even if
+  it's written as `192.0.2.25.` or its delegation has lost its glue, and mail behind an outside alias or a
+  delegation is unknown. Those changes are findings, but don't come first.
+- **How far into a text do names reach?** Case is ignored in SPF policies and CAA issuers, but counts in
+  DMARC addresses and URLs. An old address in an SPF policy or an HTTPS hint gets no warning.
+- **Does it matter where a text is cut into strings?** Today it doesn't, which suits SPF and DKIM, but
+  hides a change to a DNS-SD record.
+- **Is a very long chain of aliases a lost answer?** Today any length is followed, though resolvers give up.
 
 ## Rules that must always hold
 
@@ -31,7 +44,7 @@ Answers:
 - An ALIAS answers A and AAAA lookups that its name has no records for. A CNAME at the domain itself
   is read as an ALIAS.
 - A text's strings are joined. Its case counts, but in an SPF policy only that of a macro's letter.
-- Values are compared as a server would send them. But a malformed LOC value, and an HTTPS or SVCB
+- Other values are compared by what they mean. But a malformed LOC value, and an HTTPS or SVCB
   setting that's written by its number, as in `key3=`, are compared word for word.
 
 Mail:
@@ -55,10 +68,10 @@ Moves:
 
 Files:
 - `--domain` names the domain, or else an SOA record in either file. An opening `$ORIGIN` does only if
-  the files don't open with different ones, and neither has a record outside it, or only delegated ones.
+  the files don't open with different ones, and neither has a record outside it or only delegated ones.
 - A record outside the domain is ignored with a warning, and a file with only those is refused.
 - A CNAME beside other records, an alias with two targets, a delegated wildcard and a name that isn't
   ASCII are refused.
 - The domain's name may lack its final dot in `$ORIGIN` and as the SOA record's owner. So may a name
   above the domain, unless it's a single label.
-- A line may end in LF, CR LF or CR alone.
+- A line may end in LF, CR LF or CR alone. The values of the records that sign a zone aren't checked.

@@ -30,15 +30,17 @@ lookup such as `*.apps.example.com` stands for all the unlisted names that it wo
 | 1 | There are findings, or the new file has an alias loop. |
 | 2 | The command line or a file is wrong. A mistake in a file comes with its line. |
 | 3 | The report couldn't be written. |
+| 141 | The report's reader went away, as `head` does. |
 
 ## Input
 
 **Zone files** are in the standard format that providers export (RFC 1035). If neither names its
-domain by an SOA record or an opening `$ORIGIN`, add `--domain example.com`. The types compared are A,
-AAAA, AFSDB, ALIAS (or ANAME), CAA, CERT, CNAME, DHCID, DS, HINFO, HTTPS, KX, LOC, MX, NAPTR, NS,
-OPENPGPKEY, PTR, RP, SMIMEA, SPF, SRV, SSHFP, SVCB, TLSA, TXT and URI. Times to live, SOA, the domain's
-own NS records and the records that sign a zone aren't compared. Any other type (such as DNAME),
-`$INCLUDE` and `$GENERATE` are refused, since skipping them could hide a change.
+domain by an SOA record, and their opening `$ORIGIN` leaves any doubt, you're asked to add `--domain
+example.com`. The types compared are A, AAAA, AFSDB, ALIAS (or ANAME), CAA, CERT, CNAME, DHCID, DS,
+HINFO, HTTPS, KX, LOC, MX, NAPTR, NS, OPENPGPKEY, PTR, RP, SMIMEA, SPF, SRV, SSHFP, SVCB, TLSA, TXT
+and URI. Times to live, SOA, the domain's own NS records and the records that sign a zone aren't
+compared. Any other type (such as DNAME), `$INCLUDE` and `$GENERATE` are refused, since skipping them
+could hide a change.
 
 **The table of moves** has a line for each server that's meant to move. A change that it wholly
 explains isn't a finding, unless mail is lost by it.
@@ -56,12 +58,14 @@ say nothing of a run that panics, and it's only tested that none does.
 
 - **The check always ends,** whatever loops the files have.
 - **Findings are real.** Each has a lookup, and each of its lookups gets different answers from the two
-  sides.
+  sides. That two spellings of a value are read alike is only tested.
 - **No changed trial is left out,** unless the table of moves explains it by the rules in NOTES.md,
   which src/move_rules.stet states apart from the code. The trials include the domain and each name in
   it that a record belongs to or points at. Each is tried with A, AAAA, MX and every other type in
   either file, except CNAME, ALIAS and NS. It's only tested that the trials stand for all other names,
   and that a change which the table explains is in fact left out.
+- **A move excuses only what moves.** If the table explains a change, each host or text in the old
+  answer's records is still in the new answer, unless the table moves that host.
 - **Lost mail comes first.** Findings are sorted worst first. If a tried name loses its mail by the
   rules in NOTES.md (src/mail_rules.stet), a finding under "Lost mail delivery" names it. Where it had a
   mail server and its mail now bounces, that holds whatever the table says. It's only tested that no
@@ -79,5 +83,6 @@ The claims on findings, mail and loops take the program's own lookups as given. 
 that's called tested above, are compared on random zones and random tables of moves with a plain name
 server and a plain reading of the rules, which share no code with the program. The same tests check that
 the blamed record differs between the files, and that the printed report has every change, loss and
-loop. Only examples test reading the files and the table, which record is blamed, the warnings, the
-exit codes and the report's wording. It hasn't been compared with a real name server.
+loop. Choosing the domain and respelling values have random tests too. Only examples test the rest of
+reading the files and the table, which record is blamed, the warnings, the exit codes and the report's
+wording. It hasn't been compared with a real name server.
