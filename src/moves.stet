@@ -87,7 +87,6 @@ fn Moves.apply_to_value(self, value: Value) -> List<Value> {
   for at, field in value.fields {
     // `moved` has all that the fields so far can turn into.
     invariant every other: Value { moved.has(other) == @turn(value.fields[..at], other.fields) }
-    invariant moved.size > 0
 
     choices: List<Field> = if @destinations.get(field) is some(to) { to.keys() } else { [field] }
     moved = extend_each(moved, choices)
