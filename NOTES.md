@@ -2,27 +2,11 @@
 
 ## Open questions about the spec
 
-- **Is a planned move that wasn't made a finding?** Both files then give the same answer, and a
-  finding needs answers that differ. So it's a warning, and doesn't change the exit code.
-- **Is an alias loop in both files a finding?** No, for the same reason. Every loop is listed in a
-  section of its own, and one in the new file makes the exit code 1.
-- **Do the domain's own NS and SOA records count?** Changing them is the move itself, so they aren't
-  compared. Nor are the records that sign a zone, or times to live.
-- **Does moving a name server explain its replacement's glue?** Only if that's the old server's address,
-  or one that the table moves it to. Nothing else in the report would show a mistake there.
 - **May a wildcard stand in for a server?** Today it may. If MX or an alias moves as planned to a host that
   was never added, and a wildcard answers for it, nothing is reported. A mail server whose own address
   gives way to a wildcard's comes second. Both could count as lost mail, at the cost of false alarms.
-- **Is mail lost if it falls back to only some of its servers' addresses?** Today it is, though it may
-  well arrive. It could come second instead.
-- **Is mail lost if the file only suggests it?** Today an MX host outside the file has an address, even if
-  it's written as `192.0.2.25.` or its delegation has lost its glue, and mail behind an outside alias or a
-  delegation is unknown. Those changes are findings, but don't come first.
-- **How far into a text do names reach?** Case is ignored in SPF policies and CAA issuers, but counts in
-  DMARC addresses and URLs. An old address in an SPF policy or an HTTPS hint gets no warning.
-- **Does it matter where a text is cut into strings?** Today it doesn't, which suits SPF and DKIM, but
-  hides a change to a DNS-SD record.
-- **Is a very long chain of aliases a lost answer?** Today any length is followed, though resolvers give up.
+- **Is an MX host that's written as `192.0.2.25.` a mail server?** Today it is.
+- **Does case count in a DMARC address?** Today it does.
 
 ## Rules that must always hold
 
@@ -38,27 +22,35 @@
 
 Answers:
 - Only where a lookup ends counts. An alias and a record that give the same address don't differ.
+- A chain of aliases is followed however long it is, though resolvers give up.
+- Every alias loop is listed in a section of its own. One that's in both files changes no answer, so it
+  isn't a finding.
 - "No such name" and "no records of that type" are both "no answer".
 - A lookup stops where it leaves the file. Aliases to two different outside names differ, and so do
   referrals with different servers, or different addresses for servers in any delegated subdomain.
 - An ALIAS answers A and AAAA lookups that its name has no records for. A CNAME at the domain itself
   is read as an ALIAS.
-- A text's strings are joined. Its case counts, but in an SPF policy only that of a macro's letter.
+- A text's strings are joined, so where it's cut never counts, even in a DNS-SD record.
+- A text's case counts, but in an SPF policy only that of a macro's letter. Case is ignored in a CAA
+  issuer, and counts in a URL.
 - Other values are compared by what they mean. But a malformed LOC value, and an HTTPS or SVCB
   setting that's written by its number, as in `key3=`, are compared word for word.
 
 Mail:
 - Mail is lost for a name that had an MX host with an address, and now has none. Falling back to the
   name's own address is a loss too, unless that's where an old mail server is after the moves. For
-  that, all of the name's A records, or all of its AAAA records, have to match the server's.
+  that, all of the name's A records, or all of its AAAA records, have to match the server's. Falling
+  back to only some of its addresses is a loss.
 - With no MX record, only the domain itself is taken to have received mail, at its own address.
-- A host outside the file is taken to have an address. A delegated subdomain's mail isn't known, so
-  dropping the delegation is a lost answer.
+- A host outside the domain or under a delegation is taken to have an address, even if the delegation
+  has lost its glue.
+- Mail behind an outside alias or a delegation isn't known, so dropping either is only a lost answer.
 - Other changes to MX records, to old mail servers' addresses, and to SPF, DKIM and DMARC come second.
 
 Moves:
 - Each move is made once, so servers can swap. Lines with the same left side add up.
-- An answer that's only partly moved is a finding.
+- An answer that's only partly moved is a finding. A move that wasn't made at all changes no answer, so
+  it's a warning. An old address in an SPF policy or an HTTPS hint gets no warning.
 - An alias that now leads to a moved host's replacement is intended, if it still gets an answer. That
   excuses new addresses, but no change to other records that the old file gave, such as MX or TXT.
 - A name server's replacements in delegated subdomains need, between them, just the old server's glue,
