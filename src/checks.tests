@@ -1,6 +1,6 @@
 // These tests hold the whole check to the rules in NOTES.md, on random zones.
 import random { Rng }
-import ./model { Line, Reply, answer, every_name, resolve }
+import ./model { Line, Reply, answer, every_name, has_address, is_stand_in, resolve }
 import ./model_moves { Migration, Move }
 import ./report
 import ./samples { zone }
@@ -34,7 +34,7 @@ fn Check.losers(self) -> Set<Text> {
 }
 
 // The name that speaks for another in a report: itself if a file lists it, or else its gap.
-fn stand_in(lines: [Line], name: Str) -> Text {
+fn shown_name(lines: [Line], name: Str) -> Text {
   var listed: Text = name
   while listed != model.apex and not lines.any(line => line.mentions(listed)) {
     listed = model.parent(listed)
@@ -134,7 +134,7 @@ fn expect_reported(
       now = resolve(after, name, kind)
       if was.text() == now.text() or is_excused(was, now) { continue }
 
-      shown = stand_in(before + after, name)
+      shown = shown_name(before + after, name)
       expect reported.has(shown)
       expect unnamed_answer(before, shown, kind) == unnamed_answer(before, name, kind)
       expect unnamed_answer(after, shown, kind) == unnamed_answer(after, name, kind)
@@ -177,10 +177,6 @@ test "a name server's address can't change unnoticed, wherever it's written" (se
   })
 }
 
-fn has_address(lines: [Line], host: Str) -> Bool {
-  ["A", "AAAA"].any(kind => not ["no answer", "an alias loop"].has(answer(lines, host, kind)))
-}
-
 // Those of the name's MX hosts that have an address.
 fn mail_servers(lines: [Line], name: Str) -> List<Text> {
   :found(values) = resolve(lines, name, "MX").end else return []
@@ -200,24 +196,33 @@ fn falls_back(lines: [Line], name: Str) -> Bool {
   answer(lines, name, "MX") == "no answer" and has_address(lines, name)
 }
 
-// Whether the name's own address is where an old mail server stays, or moves to.
-fn keeps_a_server(made: Migration, name: Str) -> Bool {
-  mail_servers(made.before, name).any(server => {
-    ["A", "AAAA"].any(kind => {
-      was = resolve(made.before, server, kind)
-      now = resolve(made.after, name, kind)
-      stays = was.text() == now.text() and not model_moves.leaves(made.plan, was)
-      not was.is_failure() and (stays or model_moves.explains(made.plan, was, now))
-    })
-  })
+// With no MX record, the domain is its own mail server.
+fn receivers(lines: [Line], name: Str) -> List<Text> {
+  if name == model.apex and falls_back(lines, name) { [name] } else { mail_servers(lines, name) }
+}
+
+fn keeps_addresses(made: Migration, host: Str) -> Bool {
+  ["A", "AAAA"].all(kind => answer(made.before, host, kind) == answer(made.after, host, kind))
+}
+
+// Whether a host that has an address in the new zone counts as the name's mail server.
+fn counts(made: Migration, name: Str, host: Str) -> Bool {
+  old_servers = receivers(made.before, name)
+  not is_stand_in(made.after, host)
+    or old_servers.any(server => model_moves.is_same_server(made, server, host))
+    or (old_servers.has(host) and (keeps_addresses(made, host) or is_stand_in(made.before, host)))
 }
 
 fn loses_mail(made: Migration, name: Str) -> Bool {
-  if not has_mail_server(made.before, name) {
-    return name == model.apex and falls_back(made.before, name) and bounces(made.after, name)
+  old_servers = receivers(made.before, name)
+  if old_servers.is_empty() { return false }
+  if bounces(made.after, name) { return true }
+  if has_mail_server(made.before, name) and falls_back(made.after, name) {
+    return not old_servers.any(server => model_moves.is_same_server(made, server, name))
   }
 
-  bounces(made.after, name) or (falls_back(made.after, name) and not keeps_a_server(made, name))
+  hosts = receivers(made.after, name)
+  not hosts.is_empty() and not hosts.any(host => counts(made, name, host))
 }
 
 // Expects the report to begin with the lost mail, and to name just those who lose it.
@@ -229,14 +234,15 @@ fn expect_lost_mail(made: Migration, check: Check) {
   lost = first.flat_map(finding => finding.changes).flat_map(change => change.lost_mail)
   for name in every_name() {
     if loses_mail(made, name) {
-      shown = stand_in(made.before + made.after, name)
+      shown = shown_name(made.before + made.after, name)
       expect lost.any(reported => reported.text() == shown)
     }
   }
 
   for name in lost.map(each => each.text()) {
     expect loses_mail(made, name)
-    expect not bounces(made.before, name) and not has_mail_server(made.after, name)
+    expect not bounces(made.before, name)
+    expect mail_servers(made.after, name).all(host => is_stand_in(made.after, host))
   }
 }
 
@@ -254,6 +260,20 @@ test "mail that starts to bounce is reported first, whatever was planned" (seed:
 
 test "mail that bounces or falls back to another server is lost, with any moves" (seed: u64) {
   for_random_migrations(seed, expect_lost_mail)
+}
+
+test "a new wildcard for some other server hides no lost mail" (seed: u64) {
+  var rng = random.new(seed)
+  for _ in 0..zones_per_seed {
+    made = model_moves.random_migration(edit rng)
+    before = made.before.filter(line => not model.write([line]).contains("*"))
+    after = made.after.filter(line => not model.write([line]).contains("*"))
+    (kind, value) = [("A", "203.0.113.80"), ("ALIAS", "web.net")][rng.below(2)]
+    wildcards = ["*", "*.a", "*.b"].map(name => Line { owner: "{name}.example.com", kind, value })
+    planned = model_moves.write(made.plan)
+    lost = compare(before, after, planned).losers()
+    expect compare(before, after + wildcards, planned).losers().has_all(lost)
+  }
 }
 
 test "renumbering every server as planned doesn't change whose mail is lost" (seed: u64) {

@@ -217,6 +217,16 @@ pub fn step(zone: Zone, name: Name, kind: Kind) -> Step {
   }
 }
 
+// Whether a wildcard answers any step of the host's address lookup. If so, the host may have an
+// address only because it was never added.
+pub fn is_stand_in(zone: Zone, host: Name) -> Bool {
+  meets_wildcard(zone, host, :a) or meets_wildcard(zone, host, :aaaa)
+}
+
+fn meets_wildcard(zone: Zone, host: Name, kind: Kind) -> Bool {
+  look_up(zone, host, kind).path.any(name => zone.locate(name) is :wildcard(_))
+}
+
 fn find_delegation(zone: Zone, name: Name) -> Delegation? {
   cut = try zone.find_cut(name)
   Delegation { cut, hidden: hidden_servers(zone, cut) }

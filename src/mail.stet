@@ -1,7 +1,7 @@
 // Works out whose mail could be delivered before and can't be now, and which lookups show it.
 part mail_rules, proofs/mail
 
-import ./lookups { Answer, look_up }
+import ./lookups { Answer, is_stand_in, look_up }
 import ./moves { Moves }
 import ./names { Name }
 import ./records { Kind, Value, address_kinds, hosts }
@@ -131,7 +131,7 @@ fn is_lost(before: Zone, after: Zone, planned: Moves, name: Name, old_route: Rou
 }
 
 fn is_same_server(before: Zone, after: Zone, planned: Moves, server: Name, name: Name) -> Bool {
-  claim if result { takes_over(before, after, planned, server, name) }
+  claim if result { planned.lead_server_to(before, after, server, name) }
 
   address_kinds.any(kind => {
     was = look_up(before, server, kind)

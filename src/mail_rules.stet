@@ -29,26 +29,40 @@ pub spec fn bounces(zone: Zone, name: Name) -> Bool {
     and not falls_back(zone, name)
 }
 
-// The name's own address is the server's and stays so, or is where that moved to.
-spec fn takes_over(before: Zone, after: Zone, planned: Moves, server: Name, name: Name) -> Bool {
-  any kind: Kind {
-    was = look_up(before, server, kind)
-    now = look_up(after, name, kind)
-    kind is :a | :aaaa
-      and is_answered(before, server, kind)
-      and ((was.answer == now.answer and not planned.vacate(was.answer))
-        or planned.account_for(was, now))
+// With no MX record, the domain itself is its own mail server.
+spec fn receives_for(zone: Zone, name: Name, host: Name) -> Bool {
+  is_mail_server(zone, name, host)
+    or (host == name and name == zone.domain and falls_back(zone, name))
+}
+
+// The host is where one of the name's old mail servers is after the moves.
+spec fn takes_over(before: Zone, after: Zone, planned: Moves, name: Name, host: Name) -> Bool {
+  any server: Name {
+    receives_for(before, name, server) and planned.lead_server_to(before, after, server, host)
   }
 }
 
+spec fn is_unchanged(before: Zone, after: Zone, host: Name) -> Bool {
+  look_up(before, host, :a).answer == look_up(after, host, :a).answer
+    and look_up(before, host, :aaaa).answer == look_up(after, host, :aaaa).answer
+}
+
+// A host that has an address in the new file counts as the name's mail server.
+spec fn counts(before: Zone, after: Zone, planned: Moves, name: Name, host: Name) -> Bool {
+  not is_stand_in(after, host)
+    or takes_over(before, after, planned, name, host)
+    or (receives_for(before, name, host)
+      and (is_unchanged(before, after, host) or is_stand_in(before, host)))
+}
+
 pub spec fn loses_mail(before: Zone, after: Zone, planned: Moves, name: Name) -> Bool {
-  if not has_mail_server(before, name) {
-    return name == before.domain and falls_back(before, name) and bounces(after, name)
+  if not has_mail_server(before, name) and not receives_for(before, name, name) { return false }
+  if look_up(after, name, :mx).answer is :outside(_) | :referral(_) { return false }
+  if has_mail_server(before, name) and falls_back(after, name) {
+    return not takes_over(before, after, planned, name, name)
   }
 
-  keeps_a_server = any server: Name {
-    is_mail_server(before, name, server) and takes_over(before, after, planned, server, name)
+  not any host: Name {
+    receives_for(after, name, host) and counts(before, after, planned, name, host)
   }
-
-  bounces(after, name) or (falls_back(after, name) and not keeps_a_server)
 }

@@ -28,6 +28,12 @@ fn exists(lines: [Line], name: Str) -> Bool {
   name == apex or lines.any(line => is_under(line.owner, name))
 }
 
+fn wildcard_for(lines: [Line], name: Str) -> Text {
+  var above: Text = name
+  while not exists(lines, above) { above = parent(above) }
+  "*.{above}"
+}
+
 // `hidden` has the servers that are in `cut` or another delegated subdomain, and `glue` has their
 // addresses.
 pub data Delegation {
@@ -59,12 +65,7 @@ pub fn resolve(lines: [Line], name: Str, kind: Str) -> Reply {
       return Reply { path, end: :referred(delegation(lines, current, cut.owner)) }
     }
 
-    var owner = copy current
-    if not exists(lines, owner) {
-      while not exists(lines, owner) { owner = parent(owner) }
-      owner = "*.{owner}"
-    }
-
+    owner: Text = if exists(lines, current) { current } else { wildcard_for(lines, current) }
     found = values(lines, owner, kind)
     if not found.is_empty() { return Reply { path, end: :found(found) } }
 
@@ -74,6 +75,20 @@ pub fn resolve(lines: [Line], name: Str, kind: Str) -> Reply {
   }
 
   Reply { path, end: :goes_round }
+}
+
+pub fn has_address(lines: [Line], host: Str) -> Bool {
+  ["A", "AAAA"].any(kind => not resolve(lines, host, kind).is_failure())
+}
+
+// Whether a wildcard answers any step of the host's address lookup.
+pub fn is_stand_in(lines: [Line], host: Str) -> Bool {
+  (resolve(lines, host, "A").path + resolve(lines, host, "AAAA").path).any(name => {
+    is_under(name, apex)
+      and not lines.any(line => line.kind == "NS" and is_under(name, line.owner))
+      and not exists(lines, name)
+      and exists(lines, wildcard_for(lines, name))
+  })
 }
 
 pub fn Line.is_address(self) -> Bool { @kind == "A" or @kind == "AAAA" }

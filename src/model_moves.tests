@@ -45,20 +45,11 @@ fn explains_delegation(plan: [Move], was: Delegation, now: Delegation) -> Bool {
   true
 }
 
-pub fn explains(plan: [Move], was: Reply, now: Reply) -> Bool {
-  if now.is_failure() { return false }
+fn redirects(move: Move, was: Reply, now: Reply) -> Bool {
+  was.path.has(move.from) and now.path.has(move.to) and not was.path.has(move.to)
+}
 
-  // In these zones, only an address is a single word.
-  had_other_records = was.end is :found(values) and values.any(value => value.has(' '))
-  for move in plan {
-    if not had_other_records
-        and was.path.has(move.from)
-        and now.path.has(move.to)
-        and not was.path.has(move.to) {
-      return true
-    }
-  }
-
+fn ends_as_planned(plan: [Move], was: Reply, now: Reply) -> Bool {
   match (was.end, now.end) {
     (:found(old_values), :found(new_values)) => becomes(plan, old_values, new_values)
     (:referred(old_side), :referred(new_side)) => explains_delegation(plan, old_side, new_side)
@@ -66,8 +57,32 @@ pub fn explains(plan: [Move], was: Reply, now: Reply) -> Bool {
   }
 }
 
+pub fn explains(plan: [Move], was: Reply, now: Reply) -> Bool {
+  if now.is_failure() { return false }
+
+  // In these zones, only an address is a single word.
+  had_other_records = was.end is :found(values) and values.any(value => value.has(' '))
+  (not had_other_records and plan.any(move => redirects(move, was, now)))
+    or ends_as_planned(plan, was, now)
+}
+
+// Whether the host's lookup in the new zone ends where the old server stays, or moves to.
+pub fn is_same_server(made: Migration, server: Str, host: Str) -> Bool {
+  ["A", "AAAA"].any(kind => {
+    was = model.resolve(made.before, server, kind)
+    now = model.resolve(made.after, host, kind)
+    if was.is_failure() or now.is_failure() { return false }
+
+    (was.text() == now.text() and not leaves(made.plan, was))
+      or ends_as_planned(made.plan, was, now)
+      or made.plan.any(move => {
+        redirects(move, was, now) and not model.is_stand_in(made.after, move.to)
+      })
+  })
+}
+
 // Whether the plan takes a server away from the addresses or the host that a reply ends at.
-pub fn leaves(plan: [Move], reply: Reply) -> Bool {
+fn leaves(plan: [Move], reply: Reply) -> Bool {
   places: List<Text> = if reply.end is :found(values) { values } else { reply.path.last_items(1) }
   places.any(place => not moved(plan, place).has(place))
 }
@@ -116,6 +131,15 @@ fn add_service(edit lines: List<Line>, edit rng: Rng) {
   }
 }
 
+// Adds a wildcard that answers for hosts, with what may or may not be their own address.
+fn add_wildcard(edit lines: List<Line>, edit rng: Rng) {
+  owner = "*.{["", "", "a.", "b."][rng.below(4)]}{model.apex}"
+  kind: Text = ["A", "A", "AAAA", "CNAME"][rng.below(4)]
+  value =
+    if kind == "CNAME" { random_host(model.apex, edit rng) } else { random_address(kind, edit rng) }
+  add(edit lines, Line { owner, kind, value })
+}
+
 // Most of the moves are of servers that the zone names. They may split, merge, chain or swap.
 fn random_plan(lines: [Line], edit rng: Rng) -> List<Move> {
   var plan = List<Move>()
@@ -156,13 +180,23 @@ fn carry_out(lines: [Line], plan: [Move], edit rng: Rng) -> List<Line> {
   after
 }
 
+// Leaves out all the records of a host that another record names.
+fn forget_host(edit lines: List<Line>, edit rng: Rng) {
+  hosts = lines.map(line => server_of(line.value)).filter(host => host.ends_with(".{model.apex}"))
+  forgotten = rng.choice(hosts) else return
+  lines.retain(line => line.owner != forgotten)
+}
+
 pub fn random_migration(edit rng: Rng) -> Migration {
   var before = List<Line>()
   for _ in 0..=rng.below(3) { add_service(edit before, edit rng) }
   model.add_random_lines(edit before, rng.below(4), edit rng)
+  if rng.below(3) == 0 { add_wildcard(edit before, edit rng) }
 
   plan = random_plan(before, edit rng)
   var after = carry_out(before, plan, edit rng)
   model.add_random_lines(edit after, rng.below(3), edit rng)
+  if rng.below(4) == 0 { add_wildcard(edit after, edit rng) }
+  if rng.below(2) == 0 { forget_host(edit after, edit rng) }
   Migration { before, after, plan }
 }

@@ -23,15 +23,21 @@ spec fn Moves.carry(self, was: Set<Value>, now: Set<Value>) -> Bool {
 pub spec fn Moves.account_for(self, before: Lookup, after: Lookup) -> Bool {
   if after.answer is :nothing | :alias_loop { return false }
 
-  is_redirected = any from in before.path {
-    any to in after.path { @replace_host(from, to) and not before.path.has(to) }
-  }
-
+  is_redirected = any from: Name, to: Name { @redirect(before, after, from, to) }
   had_only_addresses = every field: Field {
     if before.answer.has(field) { field is :address(_) }
   }
 
-  (is_redirected and had_only_addresses) or match (before.answer, after.answer) {
+  (is_redirected and had_only_addresses) or @carry_answer(before, after)
+}
+
+// The lookup used to reach a host that has moved, and now reaches its replacement.
+spec fn Moves.redirect(self, before: Lookup, after: Lookup, from: Name, to: Name) -> Bool {
+  before.path.has(from) and after.path.has(to) and @replace_host(from, to) and not before.path.has(to)
+}
+
+spec fn Moves.carry_answer(self, before: Lookup, after: Lookup) -> Bool {
+  match (before.answer, after.answer) {
     (:records(was), :records(now)) => @carry(was, now)
     (:referral(was), :referral(now)) => was.name == now.name
       and @carry(was.servers, now.servers)
@@ -40,6 +46,21 @@ pub spec fn Moves.account_for(self, before: Lookup, after: Lookup) -> Bool {
         if was.names(server) { @carry_glue(was, now, to, server) }
       }
     else => false
+  }
+}
+
+// The host's A or AAAA lookup ends where the old server is and stays, or where that moves to. A
+// move to a stand-in's name doesn't say where that is.
+pub spec fn Moves.lead_server_to(self, before: Zone, after: Zone, server: Name, host: Name) -> Bool {
+  any kind: Kind {
+    was = look_up(before, server, kind)
+    now = look_up(after, host, kind)
+    kind is :a | :aaaa
+      and was.answer is not :nothing | :alias_loop
+      and now.answer is not :nothing | :alias_loop
+      and ((was.answer == now.answer and not @vacate(was.answer))
+        or @carry_answer(was, now)
+        or any from: Name, to: Name { @redirect(was, now, from, to) and not is_stand_in(after, to) })
   }
 }
 

@@ -2,10 +2,11 @@
 part move_rules
 
 import addr
-import ./lookups { Answer, Delegation, Lookup, Referral }
+import ./lookups { Answer, Delegation, Lookup, Referral, is_stand_in, look_up }
 import ./names { Name }
-import ./records { Field, Value }
+import ./records { Field, Kind, Value }
 import ./syntax { Invalid, quote }
+import ./zones { Zone }
 
 // For each address or host name that moves, the ones that take its place.
 pub type Moves { pub readonly destinations: Map<Field, Set<Field>> }
