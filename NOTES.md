@@ -2,9 +2,8 @@
 
 ## Open questions about the spec
 
-- **May a wildcard stand in for a server?** Today it may. If MX or an alias moves as planned to a host that
-  was never added, and a wildcard answers for it, nothing is reported. A mail server whose own address
-  gives way to a wildcard's comes second. Both could count as lost mail, at the cost of false alarms.
+- **Is a domain with no MX record its own mail server?** I took it to be. So its mail is lost if its ALIAS
+  or its new MX record leads to a stand-in, unless that ends where the domain's own address did.
 - **Is an MX host that's written as `192.0.2.25.` a mail server?** Today it is.
 - **Does case count in a DMARC address?** Today it does.
 
@@ -15,7 +14,7 @@
 3. The order of records and the letter case of names never make a difference.
 4. A name that's listed is never answered by a wildcard.
 5. Every alias loop is reported, and none hangs the check.
-6. Lost mail delivery comes first, and no planned move hides it.
+6. Lost mail delivery comes first, and neither a wildcard nor a planned move hides it.
 7. The record that a finding blames really differs between the two files.
 
 ## Other rules
@@ -41,6 +40,11 @@ Mail:
   name's own address is a loss too, unless that's where an old mail server is after the moves. For
   that, all of the name's A records, or all of its AAAA records, have to match the server's. Falling
   back to only some of its addresses is a loss.
+- A host is a *stand-in* if a wildcard answers any step of its A or AAAA lookup in the new file, even
+  with "no answer". It counts as a name's mail server only if it ends where one of that name's old
+  servers is after the moves, matched as for falling back. A move to a stand-in's name is no match.
+- A stand-in that was already the name's mail server also counts if its addresses are unchanged, or if
+  a wildcard answered for it before too. If no server counts, mail is lost.
 - With no MX record, only the domain itself is taken to have received mail, at its own address.
 - A host outside the domain or under a delegation is taken to have an address, even if the delegation
   has lost its glue.

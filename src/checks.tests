@@ -288,8 +288,17 @@ test "renumbering every server as planned doesn't change whose mail is lost" (se
   for_random_migrations(seed, (made, _) => {
     renumbered =
       made.after.map(line => Line { ..line, value: next.get(line.value) else line.value })
-    expect compare(made.before, renumbered, planned).losers()
-      == compare(made.before, made.after).losers()
+
+    // A stand-in that's renumbered back to its old addresses shows no change, so it counts again.
+    lost = compare(made.before, made.after).losers().filter(name => {
+      not receivers(renumbered, name).any(host => {
+        receivers(made.before, name).has(host)
+          and not (has_mail_server(made.before, name) and falls_back(renumbered, name))
+          and keeps_addresses(Migration { ..made, after: renumbered }, host)
+      })
+    })
+
+    expect compare(made.before, renumbered, planned).losers() == lost
   })
 }
 

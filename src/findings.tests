@@ -84,6 +84,40 @@ test "a planned move doesn't hide lost mail" {
   expect outline(mail_zone, moved + "mx A 192.0.2.26", planned) == ["new_answer by mx A: mx A"]
 }
 
+const web_wildcard = "* A 192.0.2.80\n"
+
+test "a wildcard can't stand in for a mail server at any step, or by a move to its name" {
+  planned = "mail.example.com -> mx.example.com"
+  new_file =
+    each("@ MX 10 mx", "@ MX 10 mx\nmx CNAME gone", "@ MX 10 in\nin ALIAS mx", "@ ALIAS mx")
+  expect outline(mail_zone + web_wildcard, web_wildcard + new_file, planned)[0]
+    == "lost_mail by @ MX: @ MX"
+}
+
+test "a stand-in counts if it ends where any old mail server is after the moves" {
+  old_file = "@ MX 10 mail\n@ MX 20 mx.old.net.\nmail A 192.0.2.25"
+  wildcard = each("A 192.0.2.25", "CNAME mx.new.net.")
+  found = outline(old_file, "@ MX 10 mx\n* {wildcard}", "mx.old.net -> mx.new.net")
+  expect found[0] == "changed_mail by @ MX: @ MX"
+  expect outline(old_file, "@ MX 10 mx\n* CNAME mx.old.net.", "mx.old.net -> mx.new.net")[0]
+    == "lost_mail by @ MX: @ MX"
+}
+
+test "an old mail server counts if its addresses are unchanged, or were a wildcard's before" {
+  old_file = "@ MX 10 mail\nmail A 192.0.2.25\n* A 192.0.2.25"
+  expect outline(old_file, "@ MX 20 mail\n* A 192.0.2.25", "192.0.2.25 -> 192.0.2.26")[0]
+    == "changed_mail by @ MX: @ MX"
+  expect outline("@ MX 10 mail\n* A 192.0.2.25", "@ MX 10 mail\n* A 192.0.2.26")[0]
+    .starts_with("changed_mail by * A")
+}
+
+test "a domain with no MX record is its own mail server, which a wildcard can't replace" {
+  old_file = "@ ALIAS web\nweb A 192.0.2.1"
+  expect outline(old_file, "@ ALIAS web\n" + web_wildcard)[0].starts_with("lost_mail by web A: @ A")
+  expect outline(old_file, "{old_file}\n@ MX 10 mx\n{web_wildcard}")[0] == "lost_mail by @ MX: @ MX"
+  expect outline(old_file, "{old_file}\n@ MX 10 mx\n* CNAME web")[0] == "changed_mail by @ MX: @ MX"
+}
+
 test "a host's move doesn't excuse the MX and TXT records that an alias drops" {
   old_file = "shop A 192.0.2.1\nshop MX 10 mx.example.net.\nshop TXT x"
   expect outline(old_file, "shop CNAME lb.new.net.", "shop.example.com -> lb.new.net")

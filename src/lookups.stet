@@ -220,6 +220,8 @@ pub fn step(zone: Zone, name: Name, kind: Kind) -> Step {
 // Whether a wildcard answers any step of the host's address lookup. If so, the host may have an
 // address only because it was never added.
 pub fn is_stand_in(zone: Zone, host: Name) -> Bool {
+  claim if result { host.is_within(zone.domain) }
+
   meets_wildcard(zone, host, :a) or meets_wildcard(zone, host, :aaaa)
 }
 

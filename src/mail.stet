@@ -88,7 +88,7 @@ fn Survey.add_loss(edit self, recipient: Name, shown_by: [(Name, Kind)]) {
 
 fn route(zone: Zone, name: Name) -> Route {
   claim is_route(result, zone, name)
-  claim if result is :own_address | :nowhere { lists_mail_hosts(zone, name) }
+  claim lists_mail_hosts(zone, name)
 
   match look_up(zone, name, :mx).answer {
     :records(values) => {
@@ -114,39 +114,58 @@ fn is_lost(before: Zone, after: Zone, planned: Moves, name: Name, old_route: Rou
   proved require is_route(old_route, before, name)
 
   claim if loses_mail(before, after, planned, name) { result }
-  claim if result { is_cut_off(after, name, old_route) }
+  claim if result { is_cut_off(before, after, name, old_route) }
 
-  match old_route {
-    :servers(servers) => match route(after, name) {
-      :nowhere => true
-      // Mail then goes to what's usually a web server.
-      :own_address =>
-        not servers.any(server => is_same_server(before, after, planned, server, name))
-      :servers(_) | :elsewhere => false
-    }
+  old_servers: List<Name> = match old_route {
+    :servers(servers) => servers
     // Any host could take mail this way, but only the domain itself is likely to be sent any.
-    :own_address => name == before.domain and route(after, name) is :nowhere
-    :elsewhere | :nowhere => false
+    :own_address if name == before.domain => [name]
+    else => return false
+  }
+
+  prove are_receivers(old_servers, before, name)
+  match route(after, name) {
+    :servers(hosts) => not hosts.any(host => takes_mail(before, after, planned, old_servers, host))
+    // Mail then goes to what's usually a web server.
+    :own_address if old_route is :servers(_) =>
+      not old_servers.any(server => planned.is_same_server(before, after, server, name))
+    :own_address => not takes_mail(before, after, planned, old_servers, name)
+    :elsewhere => false
+    :nowhere => true
   }
 }
 
-fn is_same_server(before: Zone, after: Zone, planned: Moves, server: Name, name: Name) -> Bool {
-  claim if result { planned.lead_server_to(before, after, server, name) }
+// Whether a host that has an address counts as the mail server of a name that had `old_servers`.
+fn takes_mail(before: Zone, after: Zone, planned: Moves, old_servers: [Name], host: Name) -> Bool {
+  claim every name: Name {
+    if result and are_receivers(old_servers, before, name) {
+      counts(before, after, planned, name, host)
+    }
+  }
 
-  address_kinds.any(kind => {
-    was = look_up(before, server, kind)
-    now = look_up(after, name, kind)
-    stays = was.answer == now.answer and not planned.move_away_from(was.answer)
-    not was.answer.is_failure() and (stays or planned.explain(was, now))
-  })
+  claim result or host.is_within(after.domain)
+  claim result or not old_servers.has(host) or not is_unchanged(before, after, host)
+
+  if not is_stand_in(after, host) { return true }
+  if old_servers.has(host) and (keeps_addresses(before, after, host) or is_stand_in(before, host)) {
+    return true
+  }
+
+  old_servers.any(server => planned.is_same_server(before, after, server, host))
 }
 
-// If the hosts that used to take the mail are still meant to, they must have lost their addresses.
+fn keeps_addresses(before: Zone, after: Zone, host: Name) -> Bool {
+  claim result == is_unchanged(before, after, host)
+
+  address_kinds.all(kind => look_up(before, host, kind).answer == look_up(after, host, kind).answer)
+}
+
+// If the hosts that used to take the mail are still meant to, their addresses must have changed.
 // Otherwise it's the MX lookup that changed.
 fn evidence(before: Zone, after: Zone, name: Name, old_route: Route) -> List<(Name, Kind)> {
   proved require is_route(old_route, before, name)
   proved require look_up(before, name, :mx) returns _
-  proved require is_cut_off(after, name, old_route)
+  proved require is_cut_off(before, after, name, old_route)
 
   claim any lookup in result { can_show(before, after, name, lookup) }
 

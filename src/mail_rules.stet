@@ -49,6 +49,7 @@ spec fn is_unchanged(before: Zone, after: Zone, host: Name) -> Bool {
 
 // A host that has an address in the new file counts as the name's mail server.
 spec fn counts(before: Zone, after: Zone, planned: Moves, name: Name, host: Name) -> Bool {
+  opaque
   not is_stand_in(after, host)
     or takes_over(before, after, planned, name, host)
     or (receives_for(before, name, host)
@@ -56,6 +57,7 @@ spec fn counts(before: Zone, after: Zone, planned: Moves, name: Name, host: Name
 }
 
 pub spec fn loses_mail(before: Zone, after: Zone, planned: Moves, name: Name) -> Bool {
+  opaque
   if not has_mail_server(before, name) and not receives_for(before, name, name) { return false }
   if look_up(after, name, :mx).answer is :outside(_) | :referral(_) { return false }
   if has_mail_server(before, name) and falls_back(after, name) {
@@ -63,6 +65,7 @@ pub spec fn loses_mail(before: Zone, after: Zone, planned: Moves, name: Name) ->
   }
 
   not any host: Name {
-    receives_for(after, name, host) and counts(before, after, planned, name, host)
+    (is_mail_server(after, name, host) or (host == name and falls_back(after, name)))
+      and counts(before, after, planned, name, host)
   }
 }

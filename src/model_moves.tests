@@ -135,8 +135,12 @@ fn add_service(edit lines: List<Line>, edit rng: Rng) {
 fn add_wildcard(edit lines: List<Line>, edit rng: Rng) {
   owner = "*.{["", "", "a.", "b."][rng.below(4)]}{model.apex}"
   kind: Text = ["A", "A", "AAAA", "CNAME"][rng.below(4)]
-  value =
-    if kind == "CNAME" { random_host(model.apex, edit rng) } else { random_address(kind, edit rng) }
+  value = if kind == "CNAME" {
+    random_host(model.apex, edit rng)
+  } else {
+    random_address(kind, edit rng)
+  }
+
   add(edit lines, Line { owner, kind, value })
 }
 

@@ -33,7 +33,10 @@ pub spec fn Moves.account_for(self, before: Lookup, after: Lookup) -> Bool {
 
 // The lookup used to reach a host that has moved, and now reaches its replacement.
 spec fn Moves.redirect(self, before: Lookup, after: Lookup, from: Name, to: Name) -> Bool {
-  before.path.has(from) and after.path.has(to) and @replace_host(from, to) and not before.path.has(to)
+  before.path.has(from)
+    and after.path.has(to)
+    and @replace_host(from, to)
+    and not before.path.has(to)
 }
 
 spec fn Moves.carry_answer(self, before: Lookup, after: Lookup) -> Bool {
@@ -49,23 +52,32 @@ spec fn Moves.carry_answer(self, before: Lookup, after: Lookup) -> Bool {
   }
 }
 
-// The host's A or AAAA lookup ends where the old server is and stays, or where that moves to. A
-// move to a stand-in's name doesn't say where that is.
-pub spec fn Moves.lead_server_to(self, before: Zone, after: Zone, server: Name, host: Name) -> Bool {
-  any kind: Kind {
-    was = look_up(before, server, kind)
-    now = look_up(after, host, kind)
-    kind is :a | :aaaa
-      and was.answer is not :nothing | :alias_loop
-      and now.answer is not :nothing | :alias_loop
-      and ((was.answer == now.answer and not @vacate(was.answer))
-        or @carry_answer(was, now)
-        or any from: Name, to: Name { @redirect(was, now, from, to) and not is_stand_in(after, to) })
-  }
+// The host's A or AAAA lookup ends where the old server is after the moves.
+pub spec fn Moves.lead_server_to(
+  self,
+  before: Zone,
+  after: Zone,
+  server: Name,
+  host: Name,
+) -> Bool {
+  opaque
+  @end_alike(after, look_up(before, server, :a), look_up(after, host, :a))
+    or @end_alike(after, look_up(before, server, :aaaa), look_up(after, host, :aaaa))
+}
+
+// The server stays where the new lookup ends, or moves there. A move to a stand-in's name doesn't
+// say where that is.
+spec fn Moves.end_alike(self, after: Zone, was: Lookup, now: Lookup) -> Bool {
+  opaque
+  was.answer is not :nothing | :alias_loop
+    and now.answer is not :nothing | :alias_loop
+    and ((was.answer == now.answer and not @vacate(was.answer))
+      or @carry_answer(was, now)
+      or any from: Name, to: Name { @redirect(was, now, from, to) and not is_stand_in(after, to) })
 }
 
 // The table moves a server away from where this answer leads.
-pub spec fn Moves.vacate(self, answer: Answer) -> Bool {
+spec fn Moves.vacate(self, answer: Answer) -> Bool {
   match answer {
     :outside(host) => not @allow(:host(host), :host(host))
     :referral(referral) => not @allow(:host(referral.name), :host(referral.name))

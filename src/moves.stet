@@ -4,7 +4,7 @@ part move_rules
 import addr
 import ./lookups { Answer, Delegation, Lookup, Referral, is_stand_in, look_up }
 import ./names { Name }
-import ./records { Field, Kind, Value }
+import ./records { Field, Kind, Value, address_kinds }
 import ./syntax { Invalid, quote }
 import ./zones { Zone }
 
@@ -122,7 +122,33 @@ pub fn Moves.explain(self, before: Lookup, after: Lookup) -> Bool {
   }
 
   if after.answer.is_failure() { return false }
-  if not before.answer.has_more_than_addresses() and @explain_alias(before, after) { return true }
+
+  (not before.answer.has_more_than_addresses() and not @redirects(before, after).is_empty())
+    or @explain_answer(before, after)
+}
+
+// Returns each move of a host that the lookup used to reach, to one that it now reaches instead.
+fn Moves.redirects(self, before: Lookup, after: Lookup) -> List<(Name, Name)> {
+  claim every (from, to) in result { @redirect(before, after, from, to) }
+
+  before.path.keys()
+    .flat_map(from => @replacements(from).map(to => (from, to)))
+    .filter(((_, to)) => after.path.has(to) and not before.path.has(to))
+}
+
+fn Moves.replacements(self, host: Name) -> List<Name> {
+  claim every to: Name { result.has(to) == @replace_host(host, to) }
+
+  destinations = @destinations.get(:host(host)) else return []
+  destinations.keys().filter_map(to => if to is :host(name) { name } else { none })
+}
+
+// Whether the new answer is the old one, with each server in it moved.
+fn Moves.explain_answer(self, before: Lookup, after: Lookup) -> Bool {
+  claim if result { @carry_answer(before, after) }
+  claim every field: Field {
+    if result and before.answer.has(field) { after.answer.has(field) or @destinations.has(field) }
+  }
 
   match (before.answer, after.answer) {
     (:records(was), :records(now)) => @apply(was) == now
@@ -130,14 +156,6 @@ pub fn Moves.explain(self, before: Lookup, after: Lookup) -> Bool {
       after.delegation is some(to) and @explain_referral(was, now, to)
     else => false
   }
-}
-
-// Whether the lookup used to reach a host that has moved, and an alias now takes it to the new one.
-fn Moves.explain_alias(self, before: Lookup, after: Lookup) -> Bool {
-  before.path.any(from => {
-    destinations = @destinations.get(:host(from)) else return false
-    destinations.any(to => to is :host(host) and after.path.has(host) and not before.path.has(host))
-  })
 }
 
 // `to` is the new file's delegation.
@@ -181,8 +199,27 @@ fn Moves.explain_glue(
     and heirs.all(heir => not heir.is_within(to.cut) or after.glue.any(glue => glue.server == heir))
 }
 
+// Whether the new file's lookup of `host` ends where the old file's `server` is after the moves.
+pub fn Moves.is_same_server(self, before: Zone, after: Zone, server: Name, host: Name) -> Bool {
+  claim if result { @lead_server_to(before, after, server, host) }
+
+  address_kinds.any(kind => {
+    @is_same_place(after, look_up(before, server, kind), look_up(after, host, kind))
+  })
+}
+
+fn Moves.is_same_place(self, after: Zone, was: Lookup, now: Lookup) -> Bool {
+  claim if result { @end_alike(after, was, now) }
+
+  if was.answer.is_failure() or now.answer.is_failure() { return false }
+
+  (was.answer == now.answer and not @move_away_from(was.answer))
+    or @explain_answer(was, now)
+    or @redirects(was, now).any(((_, to)) => not is_stand_in(after, to))
+}
+
 // Whether a server is meant to leave the addresses, or the host, that an answer leads to.
-pub fn Moves.move_away_from(self, answer: Answer) -> Bool {
+fn Moves.move_away_from(self, answer: Answer) -> Bool {
   claim result == @vacate(answer)
 
   match answer {

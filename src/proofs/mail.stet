@@ -11,19 +11,25 @@ spec fn is_route(found: Route, zone: Zone, name: Name) -> Bool {
   }
 }
 
-// A host that has no address is in the domain, and so is among the trials.
+spec fn are_receivers(servers: [Name], zone: Zone, name: Name) -> Bool {
+  every host: Name { servers.has(host) == receives_for(zone, name, host) }
+}
+
+// Each MX host that's in the domain is among the trials.
 spec fn lists_mail_hosts(zone: Zone, name: Name) -> Bool {
   every host: Name {
-    if look_up(zone, name, :mx).answer.names(host) and host.depth() > 0 { zone.lists(host) }
+    if look_up(zone, name, :mx).answer.names(host) and host.is_within(zone.domain) {
+      zone.lists(host)
+    }
   }
 }
 
-// Mail can no longer take the kind of route that it took.
-spec fn is_cut_off(after: Zone, name: Name, old_route: Route) -> Bool {
-  match old_route {
-    :servers(_) => not has_mail_server(after, name) and lists_mail_hosts(after, name)
-    :own_address => bounces(after, name)
-    :elsewhere | :nowhere => false
+// Mail took a known route, and any host that's still meant to take it has other addresses now.
+spec fn is_cut_off(before: Zone, after: Zone, name: Name, old_route: Route) -> Bool {
+  old_route is :servers(_) | :own_address and every host: Name {
+    if is_kept(after, name, old_route, host) {
+      not is_unchanged(before, after, host) and (host == name or after.lists(host))
+    }
   }
 }
 
@@ -44,7 +50,7 @@ proof fn nothing_to_cover(found: Survey, before: Zone, after: Zone, planned: Mov
 }
 
 proof fn mx_shows_loss(before: Zone, after: Zone, name: Name, old_route: Route) {
-  require is_route(old_route, before, name), is_cut_off(after, name, old_route)
+  require is_route(old_route, before, name), is_cut_off(before, after, name, old_route)
   require look_up(before, name, :mx) returns _, look_up(after, name, :mx) returns _
   require every host: Name { not is_kept(after, name, old_route, host) }
 
@@ -54,7 +60,7 @@ proof fn mx_shows_loss(before: Zone, after: Zone, name: Name, old_route: Route) 
 }
 
 proof fn address_shows_loss(before: Zone, after: Zone, name: Name, old_route: Route, host: Name) {
-  require is_route(old_route, before, name), is_cut_off(after, name, old_route)
+  require is_route(old_route, before, name), is_cut_off(before, after, name, old_route)
   require is_kept(after, name, old_route, host)
 
   claim can_show(before, after, name, (host, :a)) or can_show(before, after, name, (host, :aaaa))
