@@ -262,6 +262,85 @@ test "a wildcard may answer for a mail server, with that server's new address" w
   })
 }
 
+test "a move to a host with no address explains no MX, SRV or NS record" with scenarios {
+  old_file = """
+    $ORIGIN ex.com.
+    @ MX 10 mail
+    @ MX 20 a
+    mail A 192.0.2.25
+    a A 192.0.2.26
+    _sip._tcp SRV 0 0 5060 a
+    eu NS a
+    """
+  new_file = """
+    $ORIGIN ex.com.
+    @ MX 10 mail
+    @ MX 20 b
+    mail A 192.0.2.25
+    a A 192.0.2.26
+    _sip._tcp SRV 0 0 5060 b
+    eu NS b
+    """
+  stdout = """
+    ex.com: 3 findings from 32 trial lookups
+
+    == Other changes to mail ==
+
+    1. ex.com MX was changed
+       old file, line 2: 10 mail.ex.com, 20 a.ex.com
+       new file, line 2: 10 mail.ex.com, 20 b.ex.com
+       lookup ex.com MX
+         old: 10 mail.ex.com, 20 a.ex.com
+         new: 10 mail.ex.com, 20 b.ex.com
+
+    == Changed answers ==
+
+    2. _sip._tcp.ex.com SRV was changed
+       old file, line 6: 0 0 5060 a.ex.com
+       new file, line 6: 0 0 5060 b.ex.com
+       lookup _sip._tcp.ex.com SRV
+         old: 0 0 5060 a.ex.com
+         new: 0 0 5060 b.ex.com
+
+    3. eu.ex.com NS was changed
+       old file, line 7: a.ex.com
+       new file, line 7: b.ex.com
+       lookup eu.ex.com A, AAAA, MX, SRV
+         old: eu.ex.com is delegated to a.ex.com
+         new: eu.ex.com is delegated to b.ex.com
+       lookup *.eu.ex.com A, AAAA, MX, SRV (or any unlisted name in its place)
+         old: *.eu.ex.com is delegated to a.ex.com
+         new: *.eu.ex.com is delegated to b.ex.com
+
+    """
+  with_files(old_file, new_file, () => {
+    write_file("moves", "a.ex.com -> b.ex.com\n")
+    expect run_command("old new --moves moves") == CommandResult { exit_code: 1, stdout }
+  })
+}
+
+test "a move to a host that only a wildcard answers for explains no alias" with scenarios {
+  old_file = "$ORIGIN ex.com.\nshop CNAME a\na A 192.0.2.25\n* A 192.0.2.80\n"
+  new_file = "$ORIGIN ex.com.\nshop CNAME b\na A 192.0.2.25\n* A 192.0.2.80\n"
+  stdout = """
+    ex.com: 1 finding from 18 trial lookups
+
+    == Changed answers ==
+
+    1. shop.ex.com CNAME was changed
+       old file, line 2: a.ex.com
+       new file, line 2: b.ex.com
+       lookup shop.ex.com A
+         old: 192.0.2.25 (from a.ex.com)
+         new: 192.0.2.80 (from *.ex.com)
+
+    """
+  with_files(old_file, new_file, () => {
+    write_file("moves", "a.ex.com -> b.ex.com\n")
+    expect run_command("old new --moves moves") == CommandResult { exit_code: 1, stdout }
+  })
+}
+
 test "a reader that goes away ends the tool with 141" with scenarios {
   with_files("", "", () => {
     process = start_command("old new -d example.com")
