@@ -121,18 +121,17 @@ fn expect_reported(
   before: [Line],
   after: [Line],
   check: Check,
-  is_excused: fn(Reply, Reply) -> Bool,
+  is_excused: fn(Str, Reply, Reply) -> Bool,
 ) {
   changes = check.changes()
-  has_ds = (before + after).any(line => line.kind == "DS")
-  for kind in ["A", "AAAA", "MX", "DS"] {
-    if kind == "DS" and not has_ds { continue }
+  rare_kinds = ["DS", "SRV", "PTR"].filter(kind => (before + after).any(line => line.kind == kind))
+  for kind in ["A", "AAAA", "MX"] + rare_kinds {
     reported =
       changes.filter(change => change.kind.text() == kind).map(change => change.name.text())
     for name in every_name() {
       was = resolve(before, name, kind)
       now = resolve(after, name, kind)
-      if was.text() == now.text() or is_excused(was, now) { continue }
+      if was.text() == now.text() or is_excused(kind, was, now) { continue }
 
       shown = shown_name(before + after, name)
       expect reported.has(shown)
@@ -145,7 +144,7 @@ fn expect_reported(
 test "every changed answer is reported, unless a move explains it" (seed: u64, has_move: Bool) {
   for_random_pairs(seed, (before, after, _) => {
     check = compare(before, after, if has_move { "192.0.2.1 -> 192.0.2.2" } else { "" })
-    expect_reported(before, after, check, (was, now) => {
+    expect_reported(before, after, check, (_, was, now) => {
       has_move and parts(was.text().replace("192.0.2.1", "192.0.2.2")) == parts(now.text())
     })
   })
@@ -153,16 +152,58 @@ test "every changed answer is reported, unless a move explains it" (seed: u64, h
 
 test "with any table of moves, just the changes that it explains are left out" (seed: u64) {
   for_random_migrations(seed, (made, check) => {
-    expect_reported(made.before, made.after, check, (was, now) => {
-      model_moves.explains(made.plan, was, now)
+    expect_reported(made.before, made.after, check, (kind, was, now) => {
+      model_moves.explains(made, kind, was, now)
     })
 
     for change in check.changes().filter(change => change.lost_mail.is_empty()) {
       was = resolve(made.before, change.name.text(), change.kind.text())
       now = resolve(made.after, change.name.text(), change.kind.text())
-      expect not model_moves.explains(made.plan, was, now)
+      expect not model_moves.explains(made, change.kind.text(), was, now)
     }
   })
+}
+
+test "no table of moves passes a new MX, SRV or NS host that has no address" (seed: u64) {
+  for_random_migrations(seed, (made, check) => {
+    for line in made.after {
+      kind: Text = if line.kind == "SRV" { "SRV" } else { "MX" }
+      host = model.server_of(line.value)
+      is_new = model_moves.servers(resolve(made.after, line.owner, kind), kind).has(host)
+        and not model_moves.servers(resolve(made.before, line.owner, kind), kind).has(host)
+      if ["MX", "SRV", "NS"].has(line.kind) and is_new and not has_address(made.after, host) {
+        expect check.changes().any(change => {
+          change.name.text() == line.owner and change.kind.text() == kind
+        })
+      }
+    }
+  })
+}
+
+test "a host that moves to a wildcard for some other server is never intended" (seed: u64) {
+  var rng = random.new(seed)
+  for _ in 0..zones_per_seed {
+    made = model_moves.random_migration(edit rng)
+    record = rng.choice(
+      made.before.filter(line => ["MX", "SRV", "NS", "CNAME", "ALIAS"].has(line.kind))
+    ) else continue
+    host = model.server_of(record.value)
+    if host.contains("*") { continue }
+
+    before = made.before + [Line { owner: "*.z.example.com", kind: "A", value: "203.0.113.80" }]
+    after = before.map(line => {
+      is_moved = line.owner == record.owner
+        and line.kind == record.kind
+        and model.server_of(line.value) == host
+      if is_moved {
+        Line { ..line, value: "{line.value.trim_suffix(host)}new.z.example.com" }
+      } else {
+        line
+      }
+    })
+
+    expect compare(before, after, "{host} -> new.z.example.com").intended_count == 0
+  }
 }
 
 test "a name server's address can't change unnoticed, wherever it's written" (seed: u64) {

@@ -206,7 +206,7 @@ pub fn random_aliases(edit rng: Rng) -> List<Line> {
 pub fn write(lines: [Line]) -> Text {
   lines
     .map(line => {
-      dot = if ["MX", "CNAME", "ALIAS", "NS"].has(line.kind) { "." } else { "" }
+      dot = if ["MX", "SRV", "PTR", "CNAME", "ALIAS", "NS"].has(line.kind) { "." } else { "" }
       "{line.owner}. {line.kind} {line.value}{dot}\n"
     })
     .join("")

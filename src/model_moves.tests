@@ -57,13 +57,34 @@ fn ends_as_planned(plan: [Move], was: Reply, now: Reply) -> Bool {
   }
 }
 
-pub fn explains(plan: [Move], was: Reply, now: Reply) -> Bool {
+// The hosts in a reply that mail, a service or a subdomain needs to reach.
+pub fn servers(reply: Reply, kind: Str) -> List<Text> {
+  match reply.end {
+    :found(values) if kind == "MX" or kind == "SRV" => values.map(value => server_of(value))
+    :referred(to) => to.servers
+    else => []
+  }
+}
+
+fn is_misplaced(made: Migration, move: Move) -> Bool {
+  model.is_stand_in(made.after, move.to) and not is_same_server(made, move.from, move.to)
+}
+
+pub fn explains(made: Migration, kind: Str, was: Reply, now: Reply) -> Bool {
   if now.is_failure() { return false }
 
-  // In these zones, only an address is a single word.
-  had_other_records = was.end is :found(values) and values.any(value => value.has(' '))
-  (not had_other_records and plan.any(move => redirects(move, was, now)))
-    or ends_as_planned(plan, was, now)
+  had_other_records = was.end is :found(_) and kind != "A" and kind != "AAAA"
+  for move in made.plan {
+    if not had_other_records and redirects(move, was, now) and not is_misplaced(made, move) {
+      return true
+    }
+  }
+
+  for move in made.plan.filter(move => servers(was, kind).has(move.from)) {
+    if not model.has_address(made.after, move.to) or is_misplaced(made, move) { return false }
+  }
+
+  ends_as_planned(made.plan, was, now)
 }
 
 // Whether the host's lookup in the new zone ends where the old server stays, or moves to.
@@ -112,10 +133,22 @@ fn random_host(near: Str, edit rng: Rng) -> Text {
 // Adds a record that names one or two servers, and their addresses. Random lines seldom line up so.
 fn add_service(edit lines: List<Line>, edit rng: Rng) {
   owner = model.random_name(edit rng)
-  kind: Text = ["MX", "MX", "NS", "NS", "CNAME", "ALIAS"][rng.below(6)]
+  (kind, start) = [
+    ("MX", "10 "),
+    ("MX", "10 "),
+    ("MX", "10 "),
+    ("NS", ""),
+    ("NS", ""),
+    ("NS", ""),
+    ("CNAME", ""),
+    ("CNAME", ""),
+    ("ALIAS", ""),
+    ("SRV", "0 0 1 "),
+    ("PTR", ""),
+  ][rng.below(11)]
   for _ in 0..=rng.below(2) {
     host = random_host(owner, edit rng)
-    add(edit lines, Line { owner, kind, value: if kind == "MX" { "10 {host}" } else { host } })
+    add(edit lines, Line { owner, kind, value: "{start}{host}" })
     if not is_under(host, model.apex) { continue }
 
     for _ in 0..=rng.below(2) {

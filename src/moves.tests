@@ -104,14 +104,14 @@ test "the table explains just what the model says that it does" (seed: u64) {
     before = zone(model.write(made.before))
     after = zone(model.write(made.after))
     for owner in Set.of(made.before.map(line => line.owner)) {
-      for kind in [records.Kind.a, :aaaa, :mx] {
+      for kind in [records.Kind.a, :aaaa, :mx, :srv, :ptr] {
         asked = name("{owner}.")
         was = model.resolve(made.before, owner, kind.text())
         now = model.resolve(made.after, owner, kind.text())
         expect plan.explain(
           lookups.look_up(before, asked, kind),
           lookups.look_up(after, asked, kind),
-        ) == model_moves.explains(made.plan, was, now)
+        ) == model_moves.explains(made, kind.text(), was, now)
       }
     }
   }
