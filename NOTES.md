@@ -16,6 +16,8 @@
 5. Every alias loop is reported, and none hangs the check.
 6. Lost mail delivery comes first, and neither a wildcard nor a planned move hides it.
 7. The record that a finding blames really differs between the two files.
+8. A planned move never passes an MX, SRV or NS record whose new host the new file shows to have no
+   address.
 
 ## Other rules
 
@@ -57,6 +59,9 @@ Moves:
   it's a warning. An old address in an SPF policy or an HTTPS hint gets no warning.
 - An alias that now leads to a moved host's replacement is intended, if it still gets an answer. That
   excuses new addresses, but no change to other records that the old file gave, such as MX or TXT.
+- A move explains an MX, SRV or NS record only if each replacement host has an address in the new file.
+  It explains one of those, or an alias, whose replacement is a stand-in only if that ends where the old
+  host is after the moves.
 - A name server's replacements in delegated subdomains need, between them, just the old server's glue,
   after the moves. Each one inside the subdomain that it serves needs some. So glue for a server that
   had none is a finding.

@@ -59,7 +59,7 @@ pub spec fn is_worst_first(found: [Finding]) -> Bool {
 spec fn is_unexplained(before: Zone, after: Zone, planned: Moves, name: Name, kind: Kind) -> Bool {
   was = look_up(before, name, kind)
   now = look_up(after, name, kind)
-  was.answer != now.answer and not planned.account_for(was, now)
+  was.answer != now.answer and not planned.account_for(before, after, kind, was, now)
 }
 
 spec fn shows(changes: [Change], name: Name, kind: Kind) -> Bool {
@@ -200,7 +200,10 @@ fn Judge.try_lookup(self, name: Name, kind: Kind) -> Verdict {
   spec old_lookup = look_up(@before.zone, name, kind)
   spec new_lookup = look_up(@after.zone, name, kind)
   claim (result is :same) == (old_lookup.answer == new_lookup.answer)
-  claim if result is :intended { @planned.account_for(old_lookup, new_lookup) }
+  claim if result is :intended {
+    @planned.account_for(@before.zone, @after.zone, kind, old_lookup, new_lookup)
+  }
+
   claim every recipient: Name {
     if @survey.blames((name, kind), recipient) and result is not :same {
       result is :changed(change)
@@ -214,7 +217,9 @@ fn Judge.try_lookup(self, name: Name, kind: Kind) -> Verdict {
   if was.answer == now.answer { return :same }
 
   lost_mail: List<Name> = @survey.losses.get((name, kind)) else []
-  if lost_mail.is_empty() and @planned.explain(was, now) { return :intended }
+  if lost_mail.is_empty() and @planned.explain(@before.zone, @after.zone, kind, was, now) {
+    return :intended
+  }
 
   severity: Severity = if not lost_mail.is_empty() {
     :lost_mail

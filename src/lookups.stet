@@ -27,6 +27,26 @@ pub spec fn Answer.has(self, field: Field) -> Bool {
 
 pub spec fn Answer.names(self, host: Name) -> Bool { @has(:host(host)) }
 
+// It's an MX, SRV or NS record that names the host.
+pub spec fn Answer.relies_on(self, kind: Kind, host: Name) -> Bool {
+  if self is :referral(referral) {
+    referral.names(host)
+  } else {
+    kind is :mx | :srv and @names(host)
+  }
+}
+
+// The hosts that mail, a service or a delegated subdomain needs to reach.
+pub fn Answer.servers(self, kind: Kind) -> List<Name> {
+  claim every host: Name { result.has(host) == @relies_on(kind, host) }
+
+  match self {
+    :records(values) if kind is :mx | :srv => records.hosts(values)
+    :referral(referral) => referral.hosts()
+    else => []
+  }
+}
+
 // The lookup is sent on to a delegated subdomain's servers, which will be asked about `name`.
 pub data Referral { name: Name, servers: Set<Value>, glue: Set<Glue> }
 
@@ -215,6 +235,22 @@ pub fn step(zone: Zone, name: Name, kind: Kind) -> Step {
     :ns => :stop(:referral(Referral { name, servers: values, glue: find_glue(zone, source.owner) }))
     else => :stop(:records(values))
   }
+}
+
+spec fn is_answered(zone: Zone, host: Name, kind: Kind) -> Bool {
+  look_up(zone, host, kind).answer is not :nothing | :alias_loop
+}
+
+pub spec fn is_reachable(zone: Zone, host: Name) -> Bool {
+  is_answered(zone, host, :a) or is_answered(zone, host, :aaaa)
+}
+
+// A host that the file doesn't speak for is taken to have one.
+pub fn has_address(zone: Zone, host: Name) -> Bool {
+  claim result == is_reachable(zone, host)
+  claim result or host.is_within(zone.domain)
+
+  address_kinds.any(kind => not look_up(zone, host, kind).answer.is_failure())
 }
 
 // Whether a wildcard answers any step of the host's address lookup. If so, the host may have an

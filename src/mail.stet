@@ -1,7 +1,7 @@
 // Works out whose mail could be delivered before and can't be now, and which lookups show it.
 part mail_rules, proofs/mail
 
-import ./lookups { Answer, is_stand_in, look_up }
+import ./lookups { Answer, has_address, is_reachable, is_stand_in, look_up }
 import ./moves { Moves }
 import ./names { Name }
 import ./records { Kind, Value, address_kinds, hosts }
@@ -100,14 +100,6 @@ fn route(zone: Zone, name: Name) -> Route {
     :outside(_) | :referral(_) => :elsewhere
     :alias_loop => :nowhere
   }
-}
-
-// A host that the file doesn't speak for is taken to have one.
-fn has_address(zone: Zone, host: Name) -> Bool {
-  claim result == is_reachable(zone, host)
-  claim result or host.is_within(zone.domain)
-
-  address_kinds.any(kind => not look_up(zone, host, kind).answer.is_failure())
 }
 
 fn is_lost(before: Zone, after: Zone, planned: Moves, name: Name, old_route: Route) -> Bool {

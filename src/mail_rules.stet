@@ -2,14 +2,6 @@
 // so it calls none of the code that looks for it.
 part of mail
 
-spec fn is_answered(zone: Zone, host: Name, kind: Kind) -> Bool {
-  look_up(zone, host, kind).answer is not :nothing | :alias_loop
-}
-
-spec fn is_reachable(zone: Zone, host: Name) -> Bool {
-  is_answered(zone, host, :a) or is_answered(zone, host, :aaaa)
-}
-
 spec fn is_mail_server(zone: Zone, name: Name, host: Name) -> Bool {
   look_up(zone, name, :mx).answer.names(host) and host.depth() > 0 and is_reachable(zone, host)
 }

@@ -20,15 +20,38 @@ spec fn Moves.carry(self, was: Set<Value>, now: Set<Value>) -> Bool {
   every value: Value { now.has(value) == @lead_to(was, value) }
 }
 
-pub spec fn Moves.account_for(self, before: Lookup, after: Lookup) -> Bool {
-  if after.answer is :nothing | :alias_loop { return false }
+pub spec fn Moves.account_for(
+  self,
+  before: Zone,
+  after: Zone,
+  kind: Kind,
+  was: Lookup,
+  now: Lookup,
+) -> Bool {
+  opaque
+  if now.answer is :nothing | :alias_loop { return false }
 
-  is_redirected = any from: Name, to: Name { @redirect(before, after, from, to) }
-  had_only_addresses = every field: Field {
-    if before.answer.has(field) { field is :address(_) }
+  is_redirected = any from: Name, to: Name {
+    @redirect(was, now, from, to) and @may_replace(before, after, from, to)
   }
 
-  (is_redirected and had_only_addresses) or @carry_answer(before, after)
+  had_only_addresses = every field: Field {
+    if was.answer.has(field) { field is :address(_) }
+  }
+
+  has_new_servers = every from: Name, to: Name {
+    if was.answer.relies_on(kind, from) and @replace_host(from, to) {
+      is_reachable(after, to) and @may_replace(before, after, from, to)
+    }
+  }
+
+  (is_redirected and had_only_addresses) or (@carry_answer(was, now) and has_new_servers)
+}
+
+// A stand-in replaces a host only if it ends where that host is after the moves.
+spec fn Moves.may_replace(self, before: Zone, after: Zone, from: Name, to: Name) -> Bool {
+  opaque
+  not is_stand_in(after, to) or @lead_server_to(before, after, from, to)
 }
 
 // The lookup used to reach a host that has moved, and now reaches its replacement.

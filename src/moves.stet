@@ -2,7 +2,9 @@
 part move_rules
 
 import addr
-import ./lookups { Answer, Delegation, Lookup, Referral, is_stand_in, look_up }
+import ./lookups {
+  Answer, Delegation, Lookup, Referral, has_address, is_reachable, is_stand_in, look_up,
+}
 import ./names { Name }
 import ./records { Field, Kind, Value, address_kinds }
 import ./syntax { Invalid, quote }
@@ -109,22 +111,53 @@ fn extend_each(starts: [Value], choices: [Field]) -> List<Value> {
   starts.flat_map(start => choices.map(next => Value { fields: start.fields + [next] }))
 }
 
-// Whether the table accounts for the whole of a change.
-pub fn Moves.explain(self, before: Lookup, after: Lookup) -> Bool {
-  claim if result { @account_for(before, after) }
+// Whether the table accounts for the whole of a change, from `was` in the old file to `now` in the
+// new.
+pub fn Moves.explain(
+  self,
+  before: Zone,
+  after: Zone,
+  kind: Kind,
+  was: Lookup,
+  now: Lookup,
+) -> Bool {
+  claim if result { @account_for(before, after, kind, was, now) }
 
   // A host may take new addresses as it moves. Anything else that an answer had, such as a mail
   // server or a text, is still there unless the table moves that very thing.
   claim every field: Field {
-    if result and before.answer.has(field) and field is not :address(_) {
-      after.answer.has(field) or @destinations.has(field)
+    if result and was.answer.has(field) and field is not :address(_) {
+      now.answer.has(field) or @destinations.has(field)
     }
   }
 
-  if after.answer.is_failure() { return false }
+  if now.answer.is_failure() { return false }
+  if not was.answer.has_more_than_addresses()
+      and @redirects(was, now).any(((from, to)) => not @is_misplaced(before, after, from, to)) {
+    return true
+  }
 
-  (not before.answer.has_more_than_addresses() and not @redirects(before, after).is_empty())
-    or @explain_answer(before, after)
+  @explain_answer(was, now)
+    and was.answer.servers(kind).all(server => @has_replacements(before, after, server))
+}
+
+// Whether the new file really has each host that a server moves to.
+fn Moves.has_replacements(self, before: Zone, after: Zone, server: Name) -> Bool {
+  claim every to: Name {
+    if result and @replace_host(server, to) {
+      is_reachable(after, to) and @may_replace(before, after, server, to)
+    }
+  }
+
+  @replacements(server)
+    .all(to => has_address(after, to) and not @is_misplaced(before, after, server, to))
+}
+
+// Whether a host moves to a stand-in that leads to some other server.
+fn Moves.is_misplaced(self, before: Zone, after: Zone, from: Name, to: Name) -> Bool {
+  claim result or @may_replace(before, after, from, to)
+
+  is_stand_in(after, to) and not @is_same_server(before, after, from, to)
 }
 
 // Returns each move of a host that the lookup used to reach, to one that it now reaches instead.

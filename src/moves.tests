@@ -17,13 +17,16 @@ const planned = """
   dns.old.net -> c.lab.example.com
   ns.old.net -> ns.dev.example.com
   e.lab.example.com -> ns.dev.example.com
+  a.example.com -> b.example.com
+  pair.old.net -> b.example.com c.example.com
   """
 
+fn Moves.explain_lookup(self, before: Zone, after: Zone, asked: Name, kind: Kind) -> Bool {
+  @explain(before, after, kind, look_up(before, asked, kind), look_up(after, asked, kind))
+}
+
 fn is_explained(old_file: Str, new_file: Str, kind: records.Kind) -> Bool {
-  parse(planned).explain(
-    lookups.look_up(zone(old_file), name("lab"), kind),
-    lookups.look_up(zone(new_file), name("lab"), kind),
-  )
+  parse(planned).explain_lookup(zone(old_file), zone(new_file), name("lab"), kind)
 }
 
 test "an address moves once, and only where the table says" {
@@ -53,6 +56,33 @@ test "an alias may follow its target's move" {
   )
   expect not is_explained(was, "lab CNAME other.new.net.", :a)
   expect is_explained("lab CNAME mx.old.net.", "lab CNAME mx2.new.net.", :a)
+}
+
+test "each replacement in an MX, SRV or NS record needs an address" {
+  (record, kind) = each(("lab MX 10", Kind.mx), ("lab SRV 0 0 1", Kind.srv), ("lab NS", Kind.a))
+  was = "{record} pair.old.net."
+  now = "{record} b\n{record} c\nb A 192.0.2.9\n"
+  expect is_explained(was, now + each("c AAAA ::9", "c CNAME x.net.", "c NS x.net."), kind)
+  expect not is_explained(was, now + each("", "c TXT x", "c CNAME gone", "c CNAME c"), kind)
+}
+
+test "other records' hosts, and those that don't move, need no address" {
+  expect is_explained("lab PTR a", "lab PTR b", :ptr)
+  expect is_explained("lab MX 1 a\nlab MX 2 x", "lab MX 1 b\nlab MX 2 x\nb A 192.0.2.9", :mx)
+}
+
+test "a stand-in replaces a host only if it ends where that host is after the moves" {
+  (record, kind) = each(
+    ("lab MX 10", Kind.mx),
+    ("lab SRV 0 0 1", Kind.srv),
+    ("lab NS", Kind.a),
+    ("lab CNAME", Kind.aaaa),
+    ("lab ALIAS", Kind.aaaa),
+  )
+  was = "{record} a\na A 192.0.2.1"
+  now = "{record} b\n* AAAA ::9\n" + each("", "b CNAME gone\n")
+  expect is_explained(was, now + "* A 192.0.2.2", kind)
+  expect not is_explained(was, now + each("", "* A 192.0.2.1", "* A 192.0.2.9"), kind)
 }
 
 test "a delegation's servers and glue may move" {
@@ -108,10 +138,8 @@ test "the table explains just what the model says that it does" (seed: u64) {
         asked = name("{owner}.")
         was = model.resolve(made.before, owner, kind.text())
         now = model.resolve(made.after, owner, kind.text())
-        expect plan.explain(
-          lookups.look_up(before, asked, kind),
-          lookups.look_up(after, asked, kind),
-        ) == model_moves.explains(made, kind.text(), was, now)
+        expect plan.explain_lookup(before, after, asked, kind)
+          == model_moves.explains(made, kind.text(), was, now)
       }
     }
   }
