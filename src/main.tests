@@ -341,6 +341,28 @@ test "a move to a host that only a wildcard answers for explains no alias" with 
   })
 }
 
+test "mail is lost if its server is written as an address" with scenarios {
+  old_file = "$ORIGIN ex.com.\n@ MX 10 mail\nmail A 192.0.2.25\n"
+  new_file = "$ORIGIN ex.com.\n@ MX 10 192.0.2.25.\nmail A 192.0.2.25\n"
+  stdout = """
+    ex.com: 1 finding from 6 trial lookups
+
+    == Lost mail delivery ==
+
+    1. ex.com MX was changed
+       old file, line 2: 10 mail.ex.com
+       new file, line 2: 10 192.0.2.25
+       mail is lost for ex.com
+       lookup ex.com MX
+         old: 10 mail.ex.com
+         new: 10 192.0.2.25
+
+    """
+  with_files(old_file, new_file, () => {
+    expect run_command("old new") == CommandResult { exit_code: 1, stdout }
+  })
+}
+
 test "a reader that goes away ends the tool with 141" with scenarios {
   with_files("", "", () => {
     process = start_command("old new -d example.com")
