@@ -246,9 +246,13 @@ fn keeps_addresses(made: Migration, host: Str) -> Bool {
   ["A", "AAAA"].all(kind => answer(made.before, host, kind) == answer(made.after, host, kind))
 }
 
+fn is_numeric(host: Str) -> Bool { host.starts_with("192.0.2.") }
+
 // Whether a host that has an address in the new zone counts as the name's mail server.
 fn counts(made: Migration, name: Str, host: Str) -> Bool {
   old_servers = receivers(made.before, name)
+  if is_numeric(host) { return old_servers.has(host) }
+
   not is_stand_in(made.after, host)
     or old_servers.any(server => model_moves.is_same_server(made, server, host))
     or (old_servers.has(host) and (keeps_addresses(made, host) or is_stand_in(made.before, host)))
@@ -283,7 +287,8 @@ fn expect_lost_mail(made: Migration, check: Check) {
   for name in lost.map(each => each.text()) {
     expect loses_mail(made, name)
     expect not bounces(made.before, name)
-    expect mail_servers(made.after, name).all(host => is_stand_in(made.after, host))
+    expect mail_servers(made.after, name)
+      .all(host => is_stand_in(made.after, host) or is_numeric(host))
   }
 }
 
@@ -301,6 +306,25 @@ test "mail that starts to bounce is reported first, whatever was planned" (seed:
 
 test "mail that bounces or falls back to another server is lost, with any moves" (seed: u64) {
   for_random_migrations(seed, expect_lost_mail)
+}
+
+// Writes some of the MX hosts as addresses.
+fn with_numeric_hosts(lines: [Line], edit rng: Rng) -> List<Line> {
+  lines.map(line => {
+    is_changed = line.kind == "MX" and rng.below(2) == 0
+    if is_changed { Line { ..line, value: "10 192.0.2.{1 + rng.below(2)}" } } else { line }
+  })
+}
+
+test "an address is a mail server only for a name that already had it as one" (seed: u64) {
+  var rng = random.new(seed)
+  for _ in 0..zones_per_seed {
+    made = model_moves.random_migration(edit rng)
+    before = with_numeric_hosts(made.before, edit rng)
+    after = with_numeric_hosts(made.after, edit rng)
+    check = compare(before, after, model_moves.write(made.plan))
+    expect_lost_mail(Migration { before, after, plan: made.plan }, check)
+  }
 }
 
 test "a new wildcard for some other server hides no lost mail" (seed: u64) {

@@ -42,6 +42,8 @@ spec fn is_unchanged(before: Zone, after: Zone, host: Name) -> Bool {
 // A host that has an address in the new file counts as the name's mail server.
 spec fn counts(before: Zone, after: Zone, planned: Moves, name: Name, host: Name) -> Bool {
   opaque
+  if host.is_ipv4_address() { return receives_for(before, name, host) }
+
   not is_stand_in(after, host)
     or takes_over(before, after, planned, name, host)
     or (receives_for(before, name, host)

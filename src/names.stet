@@ -1,4 +1,5 @@
 // Domain names, in one form however they were written.
+import addr
 import ./syntax { Invalid, quote }
 
 // These limits come from RFC 1035.
@@ -51,6 +52,9 @@ pub fn Name.wildcard(self) -> Name {
 
 // Whether the name is short enough to be looked up.
 pub fn Name.fits(self) -> Bool { @labels.sum(label => label.size + 1) + 1 <= max_name_bytes }
+
+// Whether the name is an IPv4 address that was written with a final dot.
+pub fn Name.is_ipv4_address(self) -> Bool { addr.parse(@text()) is some(:v4(_)) }
 
 // Writes the name in full, without the final dot.
 pub fn Name.text(self) -> Text {
