@@ -4,7 +4,6 @@
 
 - **Is a domain with no MX record its own mail server?** I took it to be. So its mail is lost if its ALIAS
   or its new MX record leads to a stand-in, unless that ends where the domain's own address did.
-- **Is an MX host that's written as `192.0.2.25.` a mail server?** Today it is.
 - **Does case count in a DMARC address?** Today it does.
 
 ## Rules that must always hold
@@ -47,6 +46,8 @@ Mail:
   servers is after the moves, matched as for falling back. A move to a stand-in's name is no match.
 - A stand-in that was already the name's mail server also counts if its addresses are unchanged, or if
   a wildcard answered for it before too. If no server counts, mail is lost.
+- In the new file, an MX host that's an IPv4 address with a final dot, such as `192.0.2.25.`, is no mail
+  server, unless the old file gave that name the same host.
 - With no MX record, only the domain itself is taken to have received mail, at its own address.
 - A host outside the domain or under a delegation is taken to have an address, even if the delegation
   has lost its glue.

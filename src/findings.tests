@@ -118,6 +118,15 @@ test "a domain with no MX record is its own mail server, which a wildcard can't 
   expect outline(old_file, "{old_file}\n@ MX 10 mx\n* CNAME web")[0] == "changed_mail by @ MX: @ MX"
 }
 
+test "an address is no mail server, unless the name already had it as one" {
+  both = "@ MX 10 mx.example.net.\n@ MX 20 192.0.2.25.\n"
+  expect outline(both, "@ MX 20 192.0.2.26.") == ["lost_mail by @ MX: @ MX"]
+  expect outline(both, each("@ MX 30 192.0.2.25.", "@ MX 20 192.0.2.26.net."))
+    == ["changed_mail by @ MX: @ MX"]
+  expect outline(both + "a MX 10 x.net.", both + "a MX 10 192.0.2.25.")
+    == ["lost_mail by a MX: a MX"]
+}
+
 test "a host's move doesn't excuse the MX and TXT records that an alias drops" {
   old_file = "shop A 192.0.2.1\nshop MX 10 mx.example.net.\nshop TXT x"
   expect outline(old_file, "shop CNAME lb.new.net.", "shop.example.com -> lb.new.net")

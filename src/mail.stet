@@ -117,7 +117,14 @@ fn is_lost(before: Zone, after: Zone, planned: Moves, name: Name, old_route: Rou
 
   prove are_receivers(old_servers, before, name)
   match route(after, name) {
-    :servers(hosts) => not hosts.any(host => takes_mail(before, after, planned, old_servers, host))
+    :servers(hosts) => {
+      is_served = hosts.any(host => takes_mail(before, after, planned, old_servers, host))
+      prove is_served or every host in hosts {
+        not old_servers.has(host) or is_disturbed(before, after, host)
+      }
+
+      not is_served
+    }
     // Mail then goes to what's usually a web server.
     :own_address if old_route is :servers(_) =>
       not old_servers.any(server => planned.is_same_server(before, after, server, name))
@@ -135,9 +142,9 @@ fn takes_mail(before: Zone, after: Zone, planned: Moves, old_servers: [Name], ho
     }
   }
 
-  claim result or host.is_within(after.domain)
-  claim result or not old_servers.has(host) or not is_unchanged(before, after, host)
+  claim result or not old_servers.has(host) or is_disturbed(before, after, host)
 
+  if host.is_ipv4_address() { return old_servers.has(host) }
   if not is_stand_in(after, host) { return true }
   if old_servers.has(host) and (keeps_addresses(before, after, host) or is_stand_in(before, host)) {
     return true

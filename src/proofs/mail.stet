@@ -24,6 +24,12 @@ spec fn lists_mail_hosts(zone: Zone, name: Name) -> Bool {
   }
 }
 
+// The host is in the domain, and its addresses have changed.
+spec fn is_disturbed(before: Zone, after: Zone, host: Name) -> Bool {
+  opaque
+  host.is_within(after.domain) and not is_unchanged(before, after, host)
+}
+
 // Mail took a known route, and any host that's still meant to take it has other addresses now.
 spec fn is_cut_off(before: Zone, after: Zone, name: Name, old_route: Route) -> Bool {
   old_route is :servers(_) | :own_address and every host: Name {
