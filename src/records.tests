@@ -165,3 +165,8 @@ test "in a sender policy, only the case of a macro's letter counts" {
   is_macro_letter = policy[at..].starts_with("ir}") or policy[at..].starts_with("l1r-}")
   expect (value(:txt, respelled) != value(:txt, policy)) == is_macro_letter
 }
+
+test "the domain in a DMARC address loses its case" {
+  expect value(:txt, "v=DMARC1; p=none; rua=mailto:a@|Ex.com")
+    == `"v=DMARC1; p=none; rua=mailto:a@ex.com"`
+}
