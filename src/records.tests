@@ -170,3 +170,28 @@ test "the domain in a DMARC address loses its case" {
   expect value(:txt, "v=DMARC1; p=none; rua=mailto:a@|Ex.com")
     == `"v=DMARC1; p=none; rua=mailto:a@ex.com"`
 }
+
+// In these texts, the letters q and z are only in the domains whose case doesn't count.
+test "in a DMARC text, the case of each letter counts but in a report address's domain" {
+  text = each(
+    "v=DMARC1;p=none;rua=mailto:a@q.z,mailto:b@z-1.q!10m;ruf=mailto:c@q.z",
+    "V = DMARC1 ; RUF = MAILTO:a@q.z , https://a@b.net/c@d, mailto:e%40f@z?cc=g@h ; p=none",
+    "v=DMARC1; rua=https://a.net/mailto:b@c; ruf=mailto:d; x=mailto:e@f; arua=mailto:g@h",
+    "v=DMARC1; ruf=mailto:@q; rua; rua=; =,@",
+    "v=DMARC10; rua=mailto:a@b.net",
+    "v=dmarc1; rua=mailto:a@b.net",
+    "v=TLSRPTv1; rua=mailto:a@b.net",
+    "p=none; v=DMARC1; rua=mailto:a@b.net",
+  )
+  for at in 0..text.size {
+    respelled = text[..at] + text[at..at + 1].upper_ascii() + text[at + 1..]
+    is_same = respelled == text or text[at] is 'q' | 'z'
+    expect (value(:txt, respelled) == value(:txt, text)) == is_same
+  }
+}
+
+test "a DMARC text changes in nothing but case, whatever it holds" (pieces: List<u8>) {
+  parts = [";rua=", ";p=", "mailto:", "A", "@", ",", "!", "?", " ", "="]
+  text = "v=DMARC1" + pieces.map(piece => parts[Int(piece) % parts.size]).join("")
+  expect value(:txt, text).lower_ascii() == "\"{text.lower_ascii()}\""
+}
