@@ -4,7 +4,6 @@
 
 - **Is a domain with no MX record its own mail server?** I took it to be. So its mail is lost if its ALIAS
   or its new MX record leads to a stand-in, unless that ends where the domain's own address did.
-- **Does case count in a DMARC address?** Today it does.
 
 ## Rules that must always hold
 
@@ -32,7 +31,8 @@ Answers:
   is read as an ALIAS.
 - A text's strings are joined, so where it's cut never counts, even in a DNS-SD record.
 - A text's case counts, but in an SPF policy only that of a macro's letter. Case is ignored in a CAA
-  issuer, and counts in a URL.
+  issuer, and in the domain of each `mailto:` address in the `rua` and `ruf` tags of a text whose first
+  tag is `v=DMARC1`. It counts in the rest of that text, and in a URL.
 - Other values are compared by what they mean. But a malformed LOC value, and an HTTPS or SVCB
   setting that's written by its number, as in `key3=`, are compared word for word.
 

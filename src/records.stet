@@ -146,7 +146,7 @@ fn parse_field(slot: Slot, words: [List<u8>], origin: Name) -> Field {
     :string => :other(string_text(syntax.unescape(word)))
     :issuer => :other(string_text(fold_issuer(syntax.unescape(word))))
     // Providers cut a long text into strings at different places, and its readers join them again.
-    :text => :other(string_text(fold_sender_policy(words.flat_map(each => syntax.unescape(each)))))
+    :text => :other(string_text(fold_text(words.flat_map(each => syntax.unescape(each)))))
     :hex => :other(codec.hex(codec.from_hex(word) else fail is_not(word, "hexadecimal")))
     :base64 => :other(codec.base64(codec.from_base64(word) else fail is_not(word, "base64")))
     :location => {
@@ -161,6 +161,36 @@ fn parse_field(slot: Slot, words: [List<u8>], origin: Name) -> Field {
 fn fold_issuer(value: [u8]) -> List<u8> {
   end = value.find_or_end(';')
   if value[..end].has(':') { value } else { value[..end].lower_ascii() + value[end..] }
+}
+
+fn fold_text(text: [u8]) -> List<u8> {
+  if tag_value(text.cut(';').0, "v") is some(version) and version.trim() == "DMARC1".bytes {
+    text.split(';').map(tag => fold_report_tag(tag)).join(";")
+  } else {
+    fold_sender_policy(text)
+  }
+}
+
+// Returns what follows the = in a DMARC tag, if it has this name (RFC 7489, section 6.4).
+fn tag_value(tag: [u8], name: Str) -> [u8]? {
+  (written, value) = tag.cut('=')
+  if written.trim().equals_no_case_ascii(name) { value } else { none }
+}
+
+fn fold_report_tag(tag: [u8]) -> List<u8> {
+  targets = (tag_value(tag, "rua") else tag_value(tag, "ruf")) else return tag
+  tag[..tag.size - targets.size] + targets.split(',').map(uri => fold_mail_domain(uri)).join(",")
+}
+
+// A size limit such as !10m, or a query, may follow the domain.
+const ends_mail_domain = ascii_set("!? \t")
+
+fn fold_mail_domain(uri: [u8]) -> List<u8> {
+  if not uri.trim_start().lower_ascii().starts_with("mailto:") { return uri }
+
+  start = uri.cut('?').0.find_last('@') else return uri
+  end = start + (uri[start..].find_in(ends_mail_domain) else uri.size - start)
+  concat([uri[..start], uri[start..end].lower_ascii(), uri[end..]])
 }
 
 // An SPF policy is made of names and keywords. Case matters only in a macro's letter (RFC 7208).
