@@ -363,6 +363,23 @@ test "mail is lost if its server is written as an address" with scenarios {
   })
 }
 
+test "a quoted # and the case of a DMARC address's domain make no finding" with scenarios {
+  old_file = """
+    $ORIGIN ex.com.
+    @ TXT "\\#"
+    _dmarc TXT "v=DMARC1; p=none; rua=mailto:a@Ex.com,mailto:b@Reports.Example; ruf=mailto:c@EX.COM"
+    """
+  new_file = """
+    $ORIGIN ex.com.
+    @ TXT "#"
+    _dmarc TXT "v=DMARC1; p=none; rua=mailto:a@ex.com,mailto:b@reports.example; ruf=mailto:c@ex.com"
+    """
+  stdout = "ex.com: 0 findings from 8 trial lookups\n"
+  with_files(old_file, new_file, () => {
+    expect run_command("old new") == CommandResult { stdout }
+  })
+}
+
 test "a reader that goes away ends the tool with 141" with scenarios {
   with_files("", "", () => {
     process = start_command("old new -d example.com")
