@@ -41,6 +41,25 @@ test "the domain may lack its final dot in $ORIGIN and SOA, but nowhere else" {
     == [`2 a.com.example.com TXT "x"`, `4 b.example.com TXT "x"`]
 }
 
+test "in quotes, an escaped character is just that character, in any kind of string" {
+  (start, end) =
+    each(("TXT ", ""), ("TXT ", " 1 41"), ("SPF a ", ""), ("HINFO ", " a"), ("URI 1 1 ", ""))
+  for code in 32..127 {
+    character = Char(u8(code))
+    if character.is_digit() { continue }
+
+    expect listing("@ {start}\"\\{character}\"{end}")
+      == listing("@ {start}\\{code.zero_pad(3)}{end}")
+  }
+}
+
+test "a value in hex is refused" {
+  expect listing(each(`@ TXT \#`, `@ TXT \# 2 0141`, `@ A ( \# 4 c0000201 )`)) fails InvalidLine {
+    line: 1,
+    ..,
+  }
+}
+
 test "the records that sign a zone are left out" {
   expect listing("@ DNSKEY 257 3 13 AA==\nabc NSEC3 1 0 0 - def A\n RRSIG x").is_empty()
 }
