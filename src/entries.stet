@@ -51,8 +51,10 @@ fn read_word(line: [u8], edit at: Size) -> List<u8> {
       at += 1
     } else {
       start = at
-      _ = syntax.read_byte(line, edit at)
-      word.extend(line[start..at])
+      byte = syntax.read_byte(line, edit at)
+
+      // Only outside quotes does \# begin a value in hex (RFC 3597), so inside them it's a plain #.
+      if is_quoted and byte == '#' { word.push(byte) } else { word.extend(line[start..at]) }
     }
   }
 
