@@ -380,6 +380,14 @@ test "a quoted # and the case of a DMARC address's domain make no finding" with 
   })
 }
 
+test "a record that's pasted onto a signing record's line is refused" with scenarios {
+  old_file = "$ORIGIN ex.com.\n@ A 192.0.2.1\n"
+  with_files(old_file, old_file + "@ DNSKEY 257 3 13 AAAA www A 192.0.2.2\n", () => {
+    expect run_command("old new")
+      == refusal(`new:3: "192.0.2.2" can't be part of the DNSKEY record's key`)
+  })
+}
+
 test "a reader that goes away ends the tool with 141" with scenarios {
   with_files("", "", () => {
     process = start_command("old new -d example.com")
