@@ -75,7 +75,11 @@ test "a record that follows a line that's left out is read or refused, but never
     "$ORIGIN example.com.",
     "@ SOA a b ( 1 2 3 4 5 )",
     "@ DNSKEY 257 3 13 AA==",
+    "@ CDNSKEY 0 3 0 0",
     "@ CDS 1 13 2 ab",
+    "@ ZONEMD 1 1 1 ab CD",
+    "@ NSEC3PARAM 1 0 0 -",
+    `@ NSEC \# 4 0000 0140`,
     "@ RRSIG MX 13 2 300 20270201000000 20270101000000 1 example.com. QUJD TXT AA==",
     "@ NSEC a A NS SOA MX TXT AAAA RRSIG NSEC",
     "abc NSEC3 1 0 0 - def CNAME RRSIG",
@@ -83,9 +87,51 @@ test "a record that follows a line that's left out is read or refused, but never
   record = each("@ MX 10 mail", "www 300 IN A 192.0.2.1", "www IN CNAME web", "@ TXT \"v=spf1 mx\"")
   expect listing(left_out + each("", " ; note") + each("\n", "\r\n", "\r") + record)
     == listing("\n{record}")
-  if left_out.starts_with("$") or left_out.starts_with("@ SOA") {
-    expect listing("{left_out} {record}") fails InvalidLine { line: 1, .. }
+
+  // This is the limit that README.md gives: all of these words could be more of a key.
+  if left_out == "@ CDNSKEY 0 3 0 0" and record == "www IN CNAME web" { return }
+  expect listing("{left_out} {record}") fails InvalidLine { line: 1, .. }
+}
+
+test "a key, a signature or a digest takes just the characters of its encoding" {
+  base64 = "abcdefghijklmnopqrstuvwxyz0123456789+/="
+  hex = "0123456789abcdef"
+  (start, allowed) = each(
+    ("DNSKEY 257 3 ED25519", base64),
+    ("CDNSKEY 257 3 13", base64),
+    ("RRSIG A 13 2 300 20270201000000 20270101000000 1 example.com.", base64),
+    ("CDS 1 RSASHA256 2", hex),
+    ("ZONEMD 1 1 1", hex),
+    (`DNSKEY \# 4`, hex),
+  )
+  before = each("", "ab\n")
+  for code in 33..127 {
+    character = Char(u8(code))
+    if character is '"' | '(' | ')' | ';' | '\\' { continue }
+
+    file = "\n@ {start} ( {before} a{character} )"
+    if allowed.contains("{character.lower_ascii()}") {
+      expect listing(file).is_empty()
+    } else {
+      expect listing(file) fails InvalidLine { line: 2, .. }
+    }
   }
+}
+
+test "only more padding may follow a key's padding" {
+  expect listing("@ DNSKEY 257 3 13 " + each("AA= =", "AA ==", "A A==")).is_empty()
+  expect listing("@ DNSKEY 257 3 13 " + each("AA== www", "AAA= www", "A=AA")) fails InvalidLine {
+    ..,
+  }
+}
+
+test "a list of types takes any type, compared or not, and nothing else" {
+  start = each("@ NSEC a.example.com.", "abc NSEC3 1 0 0 - def")
+  expect listing(start + each("", " a Ns DNAME CSYNC NSAP-PTR NXNAME ALIAS TYPE65534 type1"))
+    .is_empty()
+  expect listing(
+    start + each(" www", " A IN", " A 300", " TYPE", " TYPE65536", " A a.net.")
+  ) fails InvalidLine { line: 1, .. }
 }
 
 test "what can't be compared is refused, with its line" {
