@@ -76,4 +76,8 @@ Files:
   ASCII are refused.
 - The domain's name may lack its final dot in `$ORIGIN` and as the SOA record's owner. So may a name
   above the domain, unless it's a single label.
-- A line may end in LF, CR LF or CR alone. The values of the records that sign a zone aren't checked.
+- A line may end in LF, CR LF or CR alone.
+- A word after the value of an SOA or NSEC3PARAM record is refused. So is one that can't belong in a
+  signing record's key, signature, digest or list of types. Nothing else in those records is checked.
+- In quotes, `\#` is the text `#`. Unquoted, it begins a value in hex, which is refused in any record
+  that's compared.

@@ -42,6 +42,12 @@ and URI. Times to live, SOA, the domain's own NS records and the records that si
 compared. Any other type (such as DNAME), `$INCLUDE` and `$GENERATE` are refused, since skipping them
 could hide a change.
 
+A record that has slipped onto a signing record's line is refused if any of its words can't belong in
+that key, signature, digest or list of types. **Some can't be told from a value, and are skipped:**
+`www CNAME web` or `www TXT "hello"` after a key with no `=` at its end, `mx CNAME ns` after a list of
+types, and any words that fill the missing fields of a signing or SOA record that was cut short. A list
+of types takes IANA's names. Write a newer type by its number, as in `TYPE300`.
+
 **The table of moves** has a line for each server that's meant to move. A change that it wholly
 explains isn't a finding, unless mail is lost by it.
 

@@ -2,12 +2,8 @@
 import ./entries { Entry }
 import ./names { Name }
 import ./records { Record }
+import ./signing
 import ./syntax { Invalid, quote }
-
-// Each provider makes these for itself, so they always differ and are left out.
-const provider_types: List<Text> = [
-  "SOA", "DNSKEY", "CDNSKEY", "CDS", "RRSIG", "NSEC", "NSEC3", "NSEC3PARAM", "ZONEMD",
-]
 
 const soa_words = 7  // This comes from RFC 1035.
 
@@ -79,7 +75,13 @@ fn Reader.read(edit self, entry: Entry) {
         fail Invalid { message: "{quote(extra)} is left over after the SOA record's value" }
       }
 
-      if provider_types.has(type_name) { return }
+      // Each provider makes these for itself, so they always differ and are left out.
+      if is_soa { return }
+      if signing.is_signing_type(type_name) {
+        signing.check_value(type_name, words)
+        return
+      }
+
       kind = records.parse_kind(type_name) else fail Invalid {
         message: "{quote(type_name)} isn't a type of record that can be compared",
       }
