@@ -4,7 +4,7 @@ part proofs/findings
 import ./causes { Side }
 import ./lookups { Answer, Ending, look_up }
 import ./mail
-import ./moves { Moves }
+import ./moves { Moves, Plan }
 import ./names { Name }
 import ./records { Kind }
 import ./trials { Trials }
@@ -135,8 +135,9 @@ pub fn find(before: Zone, after: Zone, planned: Moves, tried: Trials) -> Outcome
       and reports_any_bounce(result.findings, before, after, name)
   }
 
-  survey = mail.survey(before, after, planned, tried.names)
-  judge = Judge { before: Side(before), after: Side(after), planned, survey }
+  plan = Plan(planned, before, after)
+  survey = mail.survey(plan, tried.names)
+  judge = Judge { before: Side(before), after: Side(after), plan, survey }
   (changes, intended_count) = judge.try_all(tried)
   spec ungrouped = changes
   found = group(changes)
@@ -150,14 +151,16 @@ pub fn find(before: Zone, after: Zone, planned: Moves, tried: Trials) -> Outcome
   Outcome { findings: found, intended_count }
 }
 
-type Judge { before: Side, after: Side, planned: read Moves, survey: mail.Survey }
+type Judge { before: Side, after: Side, plan: Plan, survey: mail.Survey }
+  claim identical(@plan.before, @before.zone) and identical(@plan.after, @after.zone)
+
 type Verdict = same | intended | changed(Change)
 
 // The changes have this lookup if they should, with all the mail that it loses.
 spec fn Judge.has_dealt_with(self, changes: [Change], name: Name, kind: Kind) -> Bool {
   differs = look_up(@before.zone, name, kind).answer != look_up(@after.zone, name, kind).answer
   (shows(changes, name, kind)
-      or not is_unexplained(@before.zone, @after.zone, @planned, name, kind))
+      or not is_unexplained(@before.zone, @after.zone, @plan.moves, name, kind))
     and every recipient: Name {
       if differs and @survey.blames((name, kind), recipient) { shows_loss(changes, recipient) }
     }
@@ -201,7 +204,7 @@ fn Judge.try_lookup(self, name: Name, kind: Kind) -> Verdict {
   spec new_lookup = look_up(@after.zone, name, kind)
   claim (result is :same) == (old_lookup.answer == new_lookup.answer)
   claim if result is :intended {
-    @planned.account_for(@before.zone, @after.zone, kind, old_lookup, new_lookup)
+    @plan.moves.account_for(@before.zone, @after.zone, kind, old_lookup, new_lookup)
   }
 
   claim every recipient: Name {
@@ -217,9 +220,7 @@ fn Judge.try_lookup(self, name: Name, kind: Kind) -> Verdict {
   if was.answer == now.answer { return :same }
 
   lost_mail: List<Name> = @survey.losses.get((name, kind)) else []
-  if lost_mail.is_empty() and @planned.explain(@before.zone, @after.zone, kind, was, now) {
-    return :intended
-  }
+  if lost_mail.is_empty() and @plan.explain(kind, was, now) { return :intended }
 
   severity: Severity = if not lost_mail.is_empty() {
     :lost_mail

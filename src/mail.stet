@@ -2,7 +2,7 @@
 part mail_rules, proofs/mail
 
 import ./lookups { Answer, has_address, is_reachable, is_stand_in, look_up }
-import ./moves { Moves }
+import ./moves { Moves, Plan }
 import ./names { Name }
 import ./records { Kind, Value, address_kinds, hosts }
 import ./zones { Zone }
@@ -46,27 +46,27 @@ pub spec fn Survey.covers(
   }
 }
 
-pub fn survey(before: Zone, after: Zone, planned: Moves, recipients: [Name]) -> Survey {
-  claim every name in recipients { result.covers(before, after, planned, name) }
+pub fn survey(plan: Plan, recipients: [Name]) -> Survey {
+  claim every name in recipients { result.covers(plan.before, plan.after, plan.moves, name) }
 
   var found = Survey { losses: Map(), old_servers: Set() }
-  for name in recipients { found.visit(before, after, planned, name) }
+  for name in recipients { found.visit(plan, name) }
 
   found
 }
 
-fn Survey.visit(edit self, before: Zone, after: Zone, planned: Moves, name: Name) {
-  claim @covers(before, after, planned, name)
+fn Survey.visit(edit self, plan: Plan, name: Name) {
+  claim @covers(plan.before, plan.after, plan.moves, name)
   claim every lookup: (Name, Kind), other: Name {
     if (old self).blames(lookup, other) { @blames(lookup, other) }
   }
 
-  old_route = route(before, name)
+  old_route = route(plan.before, name)
   if old_route is :servers(servers) { @old_servers.extend(servers) }
-  if is_lost(before, after, planned, name, old_route) {
-    @add_loss(name, evidence(before, after, name, old_route))
+  if is_lost(plan, name, old_route) {
+    @add_loss(name, evidence(plan.before, plan.after, name, old_route))
   } else {
-    proof nothing_to_cover(self, before, after, planned, name)
+    proof nothing_to_cover(self, plan.before, plan.after, plan.moves, name)
   }
 }
 
@@ -102,55 +102,56 @@ fn route(zone: Zone, name: Name) -> Route {
   }
 }
 
-fn is_lost(before: Zone, after: Zone, planned: Moves, name: Name, old_route: Route) -> Bool {
-  proved require is_route(old_route, before, name)
+fn is_lost(plan: Plan, name: Name, old_route: Route) -> Bool {
+  proved require is_route(old_route, plan.before, name)
 
-  claim if loses_mail(before, after, planned, name) { result }
-  claim if result { is_cut_off(before, after, name, old_route) }
+  claim if loses_mail(plan.before, plan.after, plan.moves, name) { result }
+  claim if result { is_cut_off(plan.before, plan.after, name, old_route) }
 
   old_servers: List<Name> = match old_route {
     :servers(servers) => servers
     // Any host could take mail this way, but only the domain itself is likely to be sent any.
-    :own_address if name == before.domain => [name]
+    :own_address if name == plan.before.domain => [name]
     else => return false
   }
 
-  prove are_receivers(old_servers, before, name)
-  match route(after, name) {
+  prove are_receivers(old_servers, plan.before, name)
+  match route(plan.after, name) {
     :servers(hosts) => {
-      is_served = hosts.any(host => takes_mail(before, after, planned, old_servers, host))
+      is_served = hosts.any(host => takes_mail(plan, old_servers, host))
       prove is_served or every host in hosts {
-        not old_servers.has(host) or is_disturbed(before, after, host)
+        not old_servers.has(host) or is_disturbed(plan.before, plan.after, host)
       }
 
       not is_served
     }
     // Mail then goes to what's usually a web server.
     :own_address if old_route is :servers(_) =>
-      not old_servers.any(server => planned.is_same_server(before, after, server, name))
-    :own_address => not takes_mail(before, after, planned, old_servers, name)
+      not old_servers.any(server => plan.is_same_server(server, name))
+    :own_address => not takes_mail(plan, old_servers, name)
     :elsewhere => false
     :nowhere => true
   }
 }
 
 // Whether a host that has an address counts as the mail server of a name that had `old_servers`.
-fn takes_mail(before: Zone, after: Zone, planned: Moves, old_servers: [Name], host: Name) -> Bool {
+fn takes_mail(plan: Plan, old_servers: [Name], host: Name) -> Bool {
   claim every name: Name {
-    if result and are_receivers(old_servers, before, name) {
-      counts(before, after, planned, name, host)
+    if result and are_receivers(old_servers, plan.before, name) {
+      counts(plan.before, plan.after, plan.moves, name, host)
     }
   }
 
-  claim result or not old_servers.has(host) or is_disturbed(before, after, host)
+  claim result or not old_servers.has(host) or is_disturbed(plan.before, plan.after, host)
 
   if host.is_ipv4_address() { return old_servers.has(host) }
-  if not is_stand_in(after, host) { return true }
-  if old_servers.has(host) and (keeps_addresses(before, after, host) or is_stand_in(before, host)) {
+  if not is_stand_in(plan.after, host) { return true }
+  if old_servers.has(host)
+      and (keeps_addresses(plan.before, plan.after, host) or is_stand_in(plan.before, host)) {
     return true
   }
 
-  old_servers.any(server => planned.is_same_server(before, after, server, host))
+  old_servers.any(server => plan.is_same_server(server, host))
 }
 
 fn keeps_addresses(before: Zone, after: Zone, host: Name) -> Bool {

@@ -1,5 +1,5 @@
-// The table of intended server moves, and which changed answers it explains.
-part move_rules
+// The table of intended server moves, and what it turns an answer into.
+part move_rules, plans
 
 import addr
 import ./lookups {
@@ -111,55 +111,6 @@ fn extend_each(starts: [Value], choices: [Field]) -> List<Value> {
   starts.flat_map(start => choices.map(next => Value { fields: start.fields + [next] }))
 }
 
-// Whether the table accounts for the whole of a change, from `was` in the old file to `now` in the
-// new.
-pub fn Moves.explain(
-  self,
-  before: Zone,
-  after: Zone,
-  kind: Kind,
-  was: Lookup,
-  now: Lookup,
-) -> Bool {
-  claim if result { @account_for(before, after, kind, was, now) }
-
-  // A host may take new addresses as it moves. Anything else that an answer had, such as a mail
-  // server or a text, is still there unless the table moves that very thing.
-  claim every field: Field {
-    if result and was.answer.has(field) and field is not :address(_) {
-      now.answer.has(field) or @destinations.has(field)
-    }
-  }
-
-  if now.answer.is_failure() { return false }
-  if not was.answer.has_more_than_addresses()
-      and @redirects(was, now).any(((from, to)) => not @is_misplaced(before, after, from, to)) {
-    return true
-  }
-
-  @explain_answer(was, now)
-    and was.answer.servers(kind).all(server => @has_replacements(before, after, server))
-}
-
-// Whether the new file really has each host that a server moves to.
-fn Moves.has_replacements(self, before: Zone, after: Zone, server: Name) -> Bool {
-  claim every to: Name {
-    if result and @replace_host(server, to) {
-      is_reachable(after, to) and @may_replace(before, after, server, to)
-    }
-  }
-
-  @replacements(server)
-    .all(to => has_address(after, to) and not @is_misplaced(before, after, server, to))
-}
-
-// Whether a host moves to a stand-in that leads to some other server.
-fn Moves.is_misplaced(self, before: Zone, after: Zone, from: Name, to: Name) -> Bool {
-  claim result or @may_replace(before, after, from, to)
-
-  is_stand_in(after, to) and not @is_same_server(before, after, from, to)
-}
-
 // Returns each move of a host that the lookup used to reach, to one that it now reaches instead.
 fn Moves.redirects(self, before: Lookup, after: Lookup) -> List<(Name, Name)> {
   claim every (from, to) in result { @redirect(before, after, from, to) }
@@ -230,25 +181,6 @@ fn Moves.explain_glue(
 
   after.addresses_of(heirs) == expected
     and heirs.all(heir => not heir.is_within(to.cut) or after.glue.any(glue => glue.server == heir))
-}
-
-// Whether the new file's lookup of `host` ends where the old file's `server` is after the moves.
-pub fn Moves.is_same_server(self, before: Zone, after: Zone, server: Name, host: Name) -> Bool {
-  claim if result { @lead_server_to(before, after, server, host) }
-
-  address_kinds.any(kind => {
-    @is_same_place(after, look_up(before, server, kind), look_up(after, host, kind))
-  })
-}
-
-fn Moves.is_same_place(self, after: Zone, was: Lookup, now: Lookup) -> Bool {
-  claim if result { @end_alike(after, was, now) }
-
-  if was.answer.is_failure() or now.answer.is_failure() { return false }
-
-  (was.answer == now.answer and not @move_away_from(was.answer))
-    or @explain_answer(was, now)
-    or @redirects(was, now).any(((_, to)) => not is_stand_in(after, to))
 }
 
 // Whether a server is meant to leave the addresses, or the host, that an answer leads to.

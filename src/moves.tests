@@ -22,7 +22,7 @@ const planned = """
   """
 
 fn Moves.explain_lookup(self, before: Zone, after: Zone, asked: Name, kind: Kind) -> Bool {
-  @explain(before, after, kind, look_up(before, asked, kind), look_up(after, asked, kind))
+  Plan(self, before, after).explain(kind, look_up(before, asked, kind), look_up(after, asked, kind))
 }
 
 fn is_explained(old_file: Str, new_file: Str, kind: records.Kind) -> Bool {

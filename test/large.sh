@@ -42,3 +42,10 @@ chain 'A 192.0.2.1' > old.zone
 chain 'CNAME c0' > new.zone
 expect_summary 1 '1 finding from 1,506 trial lookups' old.zone new.zone
 [ "$(grep -c '^new file: c0.example.com -> c1.example.com' out)" = 1 ]
+
+# Every link of the chain moves, and the new chain ends at a wildcard for some other server.
+chain 'A 192.0.2.1' > old.zone
+chain 'CNAME gone' | sed 's/c\([0-9]\)/d\1/g' > new.zone
+printf 'c0 CNAME d0\n* A 192.0.2.80\n' >> new.zone
+awk '$1 ~ /^c/ { print $1 ".example.com -> d" substr($1, 2) ".example.com" }' old.zone > moves
+expect_summary 1 '1,003 findings from 4,518 trial lookups' old.zone new.zone --moves moves

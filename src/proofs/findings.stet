@@ -11,7 +11,7 @@ proof fn loss_is_reported(
   spec before = judge.before.zone
   spec after = judge.after.zone
 
-  require tried.names.has(name), judge.survey.covers(before, after, judge.planned, name)
+  require tried.names.has(name), judge.survey.covers(before, after, judge.plan.moves, name)
   require every host: Name {
     if after.lists(host) { tried.names.has(host) }
   }
@@ -27,10 +27,10 @@ proof fn loss_is_reported(
 
   require is_worst_first(found)
 
-  claim reports_any_loss(found, before, after, judge.planned, name)
+  claim reports_any_loss(found, before, after, judge.plan.moves, name)
   claim reports_any_bounce(found, before, after, name)
 
-  if mail.loses_mail(before, after, judge.planned, name) {
+  if mail.loses_mail(before, after, judge.plan.moves, name) {
     prove every lookup: (Name, Kind) {
       if judge.survey.blames(lookup, name) and mail.can_show(before, after, name, lookup) {
         shows_loss(changes, name)
