@@ -48,6 +48,49 @@ pub spec fn Moves.account_for(
   (is_redirected and had_only_addresses) or (@carry_answer(was, now) and has_new_servers)
 }
 
+// No table passes a new MX, SRV or NS host that has no address. This leaves out a lookup that an
+// alias now sends to another name, since the record is judged by the lookup of its own name.
+pub proof fn passes_no_missing_host(
+  planned: Moves,
+  before: Zone,
+  after: Zone,
+  kind: Kind,
+  was: Lookup,
+  now: Lookup,
+  host: Name,
+) {
+  require every reached in now.path { was.path.has(reached) }
+  require now.answer.relies_on(kind, host) and not was.answer.relies_on(kind, host)
+
+  claim if planned.account_for(before, after, kind, was, now) { is_reachable(after, host) }
+
+  if planned.account_for(before, after, kind, was, now) {
+    prove every from: Name, to: Name { not planned.redirect(was, now, from, to) }
+    prove planned.carry_answer(was, now)
+    match (was.answer, now.answer) {
+      (:records(old_values), :records(new_values)) =>
+        new_host_is_replacement(planned, old_values, new_values, host)
+      (:referral(old_side), :referral(new_side)) =>
+        new_host_is_replacement(planned, old_side.servers, new_side.servers, host)
+      else => {}
+    }
+
+    prove any from: Name {
+      was.answer.relies_on(kind, from) and planned.replace_host(from, host)
+    }
+  }
+}
+
+spec fn names_host(values: Set<Value>, host: Name) -> Bool {
+  any value in values { value.fields.has(:host(host)) }
+}
+
+proof fn new_host_is_replacement(planned: Moves, was: Set<Value>, now: Set<Value>, host: Name) {
+  require planned.carry(was, now), names_host(now, host), not names_host(was, host)
+
+  claim any from: Name { names_host(was, from) and planned.replace_host(from, host) }
+}
+
 // A stand-in replaces a host only if it ends where that host is after the moves.
 spec fn Moves.may_replace(self, before: Zone, after: Zone, from: Name, to: Name) -> Bool {
   opaque

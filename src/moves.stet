@@ -13,6 +13,10 @@ import ./zones { Zone }
 // For each address or host name that moves, the ones that take its place.
 pub type Moves { pub readonly destinations: Map<Field, Set<Field>> }
   claim every _, servers in @destinations { servers.size > 0 }
+  // Only a host moves to a host.
+  claim every from, servers in @destinations {
+    every to in servers { from is :host(_) or to is not :host(_) }
+  }
 
 pub fn Moves.new() -> Moves { Moves { destinations: Map() } }
 
