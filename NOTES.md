@@ -4,6 +4,9 @@
 
 - **Is a domain with no MX record its own mail server?** I took it to be. So its mail is lost if its ALIAS
   or its new MX record leads to a stand-in, unless that ends where the domain's own address did.
+- **Should a swap of servers outrank "its addresses are unchanged"?** As the owner has it, it doesn't. If
+  `mail A` is dropped and a wildcard now gives its old address, mail isn't lost, even where the table
+  moves the mail server away from that address.
 
 ## Rules that must always hold
 

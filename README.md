@@ -49,7 +49,9 @@ types, and any words that fill the missing fields of a signing or SOA record tha
 of types takes IANA's names. Write a newer type by its number, as in `TYPE300`.
 
 **The table of moves** has a line for each server that's meant to move. A change that it wholly
-explains isn't a finding, unless mail is lost by it.
+explains isn't a finding, unless mail is lost by it. A move doesn't explain an MX, SRV or NS record
+whose new host has no address. Nor does it explain one of those, or an alias, whose new host only a
+wildcard answers for, unless that leads to the old server as it is after the moves.
 
     192.0.2.80 -> 198.51.100.80    # an address moves to another of its family
     mx.oldhost.example -> mx1.newhost.example mx2.newhost.example
@@ -72,6 +74,9 @@ say nothing of a run that panics, and it's only tested that none does.
   and that a change which the table explains is in fact left out.
 - **A move excuses only what moves.** If the table explains a change, each host or text in the old
   answer's records is still in the new answer, unless the table moves that host.
+- **A move passes no server that has no address.** If the table explains a change, each MX, SRV or NS
+  host that's new in the answer has an address, or leads out of the domain or into a delegation. That
+  leaves out a lookup that an alias now sends to another name, whose records have their own trials.
 - **Lost mail comes first.** Findings are sorted worst first. If a tried name loses its mail by the
   rules in NOTES.md (src/mail_rules.stet), a finding under "Lost mail delivery" names it. Where it had a
   mail server and its mail now bounces, that holds whatever the table says. It's only tested that no
@@ -85,10 +90,11 @@ say nothing of a run that panics, and it's only tested that none does.
   in whatever order they came, apart from the domain's own NS records and those outside it. A name never
   holds a capital letter. That the report then comes out the same is only tested.
 
-The claims on findings, mail and loops take the program's own lookups as given. Those lookups, and all
-that's called tested above, are compared on random zones and random tables of moves with a plain name
-server and a plain reading of the rules, which share no code with the program. The same tests check that
-the blamed record differs between the files, and that the printed report has every change, loss and
-loop. Choosing the domain and respelling values have random tests too. Only examples test the rest of
-reading the files and the table, which record is blamed, the warnings, the exit codes and the report's
-wording. It hasn't been compared with a real name server.
+The claims on findings, moves, mail and loops take the program's own lookups as given, along with which
+hosts a wildcard answers for, and which are written as addresses. Those, and all that's called tested
+above, are compared on random zones and random tables of moves with a plain name server and a plain
+reading of the rules, which share no code with the program. The same tests check that a wildcard for
+some other server hides no lost mail, that the blamed record differs between the files, and that the
+printed report has every change, loss and loop. Choosing the domain and respelling values have random
+tests too. Only examples test the rest of reading the files and the table, which record is blamed, the
+warnings, the exit codes and the report's wording. It hasn't been compared with a real name server.
