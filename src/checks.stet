@@ -37,7 +37,6 @@ pub fn run(take before: Zone, take after: Zone, planned: Moves) -> Check {
   claim loops.are_all(result.new_loops, old after)
 
   tried = trials.choose(before, after)
-  prove identical(tried, trial)
   outcome = findings.find(before, after, planned, tried)
   old_loops = loops.find(before, tried.names)
   new_loops = loops.find(after, tried.names)

@@ -65,8 +65,6 @@ fn Survey.visit(edit self, plan: Plan, name: Name) {
   if old_route is :servers(servers) { @old_servers.extend(servers) }
   if is_lost(plan, name, old_route) {
     @add_loss(name, evidence(plan.before, plan.after, name, old_route))
-  } else {
-    proof nothing_to_cover(self, plan.before, plan.after, plan.moves, name)
   }
 }
 

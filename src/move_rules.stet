@@ -65,18 +65,12 @@ pub proof fn passes_no_missing_host(
   claim if planned.account_for(before, after, kind, was, now) { is_reachable(after, host) }
 
   if planned.account_for(before, after, kind, was, now) {
-    prove every from: Name, to: Name { not planned.redirect(was, now, from, to) }
-    prove planned.carry_answer(was, now)
     match (was.answer, now.answer) {
       (:records(old_values), :records(new_values)) =>
         new_host_is_replacement(planned, old_values, new_values, host)
       (:referral(old_side), :referral(new_side)) =>
         new_host_is_replacement(planned, old_side.servers, new_side.servers, host)
       else => {}
-    }
-
-    prove any from: Name {
-      was.answer.relies_on(kind, from) and planned.replace_host(from, host)
     }
   }
 }

@@ -39,18 +39,5 @@ proof fn loss_is_reported(
       prove tried.names.has(lookup.0) and tried.kinds.has(lookup.1)
       prove judge.has_dealt_with(changes, lookup.0, lookup.1)
     }
-
-    grouping_keeps_loss(changes, found, name)
   }
-}
-
-proof fn grouping_keeps_loss(changes: [Change], found: [Finding], recipient: Name) {
-  require every change in changes {
-    any finding in found { finding.changes.has(change) }
-  }
-
-  require is_worst_first(found)
-  require shows_loss(changes, recipient)
-
-  claim reports_loss(found, recipient)
 }

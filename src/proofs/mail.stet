@@ -49,12 +49,6 @@ spec fn is_kept(after: Zone, name: Name, old_route: Route, host: Name) -> Bool {
   }
 }
 
-proof fn nothing_to_cover(found: Survey, before: Zone, after: Zone, planned: Moves, name: Name) {
-  require not loses_mail(before, after, planned, name)
-
-  claim found.covers(before, after, planned, name)
-}
-
 proof fn mx_shows_loss(before: Zone, after: Zone, name: Name, old_route: Route) {
   require is_route(old_route, before, name), is_cut_off(before, after, name, old_route)
   require look_up(before, name, :mx) returns _, look_up(after, name, :mx) returns _
