@@ -2,11 +2,11 @@
 
 ## Open questions about the spec
 
-- **Is a domain with no MX record its own mail server?** I took it to be. So its mail is lost if its ALIAS
-  or its new MX record leads to a stand-in, unless that ends where the domain's own address did.
-- **Should a swap of servers outrank "its addresses are unchanged"?** As the owner has it, it doesn't. If
-  `mail A` is dropped and a wildcard now gives its old address, mail isn't lost, even where the table
-  moves the mail server away from that address.
+- **Is an alias a name "whose own record answers with a policy"?** I took it not to be. Senders are checked
+  only at a name with its own TXT record, which may be a wildcard's, shown as `*.example.com`. So dropping
+  `news CNAME @` is a finding, but gives no line under "Senders no longer allowed".
+- **May a policy be tidied as its servers move?** I took it that it may not. It's a finding if the spaces
+  between terms change, if a `+` comes or goes, or if two terms whose servers merge become one.
 
 ## Rules that must always hold
 
@@ -19,6 +19,10 @@
 7. The record that a finding blames really differs between the two files.
 8. A planned move never passes an MX, SRV or NS record whose new host the new file shows to have no
    address.
+9. Every sender that no longer passes after the moves is reported, and no other, even if no answer
+   changed or the table explains every change.
+10. A move excuses no change in a text but that of the servers it moves.
+11. No policy hangs the check, and record order never changes its result.
 
 ## Other rules
 
@@ -48,19 +52,45 @@ Mail:
   with "no answer". It counts as a name's mail server only if it ends where one of that name's old
   servers is after the moves, matched as for falling back. A move to a stand-in's name is no match.
 - A stand-in that was already the name's mail server also counts if its addresses are unchanged, or if
-  a wildcard answered for it before too. If no server counts, mail is lost.
+  a wildcard answered for it before too. That holds even where the table moves the mail server away
+  from those addresses. If no server counts, mail is lost.
 - In the new file, an MX host that's an IPv4 address with a final dot, such as `192.0.2.25.`, is no mail
   server, unless the old file gave that name the same host.
-- With no MX record, only the domain itself is taken to have received mail, at its own address.
+- With no MX record, only the domain itself is taken to have received mail, at its own address. It's
+  then its own mail server, so its mail is lost if its ALIAS or its new MX record leads to a stand-in,
+  unless that ends where the domain's own address did.
 - A host outside the domain or under a delegation is taken to have an address, even if the delegation
   has lost its glue.
 - Mail behind an outside alias or a delegation isn't known, so dropping either is only a lost answer.
 - Other changes to MX records, to old mail servers' addresses, and to SPF, DKIM and DMARC come second.
 
+Policies:
+- A *policy* is a TXT text whose first word is `v=spf1`, in any case, with no space before it. Only spaces
+  part its words. A record of the type SPF isn't one.
+- An address is judged as in RFC 7208, by that file's own lookups. It gets `permerror` for two policies at
+  one name, a malformed term anywhere in a policy that's reached, a second `redirect` or `exp` there, an
+  `include` or `redirect` of a name with no policy, or on reaching an eleventh term that needs a lookup.
+  The RFC's other limits don't apply.
+- `exists`, `ptr`, a term with a macro, and one whose lookup leaves the domain or meets a delegation are
+  *unchecked*. Each counts toward the ten, and is passed over. But `mx` still matches by any host whose
+  lookup gives the address. `exp` and unknown modifiers are ignored, even with a macro.
+- An alias loop, a null MX's host `.`, and a host with an empty or overlong label all have no records.
+- An IPv4-mapped address, such as `::ffff:192.0.2.1`, is judged as any other IPv6 address is.
+
+Senders:
+- Each name whose own TXT record answers with a policy in the old file is checked, unless its first label
+  begins with `_`, or its TXT lookup now leaves the domain or meets a delegation.
+- Its *senders* are the addresses that get `pass` there, among the old file's A and AAAA records, the
+  `ip4` and `ip6` terms for a single address in any of that file's policies, and the table's left sides.
+- In the new file, each of a sender's replacements must get `pass`, or the sender itself if the table
+  doesn't move that address. Moving a host's name moves no sender.
+- Each that doesn't gets a line under "Senders no longer allowed", just after lost mail, with the unchecked
+  terms that were passed over. The lines are sorted as text. They give exit code 1, but aren't findings.
+
 Moves:
 - Each move is made once, so servers can swap. Lines with the same left side add up.
 - An answer that's only partly moved is a finding. A move that wasn't made at all changes no answer, so
-  it's a warning. An old address in an SPF policy or an HTTPS hint gets no warning.
+  it's a warning. An old address in an HTTPS hint gets no warning.
 - An alias that now leads to a moved host's replacement is intended, if it still gets an answer. That
   excuses new addresses, but no change to other records that the old file gave, such as MX or TXT.
 - A move explains an MX, SRV or NS record only if each replacement host has an address in the new file.
@@ -69,7 +99,15 @@ Moves:
 - A name server's replacements in delegated subdomains need, between them, just the old server's glue,
   after the moves. Each one inside the subdomain that it serves needs some. So glue for a server that
   had none is a finding.
-- Moves aren't applied inside texts, so an updated SPF policy is a finding.
+- A policy's term *names a server* if it's `ip4` or `ip6` for a single address, however that's spelled, or
+  `a`, `mx`, `include` or `redirect` with a host. Ranges never move.
+- A move explains a TXT answer if each term that names a moved server has become, in its place, one term
+  for each replacement, in any order, and otherwise alike. The old term may stay among them. All other
+  terms and texts must be as before, and there can't be more texts than there were.
+- That's still a finding if the new file shows that a replacement host lacks what its term needs: an
+  address, an MX record or exactly one policy. A wildcard may supply them.
+- A policy that still names a moved server gets the warning. As in other records, a server that others
+  move to gets it only if the name's policies are as they were, though the moves would change their terms.
 
 Files:
 - `--domain` names the domain, or else an SOA record in either file. An opening `$ORIGIN` does only if
