@@ -14,6 +14,13 @@ pub type Answer =
 
 pub fn Answer.is_failure(self) -> Bool { self is :nothing | :alias_loop }
 
+// The lookup left the domain or met a delegation, so the file doesn't say how it ends.
+pub fn Answer.is_elsewhere(self) -> Bool { self is :outside(_) | :referral(_) }
+
+pub fn Answer.values(self) -> List<Value> {
+  if self is :records(values) { values.keys() } else { [] }
+}
+
 pub fn Answer.has_more_than_addresses(self) -> Bool {
   claim result == any field: Field { @has(field) and field is not :address(_) }
 

@@ -76,6 +76,10 @@ pub fn Field.text(self) -> Text {
   }
 }
 
+pub fn Field.as_address(self) -> Addr? {
+  if self is :address(address) { address } else { none }
+}
+
 pub data Value { fields: List<Field> }
 
 pub fn Value.text(self) -> Text { @fields.map(field => field.text()).join(" ") }
@@ -85,6 +89,8 @@ pub fn Value.hosts(self) -> List<Name> {
 
   @fields.filter_map(field => if field is :host(name) { name } else { none })
 }
+
+pub fn Value.addresses(self) -> List<Addr> { @fields.filter_map(field => field.as_address()) }
 
 // The names that any of these values points at.
 pub fn hosts(values: Set<Value>) -> List<Name> {

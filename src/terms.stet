@@ -64,6 +64,8 @@ pub fn parse(value: Value) -> List<Term> {
   quoted[1..quoted.size - 1].split(' ').map(word => parse_term(word))
 }
 
+pub fn parse_all(values: Set<Value>) -> List<Term> { values.keys().flat_map(parse) }
+
 fn parse_term(word: [u8]) -> Term {
   if word.is_empty() { return Term { word, verdict: :pass, meaning: :ignored } }
   if qualifier(word[0]) is some(verdict) {

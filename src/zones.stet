@@ -152,6 +152,11 @@ pub fn Zone.values(self, owner: Name, kind: Kind) -> Set<Value> {
   if @records(owner, kind) is some(set) { set.values } else { Set() }
 }
 
+// The names that have records of one type.
+pub fn Zone.owners(self, kind: Kind) -> List<Name> {
+  @nodes.filter_map((labels, sets) => if sets.has(kind) { names.of(labels) } else { none })
+}
+
 // The value of each record of one type.
 pub spec fn Zone.all_values(self, kind: Kind) -> [Value] {
   claim every owner: Name, value: Value {
