@@ -2,6 +2,7 @@
 import ./findings { Finding }
 import ./loops { Loop }
 import ./moves { Moves }
+import ./senders { Refusal }
 import ./trials
 import ./warnings
 import ./zones { Zone }
@@ -12,6 +13,7 @@ pub data Check {
   trial_count: Int,
   intended_count: Int,
   findings: List<Finding>,
+  refusals: List<Refusal>,
   old_loops: List<Loop>,
   new_loops: List<Loop>,
   warnings: List<Text>,
@@ -42,6 +44,7 @@ pub fn run(take before: Zone, take after: Zone, planned: Moves) -> Check {
   new_loops = loops.find(after, tried.names)
   proof loops.members_are_listed(before)
   proof loops.members_are_listed(after)
+  refusals = senders.find(before, after, planned)
   warned = warnings.find(before, after, planned)
   Check {
     before,
@@ -49,10 +52,13 @@ pub fn run(take before: Zone, take after: Zone, planned: Moves) -> Check {
     trial_count: tried.count(),
     intended_count: outcome.intended_count,
     findings: outcome.findings,
+    refusals,
     old_loops,
     new_loops,
     warnings: warned,
   }
 }
 
-pub fn Check.passed(self) -> Bool { @findings.is_empty() and @new_loops.is_empty() }
+pub fn Check.passed(self) -> Bool {
+  @findings.is_empty() and @refusals.is_empty() and @new_loops.is_empty()
+}

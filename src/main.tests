@@ -388,6 +388,131 @@ test "a record that's pasted onto a signing record's line is refused" with scena
   })
 }
 
+test "a sender that moves out of a range is reported at each name" with scenarios {
+  old_file = """
+    $ORIGIN ex.com.
+    @ TXT "v=spf1 a include:_spf.ex.com ~all"
+    _spf TXT "v=spf1 ip4:192.0.2.0/27 -all"
+    news TXT "v=spf1 redirect=_spf.ex.com"
+    @ A 192.0.2.80
+    mail A 192.0.2.25
+    relay A 192.0.2.26
+    """
+  new_file = """
+    $ORIGIN ex.com.
+    @ TXT "v=spf1 a include:_spf.ex.com ~all"
+    _spf TXT "v=spf1 ip4:192.0.2.0/27 -all"
+    news TXT "v=spf1 redirect=_spf.ex.com"
+    @ A 198.51.100.80
+    mail A 198.51.100.25
+    relay A 192.0.2.26
+    """
+  planned = """
+    192.0.2.25 -> 198.51.100.25
+    192.0.2.80 -> 198.51.100.80
+    """
+  stdout = """
+    ex.com: 0 findings from 20 trial lookups
+    2 answers changed as the table of moves intends
+
+    == Senders no longer allowed ==
+
+    ex.com: 198.51.100.25 (moved from 192.0.2.25) gets softfail
+    news.ex.com: 198.51.100.25 (moved from 192.0.2.25) gets fail
+
+    """
+  with_files(old_file, new_file, () => {
+    write_file("moves", planned)
+    expect run_command("old new --moves moves") == CommandResult { exit_code: 1, stdout }
+  })
+}
+
+test "senders come after lost mail, and before other changes" with scenarios {
+  old_file = """
+    $ORIGIN ex.com.
+    @ TXT "v=spf1 mx -all"
+    @ MX 10 mail
+    mail A 192.0.2.25
+    news TXT "v=spf1 ip4:203.0.113.7 -all"
+    """
+  new_file = """
+    $ORIGIN ex.com.
+    @ TXT "v=spf1 mx -all"
+    @ MX 10 mail
+    """
+  stdout = """
+    ex.com: 2 findings from 12 trial lookups
+
+    == Lost mail delivery ==
+
+    1. mail.ex.com A was removed
+       old file, line 4: 192.0.2.25
+       mail is lost for ex.com
+       lookup mail.ex.com A
+         old: 192.0.2.25
+         new: no answer
+
+    == Senders no longer allowed ==
+
+    ex.com: 192.0.2.25 gets fail
+    news.ex.com: 203.0.113.7 gets none
+
+    == Other changes to mail ==
+
+    2. news.ex.com TXT was removed
+       old file, line 5: "v=spf1 ip4:203.0.113.7 -all"
+       lookup news.ex.com TXT
+         old: "v=spf1 ip4:203.0.113.7 -all"
+         new: no answer
+
+    """
+  with_files(old_file, new_file, () => {
+    expect run_command("old new") == CommandResult { exit_code: 1, stdout }
+  })
+}
+
+test "a second policy, or one that includes itself, stops its senders" with scenarios {
+  old_file = """
+    $ORIGIN ex.com.
+    @ TXT "v=spf1 ip4:192.0.2.25 -all"
+    news TXT "v=spf1 ip4:192.0.2.25 -all"
+    """
+  new_file = """
+    $ORIGIN ex.com.
+    @ TXT "v=spf1 ip4:192.0.2.25 -all"
+    news TXT "v=spf1 include:news.ex.com ip4:192.0.2.25 -all"
+    @ TXT "v=spf1 include:_spf.newhost.example ~all"
+    """
+  stdout = """
+    ex.com: 2 findings from 8 trial lookups
+
+    == Senders no longer allowed ==
+
+    ex.com: 192.0.2.25 gets permerror
+    news.ex.com: 192.0.2.25 gets permerror
+
+    == Other changes to mail ==
+
+    1. ex.com TXT was changed
+       old file, line 2: "v=spf1 ip4:192.0.2.25 -all"
+       new file, line 2: "v=spf1 include:_spf.newhost.example ~all", "v=spf1 ip4:192.0.2.25 -all"
+       lookup ex.com TXT
+         old: "v=spf1 ip4:192.0.2.25 -all"
+         new: "v=spf1 include:_spf.newhost.example ~all", "v=spf1 ip4:192.0.2.25 -all"
+
+    2. news.ex.com TXT was changed
+       old file, line 3: "v=spf1 ip4:192.0.2.25 -all"
+       new file, line 3: "v=spf1 include:news.ex.com ip4:192.0.2.25 -all"
+       lookup news.ex.com TXT
+         old: "v=spf1 ip4:192.0.2.25 -all"
+         new: "v=spf1 include:news.ex.com ip4:192.0.2.25 -all"
+
+    """
+  with_files(old_file, new_file, () => {
+    expect run_command("old new") == CommandResult { exit_code: 1, stdout }
+  })
+}
+
 test "a reader that goes away ends the tool with 141" with scenarios {
   with_files("", "", () => {
     process = start_command("old new -d example.com")

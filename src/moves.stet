@@ -131,6 +131,12 @@ fn Moves.replacements(self, host: Name) -> List<Name> {
   destinations.keys().filter_map(to => if to is :host(name) { name } else { none })
 }
 
+// An address's replacements, or itself if it doesn't move.
+pub fn Moves.addresses_after(self, address: addr.Addr) -> List<addr.Addr> {
+  destinations = @destinations.get(:address(address)) else return [address]
+  destinations.keys().filter_map(to => to.as_address())
+}
+
 // Whether the new answer is the old one, with each server in it moved.
 fn Moves.explain_answer(self, before: Lookup, after: Lookup) -> Bool {
   claim if result { @carry_answer(before, after) }

@@ -4,6 +4,7 @@ import ./findings { Change, Finding }
 import ./lookups { Ending }
 import ./loops { Loop }
 import ./records
+import ./senders { Refusal }
 import ./zones { RecordKey, Zone }
 
 pub fn write(check: Check) -> Text {
@@ -15,15 +16,10 @@ pub fn write(check: Check) -> Text {
     text.add("{intended} changed as the table of moves intends\n")
   }
 
-  for at, finding in check.findings {
-    if at == 0 or check.findings[at - 1].severity() != finding.severity() {
-      text.add(heading(finding.severity().heading))
-    }
-
-    text.add("\n{at + 1}. {describe_cause(check, finding.cause())}")
-    text.add(describe_lost_mail(finding))
-    text.add(describe_changes(check, finding))
-  }
+  lost_count = check.findings.count(finding => finding.severity() is :lost_mail)
+  text.add(describe_findings(check, check.findings[..lost_count], 1))
+  text.add(section("Senders no longer allowed", check.refusals.map(describe_refusal).sorted()))
+  text.add(describe_findings(check, check.findings[lost_count..], lost_count + 1))
 
   all_loops = check.new_loops.map(each => describe_loop("new", each))
     + check.old_loops.map(each => describe_loop("old", each))
@@ -34,6 +30,29 @@ fn heading(title: Str) -> Text { "\n== {title} ==\n" }
 
 fn section(title: Str, lines: [Text]) -> Text {
   if lines.is_empty() { "" } else { "{heading(title)}\n{lines.join("\n")}\n" }
+}
+
+fn describe_findings(check: Check, found: [Finding], first_number: Int) -> Text {
+  var text = ""
+  for at, finding in found {
+    if at == 0 or found[at - 1].severity() != finding.severity() {
+      text.add(heading(finding.severity().heading))
+    }
+
+    text.add("\n{first_number + at}. {describe_cause(check, finding.cause())}")
+    text.add(describe_lost_mail(finding))
+    text.add(describe_changes(check, finding))
+  }
+
+  text
+}
+
+fn describe_refusal(refusal: Refusal) -> Text {
+  var line = "{refusal.name.text()}: {refusal.address}"
+  if refusal.address != refusal.sender { line.add(" (moved from {refusal.sender})") }
+  line.add(" gets {refusal.verdict.word}")
+  if not refusal.unchecked.is_empty() { line.add("; not checked: {refusal.unchecked.join(" ")}") }
+  line
 }
 
 fn describe_loop(side: Str, members: Loop) -> Text {
