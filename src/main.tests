@@ -513,6 +513,68 @@ test "a second policy, or one that includes itself, stops its senders" with scen
   })
 }
 
+test "the table explains a policy whose servers have moved" with scenarios {
+  old_file = """
+    $ORIGIN ex.com.
+    @ TXT "v=spf1 ip4:192.0.2.25 ip6:2001:db8:0::25 include:spf.oldhost.example -all"
+    @ TXT "token=AbC"
+    mail A 192.0.2.25
+    www CNAME @
+    """
+  new_file = """
+    $ORIGIN ex.com.
+    @ TXT "v=spf1 ip4:198.51.100.25 ip6:2001:db8:1::25 include:_spf.newhost.example -all"
+    @ TXT "token=AbC"
+    mail A 198.51.100.25
+    www CNAME @
+    """
+  planned = """
+    192.0.2.25 -> 198.51.100.25
+    2001:db8::25 -> 2001:db8:1::25
+    spf.oldhost.example -> _spf.newhost.example
+    """
+  stdout = """
+    ex.com: 0 findings from 12 trial lookups
+    3 answers changed as the table of moves intends
+
+    """
+  with_files(old_file, new_file, () => {
+    write_file("moves", planned)
+    expect run_command("old new --moves moves") == CommandResult { stdout }
+  })
+}
+
+test "an intended change can still push a sender past the tenth lookup" with scenarios {
+  old_file = """
+    $ORIGIN ex.com.
+    @ TXT "v=spf1 a a a a a a a a include:spf.oldhost.example mx -all"
+    @ A 192.0.2.80
+    @ MX 10 mail
+    mail A 192.0.2.25
+    """
+  new_file = """
+    $ORIGIN ex.com.
+    @ TXT "v=spf1 a a a a a a a a include:s2.newhost.example include:s1.newhost.example mx -all"
+    @ A 192.0.2.80
+    @ MX 10 mail
+    mail A 192.0.2.25
+    """
+  planned = "spf.oldhost.example -> s1.newhost.example s2.newhost.example"
+  stdout = """
+    ex.com: 0 findings from 8 trial lookups
+    1 answer changed as the table of moves intends
+
+    == Senders no longer allowed ==
+
+    ex.com: 192.0.2.25 gets permerror; not checked: include:s2.newhost.example include:s1.newhost.example
+
+    """
+  with_files(old_file, new_file, () => {
+    write_file("moves", planned)
+    expect run_command("old new --moves moves") == CommandResult { exit_code: 1, stdout }
+  })
+}
+
 test "a reader that goes away ends the tool with 141" with scenarios {
   with_files("", "", () => {
     process = start_command("old new -d example.com")

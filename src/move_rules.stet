@@ -30,6 +30,9 @@ pub spec fn Moves.account_for(
 ) -> Bool {
   opaque
   if now.answer is :nothing | :alias_loop { return false }
+  if kind is :txt and was.answer is :records(old_texts) and now.answer is :records(new_texts) {
+    return @carry_texts(old_texts, new_texts) and @find_support(after, old_texts)
+  }
 
   is_redirected = any from: Name, to: Name {
     @redirect(was, now, from, to) and @may_replace(before, after, from, to)
@@ -181,6 +184,74 @@ spec fn Moves.carry_glue(self, was: Referral, now: Referral, to: Delegation, ser
   (is_kept or not now.names(server)) and every heir: Name {
     if @is_heir(was, now, to, server, heir) {
       is_shared and (not heir.is_within(to.cut) or any glue in now.glue { glue.server == heir })
+    }
+  }
+}
+
+// Each old text has become a new one, and each new text comes from an old one.
+spec fn Moves.carry_texts(self, was: Set<Value>, now: Set<Value>) -> Bool {
+  now.size <= was.size
+    and every from in was {
+      any to in now { @carry_text(from, to) }
+    }
+    and every to in now {
+      any from in was { @carry_text(from, to) }
+    }
+}
+
+spec fn Moves.carry_text(self, from: Value, to: Value) -> Bool {
+  if is_policy(from) {
+    is_policy(to) and @reword(terms.words(from), terms.words(to))
+  } else {
+    from == to
+  }
+}
+
+// The new words can be cut into runs, one in the place of each old word.
+spec fn Moves.reword(self, was: [Word], now: [Word]) -> Bool {
+  last = was.last() else return now.is_empty()
+  any cut in 0..=now.size {
+    @reword(was[..was.size - 1], now[..cut]) and @expand(last, now[cut..])
+  }
+}
+
+// A term that names a moved server becomes one like it for each replacement, and may stay among
+// them. Any other word stays as it is.
+spec fn Moves.expand(self, word: Word, run: [Word]) -> Bool {
+  if word.mention is some(was) and @destinations.get(was.server) is some(servers) {
+    run.all_distinct(heir => heir.mention?.server)
+      and every heir in run {
+        heir.mention is some(now)
+          and now.frame == was.frame
+          and (now.server == was.server or servers.has(now.server))
+      }
+      and every server in servers {
+        any heir in run { heir.mention?.server == server }
+      }
+  } else {
+    run.size == 1 and run[0] == word
+  }
+}
+
+// The new file doesn't show that any replacement host lacks what its term needs.
+spec fn Moves.find_support(self, after: Zone, texts: Set<Value>) -> Bool {
+  every mention in terms.mentions(texts) {
+    every to: Name {
+      if mention.server is :host(from) and @replace_host(from, to) {
+        meets(after, to, mention.need)
+      }
+    }
+  }
+}
+
+spec fn meets(zone: Zone, host: Name, need: Need) -> Bool {
+  match need {
+    :address => is_reachable(zone, host)
+    :mx_record => look_up(zone, host, :mx).answer is not :nothing | :alias_loop
+    :one_policy => match look_up(zone, host, :txt).answer {
+      :records(texts) => texts.keys().count(is_policy) == 1
+      :outside(_) | :referral(_) => true
+      :nothing | :alias_loop => false
     }
   }
 }

@@ -1,5 +1,5 @@
 // The table of intended server moves, and what it turns an answer into.
-part move_rules, plans
+part move_rules, plans, policy_moves
 
 import addr
 import ./lookups {
@@ -8,6 +8,7 @@ import ./lookups {
 import ./names { Name }
 import ./records { Field, Kind, Value, address_kinds }
 import ./syntax { Invalid, quote }
+import ./terms { Mention, Need, Word, is_policy }
 import ./zones { Zone }
 
 // For each address or host name that moves, the ones that take its place.

@@ -124,6 +124,66 @@ test "a replacement in another delegated subdomain has just the old server's glu
   expect not is_explained(was, now + each("", "ns.dev A 192.0.2.8"), :a)
 }
 
+fn is_policy_explained(was: Str, now: Str, others: Str = "") -> Bool {
+  is_explained("lab TXT \"v=spf1 {was}\"", "lab TXT \"v=spf1 {now}\"\n{others}", :txt)
+}
+
+test "a policy's single address moves however it's spelled, and a range never does" {
+  expect is_policy_explained("-ip6:2001:db8:0::1/128", "-ip6:2001:DB8::0:2")
+  expect is_policy_explained("ip4:192.0.2.1", "ip4:192.0.2.2/32")
+  expect not is_policy_explained("ip4:192.0.2.1/31", "ip4:192.0.2.2/31")
+}
+
+test "a term becomes one like it for each replacement, in its place, and may stay among them" {
+  was = "~mx:mx.old.net/24 a"
+  heirs = "~mx:mx2.new.net./24 ~mx:mx1.new.net/24"
+  expect is_policy_explained(was, each("{heirs} a", "~mx:mx.old.net/24 {heirs} a"))
+  expect not is_policy_explained(was, each("a {heirs}", "{heirs} a ~mx:mx.old.net/24", heirs))
+
+  wrong = each("", "mx:mx2.new.net/24 ", "~mx:mx2.new.net ", "~a:mx2.new.net/24 ", "{heirs} ")
+  expect not is_policy_explained(was, "{wrong}~mx:mx1.new.net/24 a")
+}
+
+test "servers may swap in a policy, but every moved term has to change" {
+  (one, two) = ("ip4:192.0.2.1", "ip4:192.0.2.2")
+  expect is_policy_explained("{one} {two}", each("{two} {one}", "{two} {one} {one}"))
+  expect not is_policy_explained("{one} {two}", each("{two} {two}", "{one} {two} {two}"))
+}
+
+test "a move excuses no other change in a policy, or in the texts beside it" {
+  (was, now) = each(
+    ("-all", "~all"),
+    ("a", "+a"),
+    ("a", " a"),
+    ("ip6:::9", "ip6:0::9"),
+    ("exists:web.example.com", "exists:lb.new.net"),
+    ("exp=web.example.com", "exp=lb.new.net"),
+  )
+  expect is_policy_explained("ip4:192.0.2.1 {was}", "ip4:192.0.2.2 {was}")
+  expect not is_policy_explained("ip4:192.0.2.1 {was}", "ip4:192.0.2.2 {now}")
+
+  for extra in ["lab TXT x", `lab TXT "v=spf1 ip4:192.0.2.2/32"`] {
+    expect not is_policy_explained("ip4:192.0.2.1", "ip4:192.0.2.2", extra)
+  }
+}
+
+test "nothing moves in a text that isn't a policy" {
+  (start, kind) = each((`lab SPF "v=spf1`, Kind.spf), (`lab TXT "spf2.0/pra`, Kind.txt))
+  expect not is_explained("{start} ip4:192.0.2.1\"", "{start} ip4:192.0.2.2\"", kind)
+}
+
+test "a replacement host in a policy has to have what its term needs" {
+  (start, needed, useless) = each(
+    ("a:", "b AAAA ::1", "b MX 1 x.net."),
+    ("mx:", "b MX 1 x.net.", "b A 192.0.2.9"),
+    ("include:", "b TXT v=spf1\nb TXT x", "b TXT x\nb SPF v=spf1"),
+    ("redirect=", "* TXT v=spf1", "b TXT v=spf1\nb TXT \"v=spf1 a\""),
+  )
+  (was, now) = ("{start}a.example.com", "{start}b.example.com")
+  expect is_policy_explained(was, now, each(needed, "b CNAME x.net.", "b NS x.net."))
+  expect not is_policy_explained(was, now, each(useless, "", "b CNAME b"))
+}
+
 // This tries only the names that have records, so it gets through many more zones than the tests of
 // the whole check.
 test "the table explains just what the model says that it does" (seed: u64) {

@@ -35,14 +35,21 @@ pub fn Plan.explain(self, kind: Kind, was: Lookup, now: Lookup) -> Bool {
   claim if result { @moves.account_for(@before, @after, kind, was, now) }
 
   // A host may take new addresses as it moves. Anything else that an answer had, such as a mail
-  // server or a text, is still there unless the table moves that very thing.
+  // server or a text, is still there unless the table moves that very thing. A policy's words are
+  // held to the same by `account_for`.
   claim every field: Field {
     if result and was.answer.has(field) and field is not :address(_) {
-      now.answer.has(field) or @moves.destinations.has(field)
+      now.answer.has(field)
+        or @moves.destinations.has(field)
+        or (kind is :txt and is_policy(Value { fields: [field] }))
     }
   }
 
   if now.answer.is_failure() { return false }
+  if kind is :txt and was.answer is :records(old_texts) and now.answer is :records(new_texts) {
+    return @moves.explain_texts(old_texts, new_texts) and @supports_policies(old_texts)
+  }
+
   if not was.answer.has_more_than_addresses()
       and @moves.redirects(was, now).any(move => @sound_moves.has(move)) {
     return true

@@ -30,8 +30,8 @@ pub type Policies { rules: Map<Name, List<Rule>> }
 pub fn Policies.new(zone: Zone, checked: [Name]) -> Policies {
   var needed = Set.of(checked)
   for owner in zone.owners(:txt) {
-    for term in terms.parse_all(zone.values(owner, :txt)) {
-      if term.meaning is :include(:host(name)) | :redirect(:host(name)) { needed.add(name) }
+    for mention in terms.mentions(zone.values(owner, :txt)) {
+      if mention.need is :one_policy and mention.server is :host(name) { needed.add(name) }
     }
   }
 

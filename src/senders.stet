@@ -42,7 +42,7 @@ fn candidates(before: Zone, planned: Moves) -> Set<Addr> {
   })
 
   in_policies = before.owners(:txt).flat_map(owner => {
-    terms.parse_all(before.values(owner, :txt)).filter_map(term => term.server())
+    terms.mentions(before.values(owner, :txt)).map(mention => mention.server)
   })
 
   servers = in_records.flat_map(value => value.fields) + in_policies + planned.destinations.keys()

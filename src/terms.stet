@@ -38,14 +38,43 @@ pub type Meaning =
 // `verdict` is what an address gets if the term matches it.
 pub data Term { word: List<u8>, verdict: Verdict, meaning: Meaning }
 
-// The single address or the host that the term names, if it's of a kind that can move.
-pub fn Term.server(self) -> Field? {
-  match @meaning {
-    :network(net) if net.first == net.last() => :address(net.first)
-    :a(:host(host), _) | :mx(:host(host), _) | :include(:host(host)) | :redirect(:host(host)) =>
-      :host(host)
-    else => none
+// A term that names a single address or a host, in a way that can move. `frame` is its word with
+// the server left out.
+pub data Mention { server: Field, frame: List<u8>, need: Need }
+
+// What a term needs its server to have.
+pub type Need = address | mx_record | one_policy
+
+const ends_term_name = ascii_set(":=")
+
+fn Term.mention(self) -> Mention? {
+  start = @word[..try @word.find_in(ends_term_name)]
+  if @meaning is :network(net) and net.first == net.last() {
+    return Mention { server: :address(net.first), frame: start, need: :address }
   }
+
+  (host, need) = match @meaning {
+    :a(:host(name), _) => (name, Need.address)
+    :mx(:host(name), _) => (name, Need.mx_record)
+    :include(:host(name)) | :redirect(:host(name)) => (name, Need.one_policy)
+    else => return none
+  }
+
+  // Any prefix lengths follow the host's last label.
+  end = try @word.cut_last('.').1
+  Mention { server: :host(host), frame: start + end[end.find_or_end('/')..], need }
+}
+
+// A term as a move sees it.
+pub data Word { text: List<u8>, mention: Mention? }
+
+pub fn words(policy: Value) -> List<Word> {
+  parse(policy).map(term => Word { text: term.word, mention: term.mention() })
+}
+
+// The mentions in the policies among these texts.
+pub fn mentions(texts: Set<Value>) -> List<Mention> {
+  texts.keys().flat_map(words).filter_map(word => word.mention)
 }
 
 // Whether a TXT record's value is a policy. Its text is stored in quotes.
@@ -63,8 +92,6 @@ pub fn parse(value: Value) -> List<Term> {
   quoted = syntax.unescape(value.text()) catch _ { panic("a stored text's escapes are valid") }
   quoted[1..quoted.size - 1].split(' ').map(word => parse_term(word))
 }
-
-pub fn parse_all(values: Set<Value>) -> List<Term> { values.keys().flat_map(parse) }
 
 fn parse_term(word: [u8]) -> Term {
   if word.is_empty() { return Term { word, verdict: :pass, meaning: :ignored } }

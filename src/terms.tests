@@ -49,14 +49,14 @@ test "a term that breaks the grammar is malformed" {
 }
 
 test "a term names a server if it has a single address, or a host that can move" {
-  expect term(each("ip4:192.0.2.1", "-ip4:192.0.2.1/32")).server()?.text() == "192.0.2.1"
-  expect term("ip6:2001:DB8:0::1/128").server()?.text() == "2001:db8::1"
+  expect term(each("ip4:192.0.2.1", "-ip4:192.0.2.1/32")).mention()?.server.text() == "192.0.2.1"
+  expect term("ip6:2001:DB8:0::1/128").mention()?.server.text() == "2001:db8::1"
   for word in ["a:x.net/24", "mx:x.net", "~include:x.net.", "redirect=x.net"] {
-    expect term(word).server()?.text() == "x.net"
+    expect term(word).mention()?.server.text() == "x.net"
   }
 
   for word in ["ip4:192.0.2.0/31", "a", "ptr:x.net", "exists:x.net", "exp=x.net", "a:%%.net"] {
-    expect term(word).server() is none
+    expect term(word).mention() is none
   }
 }
 

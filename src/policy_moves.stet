@@ -1,0 +1,74 @@
+// What the table of moves turns an SPF policy into.
+part of moves
+
+// Returns the mention once for each of its server's replacements, or as it is if that doesn't move.
+pub fn Moves.apply_to_mention(self, mention: Mention) -> List<Mention> {
+  servers = @destinations.get(mention.server) else return [mention]
+  servers.keys().map(server => Mention { ..mention, server })
+}
+
+// Whether the new texts are the old ones, with each server in their policies moved.
+fn Moves.explain_texts(self, was: Set<Value>, now: Set<Value>) -> Bool {
+  old_policies = was.keys().filter(is_policy).map(terms.words)
+  new_policies = now.keys().filter(is_policy).map(terms.words)
+  now.size <= was.size
+    and was.all(text => is_policy(text) or now.has(text))
+    and now.all(text => is_policy(text) or was.has(text))
+    and old_policies.all(from => new_policies.any(to => @explain_policy(from, to)))
+    and new_policies.all(to => old_policies.any(from => @explain_policy(from, to)))
+}
+
+fn Moves.explain_policy(self, was: [Word], now: [Word]) -> Bool {
+  // Where servers swap, an old term that stays can't be told from its neighbor's replacement. So
+  // this has each place in `now` at which the words so far may end.
+  var ends = Set<Size>.of([0])
+  for word in was {
+    ends = Set.of(ends.keys().flat_map(start => @find_ends(word, now, start)))
+    if ends.is_empty() { return false }
+  }
+
+  ends.has(now.size)
+}
+
+// Returns the end of each run of words from `start` that may stand in the old word's place.
+fn Moves.find_ends(self, word: Word, now: [Word], start: Size) -> List<Size> {
+  if word.mention is some(mention) and @destinations.get(mention.server) is some(servers) {
+    // The old term may stay as one more.
+    ends: List<Size> = [start + servers.size, start + servers.size + 1]
+    return ends.filter(end => end <= now.size and replaces(now[start..end], mention, servers))
+  }
+
+  if now.get(start) is some(next) and next == word { [start + 1] } else { [] }
+}
+
+// Whether the words name each of the servers once, and at most the old one besides.
+fn replaces(words: [Word], mention: Mention, servers: Set<Field>) -> Bool {
+  var named = Set<Field>()
+  for word in words {
+    heir = word.mention else return false
+    is_expected = heir.server == mention.server or servers.has(heir.server)
+    if heir.frame != mention.frame or not is_expected or not named.add(heir.server) { return false }
+  }
+
+  named.has_all(servers)
+}
+
+// Whether the new file has what each moved term needs of its replacement hosts.
+fn Plan.supports_policies(self, was: Set<Value>) -> Bool {
+  terms.mentions(was).all(mention => {
+    :host(host) = mention.server else return true
+    @moves.replacements(host).all(to => supplies(@after, to, mention.need))
+  })
+}
+
+// A host that the file doesn't speak for is taken to have what's needed.
+fn supplies(zone: Zone, host: Name, need: Need) -> Bool {
+  match need {
+    :address => has_address(zone, host)
+    :mx_record => not look_up(zone, host, :mx).answer.is_failure()
+    :one_policy => {
+      answer = look_up(zone, host, :txt).answer
+      answer.is_elsewhere() or answer.values().count(is_policy) == 1
+    }
+  }
+}
