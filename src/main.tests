@@ -575,6 +575,64 @@ test "an intended change can still push a sender past the tenth lookup" with sce
   })
 }
 
+test "a policy that was left alone stops the server that moved" with scenarios {
+  old_file = """
+    $ORIGIN ex.com.
+    @ TXT "v=spf1 ip4:192.0.2.25 include:spf.mailer.example -all"
+    @ MX 10 mail
+    mail A 192.0.2.25
+    """
+  new_file = """
+    $ORIGIN ex.com.
+    @ TXT "v=spf1 ip4:192.0.2.25 include:spf.mailer.example -all"
+    @ MX 10 mail
+    mail A 198.51.100.25
+    """
+  planned = "192.0.2.25 -> 198.51.100.25"
+  stdout = """
+    ex.com: 0 findings from 8 trial lookups
+    1 answer changed as the table of moves intends
+
+    == Senders no longer allowed ==
+
+    ex.com: 198.51.100.25 (moved from 192.0.2.25) gets fail; not checked: include:spf.mailer.example
+
+    == Warnings ==
+
+    new file, line 2: ex.com TXT still points at 192.0.2.25, which was meant to move
+
+    """
+  with_files(old_file, new_file, () => {
+    write_file("moves", planned)
+    expect run_command("old new --moves moves") == CommandResult { exit_code: 1, stdout }
+  })
+}
+
+test "an old term may stay in a policy, with a warning" with scenarios {
+  old_file = """
+    $ORIGIN ex.com.
+    @ TXT "v=spf1 ip4:192.0.2.25 -all"
+    """
+  new_file = """
+    $ORIGIN ex.com.
+    @ TXT "v=spf1 ip4:198.51.100.26 ip4:192.0.2.25 ip4:198.51.100.25 -all"
+    """
+  planned = "192.0.2.25 -> 198.51.100.25 198.51.100.26"
+  stdout = """
+    ex.com: 0 findings from 4 trial lookups
+    1 answer changed as the table of moves intends
+
+    == Warnings ==
+
+    new file, line 2: ex.com TXT still points at 192.0.2.25, which was meant to move
+
+    """
+  with_files(old_file, new_file, () => {
+    write_file("moves", planned)
+    expect run_command("old new --moves moves") == CommandResult { stdout }
+  })
+}
+
 test "a reader that goes away ends the tool with 141" with scenarios {
   with_files("", "", () => {
     process = start_command("old new -d example.com")

@@ -1,6 +1,7 @@
 // What the owner should know that isn't a changed answer, and so can't be a finding.
 import ./moves { Moves }
-import ./records { Field }
+import ./records { Field, Value }
+import ./terms { is_policy }
 import ./zones { Zone }
 
 pub fn find(before: Zone, after: Zone, planned: Moves) -> List<Text> {
@@ -19,12 +20,14 @@ fn moves_not_made(before: Zone, after: Zone, planned: Moves) -> List<Text> {
   var lines = List<Text>()
   for key in after.record_keys() {
     set = after.records(key.owner, key.kind) else panic("a zone has the records that it lists")
+    (fields, is_left_behind) = if key.kind is :txt {
+      policy_servers(before.values(key.owner, key.kind), set.values, planned)
+    } else {
+      record_servers(before.values(key.owner, key.kind), set.values, planned)
+    }
 
     // A server that others move to may rightly be named, unless its own records were left as they
     // were, as when a swap is forgotten.
-    is_left_behind =
-      set.values == before.values(key.owner, key.kind) and set.values != planned.apply(set.values)
-    fields = Set<Field>.of(set.values.keys().flat_map(value => value.fields))
     stale = fields.filter(field => {
       planned.destinations.has(field) and (is_left_behind or not arrivals.has(field))
     })
@@ -38,4 +41,17 @@ fn moves_not_made(before: Zone, after: Zone, planned: Moves) -> List<Text> {
   }
 
   lines
+}
+
+// Returns what the new records name, and whether they're as they were, though a move changes them.
+fn record_servers(was: Set<Value>, now: Set<Value>, planned: Moves) -> (Set<Field>, Bool) {
+  (Set.of(now.keys().flat_map(value => value.fields)), was == now and now != planned.apply(now))
+}
+
+// The same for the policies among some texts.
+fn policy_servers(was: Set<Value>, now: Set<Value>, planned: Moves) -> (Set<Field>, Bool) {
+  named = terms.mentions(now)
+  moved = named.flat_map(mention => planned.apply_to_mention(mention))
+  is_left_behind = was.filter(is_policy) == now.filter(is_policy) and Set.of(named) != Set.of(moved)
+  (Set.of(named.map(mention => mention.server)), is_left_behind)
 }

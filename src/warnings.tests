@@ -17,6 +17,28 @@ test "a swap gets a warning only if it wasn't made" {
   expect warn("a A 192.0.2.1", "a A 192.0.2.1", swap).size == 1
 }
 
+test "a policy gets one warning for each moved server that it names" {
+  planned = "::1 -> ::2\nold.net -> new.net"
+  expect warn("", `a TXT "v=spf1 ip6:0::1/128 a:old.net/8 redirect=old.net."`, planned) == [
+    "new file, line 1: a.example.com TXT still points at ::1, which was meant to move",
+    "new file, line 1: a.example.com TXT still points at old.net, which was meant to move",
+  ]
+
+  other = each(`TXT "v=spf1 ip6:::1/127 ptr:old.net"`, `SPF "v=spf1 ip6:::1"`, "TXT ip6:::1")
+  expect warn("", "a {other}", planned).is_empty()
+}
+
+test "a swap in a policy gets a warning only if it wasn't made" {
+  swap = "::1 -> ::2\n::2 -> ::1"
+  one = `a TXT "v=spf1 ip6:::1"`
+  both = `a TXT "v=spf1 ip6:::1 ip6:::2"`
+  unlike = `a TXT "v=spf1 ip6:::1 -ip6:::2"`
+  expect warn(one, `a TXT "v=spf1 ip6:::2"`, swap).is_empty()
+  expect warn(both, both, swap).is_empty()
+  expect warn(one, one + each("", "\na TXT token"), swap).size == 1
+  expect warn(unlike, unlike, swap).size == 2
+}
+
 test "a record outside the domain gets a warning" {
   expect warn("a TXT x\nwww. A 192.0.2.1", "", "")
     == ["old file, line 2: www A is outside example.com, so it was ignored"]
