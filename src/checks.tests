@@ -2,6 +2,7 @@
 import random { Rng }
 import ./model { Line, Reply, answer, every_name, has_address, is_stand_in, resolve }
 import ./model_moves { Migration, Move }
+import ./model_senders
 import ./report
 import ./samples { zone }
 
@@ -405,6 +406,9 @@ test "each of several loops is reported once, with just its own names in order" 
 // Writes the same lines in another order and another case, with some of a zone's names relative.
 fn respell(file: Str, edit rng: Rng) -> Text {
   var written = file.lines().map(line => {
+    // Case counts in a text that isn't a policy.
+    if line.contains("v=spf2") { return copy line }
+
     spelled = if rng.below(2) == 0 { line.replace(".example.com.", "") } else { copy line }
     spelled.bytes
       .map(byte => if rng.below(2) == 0 { byte.upper_ascii() } else { byte })
@@ -438,15 +442,51 @@ test "record order and letter case change nothing in the report but line numbers
   })
 }
 
+fn expect_same_when_respelled(made: Migration, check: Check, edit rng: Rng) {
+  before = zone(respell(model.write(made.before), edit rng))
+  after = zone(respell(model.write(made.after), edit rng))
+  planned = moves.parse(respell(model_moves.write(made.plan), edit rng))
+  expect without_line_numbers(report.write(run(before, after, planned)))
+    == without_line_numbers(report.write(check))
+}
+
 test "order and letter case change nothing with a table of moves, or in it" (seed: u64) {
   var rng = random.new(seed)
-  for_random_migrations(seed, (made, check) => {
-    before = zone(respell(model.write(made.before), edit rng))
-    after = zone(respell(model.write(made.after), edit rng))
-    planned = moves.parse(respell(model_moves.write(made.plan), edit rng))
-    expect without_line_numbers(report.write(run(before, after, planned)))
-      == without_line_numbers(report.write(check))
+  for_random_migrations(seed, (made, check) => expect_same_when_respelled(made, check, edit rng))
+}
+
+fn for_random_policies<E>(seed: u64, test_migration: fn(Migration, Check) fails E) {
+  var rng = random.new(seed)
+  for _ in 0..zones_per_seed {
+    made = model_senders.random_migration(edit rng)
+    test_migration(made, compare(made.before, made.after, model_moves.write(made.plan)))
+  }
+}
+
+test "the report has just the senders that the model refuses" (seed: u64) {
+  for_random_policies(seed, (made, check) => {
+    expected = model_senders.refusals(made)
+    text = report.write(check)
+    expect text.lines().filter(line => line.contains(" gets ")).map(line => copy line) == expected
+    expect expected.is_empty() or not check.passed()
   })
+}
+
+test "a changed text is left out just if the model says that the table explains it" (seed: u64) {
+  for_random_policies(seed, (made, check) => {
+    reported =
+      check.changes().filter(change => change.kind is :txt).map(change => change.name.text())
+    for owner in Set.of(made.before.map(line => line.owner)) {
+      :found(was) = resolve(made.before, owner, "TXT").end else continue
+      :found(now) = resolve(made.after, owner, "TXT").end else continue
+      expect reported.has(owner) == (was != now and not model_senders.explains(made, was, now))
+    }
+  })
+}
+
+test "order and letter case change nothing that's said of policies" (seed: u64) {
+  var rng = random.new(seed)
+  for_random_policies(seed, (made, check) => expect_same_when_respelled(made, check, edit rng))
 }
 
 const sample = """

@@ -7,11 +7,11 @@ pub data Move { from: Text, to: Text }
 
 pub fn write(plan: [Move]) -> Text { plan.map(move => "{move.from} -> {move.to}\n").join("") }
 
-fn destinations(plan: [Move], server: Str) -> List<Text> {
+pub fn destinations(plan: [Move], server: Str) -> List<Text> {
   plan.filter(move => move.from == server).map(move => move.to)
 }
 
-fn moved(plan: [Move], value: Str) -> List<Text> {
+pub fn moved(plan: [Move], value: Str) -> List<Text> {
   server = server_of(value)
   to = destinations(plan, server)
   if to.is_empty() { [value] } else { to.map(each => value.trim_suffix(server) + each) }
@@ -111,7 +111,7 @@ fn leaves(plan: [Move], reply: Reply) -> Bool {
 // Two zones, and the moves that were meant to turn the first into the second.
 pub data Migration { before: List<Line>, after: List<Line>, plan: List<Move> }
 
-fn add(edit lines: List<Line>, line: Line) {
+pub fn add(edit lines: List<Line>, line: Line) {
   if model.may_add(lines, line) { lines.push(line) }
 }
 
