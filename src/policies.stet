@@ -97,14 +97,23 @@ fn read_rules(zone: Zone, name: Name) -> List<Rule> {
   }
 
   // A redirect is tried last, wherever it's written.
+  ordered = written.sorted_by(term => term.meaning is :redirect(_))
   var rules = List<Rule>(), lookup_count = 0
-  for term in written.sorted_by(term => term.meaning is :redirect(_)) {
-    rule = read_rule(zone, name, term) else continue
-    if rule.needs_lookup { lookup_count += 1 }
-    rules.push(rule)
+  for alike in ordered.chunks_by(term => (term.verdict, term.meaning is :network(_))) {
+    // A policy may list thousands of networks in a row, so they make one rule.
+    networks = alike.filter_map(term => if term.meaning is :network(net) { net } else { none })
+    if not networks.is_empty() {
+      rules.push(Rule { verdict: alike[0].verdict, test: :listed(AddressSet(networks)) })
+    }
 
-    // No address gets further, so the other terms' lookups would be wasted.
-    if lookup_count > max_lookups { break }
+    for term in alike {
+      rule = read_rule(zone, name, term) else continue
+      if rule.needs_lookup { lookup_count += 1 }
+      rules.push(rule)
+
+      // No address gets further, so the other terms' lookups would be wasted.
+      if lookup_count > max_lookups { return rules }
+    }
   }
 
   rules
@@ -116,6 +125,7 @@ fn is_well_formed(policy: [Term]) -> Bool {
     and policy.count(term => term.meaning is :explanation) <= 1
 }
 
+// Returns none if the term has no rule to itself.
 fn read_rule(zone: Zone, owner: Name, term: Term) -> Rule? {
   unmatched = Rule {
     word: term.word,
@@ -125,9 +135,8 @@ fn read_rule(zone: Zone, owner: Name, term: Term) -> Rule? {
   }
 
   match term.meaning {
-    :explanation | :ignored | :malformed => none
+    :network(_) | :explanation | :ignored | :malformed => none
     :all => Rule { verdict: term.verdict, test: :all }
-    :network(net) => Rule { verdict: term.verdict, test: :listed(AddressSet([net])) }
     :exists_or_ptr | :a(:macro, _) | :mx(:macro, _) | :include(:macro) | :redirect(:macro) => Rule {
       ..unmatched,
       unchecked: address_kinds,

@@ -1,5 +1,5 @@
 #!/bin/sh
-# Runs the built program, $PROGRAM, on a very large zone and on a very long chain of aliases.
+# Runs the built program, $PROGRAM, on a very large zone, a very long chain of aliases and huge policies.
 set -eu
 
 # Prints a zone of 200,000 records, whose hosts' addresses begin with the given number.
@@ -49,3 +49,31 @@ chain 'CNAME gone' | sed 's/c\([0-9]\)/d\1/g' > new.zone
 printf 'c0 CNAME d0\n* A 192.0.2.80\n' >> new.zone
 awk '$1 ~ /^c/ { print $1 ".example.com -> d" substr($1, 2) ".example.com" }' old.zone > moves
 expect_summary 1 '1,003 findings from 4,518 trial lookups' old.zone new.zone --moves moves
+
+# Prints a zone in which 500 hosts include a list of 2,000 addresses that begin with the given
+# number. Two more policies could take for ever: one includes itself 50 times, and the other names two
+# servers that swap, 200 times each.
+policies() {
+  awk -v net="$1" 'BEGIN {
+    printf "$ORIGIN example.com.\n_spf TXT v=spf1"
+    for (i = 0; i < 2000; i++) printf " \" ip4:%d.0.%d.%d\"", net, i / 256, i % 256
+    printf "\nloop TXT v=spf1"
+    for (i = 0; i < 50; i++) printf " \" include:loop.example.com\""
+    printf "\nswap TXT v=spf1"
+    for (i = 0; i < 400; i++) printf " \" ip6:::%d\"", 1 + (net + i) % 2
+    for (i = 0; i < 500; i++) printf "\nh%d TXT \"v=spf1 a include:_spf.example.com -all\"", i
+  }'
+}
+
+policies 10 > old.zone
+policies 11 > new.zone
+awk 'BEGIN {
+  print "::1 -> ::2\n::2 -> ::1"
+  for (i = 0; i < 2000; i++) printf "10.0.%d.%d -> 11.0.%d.%d\n", i / 256, i % 256, i / 256, i % 256
+}' > moves
+expect_summary 0 '0 findings from 2,016 trial lookups' old.zone new.zone --moves moves
+
+echo '10.0.3.7 -> 11.0.3.7' > moves
+expect_summary 1 '0 findings from 2,016 trial lookups' old.zone old.zone --moves moves
+[ "$(grep -c ' gets ' out)" = 500 ]
+[ "$(grep -c ': 11.0.3.7 (moved from 10.0.3.7) gets fail$' out)" = 500 ]
