@@ -200,6 +200,7 @@ spec fn Moves.carry_texts(self, was: Set<Value>, now: Set<Value>) -> Bool {
 }
 
 spec fn Moves.carry_text(self, from: Value, to: Value) -> Bool {
+  opaque
   if is_policy(from) {
     is_policy(to) and @reword(terms.words(from), terms.words(to))
   } else {
@@ -219,17 +220,29 @@ spec fn Moves.reword(self, was: [Word], now: [Word]) -> Bool {
 // them. Any other word stays as it is.
 spec fn Moves.expand(self, word: Word, run: [Word]) -> Bool {
   if word.mention is some(was) and @destinations.get(was.server) is some(servers) {
-    run.all_distinct(heir => heir.mention?.server)
-      and every heir in run {
-        heir.mention is some(now)
-          and now.frame == was.frame
-          and (now.server == was.server or servers.has(now.server))
-      }
-      and every server in servers {
-        any heir in run { heir.mention?.server == server }
-      }
+    are_heirs(run, was, servers)
   } else {
     run.size == 1 and run[0] == word
+  }
+}
+
+spec fn are_heirs(run: [Word], was: Mention, servers: Set<Field>) -> Bool {
+  are_alike = every heir in run {
+    heir.mention is some(now)
+      and now.frame == was.frame
+      and (now.server == was.server or servers.has(now.server))
+  }
+
+  are_alike and names_each_once(run) and every server in servers {
+    any heir in run { heir.names(server) }
+  }
+}
+
+spec fn names_each_once(run: [Word]) -> Bool {
+  every at, word in run {
+    every earlier in run[..at] {
+      not (word.mention is some(named) and earlier.names(named.server))
+    }
   }
 }
 

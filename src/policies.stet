@@ -19,7 +19,7 @@ data Rule {
   test: Test,
   needs_lookup: Bool = false,
   unchecked: List<Kind> = [],
-}
+} where needs_lookup or test is :all | :listed(_)
 
 type Test = all | listed(AddressSet) | include(Name) | redirect(Name)
 
@@ -51,6 +51,7 @@ pub fn Policies.judge(self, name: Name, address: Addr) -> Judgment {
 }
 
 fn Policies.evaluate(self, name: Name, address: Addr, edit progress: Progress) -> Verdict {
+  claim progress.lookups_left <= old progress.lookups_left
   decreases progress.lookups_left
 
   rules = @rules.get(name) else panic("each name that's judged has been read")

@@ -9,20 +9,62 @@ pub fn Moves.apply_to_mention(self, mention: Mention) -> List<Mention> {
 
 // Whether the new texts are the old ones, with each server in their policies moved.
 fn Moves.explain_texts(self, was: Set<Value>, now: Set<Value>) -> Bool {
-  old_policies = was.keys().filter(is_policy).map(terms.words)
-  new_policies = now.keys().filter(is_policy).map(terms.words)
-  now.size <= was.size
-    and was.all(text => is_policy(text) or now.has(text))
-    and now.all(text => is_policy(text) or was.has(text))
-    and old_policies.all(from => new_policies.any(to => @explain_policy(from, to)))
-    and new_policies.all(to => old_policies.any(from => @explain_policy(from, to)))
+  claim if result { @carry_texts(was, now) }
+
+  // These are the old texts that are accounted for, and the new ones.
+  var sources = was.filter(text => not is_policy(text) and now.has(text))
+  var heirs = copy sources
+  new_policies = read_policies(now)
+  for from, old_words in read_policies(was) {
+    invariant every text in sources {
+      any heir in now { @carry_text(text, heir) }
+    }
+
+    invariant every text in heirs {
+      any source in was { @carry_text(source, text) }
+    }
+
+    for to, new_words in new_policies {
+      invariant every text in sources {
+        any heir in now { @carry_text(text, heir) }
+      }
+
+      invariant every text in heirs {
+        any source in was { @carry_text(source, text) }
+      }
+
+      if not @explain_policy(old_words, new_words) { continue }
+
+      prove @carry_text(from, to)
+      sources.add(from)
+      heirs.add(to)
+    }
+  }
+
+  now.size <= was.size and sources == was and heirs == now
+}
+
+fn read_policies(texts: Set<Value>) -> Map<Value, List<Word>> {
+  claim every text: Value { result.has(text) == (texts.has(text) and is_policy(text)) }
+  claim every text, words in result { terms.words(text) returns _ and words == terms.words(text) }
+
+  var policies = Map<Value, List<Word>>()
+  for text in texts {
+    if is_policy(text) { policies[text] = terms.words(text) }
+  }
+
+  policies
 }
 
 fn Moves.explain_policy(self, was: [Word], now: [Word]) -> Bool {
+  claim if result { @reword(was, now) }
+
   // Where servers swap, an old term that stays can't be told from its neighbor's replacement. So
   // this has each place in `now` at which the words so far may end.
   var ends = Set<Size>.of([0])
-  for word in was {
+  for at, word in was {
+    invariant every end in ends { end <= now.size and @reword(was[..at], now[..end]) }
+
     ends = Set.of(ends.keys().flat_map(start => @find_ends(word, now, start)))
     if ends.is_empty() { return false }
   }
@@ -32,6 +74,8 @@ fn Moves.explain_policy(self, was: [Word], now: [Word]) -> Bool {
 
 // Returns the end of each run of words from `start` that may stand in the old word's place.
 fn Moves.find_ends(self, word: Word, now: [Word], start: Size) -> List<Size> {
+  claim every end in result { start <= end <= now.size and @expand(word, now[start..end]) }
+
   if word.mention is some(mention) and @destinations.get(mention.server) is some(servers) {
     // The old term may stay as one more.
     ends: List<Size> = [start + servers.size, start + servers.size + 1]
@@ -43,8 +87,16 @@ fn Moves.find_ends(self, word: Word, now: [Word], start: Size) -> List<Size> {
 
 // Whether the words name each of the servers once, and at most the old one besides.
 fn replaces(words: [Word], mention: Mention, servers: Set<Field>) -> Bool {
+  claim if result { are_heirs(words, mention, servers) }
+
   var named = Set<Field>()
-  for word in words {
+  for at, word in words {
+    invariant every server: Field {
+      named.has(server) == any done in words[..at] { done.names(server) }
+    }
+
+    invariant names_each_once(words[..at])
+
     heir = word.mention else return false
     is_expected = heir.server == mention.server or servers.has(heir.server)
     if heir.frame != mention.frame or not is_expected or not named.add(heir.server) { return false }
@@ -55,6 +107,8 @@ fn replaces(words: [Word], mention: Mention, servers: Set<Field>) -> Bool {
 
 // Whether the new file has what each moved term needs of its replacement hosts.
 fn Plan.supports_policies(self, was: Set<Value>) -> Bool {
+  claim if result { @moves.find_support(@after, was) }
+
   terms.mentions(was).all(mention => {
     :host(host) = mention.server else return true
     @moves.replacements(host).all(to => supplies(@after, to, mention.need))
@@ -63,6 +117,8 @@ fn Plan.supports_policies(self, was: Set<Value>) -> Bool {
 
 // A host that the file doesn't speak for is taken to have what's needed.
 fn supplies(zone: Zone, host: Name, need: Need) -> Bool {
+  claim result == meets(zone, host, need)
+
   match need {
     :address => has_address(zone, host)
     :mx_record => not look_up(zone, host, :mx).answer.is_failure()

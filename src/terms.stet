@@ -68,6 +68,10 @@ fn Term.mention(self) -> Mention? {
 // A term as a move sees it.
 pub data Word { text: List<u8>, mention: Mention? }
 
+pub spec fn Word.names(self, server: Field) -> Bool {
+  @mention is some(named) and named.server == server
+}
+
 pub fn words(policy: Value) -> List<Word> {
   parse(policy).map(term => Word { text: term.word, mention: term.mention() })
 }
