@@ -268,3 +268,45 @@ spec fn meets(zone: Zone, host: Name, need: Need) -> Bool {
     }
   }
 }
+
+// The words that name no server, such as `-all` or a range, are the same and in the same order. A
+// word goes only if its server moves, and a word comes only for such a server or its replacement.
+spec fn keeps_the_rest(planned: Moves, was: [Word], now: [Word]) -> Bool {
+  was.filter(word => word.mention is none) == now.filter(word => word.mention is none)
+    and every word in was {
+      now.has(word) or (word.mention is some(named) and planned.destinations.has(named.server))
+    }
+    and every word in now {
+      was.has(word) or any source in was { is_moved_from(planned, word, source) }
+    }
+}
+
+spec fn is_moved_from(planned: Moves, word: Word, source: Word) -> Bool {
+  source.mention is some(was)
+    and word.mention is some(now)
+    and now.frame == was.frame
+    and planned.destinations.has(was.server)
+    and (now.server == was.server or planned.allow(was.server, now.server))
+}
+
+// A move changes nothing in a policy but the servers that it moves.
+pub proof fn rewords_only_moved_servers(planned: Moves, was: [Word], now: [Word]) {
+  require planned.reword(was, now)
+
+  claim keeps_the_rest(planned, was, now)
+
+  if was.size > 0 {
+    prove every cut in 0..=now.size {
+      if planned.reword(was[..was.size - 1], now[..cut])
+          and planned.expand(was[was.size - 1], now[cut..]) {
+        keeps_the_rest(planned, was, now)
+      }
+    } by {
+      rewords_only_moved_servers(planned, was[..was.size - 1], now[..cut])
+      prove now == now[..cut] + now[cut..]
+      prove was == was[..was.size - 1] + [was[was.size - 1]]
+      prove now[cut..].filter(word => word.mention is none)
+        == [was[was.size - 1]].filter(word => word.mention is none)
+    }
+  }
+}
