@@ -16,6 +16,16 @@ pub fn rank(address: Addr) -> Rank {
 
 // Where the networks start and end. An address is in one if more have started than ended by there.
 pub type AddressSet { starts: List<Rank>, ends: List<Rank> }
+  claim @starts.is_sorted() and @ends.is_sorted()
+
+pub spec fn AddressSet.has(self, address: Rank) -> Bool {
+  opaque
+  @starts.count(edge => edge <= address) > @ends.count(edge => edge <= address)
+}
+
+pub spec fn is_in_run(address: Rank, first: Rank, until: Rank) -> Bool {
+  address == first or first <= address < until
+}
 
 pub fn AddressSet.new(networks: [Net]) -> AddressSet {
   ends = networks.map(net => {
@@ -28,6 +38,10 @@ pub fn AddressSet.new(networks: [Net]) -> AddressSet {
 
 // Returns whether the set has an address, and a higher rank below which that doesn't change.
 pub fn AddressSet.locate(self, address: Rank) -> (Bool, Rank) {
+  claim every other: Rank {
+    if is_in_run(other, address, result.1) { @has(other) == result.0 }
+  }
+
   (started, next_start) = count_up_to(@starts, address)
   (ended, next_end) = count_up_to(@ends, address)
   (started > ended, min(next_start, next_end))
@@ -35,6 +49,12 @@ pub fn AddressSet.locate(self, address: Rank) -> (Bool, Rank) {
 
 // Returns how many of the edges are at or below the address, and the first that's above it.
 fn count_up_to(edges: [Rank], address: Rank) -> (Int, Rank) {
+  proved require edges.is_sorted()
+
+  claim every other: Rank {
+    if is_in_run(other, address, result.1) { edges.count(edge => edge <= other) == result.0 }
+  }
+
   count = edges.partition_point(edge => edge <= address)
   (count, edges.get(count) else past_every_address)
 }

@@ -2,7 +2,7 @@
 // out of the findings rest on this, so it calls none of the code that decides that.
 part of moves
 
-spec fn Moves.allow(self, from: Field, to: Field) -> Bool {
+pub spec fn Moves.allow(self, from: Field, to: Field) -> Bool {
   if @destinations.get(from) is some(listed) { listed.has(to) } else { to == from }
 }
 

@@ -1,7 +1,7 @@
 // The table of intended server moves, and what it turns an answer into.
 part move_rules, plans, policy_moves
 
-import addr
+import addr { Addr }
 import ./lookups {
   Answer, Delegation, Lookup, Referral, has_address, is_reachable, is_stand_in, look_up,
 }
@@ -132,10 +132,31 @@ fn Moves.replacements(self, host: Name) -> List<Name> {
   destinations.keys().filter_map(to => if to is :host(name) { name } else { none })
 }
 
-// An address's replacements, or itself if it doesn't move.
-pub fn Moves.addresses_after(self, address: addr.Addr) -> List<addr.Addr> {
-  destinations = @destinations.get(:address(address)) else return [address]
-  destinations.keys().filter_map(to => to.as_address())
+// Pairs each address with each of its replacements, or with itself if it doesn't move.
+pub fn Moves.apply_to_addresses(self, addresses: [Addr]) -> List<(Addr, Addr)> {
+  claim every from: Addr, to: Addr {
+    result.has((from, to)) == (addresses.has(from) and @allow(:address(from), :address(to)))
+  }
+
+  var pairs = List<(Addr, Addr)>()
+  for at, address in addresses {
+    invariant every from: Addr, to: Addr {
+      pairs.has((from, to)) == (addresses[..at].has(from) and @allow(:address(from), :address(to)))
+    }
+
+    pairs += @apply_to_address(address)
+  }
+
+  pairs
+}
+
+fn Moves.apply_to_address(self, address: Addr) -> List<(Addr, Addr)> {
+  claim every from: Addr, to: Addr {
+    result.has((from, to)) == (from == address and @allow(:address(from), :address(to)))
+  }
+
+  servers = @destinations.get(:address(address)) else return [(address, address)]
+  servers.keys().filter_map(server => if server is :address(to) { (address, to) } else { none })
 }
 
 // Whether the new answer is the old one, with each server in it moved.

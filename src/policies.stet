@@ -1,6 +1,8 @@
 // Judges an address by one file's SPF policies, as RFC 7208 does.
+part policy_rules
+
 import addr { Addr, Net }
-import ./address_sets { AddressSet, Rank, past_every_address, rank }
+import ./address_sets { AddressSet, Rank, is_in_run, past_every_address, rank }
 import ./lookups { look_up }
 import ./names { Name }
 import ./records { Kind, Value, address_kinds }
@@ -45,6 +47,10 @@ pub data Judgment { verdict: Verdict, unchecked: List<Text>, until: Rank }
 data Progress { lookups_left: Budget, unchecked: List<Text>, until: Rank }
 
 pub fn Policies.judge(self, name: Name, address: Addr) -> Judgment {
+  claim every other: Rank {
+    if is_in_run(other, rank(address), result.until) { @verdict(name, other) == result.verdict }
+  }
+
   var progress = Progress { lookups_left: max_lookups, unchecked: [], until: past_every_address }
   verdict = @evaluate(name, address, edit progress)
   Judgment { verdict, unchecked: progress.unchecked, until: progress.until }
@@ -52,10 +58,25 @@ pub fn Policies.judge(self, name: Name, address: Addr) -> Judgment {
 
 fn Policies.evaluate(self, name: Name, address: Addr, edit progress: Progress) -> Verdict {
   claim progress.lookups_left <= old progress.lookups_left
+  claim progress.until <= old progress.until
+  claim every other: Rank {
+    if is_in_run(other, rank(address), progress.until) {
+      @outcome(@rules_of(name), other, old progress.lookups_left) == (result, progress.lookups_left)
+    }
+  }
+
   decreases progress.lookups_left
 
   rules = @rules.get(name) else panic("each name that's judged has been read")
-  for rule in rules {
+  for at, rule in rules {
+    invariant progress.until <= old progress.until
+    invariant every other: Rank {
+      if is_in_run(other, rank(address), progress.until) {
+        @outcome(rules, other, old progress.lookups_left)
+          == @outcome(rules[at..], other, progress.lookups_left)
+      }
+    }
+
     if rule.needs_lookup {
       if progress.lookups_left == 0 { return :permerror }
       progress.lookups_left -= 1

@@ -5,9 +5,9 @@ import ./lookups { look_up }
 import ./moves { Moves }
 import ./names { Name }
 import ./policies { Policies }
+import ./records
 import ./terms { Verdict }
 import ./zones { Zone }
-import ./records
 
 // `sender` passed the name's old policy. It's now at `address`, which gets `verdict`.
 pub data Refusal {
@@ -22,10 +22,40 @@ pub fn find(before: Zone, after: Zone, planned: Moves) -> List<Refusal> {
   checked = before.owners(:txt).filter(name => is_checked(before, after, name))
   if checked.is_empty() { return [] }
 
-  roster = Roster(candidates(before, planned), planned)
-  old_policies = Policies(before, checked)
-  new_policies = Policies(after, checked)
-  checked.flat_map(name => roster.refusals(old_policies, new_policies, name))
+  senders = candidates(before, planned)
+  compare(Policies(before, checked), Policies(after, checked), planned, checked, senders)
+}
+
+spec fn is_refused(before: Policies, after: Policies, name: Name, from: Addr, to: Addr) -> Bool {
+  before.verdict(name, rank(from)) is :pass and after.verdict(name, rank(to)) is not :pass
+}
+
+spec fn reports(found: [Refusal], name: Name, from: Addr, to: Addr) -> Bool {
+  any each in found {
+    each.name == name and each.sender == from and each.address == to
+  }
+}
+
+fn compare(
+  before: Policies,
+  after: Policies,
+  planned: Moves,
+  checked: [Name],
+  senders: Set<Addr>,
+) -> List<Refusal> {
+  // Every sender that no longer passes after the moves is reported, and no other.
+  claim every name: Name, from: Addr, to: Addr {
+    reports(result, name, from, to)
+      == (checked.has(name)
+        and senders.has(from)
+        and planned.allow(:address(from), :address(to))
+        and is_refused(before, after, name, from, to))
+  }
+
+  claim every each in result { each.verdict == after.verdict(each.name, rank(each.address)) }
+
+  roster = Roster(planned.apply_to_addresses(senders.keys()))
+  checked.flat_map(name => roster.refusals(before, after, name))
 }
 
 fn is_checked(before: Zone, after: Zone, name: Name) -> Bool {
@@ -52,17 +82,46 @@ fn candidates(before: Zone, planned: Moves) -> Set<Addr> {
 // `addresses` is sorted. Each pair has the position there of a possible sender, and that of one of
 // its addresses after the moves.
 type Roster { addresses: List<Addr>, pairs: List<(Size, Size)> }
+  claim every at, later in @addresses {
+    every earlier in @addresses[..at] { rank(earlier) <= rank(later) }
+  }
 
-fn Roster.new(senders: Set<Addr>, planned: Moves) -> Roster {
-  moved = senders.keys().flat_map(from => planned.addresses_after(from).map(to => (from, to)))
+spec fn Roster.has(self, from: Addr, to: Addr) -> Bool {
+  any pair in @pairs {
+    @addresses.get(pair.0) == from and @addresses.get(pair.1) == to
+  }
+}
+
+fn Roster.new(moved: [(Addr, Addr)]) -> Roster {
+  claim every from: Addr, to: Addr { result.has(from, to) == moved.has((from, to)) }
+
   addresses = Set.of(moved.flat_map(((from, to)) => [from, to])).into_list().sorted_by(rank)
   var positions = Map<Addr, Size>()
-  for at, address in addresses { positions[address] = at }
+  for at, address in addresses {
+    invariant every known, position in positions { addresses.get(position) == known }
 
-  Roster { addresses, pairs: moved.map(((from, to)) => (positions[from], positions[to])) }
+    positions[address] = at
+  }
+
+  roster = Roster { addresses, pairs: moved.map(((from, to)) => (positions[from], positions[to])) }
+  prove every at in 0..moved.size { roster.has(moved[at].0, moved[at].1) } by {
+    prove roster.addresses.get(roster.pairs[at].0) == moved[at].0
+    prove roster.addresses.get(roster.pairs[at].1) == moved[at].1
+  }
+
+  roster
 }
 
 fn Roster.refusals(self, before: Policies, after: Policies, name: Name) -> List<Refusal> {
+  claim every from: Addr, to: Addr {
+    reports(result, name, from, to)
+      == (@has(from, to) and is_refused(before, after, name, from, to))
+  }
+
+  claim every each in result {
+    each.name == name and each.verdict == after.verdict(name, rank(each.address))
+  }
+
   passed = @passes(before, name)
   passes = @passes(after, name)
   @pairs.filter(((from, to)) => passed[from] and not passes[to]).map(((from, to)) => {
@@ -80,8 +139,18 @@ fn Roster.refusals(self, before: Policies, after: Policies, name: Name) -> List<
 // Whether each address passes at a name. A large zone has billions of pairs of a name and an
 // address, so only the first address of each run is judged.
 fn Roster.passes(self, policies: Policies, name: Name) -> List<Bool> {
+  claim result.size == @addresses.size
+  claim every at, address in @addresses {
+    result[at] == (policies.verdict(name, rank(address)) is :pass)
+  }
+
   var passes = List<Bool>()
   while passes.size < @addresses.size {
+    invariant passes.size <= @addresses.size
+    invariant every at, is_pass in passes {
+      is_pass == (policies.verdict(name, rank(@addresses[at])) is :pass)
+    }
+
     judgment = policies.judge(name, @addresses[passes.size])
     alike = @addresses[passes.size + 1..].partition_point(next => rank(next) < judgment.until)
     passes.grow_by(1 + alike, judgment.verdict is :pass)
