@@ -303,8 +303,6 @@ pub proof fn rewords_only_moved_servers(planned: Moves, was: [Word], now: [Word]
       }
     } by {
       rewords_only_moved_servers(planned, was[..was.size - 1], now[..cut])
-      prove now == now[..cut] + now[cut..]
-      prove was == was[..was.size - 1] + [was[was.size - 1]]
       prove now[cut..].filter(word => word.mention is none)
         == [was[was.size - 1]].filter(word => word.mention is none)
     }

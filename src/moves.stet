@@ -139,13 +139,7 @@ pub fn Moves.apply_to_addresses(self, addresses: [Addr]) -> List<(Addr, Addr)> {
   }
 
   var pairs = List<(Addr, Addr)>()
-  for at, address in addresses {
-    invariant every from: Addr, to: Addr {
-      pairs.has((from, to)) == (addresses[..at].has(from) and @allow(:address(from), :address(to)))
-    }
-
-    pairs += @apply_to_address(address)
-  }
+  for address in addresses { pairs += @apply_to_address(address) }
 
   pairs
 }

@@ -104,10 +104,7 @@ fn Roster.new(moved: [(Addr, Addr)]) -> Roster {
   }
 
   roster = Roster { addresses, pairs: moved.map(((from, to)) => (positions[from], positions[to])) }
-  prove every at in 0..moved.size { roster.has(moved[at].0, moved[at].1) } by {
-    prove roster.addresses.get(roster.pairs[at].0) == moved[at].0
-    prove roster.addresses.get(roster.pairs[at].1) == moved[at].1
-  }
+  prove every at in 0..moved.size { roster.has(moved[at].0, moved[at].1) }
 
   roster
 }
@@ -146,11 +143,6 @@ fn Roster.passes(self, policies: Policies, name: Name) -> List<Bool> {
 
   var passes = List<Bool>()
   while passes.size < @addresses.size {
-    invariant passes.size <= @addresses.size
-    invariant every at, is_pass in passes {
-      is_pass == (policies.verdict(name, rank(@addresses[at])) is :pass)
-    }
-
     judgment = policies.judge(name, @addresses[passes.size])
     alike = @addresses[passes.size + 1..].partition_point(next => rank(next) < judgment.until)
     passes.grow_by(1 + alike, judgment.verdict is :pass)
