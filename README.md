@@ -2,7 +2,8 @@
 
 Compares a domain's old and new zone files by the answers they would give, following aliases,
 wildcards and delegated subdomains. It groups the changed answers under the record that caused them,
-and puts lost mail delivery first. It reads only the files that you name, and never uses the network.
+and puts lost mail delivery first. It also checks who may still send the domain's mail. It reads only
+the files that you name, and never uses the network.
 
     stet build -o tmp/movecheck
     tmp/movecheck example/old.zone example/new.zone --moves example/moves.txt
@@ -21,13 +22,17 @@ That report begins:
          old: 192.0.2.25
          new: no answer
 
+    == Senders no longer allowed ==
+
+    example.com: 192.0.2.25 gets fail
+
 It goes on with other changes to mail, lost, changed and new answers, alias loops, and warnings. A
 lookup such as `*.apps.example.com` stands for all the unlisted names that it would cover.
 
 | Exit code | Meaning |
 |-|-|
-| 0 | No findings, and no alias loop in the new file. There may be warnings. |
-| 1 | There are findings, or the new file has an alias loop. |
+| 0 | No findings, no sender refused, and no alias loop in the new file. There may be warnings. |
+| 1 | There are findings, a sender is no longer allowed, or the new file has an alias loop. |
 | 2 | The command line or a file is wrong. A mistake in a file comes with its line. |
 | 3 | The report couldn't be written. |
 | 141 | The report's reader went away, as `head` does. |
@@ -56,15 +61,38 @@ wildcard answers for, unless that leads to the old server as it is after the mov
     192.0.2.80 -> 198.51.100.80    # an address moves to another of its family
     mx.oldhost.example -> mx1.newhost.example mx2.newhost.example
 
+The table also explains an SPF policy in which each term that names a moved server has become, in its
+place, one like it for each replacement. The old term may stay among them, with a warning. That covers
+`ip4` and `ip6` for a single address, and the hosts of `a`, `mx`, `include` and `redirect`. It's still a
+finding if the new file shows that a new host lacks the address, MX record or one policy that it needs.
+
 A zone of 200,000 records takes about 5 seconds and 400 MB. The time grows with the square of an alias
-chain's length, so a chain of 2,000, far more than any resolver follows, takes about 15 seconds.
+chain's length, so a chain of 2,000, far more than any resolver follows, takes about 15 seconds. It also
+grows with the number of policies times that of addresses: 50,000 of each add 5 to 10 seconds.
+
+## Senders
+
+Each name that has its own SPF policy (a TXT text whose first word is `v=spf1`) in the old file is
+checked, unless its first label begins with `_`, or its TXT lookup now leaves the domain or meets a
+delegation. Its senders are the addresses that pass that policy by RFC 7208, among the old file's A and
+AAAA records, the single addresses in its policies, and the table's left sides. Each has to pass in the
+new file, at every address that the table moves it to. If not, it gets a line, which isn't counted as a
+finding:
+
+    ex.com: 198.51.100.25 (moved from 192.0.2.25) gets fail; not checked: include:spf.mailer.example ptr
+
+**The files can't settle `exists`, `ptr`, a term with a macro, or a lookup that leaves the domain or
+meets a delegation.** Such a term counts toward the limit of ten lookups, and is passed over, though `mx`
+still matches by any host whose address the file gives. So a real mail server may allow an address whose
+line says "not checked". A sender that only such a term allowed isn't checked at all, and nor are the
+lookups inside an outside policy counted. The RFC's other limits aren't applied.
 
 ## What's proved, and what's tested
 
-The proofs cover the check itself, from the records that were read to the findings and loops. They
-say nothing of a run that panics, and it's only tested that none does.
+The proofs cover the check itself, from the records that were read to the findings, senders and loops.
+They say nothing of a run that panics, and it's only tested that none does.
 
-- **The check always ends,** whatever loops the files have.
+- **The check always ends,** whatever loops the aliases and policies have.
 - **Findings are real.** Each has a lookup, and each of its lookups gets different answers from the two
   sides. That two spellings of a value are read alike is only tested.
 - **No changed trial is left out,** unless the table of moves explains it by the rules in NOTES.md,
@@ -73,7 +101,14 @@ say nothing of a run that panics, and it's only tested that none does.
   either file, except CNAME, ALIAS and NS. It's only tested that the trials stand for all other names,
   and that a change which the table explains is in fact left out.
 - **A move excuses only what moves.** If the table explains a change, each host or text in the old
-  answer's records is still in the new answer, unless the table moves that host.
+  answer's records is still in the new answer, unless the table moves that host, or the text is a policy.
+  In a policy, the words that name no server stay the same and in order. A term goes only if its server
+  moves, and comes only as one like it for that server or a replacement, which the new file doesn't show
+  to lack what it needs. Which server a term names, and which terms are alike, is only tested.
+- **Just the senders that no longer pass are listed,** each with its verdict. That holds for each checked
+  name, each possible sender and each of its addresses after the moves, by the order of terms, includes,
+  redirects and ten lookups in src/policy_rules.stet. Choosing those names and senders is only tested. So
+  are reading a policy, finding the addresses that each term matches, and the list of unchecked terms.
 - **A move passes no server that has no address.** If the table explains a change, each MX, SRV or NS
   host that's new in the answer has an address, or leads out of the domain or into a delegation. That
   leaves out a lookup that an alias now sends to another name, whose records have their own trials.
@@ -96,5 +131,6 @@ above, are compared on random zones and random tables of moves with a plain name
 reading of the rules, which share no code with the program. The same tests check that a wildcard for
 some other server hides no lost mail, that the blamed record differs between the files, and that the
 printed report has every change, loss and loop. Choosing the domain and respelling values have random
-tests too. Only examples test the rest of reading the files and the table, which record is blamed, the
-warnings, the exit codes and the report's wording. It hasn't been compared with a real name server.
+tests too. Only examples test macros and the finer points of a policy's grammar, the rest of reading the
+files and the table, which record is blamed, the warnings, the exit codes and the report's wording. It
+hasn't been compared with a real name server or SPF checker.
