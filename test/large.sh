@@ -1,5 +1,5 @@
 #!/bin/sh
-# Runs the built program, $PROGRAM, on a very large zone, a very long chain of aliases and huge policies.
+# Runs the built program, $PROGRAM, on a huge zone, a long chain of aliases and huge policies.
 set -eu
 
 # Prints a zone of 200,000 records, whose hosts' addresses begin with the given number.
@@ -51,8 +51,8 @@ awk '$1 ~ /^c/ { print $1 ".example.com -> d" substr($1, 2) ".example.com" }' ol
 expect_summary 1 '1,003 findings from 4,518 trial lookups' old.zone new.zone --moves moves
 
 # Prints a zone in which 500 hosts include a list of 2,000 addresses that begin with the given
-# number. Two more policies could take for ever: one includes itself 50 times, and the other names two
-# servers that swap, 200 times each.
+# number. Two more policies could take for ever: one includes itself 50 times, and the other names
+# two servers that swap, 200 times each.
 policies() {
   awk -v net="$1" 'BEGIN {
     printf "$ORIGIN example.com.\n_spf TXT v=spf1"
