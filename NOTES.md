@@ -2,11 +2,12 @@
 
 ## Open questions about the spec
 
-- **Is an alias a name "whose own record answers with a policy"?** I took it not to be. Senders are checked
-  only at a name with its own TXT record, which may be a wildcard's, shown as `*.example.com`. So dropping
-  `news CNAME @` is a finding, but gives no line under "Senders no longer allowed".
-- **May a policy be tidied as its servers move?** I took it that it may not. It's a finding if the spaces
-  between terms change, if a `+` comes or goes, or if two terms whose servers merge become one.
+- **May the accept list take a finding that loses mail?** I took it that it may not. The ticket moves
+  every listed finding down to "Accepted", but rule 6 puts lost mail first, and the ticket doesn't name
+  that rule. One list serves every customer, so `cpanel A` would pass one whose MX host is `cpanel`. The
+  cost is that a move which ends a name's mail on purpose still can't get exit code 0.
+- **Does `;` begin a comment in the accept list?** I took it to, as it does in the table of moves and in
+  a zone file. The ticket names only `#`.
 
 ## Rules that must always hold
 
@@ -15,7 +16,7 @@
 3. The order of records and the letter case of names never make a difference.
 4. A name that's listed is never answered by a wildcard.
 5. Every alias loop is reported, and none hangs the check.
-6. Lost mail delivery comes first, and neither a wildcard nor a planned move hides it.
+6. Lost mail delivery comes first, and no wildcard, planned move or accept list hides it.
 7. The record that a finding blames really differs between the two files.
 8. A planned move never passes an MX, SRV or NS record whose new host the new file shows to have no
    address.
@@ -23,6 +24,9 @@
    changed or the table explains every change.
 10. A move excuses no change in a text but that of the servers it moves.
 11. No policy hangs the check, and record order never changes its result.
+12. A finding is never accepted unless I listed its record.
+13. Without `--accept`, or with an empty list, nothing is accepted, and the report and the exit code
+    show no trace of the option.
 
 ## Other rules
 
@@ -80,6 +84,8 @@ Policies:
 Senders:
 - Each name whose own TXT record answers with a policy in the old file is checked, unless its first label
   begins with `_`, or its TXT lookup now leaves the domain or meets a delegation.
+- That may be a wildcard, shown as `*.example.com`, but not an alias. So dropping `news CNAME @` is a
+  finding, but gives no line under "Senders no longer allowed".
 - Its *senders* are the addresses that get `pass` there, among the old file's A and AAAA records, the
   `ip4` and `ip6` terms for a single address in any of that file's policies, and the table's left sides.
 - In the new file, each of a sender's replacements must get `pass`, or the sender itself if the table
@@ -104,10 +110,28 @@ Moves:
 - A move explains a TXT answer if each term that names a moved server has become, in its place, one term
   for each replacement, in any order, and otherwise alike. The old term may stay among them. All other
   terms and texts must be as before, and there can't be more texts than there were.
+- A policy may not be tidied as its servers move. It's a finding if the spaces between terms change, if a
+  `+` comes or goes, or if two terms whose servers merge become one.
 - That's still a finding if the new file shows that a replacement host lacks what its term needs: an
   address, an MX record or exactly one policy. A wildcard may supply them.
 - A policy that still names a moved server gets the warning. As in other records, a server that others
   move to gets it only if the name's policies are as they were, though the moves would change their terms.
+
+Accepted findings:
+- A finding is *accepted* if the list has the name and type in its heading, whether that record was added,
+  removed or changed, unless it's under "Lost mail delivery". Listing a name that's only among its lookups
+  does nothing.
+- Accepted findings move, whole and in their order, to "Accepted", after the other findings and before
+  alias loops. Their numbers run on. They don't give exit code 1, and the first line doesn't count them.
+  If there are any, `2 findings accepted` or the like ends the opening lines.
+- Refused senders, alias loops and warnings are never accepted, even if their record is listed.
+- A line of the list has a name and a type that's compared, written as in a zone file, with its escapes
+  and quotes. Any other line is refused, unless it's blank or a comment. A `#` in a name is written `\#`.
+- A name with no final dot is taken in full if that's within the domain, and is otherwise relative. So
+  `www.example.com` never stands for `www.example.com.example.com`. `*` is only the wildcard's own record.
+- As in a zone file, ANAME is ALIAS, and so is `@ CNAME`.
+- A line that's repeated, or that matches no finding, gets no warning. That includes `@ NS`, and a name
+  outside the domain.
 
 Files:
 - `--domain` names the domain, or else an SOA record in either file. An opening `$ORIGIN` does only if
