@@ -1,6 +1,8 @@
 // Cuts a record file into entries, and those into words (RFC 1035, section 5.1).
 import ./syntax { Invalid, InvalidLine }
 
+const unclosed_parenthesis = "a ( is never closed"
+
 // One line, or several that parentheses join. Its words keep their escapes, but not their quotes.
 pub data Entry { line: Int, is_indented: Bool, words: List<List<u8>> }
 
@@ -19,10 +21,18 @@ pub fn split(file: [u8]) -> List<Entry> {
   }
 
   if open_parentheses > 0 {
-    fail InvalidLine { line: entry.line, message: "a ( is never closed" }
+    fail InvalidLine { line: entry.line, message: unclosed_parenthesis }
   }
 
   entries
+}
+
+// Returns the words of a line that can't go on to the next.
+pub fn split_line(line: [u8]) -> List<List<u8>> {
+  var words = List<List<u8>>(), open_parentheses = 0
+  read_words(line, edit words, edit open_parentheses)
+  if open_parentheses > 0 { fail Invalid { message: unclosed_parenthesis } }
+  words
 }
 
 fn read_words(line: [u8], edit words: List<List<u8>>, edit open_parentheses: Int) {

@@ -65,6 +65,8 @@ pub fn parse_kind(word: [u8]) -> Kind? {
   if name == "aname" { :alias } else { Kind.from_name(name) }
 }
 
+pub fn not_compared(word: [u8]) -> Invalid { is_not(word, "a type of record that can be compared") }
+
 // Addresses and hosts are kept apart from the rest, since they name servers, which can move.
 pub type Field = address(Addr) | host(Name) | other(Text)
 

@@ -82,10 +82,7 @@ fn Reader.read(edit self, entry: Entry) {
         return
       }
 
-      kind = records.parse_kind(type_name) else fail Invalid {
-        message: "{quote(type_name)} isn't a type of record that can be compared",
-      }
-
+      kind = records.parse_kind(type_name) else fail records.not_compared(type_name)
       value = records.parse_value(kind, words, @origin)
       @records.push(Record { owner: @owner, kind, value, line: entry.line })
     }

@@ -102,6 +102,11 @@ fn names_provider(record: Record, domain: Name) -> Bool {
   record.owner == domain and record.kind is :ns
 }
 
+// The providers that allow a CNAME at the domain itself serve it as an ALIAS.
+pub fn served_kind(written: Kind, owner: Name, domain: Name) -> Kind {
+  if written is :cname and owner == domain { :alias } else { written }
+}
+
 fn Zone.add(edit self, record: Record) {
   claim if succeeds { @has(record.owner) }
   claim every labels, _ in old @nodes { @nodes.has(labels) }
@@ -117,8 +122,7 @@ fn Zone.add(edit self, record: Record) {
     fail Invalid { message: "a wildcard can't be delegated" }
   }
 
-  // The providers that allow a CNAME at the domain itself serve it as an ALIAS.
-  kind: Kind = if record.kind is :cname and owner == @domain { :alias } else { record.kind }
+  kind = served_kind(record.kind, owner, @domain)
   for depth in @domain.depth()..owner.depth() {
     invariant every name: Name, of: Kind, value: Value {
       @holds(name, of, value) == (old self).holds(name, of, value)
