@@ -1,5 +1,6 @@
 // The list of records whose findings have already been looked at.
 import ./entries
+import ./findings { Finding }
 import ./names { Name }
 import ./records
 import ./syntax { Invalid }
@@ -43,4 +44,19 @@ fn before_hash(line: [u8]) -> [u8] {
 fn parse_name(word: [u8], domain: Name) -> Name {
   full = names.parse_full(word)
   if full.is_within(domain) { full } else { names.parse(word, domain) }
+}
+
+// One list serves many domains, so a record that's safe to drop from most may carry one's mail.
+fn accepts(listed: Set<RecordKey>, finding: Finding) -> Bool {
+  listed.has(finding.cause()) and finding.severity() is not :lost_mail
+}
+
+// Returns the findings that still count, and then those that are accepted. Each keeps its order.
+pub fn set_aside(
+  listed: Set<RecordKey>,
+  take found: List<Finding>,
+) -> (List<Finding>, List<Finding>) {
+  accepted = found.filter(finding => accepts(listed, finding))
+  found.retain(finding => not accepts(listed, finding))
+  (found, accepted)
 }

@@ -1,25 +1,32 @@
 // The whole check, from two zones to all that the report says.
+import ./accept_list
 import ./findings { Finding }
 import ./loops { Loop }
 import ./moves { Moves }
 import ./senders { Refusal }
 import ./trials
 import ./warnings
-import ./zones { Zone }
+import ./zones { RecordKey, Zone }
 
 pub data Check {
   before: Zone,
   after: Zone,
   trial_count: Int,
   intended_count: Int,
-  findings: List<Finding>,
+  findings: List<Finding>,  // those that weren't accepted
+  accepted: List<Finding>,
   refusals: List<Refusal>,
   old_loops: List<Loop>,
   new_loops: List<Loop>,
   warnings: List<Text>,
 }
 
-pub fn run(take before: Zone, take after: Zone, planned: Moves) -> Check {
+pub fn run(
+  take before: Zone,
+  take after: Zone,
+  planned: Moves,
+  listed: Set<RecordKey> = Set(),
+) -> Check {
   claim terminates
   claim every finding in result.findings {
     every change in finding.changes { findings.is_real(change, old before, old after) }
@@ -40,6 +47,7 @@ pub fn run(take before: Zone, take after: Zone, planned: Moves) -> Check {
 
   tried = trials.choose(before, after)
   outcome = findings.find(before, after, planned, tried)
+  (remaining, accepted) = accept_list.set_aside(listed, take outcome.findings)
   old_loops = loops.find(before, tried.names)
   new_loops = loops.find(after, tried.names)
   proof loops.members_are_listed(before)
@@ -51,7 +59,8 @@ pub fn run(take before: Zone, take after: Zone, planned: Moves) -> Check {
     after,
     trial_count: tried.count(),
     intended_count: outcome.intended_count,
-    findings: outcome.findings,
+    findings: remaining,
+    accepted,
     refusals,
     old_loops,
     new_loops,

@@ -1,9 +1,10 @@
-// movecheck OLD NEW [--moves FILE] [--domain NAME]
+// movecheck OLD NEW [--moves FILE] [--accept FILE] [--domain NAME]
 //
 // Reads the files, and prints the report. The other modules use no ports.
 import cli
 import io
 import system
+import ./accept_list
 import ./checks { Check }
 import ./entries { Entry }
 import ./moves { Moves }
@@ -12,13 +13,14 @@ import ./records { Record }
 import ./report
 import ./syntax { InvalidLine }
 import ./zone_file { Domain }
-import ./zones { Zone }
+import ./zones { RecordKey, Zone }
 
 // Compares a domain's old and new zone files by the answers that they would give.
 data Options {
   old_file: cli.File,  // the zone file from the old provider
   new_file: cli.File,  // the zone file for the new provider
   moves: cli.File?,    // the intended server moves, as lines of OLD -> NEW
+  accept: cli.File?,   // the records whose findings are accepted, as lines of NAME TYPE
   domain: Text?,       // the domain, if neither file has an SOA record or an $ORIGIN to name it
 }
 
@@ -26,6 +28,7 @@ Options is cli.Cli {
   old_file as "OLD"
   new_file as "NEW"
   moves as "-m --moves FILE"
+  accept as "--accept FILE"
   domain as "-d --domain NAME"
 }
 
@@ -46,6 +49,11 @@ fn read_file(file: cli.File) -> List<u8> {
 fn read_moves(file: cli.File) -> Moves {
   bytes = read_file(file)
   in_file(file, () => moves.parse(bytes))
+}
+
+fn read_accept_list(file: cli.File, domain: Name) -> Set<RecordKey> {
+  bytes = read_file(file)
+  in_file(file, () => accept_list.parse(bytes, domain))
 }
 
 fn read_entries(file: cli.File) -> List<Entry> {
@@ -107,7 +115,13 @@ fn check_files(options: Options) -> Check {
   before = read_zone(options.old_file, old_entries, domain)
   after = read_zone(options.new_file, new_entries, domain)
   planned = if options.moves is some(file) { read_moves(file) } else { Moves() }
-  checks.run(before, after, planned)
+  listed = if options.accept is some(file) {
+    read_accept_list(file, domain.name)
+  } else {
+    Set<RecordKey>()
+  }
+
+  checks.run(before, after, planned, listed)
 }
 
 fn report_error(exit_code: u8, message: Str) -> u8 {

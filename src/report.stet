@@ -16,10 +16,15 @@ pub fn write(check: Check) -> Text {
     text.add("{intended} changed as the table of moves intends\n")
   }
 
+  if not check.accepted.is_empty() {
+    text.add("{check.accepted.size.with_noun("finding", "findings")} accepted\n")
+  }
+
   lost_count = check.findings.count(finding => finding.severity() is :lost_mail)
   text.add(describe_findings(check, check.findings[..lost_count], 1))
   text.add(section("Senders no longer allowed", check.refusals.map(describe_refusal).sorted()))
   text.add(describe_findings(check, check.findings[lost_count..], lost_count + 1))
+  text.add(describe_accepted(check))
 
   all_loops = check.new_loops.map(each => describe_loop("new", each))
     + check.old_loops.map(each => describe_loop("old", each))
@@ -39,12 +44,27 @@ fn describe_findings(check: Check, found: [Finding], first_number: Int) -> Text 
       text.add(heading(finding.severity().heading))
     }
 
-    text.add("\n{first_number + at}. {describe_cause(check, finding.cause())}")
-    text.add(describe_lost_mail(finding))
-    text.add(describe_changes(check, finding))
+    text.add(describe_finding(check, finding, first_number + at))
   }
 
   text
+}
+
+fn describe_accepted(check: Check) -> Text {
+  if check.accepted.is_empty() { return "" }
+
+  var text = heading("Accepted")
+  for at, finding in check.accepted {
+    text.add(describe_finding(check, finding, check.findings.size + 1 + at))
+  }
+
+  text
+}
+
+fn describe_finding(check: Check, finding: Finding, number: Int) -> Text {
+  "\n{number}. {describe_cause(check, finding.cause())}"
+    + describe_lost_mail(finding)
+    + describe_changes(check, finding)
 }
 
 fn describe_refusal(refusal: Refusal) -> Text {
