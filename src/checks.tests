@@ -489,6 +489,76 @@ test "order and letter case change nothing that's said of policies" (seed: u64) 
   for_random_policies(seed, (made, check) => expect_same_when_respelled(made, check, edit rng))
 }
 
+// Does to a printed report what a list of these records should, each written as in a heading.
+fn with_accepted(plain: Str, listed: [Text]) -> Text {
+  paragraphs = plain.trim_end().split_text("\n\n").list()
+  var kept = List<Text>(), accepted = List<Text>(), closing = List<Text>()
+  var heading: Text = "", kept_heading: Text = "", count = 0
+  for paragraph in paragraphs[1..] {
+    if paragraph.starts_with("== ") {
+      heading = paragraph
+    } else if heading == "== Alias loops ==" or heading == "== Warnings ==" {
+      closing.append([heading, paragraph])
+    } else if heading == "== Senders no longer allowed ==" {
+      kept.append([heading, paragraph])
+    } else {
+      finding = paragraph.cut(' ').1 else panic("a finding begins with its number")
+      if heading != "== Lost mail delivery ==" and listed.has(finding.cut_text(" was ").0) {
+        accepted.push(finding)
+        continue
+      }
+
+      if heading != kept_heading { kept.push(heading) }
+      kept_heading = heading
+      count += 1
+      kept.push("{count}. {finding}")
+    }
+  }
+
+  rest = paragraphs[0].cut_text(" from ").1 else panic("the first line counts the lookups")
+  var opening = "{model.apex}: {count.with_noun("finding", "findings")} from {rest}"
+  if not accepted.is_empty() {
+    opening.add("\n{accepted.size.with_noun("finding", "findings")} accepted")
+    kept.push("== Accepted ==")
+  }
+
+  for at, finding in accepted { kept.push("{count + at + 1}. {finding}") }
+  kept.insert(0, opening)
+  (kept + closing).join("\n\n") + "\n"
+}
+
+fn expect_accepted(made: Migration, plain: Check, edit rng: Rng) {
+  share = rng.below(4)
+  listed = (made.before + made.after)
+    .map(line => "{line.owner} {line.kind}")
+    .filter(_ => rng.below(3) < share)
+  file = respell(listed.map(record => record.replace(" ", ". ")).join("\n"), edit rng)
+  check = run(
+    plain.before,
+    plain.after,
+    moves.parse(model_moves.write(made.plan)),
+    accept_list.parse(file, samples.domain()),
+  )
+
+  expected = with_accepted(report.write(plain), listed)
+  expect report.write(check) == expected
+  expect check.passed()
+    == (expected.contains(": 0 findings")
+      and not expected.contains(" gets ")
+      and plain.new_loops.is_empty())
+  expect_lost_mail(made, check)
+}
+
+test "an accept list moves just its findings down the report, and hides no lost mail" (seed: u64) {
+  var rng = random.new(seed)
+  for_random_migrations(seed, (made, plain) => expect_accepted(made, plain, edit rng))
+}
+
+test "an accept list hides no refused sender" (seed: u64) {
+  var rng = random.new(seed)
+  for_random_policies(seed, (made, plain) => expect_accepted(made, plain, edit rng))
+}
+
 const sample = """
   $ORIGIN example.com.
   @ 1h IN SOA ns admin ( 1 2

@@ -38,6 +38,14 @@ awk '$2 == "A" && $1 != "*" { to = $3; sub(/^10/, "11", to); print $3 " -> " to 
 expect_summary 1 '50,000 findings from 400,008 trial lookups' old.zone new.zone
 expect_summary 0 '0 findings from 400,008 trial lookups' old.zone new.zone --moves moves
 
+# The list has 200,000 lines, which accept all the findings but one.
+awk 'BEGIN {
+  for (i = 1; i <= 50000; i++) printf "h%d A\nh%d TXT\nw%d CNAME\nh%d.example.com a\n", i, i, i, i
+}' > accept
+expect_summary 1 '1 finding from 400,008 trial lookups' old.zone new.zone --accept accept
+[ "$(sed -n 2p out)" = '49,999 findings accepted' ]
+[ "$(grep -c ' A was changed$' out)" = 50000 ]
+
 chain 'A 192.0.2.1' > old.zone
 chain 'CNAME c0' > new.zone
 expect_summary 1 '1 finding from 1,506 trial lookups' old.zone new.zone
