@@ -56,6 +56,13 @@ pub fn set_aside(
   listed: Set<RecordKey>,
   take found: List<Finding>,
 ) -> (List<Finding>, List<Finding>) {
+  claim if listed.is_empty() { identical(result.0, old found) and result.1.is_empty() }
+  claim identical(result.0, (old found).filter(finding => not accepts(listed, finding)))
+  claim identical(result.1, (old found).filter(finding => accepts(listed, finding)))
+  claim if findings.is_worst_first(old found) {
+    findings.is_worst_first(result.0) and findings.is_worst_first(result.1)
+  }
+
   accepted = found.filter(finding => accepts(listed, finding))
   found.retain(finding => not accepts(listed, finding))
   (found, accepted)

@@ -28,15 +28,27 @@ pub fn run(
   listed: Set<RecordKey> = Set(),
 ) -> Check {
   claim terminates
-  claim every finding in result.findings {
+
+  spec reported = result.findings + result.accepted
+  claim every finding in reported {
     every change in finding.changes { findings.is_real(change, old before, old after) }
   }
 
-  claim findings.is_worst_first(result.findings)
+  claim findings.is_worst_first(result.findings), findings.is_worst_first(result.accepted)
+
+  // Just the listed findings are accepted, apart from those that lose mail.
+  claim every finding in result.accepted {
+    listed.has(finding.cause())
+      and every change in finding.changes { change.severity is not :lost_mail }
+  }
+
+  claim every finding in result.findings {
+    not listed.has(finding.cause()) or finding.severity() is :lost_mail
+  }
 
   // The claims on `trials.choose` say what's among the trials.
   spec trial = trials.choose(old before, old after)
-  claim findings.is_complete(result.findings, old before, old after, planned, trial)
+  claim findings.is_complete(reported, old before, old after, planned, trial)
   claim every name in trial.names {
     findings.reports_any_loss(result.findings, old before, old after, planned, name)
       and findings.reports_any_bounce(result.findings, old before, old after, name)
