@@ -26,13 +26,13 @@ That report begins:
 
     example.com: 192.0.2.25 gets fail
 
-It goes on with other changes to mail, lost, changed and new answers, alias loops, and warnings. A
-lookup such as `*.apps.example.com` stands for all the unlisted names that it would cover.
+It goes on with other changes to mail, lost, changed and new answers, accepted findings, alias loops,
+and warnings. A lookup such as `*.apps.example.com` stands for all the unlisted names that it would cover.
 
 | Exit code | Meaning |
 |-|-|
-| 0 | No findings, no sender refused, and no alias loop in the new file. There may be warnings. |
-| 1 | There are findings, a sender is no longer allowed, or the new file has an alias loop. |
+| 0 | No findings, no sender refused, and no alias loop in the new file. There may be accepted findings and warnings. |
+| 1 | There are findings that aren't accepted, a sender is no longer allowed, or the new file has an alias loop. |
 | 2 | The command line or a file is wrong. A mistake in a file comes with its line. |
 | 3 | The report couldn't be written. |
 | 141 | The report's reader went away, as `head` does. |
@@ -65,6 +65,18 @@ The table also explains an SPF policy in which each term that names a moved serv
 place, one like it for each replacement. The old term may stay among them, with a warning. That covers
 `ip4` and `ip6` for a single address, and the hosts of `a`, `mx`, `include` and `redirect`. It's still a
 finding if the new file shows that a new host lacks the address, MX record or one policy that it needs.
+
+**The accept list,** given by `--accept FILE`, has a name and a type for each record whose finding you've
+already looked at. Names are relative to the domain, as in a zone file, but a full name within the domain
+needs no final dot, so you can copy it from a report. `*` is only the wildcard's own record. A line that
+matches no finding does no harm, so one list can serve many domains.
+
+    cpanel A    # the old control panel
+    default._domainkey TXT
+
+A finding with a listed record in its heading moves to the section "Accepted", and no longer gives exit
+code 1. That takes in any change to the record, and every lookup under it. **Lost mail delivery is never
+accepted,** even if its record is listed, and nor is a refused sender or an alias loop.
 
 A zone of 200,000 records takes about 5 seconds and 400 MB. The time grows with the square of an alias
 chain's length, so a chain of 2,000, far more than any resolver follows, takes about 15 seconds. It also
@@ -100,6 +112,9 @@ They say nothing of a run that panics, and it's only tested that none does.
   it that a record belongs to or points at. Each is tried with A, AAAA, MX and every other type in
   either file, except CNAME, ALIAS and NS. It's only tested that the trials stand for all other names,
   and that a change which the table explains is in fact left out.
+- **Just the listed findings are accepted,** apart from those that lose mail, which never are. Accepted
+  findings are kept whole and in order, and the two points above count them as findings. An empty list
+  leaves the findings as they were. Reading the list, printing the section and the exit code are only tested.
 - **A move excuses only what moves.** If the table explains a change, each host or text in the old
   answer's records is still in the new answer, unless the table moves that host, or the text is a policy.
   In a policy, the words that name no server stay the same and in order. A term goes only if its server
@@ -112,10 +127,10 @@ They say nothing of a run that panics, and it's only tested that none does.
 - **A move passes no server that has no address.** If the table explains a change, each MX, SRV or NS
   host that's new in the answer has an address, or leads out of the domain or into a delegation. That
   leaves out a lookup that an alias now sends to another name, whose records have their own trials.
-- **Lost mail comes first.** Findings are sorted worst first. If a tried name loses its mail by the
-  rules in NOTES.md (src/mail_rules.stet), a finding under "Lost mail delivery" names it. Where it had a
-  mail server and its mail now bounces, that holds whatever the table says. It's only tested that no
-  other name is said to lose mail.
+- **Lost mail comes first.** Findings are sorted worst first, and so are the accepted ones. If a tried
+  name loses its mail by the rules in NOTES.md (src/mail_rules.stet), a finding under "Lost mail delivery"
+  names it, whatever the accept list says. Where it had a mail server and its mail now bounces, that holds
+  whatever the table says. It's only tested that no other name is said to lose mail.
 - **A listed name beats a wildcard.** When a lookup reaches a listed name that isn't delegated, directly
   or through an alias, it gets that name's own records, follows its own alias, or gets no answer if it
   has neither. Which wildcard or delegation answers for any other name is only tested.
@@ -130,7 +145,8 @@ hosts a wildcard answers for, and which are written as addresses. Those, and all
 above, are compared on random zones and random tables of moves with a plain name server and a plain
 reading of the rules, which share no code with the program. The same tests check that a wildcard for
 some other server hides no lost mail, that the blamed record differs between the files, and that the
-printed report has every change, loss and loop. Choosing the domain and respelling values have random
-tests too. Only examples test macros and the finer points of a policy's grammar, the rest of reading the
-files and the table, which record is blamed, the warnings, the exit codes and the report's wording. It
+printed report has every change, loss and loop. With a random accept list, the report is compared with
+the one without it, rearranged as text. Choosing the domain and respelling values have random tests too.
+Only examples test macros and the finer points of a policy's grammar, the rest of reading the files, the
+table and the list, which record is blamed, the warnings, the exit codes and the report's wording. It
 hasn't been compared with a real name server or SPF checker.
