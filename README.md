@@ -101,52 +101,61 @@ lookups inside an outside policy counted. The RFC's other limits aren't applied.
 
 ## What's proved, and what's tested
 
-The proofs cover the check itself, from the records that were read to the findings, senders and loops.
-They say nothing of a run that panics, and it's only tested that none does.
+The proofs cover the check itself, from the records that were read to the findings and loops, and part of
+the check of senders. They say nothing of a run that panics, and it's only tested that none does. They know
+only the two files, so a host outside the domain or under a delegation is taken to have what it needs.
 
 - **The check always ends,** whatever loops the aliases and policies have.
 - **Findings are real.** Each has a lookup, and each of its lookups gets different answers from the two
   sides. That two spellings of a value are read alike is only tested.
-- **No changed trial is left out,** unless the table of moves explains it by the rules in NOTES.md,
-  which src/move_rules.stet states apart from the code. The trials include the domain and each name in
-  it that a record belongs to or points at. Each is tried with A, AAAA, MX and every other type in
-  either file, except CNAME, ALIAS and NS. It's only tested that the trials stand for all other names,
-  and that a change which the table explains is in fact left out.
-- **Just the listed findings are accepted,** apart from those that lose mail, which never are. Accepted
-  findings are kept whole and in order, and the two points above count them as findings. An empty list
-  leaves the findings as they were. Reading the list, printing the section and the exit code are only tested.
-- **A move excuses only what moves.** If the table explains a change, each host or text in the old
-  answer's records is still in the new answer, unless the table moves that host, or the text is a policy.
-  In a policy, the words that name no server stay the same and in order. A term goes only if its server
-  moves, and comes only as one like it for that server or a replacement, which the new file doesn't show
-  to lack what it needs. Which server a term names, and which terms are alike, is only tested.
-- **Just the senders that no longer pass are listed,** each with its verdict. That holds for each checked
-  name, each possible sender and each of its addresses after the moves, by the order of terms, includes,
-  redirects and ten lookups in src/policy_rules.stet. Choosing those names and senders is only tested. So
-  are reading a policy, finding the addresses that each term matches, and the list of unchecked terms.
-- **A move passes no server that has no address.** If the table explains a change, each MX, SRV or NS
-  host that's new in the answer has an address, or leads out of the domain or into a delegation. That
-  leaves out a lookup that an alias now sends to another name, whose records have their own trials.
-- **Lost mail comes first.** Findings are sorted worst first, and so are the accepted ones. If a tried
-  name loses its mail by the rules in NOTES.md (src/mail_rules.stet), a finding under "Lost mail delivery"
-  names it, whatever the accept list says. Where it had a mail server and its mail now bounces, that holds
-  whatever the table says. It's only tested that no other name is said to lose mail.
-- **A listed name beats a wildcard.** When a lookup reaches a listed name that isn't delegated, directly
-  or through an alias, it gets that name's own records, follows its own alias, or gets no answer if it
-  has neither. Which wildcard or delegation answers for any other name is only tested.
+- **Every trial lookup that changes is in a finding,** accepted or not, unless the table of moves explains
+  it by the rules in NOTES.md (src/move_rules.stet). The trials include the domain and each name in it that
+  a record belongs to or points at. Each is tried with A, AAAA, MX and every other compared type in either
+  file, except CNAME, ALIAS and NS. It's only tested that the trials stand for all other names, and that a
+  change which the table explains is in fact left out.
+- **A finding is accepted just if the record in its heading is on your list,** and it isn't lost mail.
+  Accepted findings are kept whole and in order, and an empty list changes no finding. Which record heads a
+  finding, and which lookups go under it, is only tested. So it isn't proved that your listed record caused
+  all that's accepted with it.
+- **A move excuses no lost host or text that it doesn't move.** If the table explains a change, each host or
+  text in the old answer's records is still in the new answer, unless the table moves that host, or the text
+  is a policy. Addresses aren't held to this: an alias to a moved host's replacement may get any.
+- **A move changes only the moved servers in a policy.** The words that name no server stay the same and in
+  order. A term goes only if its server moves. A new term is like the old one, and names that server or a
+  replacement, which has the address, MX record or one policy that it needs. Which server a term names, and
+  which terms are alike, is only tested. The new policy may still be invalid, as with two `redirect` terms.
+- **A move passes no new MX, SRV or NS host that has no address.** That's proved for the lookup of the
+  record's own name, and not for one that an alias now sends there. Other hosts, such as an HTTPS record's,
+  aren't checked for an address.
+- **Just the senders that no longer pass are listed,** each with its verdict. What's proved is the judging,
+  once the policies have been read: each sender's addresses after the moves are taken through the terms,
+  includes and redirects, up to ten lookups (src/policy_rules.stet). It's only tested which names and senders
+  are chosen, and how a policy is read: whether it's valid, what each term matches, which terms count toward
+  the ten, and which go unchecked.
+- **Lost mail comes first.** Findings are sorted worst first, and so are the accepted ones. If a tried name
+  loses its mail by the rules in NOTES.md (src/mail_rules.stet), a finding under "Lost mail delivery" names
+  it, whatever the accept list says. No table of moves can hide that a name had a mail server and now has
+  nowhere to take its mail. It's only tested that no other name is said to lose mail.
+- **A name with records beats a wildcard.** When a lookup reaches such a name, directly or through an alias,
+  and it isn't delegated, the lookup gets the name's own records, follows its own alias, or gets no answer.
+  Which wildcard or delegation answers for any other name is only tested.
 - **Every alias loop is found.** Each name that an address lookup goes round for ever, in either file,
-  is in a reported loop, and each reported loop is real. That it's listed only once is tested.
+  is in a reported loop, and each reported loop is real. That it's listed only once is only tested.
 - **Order and case are forgotten as records are stored.** A zone holds just the records that were read,
-  in whatever order they came, apart from the domain's own NS records and those outside it. A name never
-  holds a capital letter. That the report then comes out the same is only tested.
+  in whatever order they came, apart from the domain's own NS records and those outside it. A record's name
+  and hosts never hold a capital letter. Names inside a text, and that the report then comes out the same,
+  are only tested.
 
-The claims on findings, moves, mail and loops take the program's own lookups as given, along with which
-hosts a wildcard answers for, and which are written as addresses. Those, and all that's called tested
-above, are compared on random zones and random tables of moves with a plain name server and a plain
-reading of the rules, which share no code with the program. The same tests check that a wildcard for
-some other server hides no lost mail, that the blamed record differs between the files, and that the
-printed report has every change, loss and loop. With a random accept list, the report is compared with
-the one without it, rearranged as text. Choosing the domain and respelling values have random tests too.
-Only examples test macros and the finer points of a policy's grammar, the rest of reading the files, the
-table and the list, which record is blamed, the warnings, the exit codes and the report's wording. It
-hasn't been compared with a real name server or SPF checker.
+The claims on findings, moves, mail and loops trust the program's own lookups. They also trust it on which
+hosts a wildcard answers for, and which are written as addresses. Reading the files, the table and the list,
+printing the report and the exit code are only tested.
+
+Random tests compare the check with a plain name server and a plain reading of the rules, which share no
+code with the program. They also check that a wildcard for some other server hides no lost mail, that the
+record in a heading differs between the files, and that the printed report has every change, loss and loop.
+With a random accept list, the report is compared with the one without it, rearranged as text. Choosing the
+domain and respelling values have random tests too.
+
+Only examples test macros and the finer points of a policy's grammar, the rest of reading the input, which
+record heads a finding, the warnings, the exit codes and the report's wording. The program hasn't been
+compared with a real name server or SPF checker.
