@@ -73,3 +73,75 @@ warning**.
    by `a:` terms, ahead of `mx`. The mail server is taken to pass, though RFC 7208 advises `permerror`.
 9. **A record on a signing record's line can vanish,** as README.md warns:
    `@ DNSKEY 256 3 13 abcd www CNAME web`.
+
+## 2027-01-08, second review, at c0809b8
+
+I found two more bugs: a wrong answer given without warning, and one of speed. The code hasn't changed since
+the review above, so its bugs and gaps still stand, and aren't repeated here. `|` and BASE are as above.
+
+**What I tried:** the same record, file or option given twice; a wrong `--domain`; providers' habits, such as
+missing final dots, signed zones and UTF-16; 42 edge cases of a policy's grammar, which were all read as
+RFC 7208 has them; pipes and a closed output; and large zones of delegations, shared policies, and aliases or MX
+records that lead to one host. I also ran 148,000 pairs of files with damaged bytes, words and lines, of which
+a third got as far as a report. None panicked or hung.
+
+### Bugs, worst first
+
+1. **A second SPF policy goes unseen if it differs from the first only in case, or in where it's cut.** That
+   could happen when a provider adds its own copy beside the imported one. Old: BASE and
+   `@ TXT "v=spf1 mx -all"`. New: the same, and also `@ TXT "v=spf1 MX -all"` or `@ TXT "v=spf1 " "mx -all"`.
+   - A name server sends both records, since their bytes differ. NOTES.md gives `permerror` for "two policies
+     at one name", so rule 9 calls for `ex.com: 192.0.2.25 gets permerror`, with exit code 1. Its rules on
+     case and cuts say when two texts are alike, and not that two records count as one.
+   - The program reports **0 findings, with exit code 0 and no warning**. If the second policy has a space
+     at its end instead, it does give that line.
+   - A second `_dmarc TXT "v=DMARC1; " "p=reject"` beside `"v=DMARC1; p=reject"` passes in the same way,
+     though receivers ignore DMARC at a name that has two.
+2. **Policies that include one list of addresses take minutes.** README.md says that 50,000 policies and 50,000
+   addresses add 5 to 10 seconds. This zone has that many, and a list as long as the one in test/large.sh.
+   Compared with itself, it took **157 s** to report 0 findings. With a list of 200 it took 18 s, and with no
+   list or `include`, 6 s.
+
+       python3 -c 'print("$ORIGIN ex.com.")
+       ip = lambda i: "10.%d.%d.%d" % (i >> 16, i >> 8 & 255, i & 255)
+       print("_spf TXT v=spf1", *("\" ip4:%s\"" % ip(3 * i) for i in range(2000)))
+       for i in range(50000):
+           print("h%d A %s\n TXT \"v=spf1 a include:_spf.ex.com -all\"" % (i, ip(i)))'
+
+   A zone of 200,000 records in 40,000 delegations, with glue and DS records, also misses README.md's 5
+   seconds. It took 15 s.
+
+### For the owner to decide
+
+None of these breaks a written rule, but each could hurt. The first seven give **exit code 0 and no warning**.
+
+1. **A signed zone can become unsigned.** Old: BASE and `@ DNSKEY 257 3 13 abcd`. New: BASE. Unless the DS
+   record at the registrar is removed first, resolvers that validate will refuse the whole domain. Likewise, a
+   delegation that the table moves passes with its old DS record.
+2. **A `--domain` above the real one checks nothing.** Both files have `$ORIGIN shop.ex.com.`, no SOA record,
+   and `@ NS a.example.`. The old one has BASE too. With `--domain ex.com`, every record counts as delegated,
+   and the lost mail passes. A guessed domain is refused when every record is delegated, but a given one isn't.
+3. **A second `--moves` silently replaces the first.** Both files: BASE and `@ TXT "v=spf1 mx -all"`. A table
+   with `192.0.2.25 -> 198.51.100.25` gives a refused sender and a warning. Name an unrelated table after it,
+   and both vanish. Of two `--accept` lists, too, only the last is used.
+4. **An alias whose target lacks its final dot can be dropped.** Old: BASE and `shop CNAME shops.example.net`.
+   New: BASE. By the standard, that alias led nowhere, so no answer changes. But if the old provider only left
+   the dot out of its export, a working name is lost.
+5. **The domain's own new name servers may have no address.** Old: BASE and `@ NS ns1.old.example.`. New: BASE
+   and `@ NS ns1`, with no record for `ns1`.
+6. **An MX or NS host may become an alias.** With `web A 192.0.2.25` in both files, BASE's `mail A` becomes
+   `mail CNAME web`. RFC 2181 forbids that, and some resolvers won't follow an alias for a name server.
+7. **An alias that the table moves may gain any records.** Table: `w1.ex.com -> w2.ex.com`. Both files have
+   `w1 A 192.0.2.2 | w2 A 192.0.2.3 | w2 CAA 0 issue ";"`, and `www CNAME w1` becomes `www CNAME w2`. It's called
+   intended, though `www` can no longer get a certificate.
+8. **A mail server that becomes an alias to an address isn't lost mail.** BASE's `mail A` becomes
+   `mail CNAME 192.0.2.25.`, which resolves nowhere. It's only under "Other changes to mail", though the same
+   slip in an MX record is a loss.
+9. **Under `* CNAME @`, a new DKIM key is "Lost mail delivery".** Both files have BASE and that wildcard. Adding
+   `default._domainkey TXT "k"` is said to lose the mail of `_domainkey.ex.com` and three names below it. So it
+   can't be accepted, though it's the ticket's own example of a line in the list.
+10. **One changed range can give millions of lines.** 5,000 hosts each have an address in 10.0.0.0/16 and a policy
+    that includes `_spf`, whose `ip4:10.0.0.0/16` becomes `ip4:11.0.0.0/16`. A line for each name and sender
+    makes 25 million, ahead of the one finding. That took 28 s and **9 GB**, for 10,001 records.
+11. **A warning's line may be another record's.** With `@ TXT "verify"` on line 5 and a policy that names a moved
+    server on line 7, the warning says line 5.
