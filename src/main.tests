@@ -936,6 +936,54 @@ test "a CNAME at the domain itself is accepted by either name for it" with scena
   })
 }
 
+test "a second policy counts, though it differs only in case or in its cuts" with scenarios {
+  old_file = """
+    $ORIGIN ex.com.
+    @ A 192.0.2.1
+    @ MX 10 mail
+    mail A 192.0.2.25
+    @ TXT "v=spf1 mx -all"
+    _dmarc TXT "v=DMARC1; p=reject"
+    """
+  new_file = """
+    $ORIGIN ex.com.
+    @ A 192.0.2.1
+    @ MX 10 mail
+    mail A 192.0.2.25
+    @ TXT "v=spf1 mx -all"
+    _dmarc TXT "v=DMARC1; p=reject"
+    @ TXT "v=spf1 MX -all"
+    _dmarc TXT "v=DMARC1; " "p=reject"
+    """
+  stdout = """
+    ex.com: 2 findings from 12 trial lookups
+
+    == Senders no longer allowed ==
+
+    ex.com: 192.0.2.25 gets permerror
+
+    == Other changes to mail ==
+
+    1. ex.com TXT was changed
+       old file, line 5: "v=spf1 mx -all"
+       new file, line 5: "v=spf1 mx -all", "v=spf1 mx -all"
+       lookup ex.com TXT
+         old: "v=spf1 mx -all"
+         new: "v=spf1 mx -all", "v=spf1 mx -all"
+
+    2. _dmarc.ex.com TXT was changed
+       old file, line 6: "v=DMARC1; p=reject"
+       new file, line 6: "v=DMARC1; p=reject", "v=DMARC1; p=reject"
+       lookup _dmarc.ex.com TXT
+         old: "v=DMARC1; p=reject"
+         new: "v=DMARC1; p=reject", "v=DMARC1; p=reject"
+
+    """
+  with_files(old_file, new_file, () => {
+    expect run_command("old new") == CommandResult { exit_code: 1, stdout }
+  })
+}
+
 test "a reader that goes away ends the tool with 141" with scenarios {
   with_files("", "", () => {
     process = start_command("old new -d example.com")
