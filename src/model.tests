@@ -4,8 +4,9 @@ import random { Rng }
 
 pub const apex = "example.com"
 
-// Names are in full and in lower case.
-pub data Line { owner: Text, kind: Text, value: Text }
+// Names are in full and in lower case. A text's strings are joined here, and written with a cut
+// after their first `cut` characters, unless that's 0.
+pub data Line { owner: Text, kind: Text, value: Text, cut: Size = 0 }
 
 pub fn is_under(name: Str, above: Str) -> Bool { name == above or name.ends_with(".{above}") }
 
@@ -20,8 +21,8 @@ pub fn Line.mentions(self, name: Str) -> Bool {
 }
 
 pub fn values(lines: [Line], owner: Str, kind: Str) -> List<Text> {
-  found = lines.filter(line => line.owner == owner and line.kind == kind).map(line => line.value)
-  Set.of(found).into_list().sorted()
+  found = lines.filter(line => line.owner == owner and line.kind == kind)
+  Set.of(found).map(line => line.value).sorted()
 }
 
 fn exists(lines: [Line], name: Str) -> Bool {
@@ -207,7 +208,13 @@ pub fn write(lines: [Line]) -> Text {
   lines
     .map(line => {
       dot = if ["MX", "SRV", "PTR", "CNAME", "ALIAS", "NS"].has(line.kind) { "." } else { "" }
-      "{line.owner}. {line.kind} {line.value}{dot}\n"
+      value: Text = if line.cut == 0 {
+        line.value
+      } else {
+        "{line.value[..line.cut + 1]}\" \"{line.value[line.cut + 1..]}"
+      }
+
+      "{line.owner}. {line.kind} {value}{dot}\n"
     })
     .join("")
 }

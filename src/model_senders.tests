@@ -178,17 +178,17 @@ fn have_become(made: Migration, was: [Text], now: [Text]) -> Bool {
 
 // Whether the table explains a change from one TXT answer's texts to another's.
 pub fn explains(made: Migration, was: [Text], now: [Text]) -> Bool {
-  pairs = was.flat_map(from => now.map(to => (from, to))).filter(((from, to)) => {
-    if is_policy(from) and is_policy(to) {
-      have_become(made, words(from), words(to))
-    } else {
-      from == to
-    }
-  })
-
   now.size <= was.size
-    and Set.of(pairs.map(pair => pair.0)) == Set.of(was)
-    and Set.of(pairs.map(pair => pair.1)) == Set.of(now)
+    and was.all(from => now.count(to => is_heir(made, from, to)) >= was.count(each => each == from))
+    and now.all(to => was.count(from => is_heir(made, from, to)) >= now.count(each => each == to))
+}
+
+fn is_heir(made: Migration, from: Str, to: Str) -> Bool {
+  if is_policy(from) and is_policy(to) {
+    have_become(made, words(from), words(to))
+  } else {
+    from == to
+  }
 }
 
 const addresses: List<Text> = ["192.0.2.1", "192.0.2.2", "192.0.2.3", "::1", "::2", "::3"]
@@ -229,6 +229,14 @@ fn carry_out(word: Str, plan: [Move], edit rng: Rng) -> List<Text> {
   run
 }
 
+// Now and then a text is written again, and may be cut in another place.
+fn add_text(edit lines: List<Line>, owner: Str, text: Str, edit rng: Rng) {
+  for _ in 0..=rng.below(8) / 7 {
+    line = Line { owner, kind: "TXT", value: "\"{text}\"", cut: rng.below(3) }
+    model_moves.add(edit lines, line)
+  }
+}
+
 // Returns a migration whose zones have policies, which name each other and the servers that move.
 pub fn random_migration(edit rng: Rng) -> Migration {
   var made = model_moves.random_migration(edit rng)
@@ -244,9 +252,9 @@ pub fn random_migration(edit rng: Rng) -> Migration {
     was = List.filled_by(1 + rng.below(5), _ => random_term(hosts, edit rng)).join(" ")
     now = words(was).flat_map(word => carry_out(word, made.plan, edit rng)).join(" ")
     version = if rng.below(8) == 0 { "v=spf2" } else { "v=spf1" }
-    model_moves.add(edit made.before, Line { owner, kind: "TXT", value: "\"{version} {was}\"" })
+    add_text(edit made.before, owner, "{version} {was}", edit rng)
     if rng.below(12) > 0 {
-      model_moves.add(edit made.after, Line { owner, kind: "TXT", value: "\"{version} {now}\"" })
+      add_text(edit made.after, owner, "{version} {now}", edit rng)
     }
   }
 

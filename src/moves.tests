@@ -167,6 +167,22 @@ test "a move excuses no other change in a policy, or in the texts beside it" {
   }
 }
 
+// Writes a policy for each digit, which names that address. Each is cut in a place of its own.
+fn policies(digits: Str) -> Text {
+  List
+    .filled_by(digits.size, at => {
+      "lab TXT {`"" `.repeat(at)}\"v=spf1 ip4:192.0.2.{digits[at..at + 1]}\"\n"
+    })
+    .join("")
+}
+
+test "a move excuses no change in how many policies are alike" {
+  expect is_explained(policies("113"), policies("232"), :txt)
+
+  (was, now) = each(("11", "2"), ("1", "22"), ("113", "233"), ("133", "23"))
+  expect not is_explained(policies(was), policies(now), :txt)
+}
+
 test "nothing moves in a text that isn't a policy" {
   (start, kind) = each((`lab SPF "v=spf1`, Kind.spf), (`lab TXT "spf2.0/pra`, Kind.txt))
   expect not is_explained("{start} ip4:192.0.2.1\"", "{start} ip4:192.0.2.2\"", kind)
