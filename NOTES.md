@@ -27,6 +27,7 @@
 12. A finding is never accepted unless I listed its record.
 13. Without `--accept`, or with an empty list, nothing is accepted, and the report and the exit code
     show no trace of the option.
+14. Two policies at a name are never taken for one.
 
 ## Other rules
 
@@ -40,10 +41,13 @@ Answers:
   referrals with different servers, or different addresses for servers in any delegated subdomain.
 - An ALIAS answers A and AAAA lookups that its name has no records for. A CNAME at the domain itself
   is read as an ALIAS.
-- A text's strings are joined, so where it's cut never counts, even in a DNS-SD record.
-- A text's case counts, but in an SPF policy only that of a macro's letter. Case is ignored in a CAA
-  issuer, and in the domain of each `mailto:` address in the `rua` and `ruf` tags of a text whose first
-  tag is `v=DMARC1`. It counts in the rest of that text, and in a URL.
+- Within one file, a name's TXT or SPF texts are one record only if their strings match byte for byte.
+  A quote always ends or begins a string, so `"a""b"` is `"a" "b"`.
+- Between the files, a text's strings are joined, so where it's cut doesn't count, even in a DNS-SD
+  record. How many of a name's texts are alike does count, and the report shows each as it would alone.
+- Between the files, a text's case counts, but in an SPF policy only that of a macro's letter. Case is
+  ignored in a CAA issuer, and in the domain of each `mailto:` address in the `rua` and `ruf` tags of a
+  text whose first tag is `v=DMARC1`. It counts in the rest of that text, and in a URL.
 - Other values are compared by what they mean. But a malformed LOC value, and an HTTPS or SVCB
   setting that's written by its number, as in `key3=`, are compared word for word.
 
@@ -109,7 +113,8 @@ Moves:
   `a`, `mx`, `include` or `redirect` with a host. Ranges never move.
 - A move explains a TXT answer if each term that names a moved server has become, in its place, one term
   for each replacement, in any order, and otherwise alike. The old term may stay among them. All other
-  terms and texts must be as before, and there can't be more texts than there were.
+  terms and texts must be as before, and there can't be more texts than there were. Policies that are alike
+  in one file need at least as many in the other that they come from, or turn into.
 - A policy may not be tidied as its servers move. It's a finding if the spaces between terms change, if a
   `+` comes or goes, or if two terms whose servers merge become one.
 - That's still a finding if the new file shows that a replacement host lacks what its term needs: an

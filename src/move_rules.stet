@@ -188,7 +188,8 @@ spec fn Moves.carry_glue(self, was: Referral, now: Referral, to: Delegation, ser
   }
 }
 
-// Each old text has become a new one, and each new text comes from an old one.
+// Each old text has become a new one, and each new text comes from an old one. Policies that are
+// alike have as many on the other side.
 spec fn Moves.carry_texts(self, was: Set<Value>, now: Set<Value>) -> Bool {
   now.size <= was.size
     and every from in was {
@@ -196,6 +197,12 @@ spec fn Moves.carry_texts(self, was: Set<Value>, now: Set<Value>) -> Bool {
     }
     and every to in now {
       any from in was { @carry_text(from, to) }
+    }
+    and every from in was {
+      if is_policy(from) { now.keys().count(to => @carry_text(from, to)) > from.twins() }
+    }
+    and every to in now {
+      if is_policy(to) { was.keys().count(from => @carry_text(from, to)) > to.twins() }
     }
 }
 

@@ -11,37 +11,20 @@ pub fn Moves.apply_to_mention(self, mention: Mention) -> List<Mention> {
 fn Moves.explain_texts(self, was: Set<Value>, now: Set<Value>) -> Bool {
   claim if result { @carry_texts(was, now) }
 
-  // These are the old texts that are accounted for, and the new ones.
-  var sources = was.filter(text => not is_policy(text) and now.has(text))
-  var heirs = copy sources
-  new_policies = read_policies(now)
-  for from, old_words in read_policies(was) {
-    invariant every text in sources {
-      any heir in now { @carry_text(text, heir) }
-    }
-
-    invariant every text in heirs {
-      any source in was { @carry_text(source, text) }
-    }
-
-    for to, new_words in new_policies {
-      invariant every text in sources {
-        any heir in now { @carry_text(text, heir) }
-      }
-
-      invariant every text in heirs {
-        any source in was { @carry_text(source, text) }
-      }
-
-      if not @explain_policy(old_words, new_words) { continue }
-
-      prove @carry_text(from, to)
-      sources.add(from)
-      heirs.add(to)
-    }
+  if now.size > was.size { return false }
+  if was.filter(text => not is_policy(text)) != now.filter(text => not is_policy(text)) {
+    return false
   }
 
-  now.size <= was.size and sources == was and heirs == now
+  // Policies that are alike each need one of their own on the other side.
+  old_policies = read_policies(was)
+  new_policies = read_policies(now)
+  old_policies.all((from, old_words) => {
+    new_policies.count((_, new_words) => @explain_policy(old_words, new_words)) > from.twins()
+  })
+    and new_policies.all((to, new_words) => {
+      old_policies.count((_, old_words) => @explain_policy(old_words, new_words)) > to.twins()
+    })
 }
 
 fn read_policies(texts: Set<Value>) -> Map<Value, List<Word>> {

@@ -68,13 +68,15 @@ pub fn parse_kind(word: [u8]) -> Kind? {
 pub fn not_compared(word: [u8]) -> Invalid { is_not(word, "a type of record that can be compared") }
 
 // Addresses and hosts are kept apart from the rest, since they name servers, which can move.
-pub type Field = address(Addr) | host(Name) | other(Text)
+// A name may have several texts that are alike. `twins` counts those before this one, so two sets
+// of values are equal only if they have as many of each.
+pub type Field = address(Addr) | host(Name) | txt(Text, twins: Size) | other(Text)
 
 pub fn Field.text(self) -> Text {
   match self {
     :address(address) => "{address}"
     :host(name) => name.text()
-    :other(text) => text
+    :txt(text, _) | :other(text) => text
   }
 }
 
@@ -90,6 +92,10 @@ pub fn Value.hosts(self) -> List<Name> {
   claim every name: Name { result.has(name) == @fields.has(:host(name)) }
 
   @fields.filter_map(field => if field is :host(name) { name } else { none })
+}
+
+pub fn Value.twins(self) -> Size {
+  if @fields is [:txt(_, twins)] { twins } else { 0 }
 }
 
 pub fn Value.addresses(self) -> List<Addr> { @fields.filter_map(field => field.as_address()) }
@@ -154,7 +160,7 @@ fn parse_field(slot: Slot, words: [List<u8>], origin: Name) -> Field {
     :string => :other(string_text(syntax.unescape(word)))
     :issuer => :other(string_text(fold_issuer(syntax.unescape(word))))
     // Providers cut a long text into strings at different places, and its readers join them again.
-    :text => :other(string_text(fold_text(words.flat_map(each => syntax.unescape(each)))))
+    :text => :txt(string_text(fold_text(words.flat_map(each => syntax.unescape(each)))), 0)
     :hex => :other(codec.hex(codec.from_hex(word) else fail is_not(word, "hexadecimal")))
     :base64 => :other(codec.base64(codec.from_base64(word) else fail is_not(word, "base64")))
     :location => {

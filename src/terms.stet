@@ -83,7 +83,7 @@ pub fn mentions(texts: Set<Value>) -> List<Mention> {
 
 // Whether a TXT record's value is a policy. Its text is stored in quotes.
 pub fn is_policy(value: Value) -> Bool {
-  [:other(text)] = value.fields else return false
+  [:txt(text, _)] = value.fields else return false
   start = text.first_bytes(8)
   start.equals_no_case_ascii(`"v=spf1 `) or start.equals_no_case_ascii(`"v=spf1"`)
 }

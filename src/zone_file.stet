@@ -4,6 +4,7 @@ import ./names { Name }
 import ./records { Record }
 import ./signing
 import ./syntax { Invalid, quote }
+import ./texts { Numbering }
 
 const soa_words = 7  // This comes from RFC 1035.
 
@@ -51,7 +52,13 @@ pub fn read(file: [Entry], domain: Name) -> List<Record> {
   reader.records
 }
 
-type Reader { domain: Name, origin: Name, owner: Name, records: List<Record> = [] }
+type Reader {
+  domain: Name,
+  origin: Name,
+  owner: Name,
+  records: List<Record> = [],
+  numbering: Numbering = Numbering(),
+}
 
 fn Reader.read(edit self, entry: Entry) {
   match parse_statement(entry) {
@@ -83,7 +90,11 @@ fn Reader.read(edit self, entry: Entry) {
       }
 
       kind = records.parse_kind(type_name) else fail records.not_compared(type_name)
-      value = records.parse_value(kind, words, @origin)
+      var value = records.parse_value(kind, words, @origin)
+      if value.fields is [:txt(text, _)] {
+        value = @numbering.value(@owner, kind, text, entry.last_strings(words.size))
+      }
+
       @records.push(Record { owner: @owner, kind, value, line: entry.line })
     }
   }
