@@ -984,6 +984,105 @@ test "a second policy counts, though it differs only in case or in its cuts" wit
   })
 }
 
+test "a finding isn't accepted if an alias still points at its name" with scenarios {
+  old_file = """
+    $ORIGIN ex.com.
+    @ A 192.0.2.1
+    @ MX 10 mail
+    mail A 192.0.2.25
+    www CNAME cpanel
+    cpanel A 192.0.2.9
+    whm A 192.0.2.9
+    """
+  new_file = """
+    $ORIGIN ex.com.
+    @ A 192.0.2.1
+    @ MX 10 mail
+    mail A 192.0.2.25
+    www CNAME cpanel
+    """
+  stdout = """
+    ex.com: 1 finding from 15 trial lookups
+    1 finding accepted
+
+    == Lost answers ==
+
+    1. cpanel.ex.com A was removed
+       old file, line 6: 192.0.2.9
+       lookup cpanel.ex.com A
+         old: 192.0.2.9
+         new: no answer
+       lookup www.ex.com A
+         old: 192.0.2.9 (from cpanel.ex.com)
+         new: no answer (from cpanel.ex.com)
+
+    == Accepted ==
+
+    2. whm.ex.com A was removed
+       old file, line 7: 192.0.2.9
+       lookup whm.ex.com A
+         old: 192.0.2.9
+         new: no answer
+
+    == Warnings ==
+
+    new file, line 5: www.ex.com CNAME still points at cpanel.ex.com, which has lost its address
+
+    """
+  with_files(old_file, new_file, () => {
+    write_file("accept", "cpanel A\nwhm A\n")
+    expect run_command("old new --accept accept") == CommandResult { exit_code: 1, stdout }
+  })
+}
+
+test "a finding isn't accepted if an SRV record's host has no address left" with scenarios {
+  old_file = """
+    $ORIGIN ex.com.
+    @ A 192.0.2.1
+    @ MX 10 mail
+    mail A 192.0.2.25
+    _imaps._tcp SRV 0 0 993 cpanel
+    cpanel A 192.0.2.9
+    mail AAAA 2001:db8::25
+    """
+  new_file = """
+    $ORIGIN ex.com.
+    @ A 192.0.2.1
+    @ MX 10 mail
+    mail A 192.0.2.25
+    _imaps._tcp SRV 0 0 993 cpanel
+    """
+  stdout = """
+    ex.com: 1 finding from 20 trial lookups
+    1 finding accepted
+
+    == Lost answers ==
+
+    1. cpanel.ex.com A was removed
+       old file, line 6: 192.0.2.9
+       lookup cpanel.ex.com A
+         old: 192.0.2.9
+         new: no answer
+
+    == Accepted ==
+
+    2. mail.ex.com AAAA was removed
+       old file, line 7: 2001:db8::25
+       lookup mail.ex.com AAAA
+         old: 2001:db8::25
+         new: no answer
+
+    == Warnings ==
+
+    new file, line 5: _imaps._tcp.ex.com SRV still points at cpanel.ex.com, which has lost its address
+
+    """
+  with_files(old_file, new_file, () => {
+    write_file("accept", "cpanel A\nmail AAAA\n")
+    expect run_command("old new --accept accept") == CommandResult { exit_code: 1, stdout }
+  })
+}
+
 test "a reader that goes away ends the tool with 141" with scenarios {
   with_files("", "", () => {
     process = start_command("old new -d example.com")
