@@ -582,6 +582,25 @@ fn with_accepted(plain: Str, listed: [Text]) -> Text {
   (kept + closing).join("\n\n") + "\n"
 }
 
+fn relies_on_host(line: Line) -> Bool { ["CNAME", "ALIAS", "MX", "SRV", "NS"].has(line.kind) }
+
+// The warnings that a finding gives if it's listed. With any, it isn't accepted.
+fn dead_end_warnings(after: [Line], finding: findings.Finding) -> List<Text> {
+  after.filter(relies_on_host).filter_map(line => {
+    host = model.server_of(line.value)
+    is_shown = finding.changes.any(change => {
+      change.name.text() == host and ["A", "AAAA"].has(change.kind.text())
+    })
+
+    is_dead = ["A", "AAAA"].all(kind => answer(after, host, kind) == "no answer")
+    if not is_shown or not is_dead { return none }
+
+    first = try after.find_where(each => each.owner == line.owner and each.kind == line.kind)
+    "new file, line {first + 1}: {line.owner} {line.kind} still points at {host}, "
+      + "which has lost its address"
+  })
+}
+
 fn expect_accepted(made: Migration, plain: Check, edit rng: Rng) {
   share = rng.below(4)
   listed = (made.before + made.after)
@@ -595,8 +614,20 @@ fn expect_accepted(made: Migration, plain: Check, edit rng: Rng) {
     accept_list.parse(file, samples.domain()),
   )
 
-  expected = with_accepted(report.write(plain), listed)
-  expect report.write(check) == expected
+  var accepted = copy listed, warned = Set<Text>()
+  for finding in plain.findings.filter(each => each.severity() is not :lost_mail) {
+    heading = "{finding.cause().owner.text()} {finding.cause().kind.text()}"
+    lines = dead_end_warnings(made.after, finding)
+    if listed.has(heading) and not lines.is_empty() {
+      accepted.retain(record => record != heading)
+      warned.extend(lines)
+    }
+  }
+
+  expected = with_accepted(report.write(plain), accepted)
+  expect check.warnings.sorted() == (plain.warnings + warned.keys()).sorted()
+  other_warnings = check.warnings.filter(line => not warned.has(line))
+  expect report.write(Check { ..check, warnings: other_warnings }) == expected
   expect check.passed()
     == (expected.contains(": 0 findings")
       and not expected.contains(" gets ")
@@ -607,6 +638,28 @@ fn expect_accepted(made: Migration, plain: Check, edit rng: Rng) {
 test "an accept list moves just its findings down the report, and hides no lost mail" (seed: u64) {
   var rng = random.new(seed)
   for_random_migrations(seed, (made, plain) => expect_accepted(made, plain, edit rng))
+}
+
+test "no list passes an alias, MX, SRV or NS record whose host has lost its address" (seed: u64) {
+  var rng = random.new(seed)
+  for _ in 0..zones_per_seed {
+    made = model_moves.random_migration(edit rng)
+    everything = (made.before + made.after).map(line => "{line.owner}. {line.kind}").join("\n")
+    check = run(
+      zone(model.write(made.before)),
+      zone(model.write(made.after)),
+      moves.parse(model_moves.write(made.plan)),
+      accept_list.parse(everything, samples.domain()),
+    )
+
+    for host in made.after.filter(relies_on_host).map(line => model.server_of(line.value)) {
+      if has_address(made.before, host) and not has_address(made.after, host) {
+        expect not check.passed()
+        expect not check.new_loops.is_empty()
+          or check.changes().any(change => change.name.text() == host and change.kind.is_address())
+      }
+    }
+  }
 }
 
 test "an accept list hides no refused sender" (seed: u64) {
