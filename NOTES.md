@@ -28,6 +28,7 @@
 13. Without `--accept`, or with an empty list, nothing is accepted, and the report and the exit code
     show no trace of the option.
 14. Two policies at a name are never taken for one.
+15. Accepting never passes an alias, MX, SRV or NS record whose host has lost its address.
 
 ## Other rules
 
@@ -126,6 +127,11 @@ Accepted findings:
 - A finding is *accepted* if the list has the name and type in its heading, whether that record was added,
   removed or changed, unless it's under "Lost mail delivery". Listing a name that's only among its lookups
   does nothing.
+- Nor is it accepted if one of its A or AAAA lookups is of a name that now gets "no answer" to both, and
+  is the host of a CNAME, ALIAS, MX, SRV or delegating NS record in the new file. It stays in its usual
+  place. A host that's in an alias loop doesn't count, since the loop already gives exit code 1.
+- Unless that finding is lost mail, each name and type that points at the host gets one warning for it. A
+  finding that isn't listed gives none.
 - Accepted findings move, whole and in their order, to "Accepted", after the other findings and before
   alias loops. Their numbers run on. They don't give exit code 1, and the first line doesn't count them.
   If there are any, `2 findings accepted` or the like ends the opening lines.

@@ -1,6 +1,6 @@
 // The list of records whose findings have already been looked at.
 import ./entries
-import ./findings { Finding }
+import ./findings { Change, Finding }
 import ./names { Name }
 import ./records
 import ./syntax { Invalid }
@@ -47,23 +47,46 @@ fn parse_name(word: [u8], domain: Name) -> Name {
 }
 
 // One list serves many domains, so a record that's safe to drop from most may carry one's mail.
-fn accepts(listed: Set<RecordKey>, finding: Finding) -> Bool {
+fn covers(listed: Set<RecordKey>, finding: Finding) -> Bool {
   listed.has(finding.cause()) and finding.severity() is not :lost_mail
+}
+
+fn meets_dead_end(change: Change, dead_ends: Set<Name>) -> Bool {
+  change.kind.is_address() and dead_ends.has(change.name)
+}
+
+fn accepts(listed: Set<RecordKey>, dead_ends: Set<Name>, finding: Finding) -> Bool {
+  covers(listed, finding) and not finding.changes.any(change => meets_dead_end(change, dead_ends))
 }
 
 // Returns the findings that still count, and then those that are accepted. Each keeps its order.
 pub fn set_aside(
   listed: Set<RecordKey>,
+  dead_ends: Set<Name>,
   take found: List<Finding>,
 ) -> (List<Finding>, List<Finding>) {
   claim if listed.is_empty() { identical(result.0, old found) and result.1.is_empty() }
-  claim identical(result.0, (old found).filter(finding => not accepts(listed, finding)))
-  claim identical(result.1, (old found).filter(finding => accepts(listed, finding)))
+  claim identical(result.0, (old found).filter(finding => not accepts(listed, dead_ends, finding)))
+  claim identical(result.1, (old found).filter(finding => accepts(listed, dead_ends, finding)))
   claim if findings.is_worst_first(old found) {
     findings.is_worst_first(result.0) and findings.is_worst_first(result.1)
   }
 
-  accepted = found.filter(finding => accepts(listed, finding))
-  found.retain(finding => not accepts(listed, finding))
+  accepted = found.filter(finding => accepts(listed, dead_ends, finding))
+  found.retain(finding => not accepts(listed, dead_ends, finding))
   (found, accepted)
+}
+
+// The dead ends that keep a finding from being accepted, where nothing else would.
+pub fn obstacles(listed: Set<RecordKey>, dead_ends: Set<Name>, found: [Finding]) -> Set<Name> {
+  var hosts = Set<Name>()
+  for finding in found {
+    if not covers(listed, finding) { continue }
+
+    for change in finding.changes {
+      if meets_dead_end(change, dead_ends) { hosts.add(change.name) }
+    }
+  }
+
+  hosts
 }

@@ -1,8 +1,10 @@
 // The whole check, from two zones to all that the report says.
 import ./accept_list
+import ./dead_ends
 import ./findings { Finding }
 import ./loops { Loop }
 import ./moves { Moves }
+import ./names { Name }
 import ./senders { Refusal }
 import ./trials
 import ./warnings
@@ -21,6 +23,12 @@ pub data Check {
   warnings: List<Text>,
 }
 
+spec fn meets_dead_end(finding: Finding, after: Zone) -> Bool {
+  any change in finding.changes {
+    change.kind is :a | :aaaa and dead_ends.is_dead_end(after, change.name)
+  }
+}
+
 pub fn run(
   take before: Zone,
   take after: Zone,
@@ -36,14 +44,17 @@ pub fn run(
 
   claim findings.is_worst_first(result.findings), findings.is_worst_first(result.accepted)
 
-  // Just the listed findings are accepted, apart from those that lose mail.
+  // Just the listed findings are accepted, apart from those that lose mail or meet a dead end.
   claim every finding in result.accepted {
     listed.has(finding.cause())
       and every change in finding.changes { change.severity is not :lost_mail }
+      and not meets_dead_end(finding, old after)
   }
 
   claim every finding in result.findings {
-    not listed.has(finding.cause()) or finding.severity() is :lost_mail
+    not listed.has(finding.cause())
+      or finding.severity() is :lost_mail
+      or meets_dead_end(finding, old after)
   }
 
   // The claims on `trials.choose` say what's among the trials.
@@ -59,13 +70,15 @@ pub fn run(
 
   tried = trials.choose(before, after)
   outcome = findings.find(before, after, planned, tried)
-  (remaining, accepted) = accept_list.set_aside(listed, take outcome.findings)
+  dead_hosts = if listed.is_empty() { Set<Name>() } else { dead_ends.find(after) }
+  (remaining, accepted) = accept_list.set_aside(listed, dead_hosts, take outcome.findings)
   old_loops = loops.find(before, tried.names)
   new_loops = loops.find(after, tried.names)
   proof loops.members_are_listed(before)
   proof loops.members_are_listed(after)
   refusals = senders.find(before, after, planned)
-  warned = warnings.find(before, after, planned)
+  lost_hosts = accept_list.obstacles(listed, dead_hosts, remaining)
+  warned = warnings.find(before, after, planned, lost_hosts)
   Check {
     before,
     after,

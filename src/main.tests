@@ -1083,6 +1083,42 @@ test "a finding isn't accepted if an SRV record's host has no address left" with
   })
 }
 
+test "each record gets one warning for each lost host, however many findings show it"
+    with scenarios {
+  kept = """
+    $ORIGIN ex.com.
+    @ MX 10 mail
+    @ MX 20 b
+    @ MX 30 a
+    @ MX 40 a
+    @ NS a
+    @ ALIAS www
+    www CNAME a
+    lab NS b
+    x PTR a
+    x MX 1 never
+    y SRV 0 0 1 unlisted
+    mail A 192.0.2.25
+
+    """
+  dropped = "a A 192.0.2.1\na AAAA ::1\nb A 192.0.2.2\nunlisted A 192.0.2.3"
+  with_files(kept + dropped, kept, () => {
+    write_file("accept", "a A\na AAAA\nb A\nnever A")
+    ran = run_command("old new --accept accept")
+    expect ran.exit_code == 1 and ran.stdout.starts_with("ex.com: 4 findings ")
+    expect ran.stdout.cut_text("== Warnings ==\n\n").1
+      == [
+        "7: ex.com ALIAS still points at www",
+        "2: ex.com MX still points at a",
+        "2: ex.com MX still points at b",
+        "9: lab.ex.com NS still points at b",
+        "8: www.ex.com CNAME still points at a",
+      ]
+        .map(middle => "new file, line {middle}.ex.com, which has lost its address\n")
+        .join("")
+  })
+}
+
 test "a reader that goes away ends the tool with 141" with scenarios {
   with_files("", "", () => {
     process = start_command("old new -d example.com")

@@ -1,11 +1,38 @@
 // What the owner should know that isn't a changed answer, and so can't be a finding.
+import ./dead_ends
 import ./moves { Moves }
+import ./names { Name }
 import ./records { Field, Value }
 import ./terms { is_policy }
-import ./zones { Zone }
+import ./zones { RecordKey, Zone }
 
-pub fn find(before: Zone, after: Zone, planned: Moves) -> List<Text> {
-  moves_not_made(before, after, planned) + strays("new", after) + strays("old", before)
+// `lost_hosts` are those that kept a listed finding from being accepted.
+pub fn find(
+  before: Zone,
+  after: Zone,
+  planned: Moves,
+  lost_hosts: Set<Name> = Set(),
+) -> List<Text> {
+  moves_not_made(before, after, planned)
+    + lost_addresses(after, lost_hosts)
+    + strays("new", after)
+    + strays("old", before)
+}
+
+fn still_points(key: RecordKey, line: Int, server: Str) -> Text {
+  "new file, line {line}: {key.owner.text()} {key.kind.text()} still points at {server}"
+}
+
+fn lost_addresses(after: Zone, lost_hosts: Set<Name>) -> List<Text> {
+  if lost_hosts.is_empty() { return [] }
+
+  after.record_keys().filter(key => dead_ends.pointer_kinds.has(key.kind)).flat_map(key => {
+    set = after.records(key.owner, key.kind) else panic("a zone has the records that it lists")
+    Set.of(records.hosts(set.values))
+      .filter(host => lost_hosts.has(host))
+      .map(host => "{still_points(key, set.line, host.text())}, which has lost its address")
+      .sorted()
+  })
 }
 
 fn strays(side: Str, zone: Zone) -> List<Text> {
@@ -33,10 +60,7 @@ fn moves_not_made(before: Zone, after: Zone, planned: Moves) -> List<Text> {
     })
 
     for server in stale.map(field => field.text()).sorted() {
-      lines.push(
-        "new file, line {set.line}: {key.owner.text()} {key.kind.text()} still points at {server}, "
-          + "which was meant to move"
-      )
+      lines.push("{still_points(key, set.line, server)}, which was meant to move")
     }
   }
 
