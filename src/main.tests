@@ -1119,6 +1119,82 @@ test "each record gets one warning for each lost host, however many findings sho
   })
 }
 
+test "an intended move can't break a policy for other senders unnoticed" with scenarios {
+  old_file = """
+    $ORIGIN ex.com.
+    @ TXT "v=spf1 redirect=a.example"
+    _spf TXT "v=spf1 include:a.example -all"
+    news TXT "v=spf1 include:s1.example include:s2.example include:s3.example include:s4.example include:s5.example include:s6.example include:s7.example include:s8.example include:_spf.ex.com -all"
+    shop TXT "v=spf1 include:s1.example include:s2.example include:s3.example include:s4.example include:s5.example include:s6.example include:s7.example include:s8.example include:s9.example include:_spf.ex.com -all"
+    blog TXT "v=spf1 include:s1.example include:s2.example include:s3.example include:s4.example include:s5.example include:s6.example include:s7.example include:_spf.ex.com -all"
+    """
+  new_file = """
+    $ORIGIN ex.com.
+    @ TXT "v=spf1 redirect=b.example redirect=c.example"
+    _spf TXT "v=spf1 include:b.example include:c.example -all"
+    news TXT "v=spf1 include:s1.example include:s2.example include:s3.example include:s4.example include:s5.example include:s6.example include:s7.example include:s8.example include:_spf.ex.com -all"
+    shop TXT "v=spf1 include:s1.example include:s2.example include:s3.example include:s4.example include:s5.example include:s6.example include:s7.example include:s8.example include:s9.example include:_spf.ex.com -all"
+    blog TXT "v=spf1 include:s1.example include:s2.example include:s3.example include:s4.example include:s5.example include:s6.example include:s7.example include:_spf.ex.com -all"
+    """
+  stdout = """
+    ex.com: 0 findings from 20 trial lookups
+    2 answers changed as the table of moves intends
+
+    == Senders no longer allowed ==
+
+    ex.com: other senders get permerror
+    news.ex.com: other senders get permerror
+
+    """
+  with_files(old_file, new_file, () => {
+    write_file("moves", "a.example -> b.example c.example\n")
+    expect run_command("old new --moves moves") == CommandResult { exit_code: 1, stdout }
+  })
+}
+
+test "other senders get permerror if an include moves to a name with no policy" with scenarios {
+  old_file = """
+    $ORIGIN ex.com.
+    @ TXT "v=spf1 ip4:192.0.2.25 -all"
+    news TXT "v=spf1 include:_a.ex.com -all"
+    _a TXT "v=spf1 include:spf.mailer.example -all"
+    """
+  new_file = """
+    $ORIGIN ex.com.
+    @ TXT "v=spf1 ip4:198.51.100.25 ?all"
+    news TXT "v=spf1 include:_b.ex.com -all"
+    _a TXT "v=spf1 include:spf.mailer.example -all"
+    """
+  stdout = """
+    ex.com: 2 findings from 12 trial lookups
+
+    == Senders no longer allowed ==
+
+    news.ex.com: other senders get permerror
+
+    == Other changes to mail ==
+
+    1. ex.com TXT was changed
+       old file, line 2: "v=spf1 ip4:192.0.2.25 -all"
+       new file, line 2: "v=spf1 ip4:198.51.100.25 ?all"
+       lookup ex.com TXT
+         old: "v=spf1 ip4:192.0.2.25 -all"
+         new: "v=spf1 ip4:198.51.100.25 ?all"
+
+    2. news.ex.com TXT was changed
+       old file, line 3: "v=spf1 include:_a.ex.com -all"
+       new file, line 3: "v=spf1 include:_b.ex.com -all"
+       lookup news.ex.com TXT
+         old: "v=spf1 include:_a.ex.com -all"
+         new: "v=spf1 include:_b.ex.com -all"
+
+    """
+  with_files(old_file, new_file, () => {
+    write_file("moves", "192.0.2.25 -> 198.51.100.25\n_a.ex.com -> _b.ex.com\n")
+    expect run_command("old new --moves moves") == CommandResult { exit_code: 1, stdout }
+  })
+}
+
 test "a reader that goes away ends the tool with 141" with scenarios {
   with_files("", "", () => {
     process = start_command("old new -d example.com")
