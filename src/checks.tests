@@ -468,7 +468,7 @@ test "the report has just the senders that the model refuses" (seed: u64) {
   for_random_policies(seed, (made, check) => {
     expected = model_senders.refusals(made)
     text = report.write(check)
-    expect text.lines().filter(line => line.contains(" gets ")).map(line => copy line) == expected
+    expect text.lines().filter(line => line.contains(" get")).map(line => copy line) == expected
     expect expected.is_empty() or not check.passed()
   })
 }
@@ -630,7 +630,7 @@ fn expect_accepted(made: Migration, plain: Check, edit rng: Rng) {
   expect report.write(Check { ..check, warnings: other_warnings }) == expected
   expect check.passed()
     == (expected.contains(": 0 findings")
-      and not expected.contains(" gets ")
+      and not expected.contains("== Senders no longer allowed ==")
       and plain.new_loops.is_empty())
   expect_lost_mail(made, check)
 }

@@ -28,7 +28,10 @@ fn found(reply: Reply) -> List<Text> {
 
 fn is_unknown(reply: Reply) -> Bool { reply.end is :outside(_) | :referred(_) }
 
-// The addresses of a family differ only in their last digit, which is below 4.
+// No term but `all` matches this address, since it's far from all the others.
+const stranger = "192.0.2.9"
+
+// The addresses of a family differ only in their last digit, which is below 4 but for the stranger.
 fn is_near(address: Str, center: Str, lengths: Str) -> Bool {
   if address.has(':') != center.has(':') { return false }
 
@@ -97,6 +100,11 @@ fn Term.is_single_address(self) -> Bool {
   @keyword.starts_with("ip") and ["", "/32", "/128"].has(@lengths)
 }
 
+fn is_broken(lines: [Line], name: Str) -> Bool {
+  var trail = Trail {}
+  check_host(lines, name, stranger, edit trail) == "permerror"
+}
+
 // The lines of the section "Senders no longer allowed".
 pub fn refusals(made: Migration) -> List<Text> {
   policies = made.before.filter(line => line.kind == "TXT" and is_policy(line.value))
@@ -109,6 +117,7 @@ pub fn refusals(made: Migration) -> List<Text> {
   for name in Set.of(policies.map(line => line.owner)) {
     if name.starts_with("_") or is_unknown(resolve(made.after, name, "TXT")) { continue }
 
+    earlier_count = lines.size
     for sender in Set.of(candidates) {
       var old_trail = Trail {}
       if check_host(made.before, name, sender, edit old_trail) != "pass" { continue }
@@ -121,6 +130,10 @@ pub fn refusals(made: Migration) -> List<Text> {
         note: Text = if skipped.is_empty() { "" } else { "; not checked: {skipped}" }
         if verdict != "pass" { lines.push("{name}: {address}{origin} gets {verdict}{note}") }
       }
+    }
+
+    if lines.size == earlier_count and is_broken(made.after, name) and not is_broken(made.before, name) {
+      lines.push("{name}: other senders get permerror")
     }
   }
 
