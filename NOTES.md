@@ -21,7 +21,7 @@
 8. A planned move never passes an MX, SRV or NS record whose new host the new file shows to have no
    address.
 9. Every sender that no longer passes after the moves is reported, and no other, even if no answer
-   changed or the table explains every change.
+   changed or the table explains every change. So is a policy that now gives a stranger `permerror`.
 10. A move excuses no change in a text but that of the servers it moves.
 11. No policy hangs the check, and record order never changes its result.
 12. A finding is never accepted unless I listed its record.
@@ -97,6 +97,11 @@ Senders:
   doesn't move that address. Moving a host's name moves no sender.
 - Each that doesn't gets a line under "Senders no longer allowed", just after lost mail, with the unchecked
   terms that were passed over. The lines are sorted as text. They give exit code 1, but aren't findings.
+- A *stranger* is an address that no term but `all` matches, not even `ip4:0.0.0.0/0`. An `include` matches
+  it if the included policy passes it by `all`.
+- If a stranger gets `permerror` at a checked name in the new file but not the old, and the name has no other
+  line, it gets `ex.com: other senders get permerror`. That's sorted with the rest, gives exit code 1, lists
+  no unchecked terms, and is never accepted.
 
 Moves:
 - Each move is made once, so servers can swap. Lines with the same left side add up.

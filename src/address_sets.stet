@@ -7,12 +7,17 @@ pub type Rank = (Int, u64, i128)
 
 pub const past_every_address: Rank = (7, 0, 0)
 
+// The rank of an address that's in no network, not even one as wide as its family.
+pub const stranger: Rank = (0, 0, 0)
+
 pub fn rank(address: Addr) -> Rank {
   match address {
     :v4(bits) => (4, 0, i128(bits))
     :v6(high, low) => (6, high, i128(low))
   }
 }
+
+pub fn is_ipv4(address: Rank) -> Bool { address.0 == 4 }
 
 // Where the networks start and end. An address is in one if more have started than ended by there.
 pub type AddressSet { starts: List<Rank>, ends: List<Rank> }

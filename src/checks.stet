@@ -18,6 +18,7 @@ pub data Check {
   findings: List<Finding>,  // those that weren't accepted
   accepted: List<Finding>,
   refusals: List<Refusal>,
+  broken_policies: List<Name>,  // the names at which just other senders are refused
   old_loops: List<Loop>,
   new_loops: List<Loop>,
   warnings: List<Text>,
@@ -76,7 +77,7 @@ pub fn run(
   new_loops = loops.find(after, tried.names)
   proof loops.members_are_listed(before)
   proof loops.members_are_listed(after)
-  refusals = senders.find(before, after, planned)
+  sending = senders.find(before, after, planned)
   lost_hosts = accept_list.obstacles(listed, dead_hosts, remaining)
   warned = warnings.find(before, after, planned, lost_hosts)
   Check {
@@ -86,7 +87,8 @@ pub fn run(
     intended_count: outcome.intended_count,
     findings: remaining,
     accepted,
-    refusals,
+    refusals: take sending.refusals,
+    broken_policies: take sending.broken,
     old_loops,
     new_loops,
     warnings: warned,
@@ -94,5 +96,8 @@ pub fn run(
 }
 
 pub fn Check.passed(self) -> Bool {
-  @findings.is_empty() and @refusals.is_empty() and @new_loops.is_empty()
+  @findings.is_empty()
+    and @refusals.is_empty()
+    and @broken_policies.is_empty()
+    and @new_loops.is_empty()
 }

@@ -116,6 +116,7 @@ pub fn refusals(made: Migration) -> List<Text> {
   var lines = List<Text>()
   for name in Set.of(policies.map(line => line.owner)) {
     if name.starts_with("_") or is_unknown(resolve(made.after, name, "TXT")) { continue }
+    if is_unknown(resolve(made.before, name, "TXT")) { continue }
 
     earlier_count = lines.size
     for sender in Set.of(candidates) {
@@ -132,7 +133,9 @@ pub fn refusals(made: Migration) -> List<Text> {
       }
     }
 
-    if lines.size == earlier_count and is_broken(made.after, name) and not is_broken(made.before, name) {
+    if lines.size == earlier_count
+        and is_broken(made.after, name)
+        and not is_broken(made.before, name) {
       lines.push("{name}: other senders get permerror")
     }
   }

@@ -2,7 +2,7 @@
 part policy_rules
 
 import addr { Addr, Net }
-import ./address_sets { AddressSet, Rank, is_in_run, past_every_address, rank }
+import ./address_sets { AddressSet, Rank, is_in_run, is_ipv4, past_every_address, rank, stranger }
 import ./lookups { look_up }
 import ./names { Name }
 import ./records { Kind, Value, address_kinds }
@@ -44,23 +44,35 @@ pub fn Policies.new(zone: Zone, checked: [Name]) -> Policies {
 // `until` gets the same verdict.
 pub data Judgment { verdict: Verdict, unchecked: List<Text>, until: Rank }
 
-data Progress { lookups_left: Budget, unchecked: List<Text>, until: Rank }
+data Progress {
+  lookups_left: Budget = max_lookups,
+  unchecked: List<Text> = [],
+  until: Rank = past_every_address,
+}
 
 pub fn Policies.judge(self, name: Name, address: Addr) -> Judgment {
   claim every other: Rank {
     if is_in_run(other, rank(address), result.until) { @verdict(name, other) == result.verdict }
   }
 
-  var progress = Progress { lookups_left: max_lookups, unchecked: [], until: past_every_address }
-  verdict = @evaluate(name, address, edit progress)
+  var progress = Progress {}
+  verdict = @evaluate(name, rank(address), edit progress)
   Judgment { verdict, unchecked: progress.unchecked, until: progress.until }
 }
 
-fn Policies.evaluate(self, name: Name, address: Addr, edit progress: Progress) -> Verdict {
+// Judges an address that no term but `all` matches.
+pub fn Policies.judge_stranger(self, name: Name) -> Verdict {
+  claim result == @verdict(name, stranger)
+
+  var progress = Progress {}
+  @evaluate(name, stranger, edit progress)
+}
+
+fn Policies.evaluate(self, name: Name, address: Rank, edit progress: Progress) -> Verdict {
   claim progress.lookups_left <= old progress.lookups_left
   claim progress.until <= old progress.until
   claim every other: Rank {
-    if is_in_run(other, rank(address), progress.until) {
+    if is_in_run(other, address, progress.until) {
       @outcome(@rules_of(name), other, old progress.lookups_left) == (result, progress.lookups_left)
     }
   }
@@ -71,7 +83,7 @@ fn Policies.evaluate(self, name: Name, address: Addr, edit progress: Progress) -
   for at, rule in rules {
     invariant progress.until <= old progress.until
     invariant every other: Rank {
-      if is_in_run(other, rank(address), progress.until) {
+      if is_in_run(other, address, progress.until) {
         @outcome(rules, other, old progress.lookups_left)
           == @outcome(rules[at..], other, progress.lookups_left)
       }
@@ -85,7 +97,7 @@ fn Policies.evaluate(self, name: Name, address: Addr, edit progress: Progress) -
     match rule.test {
       :all => return rule.verdict
       :listed(addresses) => {
-        (is_listed, until) = addresses.locate(rank(address))
+        (is_listed, until) = addresses.locate(address)
         progress.until = min(progress.until, until)
         if is_listed { return rule.verdict }
       }
@@ -100,7 +112,7 @@ fn Policies.evaluate(self, name: Name, address: Addr, edit progress: Progress) -
       }
     }
 
-    if rule.unchecked.has(if address is :v4(_) { :a } else { :aaaa }) {
+    if rule.unchecked.has(if is_ipv4(address) { :a } else { :aaaa }) {
       progress.unchecked.push_unique(rule.word.utf8_lossy())
     }
   }

@@ -22,7 +22,7 @@ pub fn write(check: Check) -> Text {
 
   lost_count = check.findings.count(finding => finding.severity() is :lost_mail)
   text.add(describe_findings(check, check.findings[..lost_count], 1))
-  text.add(section("Senders no longer allowed", check.refusals.map(describe_refusal).sorted()))
+  text.add(section("Senders no longer allowed", describe_senders(check)))
   text.add(describe_findings(check, check.findings[lost_count..], lost_count + 1))
   text.add(describe_accepted(check))
 
@@ -65,6 +65,13 @@ fn describe_finding(check: Check, finding: Finding, number: Int) -> Text {
   "\n{number}. {describe_cause(check, finding.cause())}"
     + describe_lost_mail(finding)
     + describe_changes(check, finding)
+}
+
+fn describe_senders(check: Check) -> List<Text> {
+  var lines = check.refusals.map(describe_refusal)
+  for name in check.broken_policies { lines.push("{name.text()}: other senders get permerror") }
+  lines.sort()
+  lines
 }
 
 fn describe_refusal(refusal: Refusal) -> Text {

@@ -1,6 +1,6 @@
 // Works out which addresses could send a name's mail before, and can't after the moves.
 import addr { Addr }
-import ./address_sets { rank }
+import ./address_sets { rank, stranger }
 import ./lookups { look_up }
 import ./moves { Moves }
 import ./names { Name }
@@ -18,12 +18,41 @@ pub data Refusal {
   unchecked: List<Text>,
 }
 
-pub fn find(before: Zone, after: Zone, planned: Moves) -> List<Refusal> {
-  checked = before.owners(:txt).filter(name => is_checked(before, after, name))
-  if checked.is_empty() { return [] }
+// `broken` has the names with no refusal at which other senders now get permerror.
+pub data Outcome { refusals: List<Refusal> = [], broken: List<Name> = [] }
 
-  senders = candidates(before, planned)
-  compare(Policies(before, checked), Policies(after, checked), planned, checked, senders)
+pub fn find(before: Zone, after: Zone, planned: Moves) -> Outcome {
+  checked = before.owners(:txt).filter(name => is_checked(before, after, name))
+  if checked.is_empty() { return Outcome {} }
+
+  old_policies = Policies(before, checked)
+  new_policies = Policies(after, checked)
+  refusals = compare(old_policies, new_policies, planned, checked, candidates(before, planned))
+  broken = find_broken(old_policies, new_policies, checked, refusals)
+  Outcome { refusals, broken }
+}
+
+fn find_broken(
+  before: Policies,
+  after: Policies,
+  checked: [Name],
+  refusals: [Refusal],
+) -> List<Name> {
+  claim every name: Name {
+    result.has(name)
+      == (checked.has(name)
+        and after.verdict(name, stranger) is :permerror
+        and before.verdict(name, stranger) is not :permerror
+        and every each in refusals { each.name != name })
+  }
+
+  var broken = Set.of(checked.filter(name => {
+    after.judge_stranger(name) is :permerror and before.judge_stranger(name) is not :permerror
+  }))
+
+  for refusal in refusals { _ = broken.swap_remove(refusal.name) }
+
+  broken.into_list()
 }
 
 spec fn is_refused(before: Policies, after: Policies, name: Name, from: Addr, to: Addr) -> Bool {

@@ -1,7 +1,7 @@
 import ./samples { short, zone }
 
 fn refused(old_file: Str, new_file: Str, planned: Str = "") -> List<Text> {
-  find(zone(old_file), zone(new_file), moves.parse(planned))
+  find(zone(old_file), zone(new_file), moves.parse(planned)).refusals
     .map(each => "{short(each.name)} {each.sender} {each.address} {each.verdict.word}")
     .sorted()
 }
@@ -47,4 +47,25 @@ test "moving a host's name moves no sender" {
     policy + "@ MX 1 b\nb AAAA ::2",
     "a.example.com -> b.example.com",
   ) == ["@ ::1 ::1 fail"]
+}
+
+fn is_broken(was: Str, now: Str) -> Bool {
+  others = "\nall TXT \"v=spf1 +all\"\nweb A 192.0.2.1"
+  outcome =
+    find(zone("@ TXT \"v=spf1 {was}\"{others}"), zone("@ TXT \"v=spf1 {now}\"{others}"), Moves())
+  not outcome.broken.is_empty()
+}
+
+test "a stranger is in no network, however wide, but matches all in an included policy" {
+  gone = "include:gone.example.com"
+  wide = each("ip4:0.0.0.0/0 ip6:::/0", "-ip4:0.0.0.0", "-ip6:::", "a:web.example.com/0")
+  expect is_broken("-all", "{wide} {gone}")
+  expect not is_broken("-all", "{each("-all", "include:all.example.com")} {gone}")
+}
+
+test "a stranger counts only if its permerror is new, and no sender at the name is refused" {
+  expect is_broken(each("-all", ""), each("bad", "ptr ".repeat(11)))
+  expect not is_broken("ptr ".repeat(11), "bad")
+  expect not is_broken("ip4:192.0.2.1", "bad")
+  expect not is_broken("?all", "-all")
 }
