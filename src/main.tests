@@ -1195,6 +1195,65 @@ test "other senders get permerror if an include moves to a name with no policy" 
   })
 }
 
+test "a key that the new file lacks gets a warning" with scenarios {
+  old_file = """
+    $ORIGIN ex.com.
+    @ A 192.0.2.1
+    @ MX 10 mail
+    mail A 192.0.2.25
+    @ DNSKEY 256 3 13 wxyz
+    @ DNSKEY 257 3 13 abcd
+    @ DNSKEY 257 3 13 efgh
+    """
+  new_file = """
+    $ORIGIN ex.com.
+    @ A 192.0.2.1
+    @ MX 10 mail
+    mail A 192.0.2.25
+    @ DNSKEY 256 3 13 wxyz
+    @ DNSKEY 257 3 13 ABCD
+    """
+  stdout = """
+    ex.com: 0 findings from 6 trial lookups
+
+    == Warnings ==
+
+    old file, line 6: ex.com is signed with a key that the new file lacks, so check its DS record at the registrar
+
+    """
+  with_files(old_file, new_file, () => {
+    expect run_command("old new") == CommandResult { stdout }
+  })
+}
+
+test "a key may be cut another way, and an exact repeat of a text is one record" with scenarios {
+  old_file = """
+    $ORIGIN ex.com.
+    @ A 192.0.2.1
+    @ MX 10 mail
+    mail A 192.0.2.25
+    @ TXT "v=spf1 mx -all"
+    @ DNSKEY 257 3 13 abcdefgh
+    """
+  new_file = """
+    $ORIGIN ex.com.
+    @ A 192.0.2.1
+    @ MX 10 mail
+    mail A 192.0.2.25
+    @ TXT "v=spf1 " "MX -all"
+    EX.com. TXT "v=spf1 " "MX -all"
+    @ DNSKEY 256 3 13 wxyz
+    @ DNSKEY 257 3 13 ( abcd efgh )
+    """
+  stdout = """
+    ex.com: 0 findings from 8 trial lookups
+
+    """
+  with_files(old_file, new_file, () => {
+    expect run_command("old new") == CommandResult { stdout }
+  })
+}
+
 test "a reader that goes away ends the tool with 141" with scenarios {
   with_files("", "", () => {
     process = start_command("old new -d example.com")
