@@ -1,3 +1,4 @@
+import random { Rng }
 import ./samples { zone }
 
 fn warn(old_file: Str, new_file: Str, planned: Str) -> List<Text> {
@@ -42,4 +43,44 @@ test "a swap in a policy gets a warning only if it wasn't made" {
 test "a record outside the domain gets a warning" {
   expect warn("a TXT x\nwww. A 192.0.2.1", "", "")
     == ["old file, line 2: www A is outside example.com, so it was ignored"]
+}
+
+// Each key, in the ways that a record may give it.
+const keys: List<List<Text>> = [
+  ["257 3 13 abcdefgh", "256 3 ED25519 ( abc d efgh )", `\# 10 0101030d 69B71D79f821`],
+  ["257 3 13 abcdefgH", `257 3 13 "abcd" efgH`],
+  ["257 3 13 abcd", `\# 7 01 01 03 0d69b71d`],
+  ["257 3 13 AA==", "257 3 8 AA= =", `\# 5 0101030d00`],
+]
+
+// Returns a file of keys, and for each line, which key it gives the domain itself.
+fn random_keys(edit rng: Rng) -> (Text, List<Size?>) {
+  var file = "", own = List<Size?>()
+  for _ in 0..rng.below(5) {
+    key = rng.below(keys.size)
+    place = rng.below(5)
+    start =
+      ["@ DNSKEY", "EXAMPLE.com. 60 IN dnskey", "@ CDNSKEY", "lab DNSKEY", "x.net. DNSKEY"][place]
+    file.add("{start} {keys[key][rng.below(keys[key].size)]}\n")
+    own.push(if place < 2 { key } else { none })
+  }
+
+  (file, own)
+}
+
+test "there's one warning just if one of the domain's own keys is gone" (seed: u64) {
+  var rng = random.new(seed)
+  for _ in 0..20 {
+    (old_file, old_keys) = random_keys(edit rng)
+    (new_file, new_keys) = random_keys(edit rng)
+    warned = warn(old_file, new_file, "")
+    if old_keys.find_where(key => key is not none and not new_keys.has(key)) is some(at) {
+      expect warned == [
+        "old file, line {at + 1}: example.com is signed with a key that the new file lacks, "
+          + "so check its DS record at the registrar",
+      ]
+    } else {
+      expect warned.is_empty()
+    }
+  }
 }
