@@ -159,6 +159,9 @@ Files:
   above the domain, unless it's a single label.
 - A line may end in LF, CR LF or CR alone.
 - A word after the value of an SOA or NSEC3PARAM record is refused. So is one that can't belong in a
-  signing record's key, signature, digest or list of types. Nothing else in those records is checked.
+  signing record's key, signature, digest or list of types. Nothing else in those records is refused.
+- If the old file has a DNSKEY at the domain itself whose key isn't in one there in the new file, there's
+  one warning, at the first such record's line. It changes no exit code. Only the key is compared: its case
+  counts, and its spaces don't. One that's written in hex is compared as its base64 would be.
 - In quotes, `\#` is the text `#`. Unquoted, it begins a value in hex, which is refused in any record
   that's compared.

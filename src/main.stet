@@ -88,8 +88,8 @@ fn choose_domain(options: Options, old_entries: [Entry], new_entries: [Entry]) -
 fn read_zone(file: cli.File, listed: [Entry], domain: Domain) -> Zone {
   in_file(file, () => {
     written = zone_file.read(listed, domain.name)
-    zone = zones.build(domain.name, written)
-    if domain.is_guess { check_guess(zone, written) }
+    zone = zones.build(domain.name, written.records, written.keys)
+    if domain.is_guess { check_guess(zone, written.records) }
     zone
   })
 }

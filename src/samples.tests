@@ -9,7 +9,8 @@ pub fn domain() -> Name { names.parse_full("example.com") }
 pub fn name(word: Str) -> Name { names.parse(word, domain()) }
 
 pub fn zone(file: Str) -> Zone {
-  zones.build(domain(), zone_file.read(entries.split(file), domain()))
+  written = zone_file.read(entries.split(file), domain())
+  zones.build(domain(), written.records, written.keys)
 }
 
 // The reverse of `name`.

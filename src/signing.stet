@@ -1,5 +1,6 @@
 // The records that sign a zone. Each provider makes its own, so they aren't compared. They're read
-// just far enough to notice another record that has slipped onto the same line.
+// just far enough to notice another record that has slipped onto the same line, or a lost key.
+import codec
 import ./records
 import ./syntax { Invalid, quote }
 
@@ -34,14 +35,35 @@ const other_types = """
 
 pub fn is_signing_type(type_name: Str) -> Bool { layouts.has(type_name) }
 
-// Refuses a value that ends in a word which can't belong there.
-pub fn check_value(type_name: Str, words: [List<u8>]) {
+fn layout(type_name: Str, words: [List<u8>]) -> (Size, Tail) {
   require is_signing_type(type_name)
 
   // Any type's value may be written as \#, its size and its bytes (RFC 3597).
   is_in_hex = words.first() is some(first) and first == `\#`.bytes
-  (fixed_count, tail): (Size, Tail) = if is_in_hex { (2, :hex) } else { layouts[type_name] }
+  if is_in_hex { (2, :hex) } else { layouts[type_name] }
+}
 
+// The key in a DNSKEY record, in base64 with no spaces, and the line where that record is.
+pub data Key { text: List<u8>, line: Int }
+
+const bytes_before_key = 4  // These are the flags, the protocol and the algorithm.
+
+// The words are those of a DNSKEY record's value. One that was cut short has an empty key.
+pub fn read_key(words: [List<u8>]) -> List<u8> {
+  (fixed_count, tail) = layout("DNSKEY", words)
+  written = words[min(fixed_count, words.size)..].flat_map(word => word)
+  if tail is :hex and codec.from_hex(written) is some(bytes) {
+    codec.base64(bytes[min(bytes_before_key, bytes.size)..]).into_bytes()
+  } else {
+    written
+  }
+}
+
+// Refuses a value that ends in a word which can't belong there.
+pub fn check_value(type_name: Str, words: [List<u8>]) {
+  require is_signing_type(type_name)
+
+  (fixed_count, tail) = layout(type_name, words)
   var is_padded = false
   for at in fixed_count..words.size {
     word = words[at]

@@ -15,6 +15,7 @@ pub fn find(
 ) -> List<Text> {
   moves_not_made(before, after, planned)
     + lost_addresses(after, lost_hosts)
+    + lost_key(before, after)
     + strays("new", after)
     + strays("old", before)
 }
@@ -33,6 +34,16 @@ fn lost_addresses(after: Zone, lost_hosts: Set<Name>) -> List<Text> {
       .map(host => "{still_points(key, set.line, host.text())}, which has lost its address")
       .sorted()
   })
+}
+
+// The files can't show which key the registrar's DS record is for, so any of them may matter.
+fn lost_key(before: Zone, after: Zone) -> List<Text> {
+  kept = Set.of(after.signing_keys.map(key => key.text))
+  lost = before.signing_keys.first_where(key => not kept.has(key.text)) else return []
+  [
+    "old file, line {lost.line}: {before.domain.text()} is signed with a key that the new file lacks, "
+      + "so check its DS record at the registrar",
+  ]
 }
 
 fn strays(side: Str, zone: Zone) -> List<Text> {

@@ -84,3 +84,9 @@ test "there's one warning just if one of the domain's own keys is gone" (seed: u
     }
   }
 }
+
+test "a key that's cut short, or isn't whole bytes, is still compared" {
+  record = "@ DNSKEY " + each("", "257 3", `\#`, `\# 2 0101`, `\# 5 0101030d0`)
+  expect warn(record, record, "").is_empty()
+  expect warn(record, "@ DNSKEY 257 3 13 AA==", "").size == 1
+}

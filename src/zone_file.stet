@@ -43,13 +43,16 @@ pub fn find_domain(file: [Entry]) -> Domain? {
   if name.depth() > 0 { Domain { name, is_guess: true } } else { none }
 }
 
-pub fn read(file: [Entry], domain: Name) -> List<Record> {
+// `keys` are those of the domain itself.
+pub data Contents { records: List<Record>, keys: List<signing.Key> }
+
+pub fn read(file: [Entry], domain: Name) -> Contents {
   var reader = Reader { domain, origin: domain, owner: domain }
   for entry in file {
     reader.read(entry) catch e { fail e.at(entry.line) }
   }
 
-  reader.records
+  Contents { records: reader.records, keys: reader.keys }
 }
 
 type Reader {
@@ -57,6 +60,7 @@ type Reader {
   origin: Name,
   owner: Name,
   records: List<Record> = [],
+  keys: List<signing.Key> = [],
   numbering: Numbering = Numbering(),
 }
 
@@ -86,6 +90,10 @@ fn Reader.read(edit self, entry: Entry) {
       if is_soa { return }
       if signing.is_signing_type(type_name) {
         signing.check_value(type_name, words)
+        if type_name == "DNSKEY" and @owner == @domain {
+          @keys.push(signing.Key { text: signing.read_key(words), line: entry.line })
+        }
+
         return
       }
 

@@ -1,7 +1,7 @@
 import ./syntax { InvalidLine }
 
 fn listing(file: Str) -> List<Text> {
-  read(entries.split(file), names.parse_full("example.com")).map(record => {
+  read(entries.split(file), names.parse_full("example.com")).records.map(record => {
     "{record.line} {record.owner.text()} {record.kind.text()} {record.value.text()}"
   })
 }

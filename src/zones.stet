@@ -1,6 +1,7 @@
 // One side's records, arranged by name, and the rules for which of them a name falls under.
 import ./names { Label, Name }
 import ./records { Kind, Record, Value }
+import ./signing
 import ./syntax { Invalid, InvalidLine }
 
 // The records of one type at one name. They're a set, so their order and repeats are forgotten.
@@ -15,6 +16,7 @@ pub fn RecordKey.order(self) -> (Name, Int) { (@owner, Int(@kind)) }
 pub type Zone {
   pub readonly domain: Name,
   pub readonly strays: List<Record> = [],  // These are outside the domain, so servers ignore them.
+  pub readonly signing_keys: List<signing.Key> = [],  // the domain's own, in the file's order
   nodes: Map<List<Label>, Map<Kind, RecordSet>>,
 }
 
@@ -53,7 +55,7 @@ spec fn gives(record: Record, domain: Name, owner: Name, kind: Kind, value: Valu
     }
 }
 
-pub fn build(domain: Name, listed: [Record]) -> Zone {
+pub fn build(domain: Name, listed: [Record], signing_keys: [signing.Key]) -> Zone {
   // Each name in the domain that's listed exists.
   claim if succeeds {
     every record in listed {
@@ -69,7 +71,7 @@ pub fn build(domain: Name, listed: [Record]) -> Zone {
     }
   }
 
-  var zone = Zone(domain)
+  var zone = Zone { ..Zone(domain), signing_keys }
   for at, record in listed {
     invariant zone.domain == domain
     invariant every owner: Name, kind: Kind, value: Value {
