@@ -1254,6 +1254,84 @@ test "a key may be cut another way, and an exact repeat of a text is one record"
   })
 }
 
+test "every table and every list is read" with scenarios {
+  old_file = """
+    $ORIGIN ex.com.
+    @ A 192.0.2.1
+    @ MX 10 mail
+    mail A 192.0.2.25
+    @ TXT "v=spf1 mx -all"
+    cpanel A 192.0.2.9
+    whm A 192.0.2.9
+    """
+  new_file = """
+    $ORIGIN ex.com.
+    @ A 198.51.100.1
+    @ MX 10 mail
+    mail A 192.0.2.25
+    @ TXT "v=spf1 mx -all"
+    """
+  stdout = """
+    ex.com: 0 findings from 16 trial lookups
+    1 answer changed as the table of moves intends
+    2 findings accepted
+
+    == Senders no longer allowed ==
+
+    ex.com: 198.51.100.25 (moved from 192.0.2.25) gets fail
+
+    == Accepted ==
+
+    1. cpanel.ex.com A was removed
+       old file, line 6: 192.0.2.9
+       lookup cpanel.ex.com A
+         old: 192.0.2.9
+         new: no answer
+
+    2. whm.ex.com A was removed
+       old file, line 7: 192.0.2.9
+       lookup whm.ex.com A
+         old: 192.0.2.9
+         new: no answer
+
+    == Warnings ==
+
+    new file, line 4: mail.ex.com A still points at 192.0.2.25, which was meant to move
+
+    """
+  with_files(old_file, new_file, () => {
+    write_file("mail", "192.0.2.25 -> 198.51.100.25")
+    write_file("web", "192.0.2.1 -> 198.51.100.1\n")
+    write_file("shared", "cpanel A\n")
+    write_file("own", "whm A\n")
+    expect run_command("old new --moves mail --accept shared --moves web --accept own")
+      == CommandResult { exit_code: 1, stdout }
+  })
+}
+
+test "a mistake in any table or list names its own file and line" with scenarios {
+  (option, good, problem) = each(
+    ("--moves", "::1 -> ::2", "expected a move, such as 192.0.2.1 -> 198.51.100.1"),
+    ("--accept", "whm A", "expected a name and a type, such as cpanel A"),
+  )
+  with_files("", "", () => {
+    write_file("good", "{good}\n{good}\n{good}")
+    write_file("bad", "{good}\nwhm")
+    (first, second) = each(("good", "bad"), ("bad", "good"))
+    expect run_command("old new -d ex.com {option} {first} {option} {second}")
+      == refusal("bad:2: {problem}")
+  })
+}
+
+test "a second --domain is refused" with scenarios {
+  file = "$ORIGIN ex.com.\n@ A 192.0.2.1\n@ MX 10 mail\nmail A 192.0.2.25\n"
+  with_files(file, file, () => {
+    ran = run_command("old new {each("--domain other.com", "-d ex.com")} --domain ex.com")
+    expect ran.exit_code == 2 and ran.stdout == ""
+    expect ran.stderr.contains("--domain was given twice")
+  })
+}
+
 test "a reader that goes away ends the tool with 141" with scenarios {
   with_files("", "", () => {
     process = start_command("old new -d example.com")
