@@ -1,6 +1,9 @@
 // These tests run the real main on a simulated machine.
 import random { Rng }
 import server/scenarios { CommandResult, run_command, start_command, write_file }
+import ./model
+import ./model_moves
+import ./model_senders
 
 fn with_files(old_file: Str, new_file: Str, scene: fn()) {
   scenarios.run(main, autostart: false, () => {
@@ -1306,6 +1309,37 @@ test "every table and every list is read" with scenarios {
     write_file("own", "whm A\n")
     expect run_command("old new --moves mail --accept shared --moves web --accept own")
       == CommandResult { exit_code: 1, stdout }
+  })
+}
+
+// Deals the lines out to three files, and returns the options that name those.
+fn deal(option: Str, lines: [Text], edit rng: Rng) -> List<Text> {
+  var files = List.filled(3, List<Text>())
+  for line in lines { files[rng.below(3)].push(line) }
+  for at, file in files {
+    write_file("{option}{at}", ["", "\u{feff}"][rng.below(2)] + file.join("\n"))
+  }
+
+  List.filled_by(3, at => "--{option} {option}{at}")
+}
+
+test "tables and lists give the same report, however they're split and ordered" (seed: u64)
+    with scenarios {
+  var rng = random.new(seed)
+  made = model_senders.random_migration(edit rng)
+  planned = model_moves.write(made.plan).lines().map(line => copy line)
+  listed = (made.before + made.after)
+    .map(line => "{line.owner}. {line.kind}")
+    .filter(_ => rng.below(2) == 0)
+  with_files(model.write(made.before), model.write(made.after), () => {
+    write_file("moves", planned.join("\n"))
+    write_file("accept", listed.join("\n"))
+    whole = run_command("old new -d example.com --moves moves --accept accept")
+    expect whole.exit_code < 2
+
+    var options = deal("moves", planned, edit rng) + deal("accept", listed, edit rng)
+    rng.shuffle(edit options)
+    expect run_command("old new -d example.com {options.join(" ")}") == whole
   })
 }
 
