@@ -29,6 +29,7 @@
     show no trace of the option.
 14. Two policies at a name are never taken for one.
 15. Accepting never passes an alias, MX, SRV or NS record whose host has lost its address.
+16. No table or list that I name is ignored, and their order makes no difference to the report.
 
 ## Other rules
 
@@ -152,6 +153,8 @@ Accepted findings:
 Files:
 - `--domain` names the domain, or else an SOA record in either file. An opening `$ORIGIN` does only if
   the files don't open with different ones, and neither has a record outside it or only delegated ones.
+- Every table that's given is read as one table, and every list as one list. A mistake names its own file
+  and line. A second `--domain` is refused, even if it's the same.
 - A record outside the domain is ignored with a warning, and a file with only those is refused.
 - A CNAME beside other records, an alias with two targets, a delegated wildcard and a name that isn't
   ASCII are refused.

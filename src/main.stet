@@ -1,4 +1,4 @@
-// movecheck OLD NEW [--moves FILE] [--accept FILE] [--domain NAME]
+// movecheck OLD NEW [--moves FILE]... [--accept FILE]... [--domain NAME]
 //
 // Reads the files, and prints the report. The other modules use no ports.
 import cli
@@ -17,11 +17,11 @@ import ./zones { RecordKey, Zone }
 
 // Compares a domain's old and new zone files by the answers that they would give.
 data Options {
-  old_file: cli.File,  // the zone file from the old provider
-  new_file: cli.File,  // the zone file for the new provider
-  moves: cli.File?,    // the intended server moves, as lines of OLD -> NEW
-  accept: cli.File?,   // the records whose findings are accepted, as lines of NAME TYPE
-  domain: Text?,       // the domain, if neither file has an SOA record or an $ORIGIN to name it
+  old_file: cli.File,      // the zone file from the old provider
+  new_file: cli.File,      // the zone file for the new provider
+  moves: List<cli.File>,   // the intended server moves, as lines of OLD -> NEW
+  accept: List<cli.File>,  // the records whose findings are accepted, as lines of NAME TYPE
+  domain: Text?,           // the domain, if neither file has an SOA record or an $ORIGIN to name it
 }
 
 Options is cli.Cli {
@@ -46,14 +46,24 @@ fn read_file(file: cli.File) -> List<u8> {
   io.read(file.path()) catch e { fail BadInput { message: "{e.unquoted()}" } }
 }
 
-fn read_moves(file: cli.File) -> Moves {
-  bytes = read_file(file)
-  in_file(file, () => moves.parse(bytes))
+fn read_moves(files: [cli.File]) -> Moves {
+  var planned = Moves()
+  for file in files {
+    bytes = read_file(file)
+    planned.add_all(in_file(file, () => moves.parse(bytes)))
+  }
+
+  planned
 }
 
-fn read_accept_list(file: cli.File, domain: Name) -> Set<RecordKey> {
-  bytes = read_file(file)
-  in_file(file, () => accept_list.parse(bytes, domain))
+fn read_accept_lists(files: [cli.File], domain: Name) -> Set<RecordKey> {
+  var listed = Set<RecordKey>()
+  for file in files {
+    bytes = read_file(file)
+    listed.add_all(in_file(file, () => accept_list.parse(bytes, domain)))
+  }
+
+  listed
 }
 
 fn read_entries(file: cli.File) -> List<Entry> {
@@ -114,13 +124,8 @@ fn check_files(options: Options) -> Check {
   domain = choose_domain(options, old_entries, new_entries)
   before = read_zone(options.old_file, old_entries, domain)
   after = read_zone(options.new_file, new_entries, domain)
-  planned = if options.moves is some(file) { read_moves(file) } else { Moves() }
-  listed = if options.accept is some(file) {
-    read_accept_list(file, domain.name)
-  } else {
-    Set<RecordKey>()
-  }
-
+  planned = read_moves(options.moves)
+  listed = read_accept_lists(options.accept, domain.name)
   checks.run(before, after, planned, listed)
 }
 
@@ -129,7 +134,7 @@ fn report_error(exit_code: u8, message: Str) -> u8 {
 }
 
 fn main() -> u8 {
-  options = cli.read<Options>("movecheck") catch e { return cli.report(e) }
+  options = cli.read<Options>("movecheck", reject_repeats: true) catch e { return cli.report(e) }
   check = check_files(options) catch e { return report_error(2, e.message) }
   io.with_stdout(add => add(report.write(check))) catch e {
     return report_error(3, "the report is incomplete: {e.text()}")

@@ -32,6 +32,12 @@ pub fn parse(file: [u8]) -> Moves {
   moves
 }
 
+pub fn Moves.add_all(edit self, other: Moves) {
+  for from, servers in other.destinations {
+    @destinations.get_or_insert(from, Set()).add_all(servers)
+  }
+}
+
 fn Moves.add_line(edit self, line: [u8]) {
   if line.trim().is_empty() { return }
 
