@@ -188,22 +188,31 @@ spec fn Moves.carry_glue(self, was: Referral, now: Referral, to: Delegation, ser
   }
 }
 
-// Each old text has become a new one, and each new text comes from an old one. Policies that are
-// alike have as many on the other side.
+// Each old text has become a new one, and each new text comes from an old one.
 spec fn Moves.carry_texts(self, was: Set<Value>, now: Set<Value>) -> Bool {
   now.size <= was.size
-    and every from in was {
-      any to in now { @carry_text(from, to) }
-    }
-    and every to in now {
-      any from in was { @carry_text(from, to) }
-    }
-    and every from in was {
-      if is_policy(from) { now.keys().count(to => @carry_text(from, to)) > from.twins() }
-    }
-    and every to in now {
-      if is_policy(to) { was.keys().count(from => @carry_text(from, to)) > to.twins() }
-    }
+    and every from in was { @has_heirs(from, now) }
+    and every to in now { @has_sources(was, to) }
+}
+
+// Policies that are alike need as many on the other side, and any other text has to be there
+// itself.
+spec fn Moves.has_heirs(self, from: Value, now: Set<Value>) -> Bool {
+  opaque
+  if is_policy(from) {
+    now.keys().count(to => @carry_text(from, to)) > from.twins()
+  } else {
+    now.has(from)
+  }
+}
+
+spec fn Moves.has_sources(self, was: Set<Value>, to: Value) -> Bool {
+  opaque
+  if is_policy(to) {
+    was.keys().count(from => @carry_text(from, to)) > to.twins()
+  } else {
+    was.has(to)
+  }
 }
 
 spec fn Moves.carry_text(self, from: Value, to: Value) -> Bool {

@@ -16,15 +16,33 @@ fn Moves.explain_texts(self, was: Set<Value>, now: Set<Value>) -> Bool {
     return false
   }
 
+  prove every text in was { is_policy(text) or (now.has(text) and @has_heirs(text, now)) }
+  prove every text in now {
+    is_policy(text) or (was.has(text) and @has_sources(was, text))
+  }
+
   // Policies that are alike each need one of their own on the other side.
   old_policies = read_policies(was)
   new_policies = read_policies(now)
-  old_policies.all((from, old_words) => {
-    new_policies.count((_, new_words) => @explain_policy(old_words, new_words)) > from.twins()
-  })
-    and new_policies.all((to, new_words) => {
-      old_policies.count((_, old_words) => @explain_policy(old_words, new_words)) > to.twins()
-    })
+  for from, old_words in old_policies {
+    invariant every done, _ in old_policies { _rest.has(done) or @has_heirs(done, now) }
+
+    heirs = now.keys()
+      .count(to => new_policies.get(to) is some(words) and @explain_policy(old_words, words))
+    prove heirs <= now.keys().count(to => @carry_text(from, to))
+    if heirs <= from.twins() { return false }
+  }
+
+  for to, new_words in new_policies {
+    invariant every done, _ in new_policies { _rest.has(done) or @has_sources(was, done) }
+
+    sources = was.keys()
+      .count(from => old_policies.get(from) is some(words) and @explain_policy(words, new_words))
+    prove sources <= was.keys().count(from => @carry_text(from, to))
+    if sources <= to.twins() { return false }
+  }
+
+  true
 }
 
 fn read_policies(texts: Set<Value>) -> Map<Value, List<Word>> {

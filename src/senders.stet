@@ -50,7 +50,15 @@ fn find_broken(
     after.judge_stranger(name) is :permerror and before.judge_stranger(name) is not :permerror
   }))
 
-  for refusal in refusals { _ = broken.swap_remove(refusal.name) }
+  spec suspects = broken
+  for at, refusal in refusals {
+    invariant every name: Name {
+      broken.has(name)
+        == (suspects.has(name) and every done in refusals[..at] { done.name != name })
+    }
+
+    _ = broken.swap_remove(refusal.name)
+  }
 
   broken.into_list()
 }

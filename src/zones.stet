@@ -160,7 +160,35 @@ pub fn Zone.values(self, owner: Name, kind: Kind) -> Set<Value> {
 
 // The names that have records of one type.
 pub fn Zone.owners(self, kind: Kind) -> List<Name> {
+  claim every owner: Name {
+    if @records(owner, kind) is not none { result.has(owner) }
+  }
+
   @nodes.filter_map((labels, sets) => if sets.has(kind) { names.of(labels) } else { none })
+}
+
+// One of the records of this type points at the host.
+pub spec fn Zone.points_at(self, kind: Kind, host: Name) -> Bool {
+  any owner: Name, value: Value { @holds(owner, kind, value) and value.fields.has(:host(host)) }
+}
+
+pub fn Zone.hosts(self, kind: Kind) -> List<Name> {
+  claim every host: Name { result.has(host) == @points_at(kind, host) }
+
+  var found = List<Name>()
+  listed = @owners(kind)
+  for at, owner in listed {
+    invariant every host in found { @points_at(kind, host) }
+    invariant every done in listed[..at] {
+      every value: Value, host: Name {
+        if @holds(done, kind, value) and value.fields.has(:host(host)) { found.has(host) }
+      }
+    }
+
+    found += records.hosts(@values(owner, kind))
+  }
+
+  found
 }
 
 // The value of each record of one type.
