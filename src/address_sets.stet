@@ -22,6 +22,7 @@ pub fn is_ipv4(address: Rank) -> Bool { address.0 == 4 }
 // Where the networks start and end. An address is in one if more have started than ended by there.
 pub type AddressSet { starts: List<Rank>, ends: List<Rank> }
   claim @starts.is_sorted() and @ends.is_sorted()
+  claim not @has(stranger)
 
 pub spec fn AddressSet.has(self, address: Rank) -> Bool {
   opaque

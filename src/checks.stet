@@ -2,9 +2,11 @@
 import ./accept_list
 import ./dead_ends
 import ./findings { Finding }
+import ./lookups { is_reachable, look_up }
 import ./loops { Loop }
 import ./moves { Moves }
 import ./names { Name }
+import ./records { Kind, address_kinds }
 import ./senders { Refusal }
 import ./trials
 import ./warnings
@@ -100,4 +102,42 @@ pub fn Check.passed(self) -> Bool {
     and @refusals.is_empty()
     and @broken_policies.is_empty()
     and @new_loops.is_empty()
+}
+
+// No list and no table passes an alias, MX, SRV or NS record whose host has lost its address.
+pub proof fn passes_no_lost_host(
+  before: Zone,
+  after: Zone,
+  planned: Moves,
+  listed: Set<RecordKey>,
+  host: Name,
+) {
+  require run(before, after, planned, listed) returns _, trials.choose(before, after) returns _
+  require every kind in address_kinds {
+    look_up(before, host, kind) returns _ and look_up(after, host, kind) returns _
+  }
+
+  require dead_ends.is_relied_on(after, host)
+  require is_reachable(before, host), not is_reachable(after, host)
+
+  claim not run(before, after, planned, listed).passed()
+
+  check = run(before, after, planned, listed)
+  if look_up(after, host, :a).answer is :alias_loop {
+    loops.is_not_empty(check.new_loops, after, host, :a)
+  } else if look_up(after, host, :aaaa).answer is :alias_loop {
+    loops.is_not_empty(check.new_loops, after, host, :aaaa)
+  } else {
+    kind: Kind = if look_up(before, host, :a).answer is :nothing { :aaaa } else { :a }
+    tried = trials.choose(before, after)
+    reported = check.findings + check.accepted
+    prove dead_ends.is_dead_end(after, host)
+    prove after.lists(host)
+    findings.shows_lost_answer(reported, before, after, planned, tried, host, kind)
+    prove every finding in check.accepted { not findings.shows(finding.changes, host, kind) }
+    prove not check.findings.is_empty()
+  }
+
+  prove not check.findings.is_empty() or not check.new_loops.is_empty()
+  prove not check.passed()
 }

@@ -62,7 +62,7 @@ spec fn is_unexplained(before: Zone, after: Zone, planned: Moves, name: Name, ki
   was.answer != now.answer and not planned.account_for(before, after, kind, was, now)
 }
 
-spec fn shows(changes: [Change], name: Name, kind: Kind) -> Bool {
+pub spec fn shows(changes: [Change], name: Name, kind: Kind) -> Bool {
   any change in changes { change.name == name and change.kind == kind }
 }
 

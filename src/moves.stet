@@ -32,8 +32,21 @@ pub fn parse(file: [u8]) -> Moves {
   moves
 }
 
+spec fn Moves.lists(self, from: Field, to: Field) -> Bool {
+  @destinations.get(from) is some(servers) and servers.has(to)
+}
+
 pub fn Moves.add_all(edit self, other: Moves) {
+  claim every from: Field, to: Field {
+    @lists(from, to) == ((old self).lists(from, to) or other.lists(from, to))
+  }
+
   for from, servers in other.destinations {
+    invariant every start: Field, to: Field {
+      @lists(start, to)
+        == ((old self).lists(start, to) or (other.lists(start, to) and not _rest.has(start)))
+    }
+
     @destinations.get_or_insert(from, Set()).add_all(servers)
   }
 }

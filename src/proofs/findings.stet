@@ -41,3 +41,21 @@ proof fn loss_is_reported(
     }
   }
 }
+
+// No move explains a lookup that now fails.
+pub proof fn shows_lost_answer(
+  found: [Finding],
+  before: Zone,
+  after: Zone,
+  planned: Moves,
+  tried: Trials,
+  name: Name,
+  kind: Kind,
+) {
+  require is_complete(found, before, after, planned, tried)
+  require tried.names.has(name), tried.kinds.has(kind)
+  require look_up(before, name, kind).answer is not :nothing
+  require look_up(after, name, kind).answer is :nothing
+
+  claim any finding in found { shows(finding.changes, name, kind) }
+}

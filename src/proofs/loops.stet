@@ -63,3 +63,17 @@ pub proof fn members_are_listed(zone: Zone) {
     if is_loop(zone, kind, members) and members.has(name) { zone.lists(name) }
   }
 }
+
+// A lookup that's called a loop has gone round one that's listed.
+pub proof fn is_not_empty(found: [Loop], zone: Zone, name: Name, kind: Kind) {
+  require are_all(found, zone), kind is :a | :aaaa
+  require lookups.look_up(zone, name, kind).answer is :alias_loop
+
+  claim not found.is_empty()
+
+  chain = lookups.look_up(zone, name, kind).path.keys()
+  if next(zone, chain[chain.size - 1], kind) is some(target) and chain.find(target) is some(entry) {
+    prove is_loop(zone, kind, chain[entry..])
+    prove is_in_loop(zone, kind, target)
+  }
+}
