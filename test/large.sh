@@ -85,3 +85,34 @@ echo '10.0.3.7 -> 11.0.3.7' > moves
 expect_summary 1 '0 findings from 2,016 trial lookups' old.zone old.zone --moves moves
 [ "$(grep -c ' gets ' out)" = 500 ]
 [ "$(grep -c ': 11.0.3.7 (moved from 10.0.3.7) gets fail$' out)" = 500 ]
+
+# Two tables give the policy that all the hosts include a second redirect.
+policies 10 | sed '/^_spf/s/.*/_spf TXT "v=spf1 redirect=a.example"/' > old.zone
+sed 's/redirect=a.example/redirect=b.example redirect=c.example/' old.zone > new.zone
+echo 'a.example -> b.example' > moves
+echo 'a.example -> c.example' > more_moves
+expect_summary 1 '0 findings from 2,016 trial lookups' old.zone new.zone -m moves -m more_moves
+[ "$(grep -c ': other senders get permerror$' out)" = 500 ]
+
+# 50,000 listed hosts are dropped from under their aliases, and all but one of 50,000 keys are kept.
+awk 'BEGIN {
+  print "$ORIGIN example.com."
+  for (i = 0; i < 50000; i++) printf "h%d A 192.0.2.1\nw%d CNAME h%d\n@ DNSKEY 257 3 13 k%d\n", i, i, i, i
+}' > old.zone
+grep -v -e ' A ' -e ' k49999$' old.zone > new.zone
+awk '$2 == "A" { print $1 " A" }' old.zone > accept
+expect_summary 1 '50,000 findings from 300,003 trial lookups' old.zone new.zone --accept accept
+[ "$(grep -c ', which has lost its address$' out)" = 50000 ]
+[ "$(grep -c '^old file, line 150001: example.com is signed with a key' out)" = 1 ]
+
+# One name has 50,000 texts that are alike but for their cuts, and loses one.
+awk 'BEGIN {
+  print "$ORIGIN example.com."
+  for (i = 0; i < 50000; i++) {
+    printf "@ TXT x"
+    for (bit = 1; bit < 65536; bit *= 2) printf "%sx", int(i / bit) % 2 ? " " : ""
+    print ""
+  }
+}' > old.zone
+sed 2d old.zone > new.zone
+expect_summary 1 '1 finding from 4 trial lookups' old.zone new.zone
