@@ -112,7 +112,10 @@ pub fn hosts(values: Set<Value>) -> List<Name> {
 // Values in the order in which they're shown.
 pub fn sorted_texts(values: Set<Value>) -> List<Text> { values.map(value => value.text()).sorted() }
 
-pub data Record { owner: Name, kind: Kind, value: Value, line: Int }
+// The strings of a text, byte for byte as a server sends them.
+pub type Strings = List<List<u8>>
+
+pub data Record { owner: Name, kind: Kind, value: Value, line: Int, strings: Strings = [] }
 
 // Reads the words that follow a record's type. They have lost their quotes, but not their escapes.
 pub fn parse_value(kind: Kind, words: [List<u8>], origin: Name) -> Value {

@@ -1,10 +1,10 @@
 // Reads the records in a zone file, with every name written out in full.
 import ./entries { Entry }
 import ./names { Name }
-import ./records { Record }
+import ./records { Record, Strings }
 import ./signing
 import ./syntax { Invalid, quote }
-import ./texts { Numbering }
+import ./texts
 
 const soa_words = 7  // This comes from RFC 1035.
 
@@ -52,6 +52,7 @@ pub fn read(file: [Entry], domain: Name) -> Contents {
     reader.read(entry) catch e { fail e.at(entry.line) }
   }
 
+  texts.number_twins(edit reader.records)
   Contents { records: reader.records, keys: reader.keys }
 }
 
@@ -61,7 +62,6 @@ type Reader {
   owner: Name,
   records: List<Record> = [],
   keys: List<signing.Key> = [],
-  numbering: Numbering = Numbering(),
 }
 
 fn Reader.read(edit self, entry: Entry) {
@@ -98,12 +98,14 @@ fn Reader.read(edit self, entry: Entry) {
       }
 
       kind = records.parse_kind(type_name) else fail records.not_compared(type_name)
-      var value = records.parse_value(kind, words, @origin)
-      if value.fields is [:txt(text, _)] {
-        value = @numbering.value(@owner, kind, text, entry.last_strings(words.size))
+      value = records.parse_value(kind, words, @origin)
+      strings: Strings = if value.fields is [:txt(_, _)] {
+        entry.last_strings(words.size)
+      } else {
+        []
       }
 
-      @records.push(Record { owner: @owner, kind, value, line: entry.line })
+      @records.push(Record { owner: @owner, kind, value, line: entry.line, strings })
     }
   }
 }
