@@ -2,18 +2,17 @@
 
 ## Open questions about the spec
 
-- **May the accept list take a finding that loses mail?** I took it that it may not. The ticket moves
-  every listed finding down to "Accepted", but rule 6 puts lost mail first, and the ticket doesn't name
-  that rule. One list serves every customer, so `cpanel A` would pass one whose MX host is `cpanel`. The
-  cost is that a move which ends a name's mail on purpose still can't get exit code 0.
-- **Does `;` begin a comment in the accept list?** I took it to, as it does in the table of moves and in
-  a zone file. The ticket names only `#`.
+- **May the accept list take a name server's lost glue?** I took it that it may. With `lab NS ns.lab` kept
+  and `ns.lab A` dropped and listed, the check passes, though the subdomain can't be reached. The ticket
+  stops a finding only where the host gets no answer. This one gets a referral, and a host under a
+  delegation is taken to have an address. If rule 15 is meant to cover glue too, this has to change.
 
 ## Rules that must always hold
 
 1. Every finding shows a lookup whose answers really differ between the two files.
 2. No changed answer goes unreported, unless my table of moves explains it.
-3. The order of records and the letter case of names never make a difference.
+3. The order of records and the letter case of names never make a difference, though two texts in one
+   file that differ only in case are two records.
 4. A name that's listed is never answered by a wildcard.
 5. Every alias loop is reported, and none hangs the check.
 6. Lost mail delivery comes first, and no wildcard, planned move or accept list hides it.
@@ -50,6 +49,9 @@ Answers:
 - Between the files, a text's case counts, but in an SPF policy only that of a macro's letter. Case is
   ignored in a CAA issuer, and in the domain of each `mailto:` address in the `rua` and `ruf` tags of a
   text whose first tag is `v=DMARC1`. It counts in the rest of that text, and in a URL.
+- Case does count in a policy that's only its first word, so `V=SPF1` alone differs from `v=spf1`.
+- An alias whose target lacks its final dot is relative, as the standard says. It usually leads nowhere, so
+  dropping it changes no answer. An MX or NS host may be an alias, and that's no finding in itself.
 - Other values are compared by what they mean. But a malformed LOC value, and an HTTPS or SVCB
   setting that's written by its number, as in `key3=`, are compared word for word.
 
@@ -66,13 +68,18 @@ Mail:
   from those addresses. If no server counts, mail is lost.
 - In the new file, an MX host that's an IPv4 address with a final dot, such as `192.0.2.25.`, is no mail
   server, unless the old file gave that name the same host.
+- A mail server that's an alias to such an address counts as outside the domain, so no mail is lost by it.
 - With no MX record, only the domain itself is taken to have received mail, at its own address. It's
   then its own mail server, so its mail is lost if its ALIAS or its new MX record leads to a stand-in,
   unless that ends where the domain's own address did.
 - A host outside the domain or under a delegation is taken to have an address, even if the delegation
   has lost its glue.
 - Mail behind an outside alias or a delegation isn't known, so dropping either is only a lost answer.
-- Other changes to MX records, to old mail servers' addresses, and to SPF, DKIM and DMARC come second.
+  Nor is mail lost for a name that's now sent to either.
+- A name that had MX records through an alias or a wildcard can lose its mail like any other. So dropping
+  `cpanel CNAME @` is lost mail, and under `* CNAME @`, so is adding `default._domainkey TXT`.
+- Other changes to MX records, to old mail servers' addresses, and to SPF, DKIM and DMARC come second. But a
+  new address for a domain with no MX record is only a changed answer, unless mail is lost by it.
 
 Policies:
 - A *policy* is a TXT text whose first word is `v=spf1`, in any case, with no space before it. Only spaces
@@ -80,7 +87,7 @@ Policies:
 - An address is judged as in RFC 7208, by that file's own lookups. It gets `permerror` for two policies at
   one name, a malformed term anywhere in a policy that's reached, a second `redirect` or `exp` there, an
   `include` or `redirect` of a name with no policy, or on reaching an eleventh term that needs a lookup.
-  The RFC's other limits don't apply.
+  The RFC's other limits, such as that of two empty lookups, don't apply.
 - `exists`, `ptr`, a term with a macro, and one whose lookup leaves the domain or meets a delegation are
   *unchecked*. Each counts toward the ten, and is passed over. But `mx` still matches by any host whose
   lookup gives the address. `exp` and unknown modifiers are ignored, even with a macro.
@@ -107,9 +114,11 @@ Senders:
 Moves:
 - Each move is made once, so servers can swap. Lines with the same left side add up.
 - An answer that's only partly moved is a finding. A move that wasn't made at all changes no answer, so
-  it's a warning. An old address in an HTTPS hint gets no warning.
+  it's a warning. An old address in an HTTPS hint gets no warning, and a new HTTPS host needs no address.
 - An alias that now leads to a moved host's replacement is intended, if it still gets an answer. That
-  excuses new addresses, but no change to other records that the old file gave, such as MX or TXT.
+  excuses new addresses, but no change to other records that the old file gave, such as MX or TXT. It
+  also excuses records of a type that the old file didn't give there, such as a new CAA.
+- A delegation that moves may keep its old DS record, with no warning.
 - A move explains an MX, SRV or NS record only if each replacement host has an address in the new file.
   It explains one of those, or an alias, whose replacement is a stand-in only if that ends where the old
   host is after the moves.
@@ -132,7 +141,7 @@ Moves:
 Accepted findings:
 - A finding is *accepted* if the list has the name and type in its heading, whether that record was added,
   removed or changed, unless it's under "Lost mail delivery". Listing a name that's only among its lookups
-  does nothing.
+  does nothing. All its lookups are accepted with it, even those that another record has a part in.
 - Nor is it accepted if one of its A or AAAA lookups is of a name that now gets "no answer" to both, and
   is the host of a CNAME, ALIAS, MX, SRV or delegating NS record in the new file. It stays in its usual
   place. A host that's in an alias loop doesn't count, since the loop already gives exit code 1.
@@ -143,16 +152,23 @@ Accepted findings:
   If there are any, `2 findings accepted` or the like ends the opening lines.
 - Refused senders, alias loops and warnings are never accepted, even if their record is listed.
 - A line of the list has a name and a type that's compared, written as in a zone file, with its escapes
-  and quotes. Any other line is refused, unless it's blank or a comment. A `#` in a name is written `\#`.
+  and quotes. Any other line is refused, unless it's blank or a comment. A comment begins with `#` or `;`,
+  so a `#` in a name is written `\#`.
 - A name with no final dot is taken in full if that's within the domain, and is otherwise relative. So
   `www.example.com` never stands for `www.example.com.example.com`. `*` is only the wildcard's own record.
 - As in a zone file, ANAME is ALIAS, and so is `@ CNAME`.
 - A line that's repeated, or that matches no finding, gets no warning. That includes `@ NS`, and a name
   outside the domain.
 
+Warnings:
+- One that says a record "still points at" a server is for a name and a type, and gives the line of the first
+  such record, which may not be the one that names that server.
+- Moves that weren't made come first, then lost addresses, a lost key, and records outside the domain.
+
 Files:
 - `--domain` names the domain, or else an SOA record in either file. An opening `$ORIGIN` does only if
   the files don't open with different ones, and neither has a record outside it or only delegated ones.
+  A `--domain` is taken as it's given, even if every record is then delegated.
 - Every table that's given is read as one table, and every list as one list. A mistake names its own file
   and line. A second `--domain` is refused, even if it's the same.
 - A record outside the domain is ignored with a warning, and a file with only those is refused.

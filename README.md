@@ -31,8 +31,8 @@ and warnings. A lookup such as `*.apps.example.com` stands for all the unlisted 
 
 | Exit code | Meaning |
 |-|-|
-| 0 | No findings, no sender refused, and no alias loop in the new file. There may be accepted findings and warnings. |
-| 1 | There are findings that aren't accepted, a sender is no longer allowed, or the new file has an alias loop. |
+| 0 | No findings, no sender refused, and no alias loop in the new file. There may be accepted findings and warnings. See [Limits](#limits). |
+| 1 | There are findings that aren't accepted, a sender is no longer allowed (a stranger included), or the new file has an alias loop. |
 | 2 | The command line or a file is wrong. A mistake in a file comes with its line. |
 | 3 | The report couldn't be written. |
 | 141 | The report's reader went away, as `head` does. |
@@ -47,15 +47,19 @@ and URI. Times to live, SOA, the domain's own NS records and the records that si
 compared. Any other type (such as DNAME), `$INCLUDE` and `$GENERATE` are refused, since skipping them
 could hide a change.
 
+Two texts at a name are two records unless they match exactly, in case and in cuts, so a second SPF or DMARC
+policy is a change. If the old file signs the domain with a DNSKEY that the new file lacks, you get a warning
+to check the DS record at the registrar. It changes no exit code.
+
 A record that has slipped onto a signing record's line is refused if any of its words can't belong in
 that key, signature, digest or list of types. **Some can't be told from a value, and are skipped:**
 `www CNAME web` or `www TXT "hello"` after a key with no `=` at its end, `mx CNAME ns` after a list of
 types, and any words that fill the missing fields of a signing or SOA record that was cut short. A list
 of types takes IANA's names. Write a newer type by its number, as in `TYPE300`.
 
-**The table of moves** has a line for each server that's meant to move. A change that it wholly
-explains isn't a finding, unless mail is lost by it. A move doesn't explain an MX, SRV or NS record
-whose new host has no address. Nor does it explain one of those, or an alias, whose new host only a
+**The table of moves,** given by `--moves FILE`, has a line for each server that's meant to move. A change
+that it wholly explains isn't a finding, unless mail is lost by it. A move doesn't explain an MX, SRV or NS
+record whose new host has no address. Nor does it explain one of those, or an alias, whose new host only a
 wildcard answers for, unless that leads to the old server as it is after the moves.
 
     192.0.2.80 -> 198.51.100.80    # an address moves to another of its family
@@ -76,11 +80,14 @@ matches no finding does no harm, so one list can serve many domains.
 
 A finding with a listed record in its heading moves to the section "Accepted", and no longer gives exit
 code 1. That takes in any change to the record, and every lookup under it. **Lost mail delivery is never
-accepted,** even if its record is listed, and nor is a refused sender or an alias loop.
+accepted,** even if its record is listed, and nor is a refused sender or an alias loop. Nor is a finding
+that leaves the host of an alias, or of an MX, SRV or delegating NS record, with no address. Each such record
+gets a warning:
 
-A zone of 200,000 records takes about 5 seconds and 400 MB. The time grows with the square of an alias
-chain's length, so a chain of 2,000, far more than any resolver follows, takes about 15 seconds. It also
-grows with the number of policies times that of addresses: 50,000 of each add 5 to 10 seconds.
+    new file, line 5: www.ex.com CNAME still points at cpanel.ex.com, which has lost its address
+
+You can give `--moves` and `--accept` several times, in any order. All the tables are read as one, and so are
+all the lists. A second `--domain` is refused.
 
 ## Senders
 
@@ -93,11 +100,42 @@ finding:
 
     ex.com: 198.51.100.25 (moved from 192.0.2.25) gets fail; not checked: include:spf.mailer.example ptr
 
+Each of those names is also tried with a stranger, an address that no term but `all` matches. If that gets
+`permerror` in the new file but not the old, and the name has no other line, it gets this one:
+
+    ex.com: other senders get permerror
+
 **The files can't settle `exists`, `ptr`, a term with a macro, or a lookup that leaves the domain or
 meets a delegation.** Such a term counts toward the limit of ten lookups, and is passed over, though `mx`
 still matches by any host whose address the file gives. So a real mail server may allow an address whose
 line says "not checked". A sender that only such a term allowed isn't checked at all, and nor are the
 lookups inside an outside policy counted. The RFC's other limits aren't applied.
+
+## Limits
+
+A zone of 200,000 records takes about 5 seconds and 400 MB. These are slower:
+
+| Zone | Cost |
+|-|-|
+| A chain of 2,000 aliases, growing with the square of its length | 15 s |
+| 50,000 policies and 50,000 addresses | 5 to 10 s more, or 157 s if all include one list of 2,000 |
+| 200,000 records in 40,000 delegations | 15 s |
+| 200,000 very deep names, as in an IPv6 reverse zone | over 2 minutes, and 14 GB |
+| 200,000 hosts that give way to a wildcard alias, with eight types of record | 13 s and 5 GB |
+| One changed range that refuses 5,000 senders at each of 5,000 names | 28 s and 9 GB, for 25 million lines |
+
+**This harm can still pass with exit code 0,** and only a lost key gets a warning:
+
+- **Signing.** The domain loses a key. A delegation moves and keeps its old DS record. A record vanishes
+  on a signing record's line, as above.
+- **The files.** A `--domain` above the real one makes every record seem delegated, so even lost mail passes.
+  An alias whose target lacks its final dot is dropped. Both files have the same fault, such as two policies.
+- **Hosts.** The domain's own name servers, or an HTTPS record's moved host, have no address. An HTTPS hint
+  keeps an old address. An MX or NS host becomes an alias. An alias that moves gains records, such as CAA.
+- **Senders.** An outside policy doesn't allow a server's new address, or adds too many lookups. A policy
+  goes over SPF's limit of two empty lookups.
+- **Accepting.** All that's under a listed heading passes: a wildcard that a new name hides, a new address
+  in an alias's place, a name server's lost or mistyped glue, or mail that an alias now sends out of the domain.
 
 ## What's proved, and what's tested
 
@@ -113,25 +151,31 @@ only the two files, so a host outside the domain or under a delegation is taken 
   a record belongs to or points at. Each is tried with A, AAAA, MX and every other compared type in either
   file, except CNAME, ALIAS and NS. It's only tested that the trials stand for all other names, and that a
   change which the table explains is in fact left out.
-- **A finding is accepted just if the record in its heading is on your list,** and it isn't lost mail.
+- **A finding is accepted just if the record in its heading is on your list,** it isn't lost mail, and
+  none of its A or AAAA lookups is of a host that a record relies on and that now gets no answer to either.
   Accepted findings are kept whole and in order, and an empty list changes no finding. Which record heads a
   finding, and which lookups go under it, is only tested. So it isn't proved that your listed record caused
   all that's accepted with it.
+- **No list or table passes a record whose host has lost its address.** If the host of an alias, MX, SRV or
+  delegating NS record in the new file had an address and now has none, the check fails. That leaves out
+  glue, since a host under a delegation is taken to have an address. The warnings are only tested.
 - **A move excuses no lost host or text that it doesn't move.** If the table explains a change, each host or
   text in the old answer's records is still in the new answer, unless the table moves that host, or the text
   is a policy. Addresses aren't held to this: an alias to a moved host's replacement may get any.
 - **A move changes only the moved servers in a policy.** The words that name no server stay the same and in
   order. A term goes only if its server moves. A new term is like the old one, and names that server or a
   replacement, which has the address, MX record or one policy that it needs. Which server a term names, and
-  which terms are alike, is only tested. The new policy may still be invalid, as with two `redirect` terms.
+  which terms are alike, is only tested. The new policy may still be invalid, as with two `redirect` terms,
+  which is left to the check of senders.
 - **A move passes no new MX, SRV or NS host that has no address.** That's proved for the lookup of the
   record's own name, and not for one that an alias now sends there. Other hosts, such as an HTTPS record's,
   aren't checked for an address.
 - **Just the senders that no longer pass are listed,** each with its verdict. What's proved is the judging,
   once the policies have been read: each sender's addresses after the moves are taken through the terms,
-  includes and redirects, up to ten lookups (src/policy_rules.stet). It's only tested which names and senders
-  are chosen, and how a policy is read: whether it's valid, what each term matches, which terms count toward
-  the ten, and which go unchecked.
+  includes and redirects, up to ten lookups (src/policy_rules.stet). Likewise, just the names where a stranger
+  newly gets `permerror`, and no sender is refused, get the line for other senders. It's only tested which
+  names and senders are chosen, and how a policy is read: whether it's valid, what each term matches, which
+  terms count toward the ten, and which go unchecked.
 - **Lost mail comes first.** Findings are sorted worst first, and so are the accepted ones. If a tried name
   loses its mail by the rules in NOTES.md (src/mail_rules.stet), a finding under "Lost mail delivery" names
   it, whatever the accept list says. No table of moves can hide that a name had a mail server and now has
@@ -144,18 +188,20 @@ only the two files, so a host outside the domain or under a delegation is taken 
 - **Order and case are forgotten as records are stored.** A zone holds just the records that were read,
   in whatever order they came, apart from the domain's own NS records and those outside it. A record's name
   and hosts never hold a capital letter. Names inside a text, and that the report then comes out the same,
-  are only tested.
+  are only tested. Texts that are alike are told apart by a number, which two share only if their strings
+  match exactly. That each record is given its number, and so that two policies count as two, is only tested.
 
 The claims on findings, moves, mail and loops trust the program's own lookups. They also trust it on which
-hosts a wildcard answers for, and which are written as addresses. Reading the files, the table and the list,
+hosts a wildcard answers for, and which are written as addresses. Reading the files, the tables and the lists,
 printing the report and the exit code are only tested.
 
 Random tests compare the check with a plain name server and a plain reading of the rules, which share no
 code with the program. They also check that a wildcard for some other server hides no lost mail, that the
 record in a heading differs between the files, and that the printed report has every change, loss and loop.
 With a random accept list, the report is compared with the one without it, rearranged as text. Choosing the
-domain and respelling values have random tests too.
+domain, respelling values, counting alike texts, splitting tables and lists among files, and the warnings for
+a lost address or key have random tests too.
 
 Only examples test macros and the finer points of a policy's grammar, the rest of reading the input, which
-record heads a finding, the warnings, the exit codes and the report's wording. The program hasn't been
+record heads a finding, the other warnings, the exit codes and the report's wording. The program hasn't been
 compared with a real name server or SPF checker.

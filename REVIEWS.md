@@ -1,5 +1,9 @@
 # Reviews
 
+The owner has dealt with both reviews below. Five things were mended: a second policy, an accepted host that a
+record points at, a move that breaks a policy, a lost DNSKEY and repeated options. The rest is settled as built,
+and NOTES.md and README.md describe it.
+
 ## 2027-01-08, at 4161e67
 
 I found no panic, and nothing wrong in how `--accept` reads its list or rearranges the report. There are
