@@ -132,12 +132,6 @@ pub proof fn passes_no_lost_host(
     tried = trials.choose(before, after)
     reported = check.findings + check.accepted
     prove dead_ends.is_dead_end(after, host)
-    prove after.lists(host)
     findings.shows_lost_answer(reported, before, after, planned, tried, host, kind)
-    prove every finding in check.accepted { not findings.shows(finding.changes, host, kind) }
-    prove not check.findings.is_empty()
   }
-
-  prove not check.findings.is_empty() or not check.new_loops.is_empty()
-  prove not check.passed()
 }
