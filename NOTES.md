@@ -1,12 +1,5 @@
 # Notes
 
-## Open questions about the spec
-
-- **May the accept list take a name server's lost glue?** I took it that it may. With `lab NS ns.lab` kept
-  and `ns.lab A` dropped and listed, the check passes, though the subdomain can't be reached. The ticket
-  stops a finding only where the host gets no answer. This one gets a referral, and a host under a
-  delegation is taken to have an address. If rule 15 is meant to cover glue too, this has to change.
-
 ## Rules that must always hold
 
 1. Every finding shows a lookup whose answers really differ between the two files.
@@ -27,7 +20,8 @@
 13. Without `--accept`, or with an empty list, nothing is accepted, and the report and the exit code
     show no trace of the option.
 14. Two policies at a name are never taken for one.
-15. Accepting never passes an alias, MX, SRV or NS record whose host has lost its address.
+15. Accepting never passes an alias, MX, SRV or NS record whose host has lost its address. The exception
+    is glue that I list myself: with `lab NS ns.lab` kept, a dropped `ns.lab A` may be accepted.
 16. No table or list that I name is ignored, and their order makes no difference to the report.
 
 ## Other rules
