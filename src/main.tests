@@ -1366,6 +1366,274 @@ test "a second --domain is refused" with scenarios {
   })
 }
 
+test "two providers' ways of writing one zone make no finding" with scenarios {
+  old_file = """
+    $ORIGIN ex.com.
+    $TTL 1h
+    @ IN SOA ns1.oldhost.example. admin ( 2027010801 1d
+        2h 4w 1h )
+      IN NS ns1.oldhost.example.
+      IN A 192.0.2.80
+      IN AAAA 2001:DB8:0:0::80
+      IN CAA 0 issue "Ca.Example"
+    www IN CNAME @
+    shop IN CNAME web ; the store
+    web IN A 192.0.2.81
+    """
+  new_file = """
+    WEB.ex.com. 300 A 192.0.2.81
+    shop.ex.com. 300 A 192.0.2.81
+    www.ex.com. 300 CNAME EX.com.
+    ex.com. 300 CAA 0 issue "ca.example"
+    ex.com. 300 AAAA 2001:db8::80
+    ex.com. 300 A 192.0.2.80
+    ex.com. 300 NS a.newhost.example.
+    """
+  stdout = "ex.com: 0 findings from 16 trial lookups\n"
+  with_files(old_file, new_file, () => {
+    expect run_command("old new") == CommandResult { stdout }
+  })
+}
+
+test "a name server's glue may be accepted, if it's listed" with scenarios {
+  old_file = """
+    $ORIGIN ex.com.
+    @ A 192.0.2.1
+    lab NS ns.lab
+    ns.lab A 192.0.2.53
+    """
+  new_file = """
+    $ORIGIN ex.com.
+    @ A 192.0.2.1
+    lab NS ns.lab
+    """
+  stdout = """
+    ex.com: 0 findings from 15 trial lookups
+    1 finding accepted
+
+    == Accepted ==
+
+    1. ns.lab.ex.com A was removed
+       old file, line 4: 192.0.2.53
+       lookup lab.ex.com A, AAAA, MX
+         old: lab.ex.com is delegated to ns.lab.ex.com, with ns.lab.ex.com at 192.0.2.53
+         new: lab.ex.com is delegated to ns.lab.ex.com
+       lookup *.lab.ex.com A, AAAA, MX (or any unlisted name in its place)
+         old: *.lab.ex.com is delegated to ns.lab.ex.com, with ns.lab.ex.com at 192.0.2.53
+         new: *.lab.ex.com is delegated to ns.lab.ex.com
+       lookup ns.lab.ex.com A, AAAA, MX
+         old: ns.lab.ex.com is delegated to ns.lab.ex.com, with ns.lab.ex.com at 192.0.2.53
+         new: ns.lab.ex.com is delegated to ns.lab.ex.com
+       lookup *.ns.lab.ex.com A, AAAA, MX (or any unlisted name in its place)
+         old: *.ns.lab.ex.com is delegated to ns.lab.ex.com, with ns.lab.ex.com at 192.0.2.53
+         new: *.ns.lab.ex.com is delegated to ns.lab.ex.com
+
+    """
+  with_files(old_file, new_file, () => {
+    write_file("accept", "ns.lab A\n")
+    expect run_command("old new --accept accept") == CommandResult { stdout }
+  })
+}
+
+test "warnings come in order: moves, lost addresses, a lost key, and records outside the domain"
+    with scenarios {
+  old_file = """
+    $ORIGIN ex.com.
+    @ A 192.0.2.1
+    @ DNSKEY 257 3 13 abcd
+    www CNAME cpanel
+    cpanel A 192.0.2.9
+    x.example. A 192.0.2.7
+    """
+  new_file = """
+    $ORIGIN ex.com.
+    @ A 192.0.2.1
+    y.example. A 192.0.2.7
+    www CNAME cpanel
+    """
+  stdout = """
+    ex.com: 1 finding from 9 trial lookups
+
+    == Lost answers ==
+
+    1. cpanel.ex.com A was removed
+       old file, line 5: 192.0.2.9
+       lookup cpanel.ex.com A
+         old: 192.0.2.9
+         new: no answer
+       lookup www.ex.com A
+         old: 192.0.2.9 (from cpanel.ex.com)
+         new: no answer (from cpanel.ex.com)
+
+    == Warnings ==
+
+    new file, line 2: ex.com A still points at 192.0.2.1, which was meant to move
+    new file, line 4: www.ex.com CNAME still points at cpanel.ex.com, which has lost its address
+    old file, line 3: ex.com is signed with a key that the new file lacks, so check its DS record at the registrar
+    new file, line 3: y.example A is outside ex.com, so it was ignored
+    old file, line 6: x.example A is outside ex.com, so it was ignored
+
+    """
+  with_files(old_file, new_file, () => {
+    write_file("moves", "192.0.2.1 -> 198.51.100.1\n")
+    write_file("accept", "cpanel A\n")
+    expect run_command("old new --moves moves --accept accept --domain ex.com")
+      == CommandResult { exit_code: 1, stdout }
+  })
+}
+
+test "a text that looks like a policy concerns mail, and case counts in a bare policy"
+    with scenarios {
+  old_file = """
+    $ORIGIN ex.com.
+    @ A 192.0.2.1
+    a TXT "v=spf1mx +all"
+    b SPF "v=spf1 +all"
+    c TXT "V=SPF1"
+    d TXT "V=SPF1 -ALL"
+    """
+  new_file = """
+    $ORIGIN ex.com.
+    @ A 192.0.2.1
+    c TXT "v=spf1"
+    d TXT "v=spf1 -all"
+    """
+  stdout = """
+    ex.com: 3 findings from 25 trial lookups
+
+    == Other changes to mail ==
+
+    1. a.ex.com TXT was removed
+       old file, line 3: "v=spf1mx +all"
+       lookup a.ex.com TXT
+         old: "v=spf1mx +all"
+         new: no answer
+
+    2. b.ex.com SPF was removed
+       old file, line 4: "v=spf1 +all"
+       lookup b.ex.com SPF
+         old: "v=spf1 +all"
+         new: no answer
+
+    3. c.ex.com TXT was changed
+       old file, line 5: "V=SPF1"
+       new file, line 3: "v=spf1"
+       lookup c.ex.com TXT
+         old: "V=SPF1"
+         new: "v=spf1"
+
+    """
+  with_files(old_file, new_file, () => {
+    expect run_command("old new") == CommandResult { exit_code: 1, stdout }
+  })
+}
+
+test "a move doesn't excuse dropping one of two alike policies" with scenarios {
+  old_file = """
+    $ORIGIN ex.com.
+    @ TXT "v=spf1 ip4:192.0.2.25 -all"
+    @ TXT "v=spf1 " "ip4:192.0.2.25 -all"
+    news TXT "v=spf1 ip4:192.0.2.25 -all"
+    news TXT "v=spf1 " "ip4:192.0.2.25 -all"
+    """
+  new_file = """
+    $ORIGIN ex.com.
+    @ TXT "v=spf1 ip4:198.51.100.25 -all"
+    @ TXT "v=spf1 " "ip4:198.51.100.25 -all"
+    news TXT "v=spf1 ip4:198.51.100.25 -all"
+    """
+  stdout = """
+    ex.com: 1 finding from 8 trial lookups
+    1 answer changed as the table of moves intends
+
+    == Other changes to mail ==
+
+    1. news.ex.com TXT was changed
+       old file, line 4: "v=spf1 ip4:192.0.2.25 -all", "v=spf1 ip4:192.0.2.25 -all"
+       new file, line 4: "v=spf1 ip4:198.51.100.25 -all"
+       lookup news.ex.com TXT
+         old: "v=spf1 ip4:192.0.2.25 -all", "v=spf1 ip4:192.0.2.25 -all"
+         new: "v=spf1 ip4:198.51.100.25 -all"
+
+    """
+  with_files(old_file, new_file, () => {
+    write_file("moves", "192.0.2.25 -> 198.51.100.25\n")
+    expect run_command("old new --moves moves") == CommandResult { exit_code: 1, stdout }
+  })
+}
+
+test "the lines for other senders are sorted with the rest" with scenarios {
+  old_file = """
+    $ORIGIN ex.com.
+    @ TXT "v=spf1 ip4:192.0.2.0/24 -all"
+    blog TXT "v=spf1 redirect=a.example"
+    news TXT "v=spf1 redirect=a.example"
+    """
+  new_file = """
+    $ORIGIN ex.com.
+    @ TXT "v=spf1 ip4:192.0.2.0/24 -all"
+    blog TXT "v=spf1 redirect=b.example redirect=c.example"
+    news TXT "v=spf1 redirect=c.example redirect=b.example"
+    """
+  stdout = """
+    ex.com: 0 findings from 12 trial lookups
+    2 answers changed as the table of moves intends
+
+    == Senders no longer allowed ==
+
+    blog.ex.com: other senders get permerror
+    ex.com: 198.51.100.25 (moved from 192.0.2.25) gets fail
+    news.ex.com: other senders get permerror
+
+    """
+  with_files(old_file, new_file, () => {
+    write_file("moves", "a.example -> b.example c.example\n192.0.2.25 -> 198.51.100.25\n")
+    expect run_command("old new --moves moves") == CommandResult { exit_code: 1, stdout }
+  })
+}
+
+test "a CNAME at the domain itself is an ALIAS, and a new wildcard is a new answer" with scenarios {
+  old_file = """
+    $ORIGIN ex.com.
+    @ CNAME lb.example.
+    """
+  new_file = """
+    $ORIGIN ex.com.
+    @ ALIAS lb.example.
+    *.apps A 192.0.2.20
+    """
+  stdout = """
+    ex.com: 1 finding from 9 trial lookups
+
+    == New answers ==
+
+    1. *.apps.ex.com A was added
+       new file, line 3: 192.0.2.20
+       lookup *.apps.ex.com A (or any unlisted name in its place)
+         old: no answer
+         new: 192.0.2.20
+
+    """
+  with_files(old_file, new_file, () => {
+    expect run_command("old new") == CommandResult { exit_code: 1, stdout }
+  })
+}
+
+test "files that open with different origins need --domain" with scenarios {
+  old_file = """
+    $ORIGIN lab.ex.com.
+    www A 192.0.2.1
+    """
+  new_file = """
+    $ORIGIN ex.com.
+    www.lab A 192.0.2.1
+    """
+  with_files(old_file, new_file, () => {
+    expect run_command("old new")
+      == refusal("the domain could be lab.ex.com or ex.com, so give it with --domain")
+  })
+}
+
 test "a reader that goes away ends the tool with 141" with scenarios {
   with_files("", "", () => {
     process = start_command("old new -d example.com")
