@@ -5,6 +5,7 @@ import ./lookups { Answer, has_address, is_reachable, is_stand_in, look_up }
 import ./moves { Moves, Plan }
 import ./names { Name }
 import ./records { Kind, Value, address_kinds, hosts }
+import ./texts
 import ./zones { Zone }
 
 // Where a sender would take mail for a name (RFC 5321, section 5.1).
@@ -198,12 +199,12 @@ pub fn Survey.concerns_mail(self, name: Name, kind: Kind, before: Answer, after:
   match kind {
     :mx => before is :records(_) or after is :records(_)
     :a | :aaaa => @old_servers.has(name)
-    :txt | :spf => sender_policies(before) != sender_policies(after)
+    :txt | :spf => policy_like_texts(before) != policy_like_texts(after)
     else => false
   }
 }
 
-fn sender_policies(answer: Answer) -> Set<Value> {
+fn policy_like_texts(answer: Answer) -> Set<Value> {
   :records(values) = answer else return Set()
-  values.filter(value => value.text().lower_ascii().starts_with(`"v=spf1`))
+  values.filter(texts.looks_like_policy)
 }

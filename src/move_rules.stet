@@ -263,8 +263,8 @@ spec fn names_each_once(run: [Word]) -> Bool {
 }
 
 // The new file doesn't show that any replacement host lacks what its term needs.
-spec fn Moves.find_support(self, after: Zone, texts: Set<Value>) -> Bool {
-  every mention in terms.mentions(texts) {
+spec fn Moves.find_support(self, after: Zone, values: Set<Value>) -> Bool {
+  every mention in terms.mentions(values) {
     every to: Name {
       if mention.server is :host(from) and @replace_host(from, to) {
         meets(after, to, mention.need)
@@ -278,7 +278,7 @@ spec fn meets(zone: Zone, host: Name, need: Need) -> Bool {
     :address => is_reachable(zone, host)
     :mx_record => look_up(zone, host, :mx).answer is not :nothing | :alias_loop
     :one_policy => match look_up(zone, host, :txt).answer {
-      :records(texts) => texts.keys().count(is_policy) == 1
+      :records(values) => values.keys().count(is_policy) == 1
       :outside(_) | :referral(_) => true
       :nothing | :alias_loop => false
     }

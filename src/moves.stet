@@ -8,7 +8,8 @@ import ./lookups {
 import ./names { Name }
 import ./records { Field, Kind, Value, address_kinds }
 import ./syntax { Invalid, quote }
-import ./terms { Mention, Need, Word, is_policy }
+import ./terms { Mention, Need, Word }
+import ./texts { is_policy }
 import ./zones { Zone }
 
 // For each address or host name that moves, the ones that take its place.

@@ -7,6 +7,7 @@ import ./lookups { look_up }
 import ./names { Name }
 import ./records { Kind, Value, address_kinds }
 import ./terms { Lengths, Target, Term, Verdict }
+import ./texts
 import ./zones { Zone }
 
 const max_lookups = 10  // This limit comes from section 4.6.4.
@@ -122,7 +123,7 @@ fn Policies.evaluate(self, name: Name, address: Rank, edit progress: Progress) -
 
 // A name that hasn't one sound policy gives every address the same verdict.
 fn read_rules(zone: Zone, name: Name) -> List<Rule> {
-  found = look_up(zone, name, :txt).answer.values().filter(terms.is_policy)
+  found = look_up(zone, name, :txt).answer.values().filter(texts.is_policy)
   if found.is_empty() { return [Rule { verdict: :no_policy, test: :all }] }
 
   written = terms.parse(found[0])

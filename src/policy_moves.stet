@@ -45,12 +45,12 @@ fn Moves.explain_texts(self, was: Set<Value>, now: Set<Value>) -> Bool {
   true
 }
 
-fn read_policies(texts: Set<Value>) -> Map<Value, List<Word>> {
-  claim every text: Value { result.has(text) == (texts.has(text) and is_policy(text)) }
+fn read_policies(values: Set<Value>) -> Map<Value, List<Word>> {
+  claim every text: Value { result.has(text) == (values.has(text) and is_policy(text)) }
   claim every text, words in result { terms.words(text) returns _ and words == terms.words(text) }
 
   var policies = Map<Value, List<Word>>()
-  for text in texts {
+  for text in values {
     if is_policy(text) { policies[text] = terms.words(text) }
   }
 

@@ -3,7 +3,8 @@ import addr { Addr }
 import codec
 import ./names { Name }
 import ./spellings
-import ./syntax { Invalid, quote }
+import ./syntax { Invalid, in_quotes, quote }
+import ./texts
 
 // How the words of a value are read. Those from `text` on take all the words that remain.
 pub type Slot =
@@ -68,8 +69,7 @@ pub fn parse_kind(word: [u8]) -> Kind? {
 pub fn not_compared(word: [u8]) -> Invalid { is_not(word, "a type of record that can be compared") }
 
 // Addresses and hosts are kept apart from the rest, since they name servers, which can move.
-// A name may have several texts that are alike. `twins` counts those before this one, so two sets
-// of values are equal only if they have as many of each.
+// Only texts.stet makes a `txt`, and that says what its parts mean.
 pub type Field = address(Addr) | host(Name) | txt(Text, twins: Size) | other(Text)
 
 pub fn Field.text(self) -> Text {
@@ -159,11 +159,10 @@ fn parse_field(slot: Slot, words: [List<u8>], origin: Name) -> Field {
     :algorithm => parse_code(word, spellings.algorithms) else fail is_not(word, "an algorithm")
     :certificate_type =>
       parse_code(word, spellings.certificate_types) else fail is_not(word, "a type of certificate")
-    :tag => :other(string_text(syntax.unescape(word).lower_ascii()))
-    :string => :other(string_text(syntax.unescape(word)))
-    :issuer => :other(string_text(fold_issuer(syntax.unescape(word))))
-    // Providers cut a long text into strings at different places, and its readers join them again.
-    :text => :txt(string_text(fold_text(words.flat_map(each => syntax.unescape(each)))), 0)
+    :tag => :other(in_quotes(syntax.unescape(word).lower_ascii()))
+    :string => :other(in_quotes(syntax.unescape(word)))
+    :issuer => :other(in_quotes(fold_issuer(syntax.unescape(word))))
+    :text => texts.parse(words)
     :hex => :other(codec.hex(codec.from_hex(word) else fail is_not(word, "hexadecimal")))
     :base64 => :other(codec.base64(codec.from_base64(word) else fail is_not(word, "base64")))
     :location => {
@@ -180,49 +179,6 @@ fn fold_issuer(value: [u8]) -> List<u8> {
   if value[..end].has(':') { value } else { value[..end].lower_ascii() + value[end..] }
 }
 
-fn fold_text(text: [u8]) -> List<u8> {
-  if tag_value(text.cut(';').0, "v") is some(version) and version.trim() == "DMARC1".bytes {
-    text.split(';').map(tag => fold_report_tag(tag)).join(";")
-  } else {
-    fold_sender_policy(text)
-  }
-}
-
-// Returns what follows the = in a DMARC tag, if it has this name (RFC 7489, section 6.4).
-fn tag_value(tag: [u8], name: Str) -> [u8]? {
-  (written, value) = tag.cut('=')
-  if written.trim().equals_no_case_ascii(name) { value } else { none }
-}
-
-fn fold_report_tag(tag: [u8]) -> List<u8> {
-  targets = (tag_value(tag, "rua") else tag_value(tag, "ruf")) else return tag
-  tag[..tag.size - targets.size] + targets.split(',').map(uri => fold_mail_domain(uri)).join(",")
-}
-
-// A size limit such as !10m, or a query, may follow the domain.
-const ends_mail_domain = ascii_set("!? \t")
-
-fn fold_mail_domain(uri: [u8]) -> List<u8> {
-  if not uri.trim_start().lower_ascii().starts_with("mailto:") { return uri }
-
-  start = uri.cut('?').0.find_last('@') else return uri
-  end = start + (uri[start..].find_in(ends_mail_domain) else uri.size - start)
-  concat([uri[..start], uri[start..end].lower_ascii(), uri[end..]])
-}
-
-// An SPF policy is made of names and keywords. Case matters only in a macro's letter (RFC 7208).
-fn fold_sender_policy(text: [u8]) -> List<u8> {
-  var folded = text.lower_ascii(), follows_percent = false
-  if not folded.starts_with("v=spf1 ") { return text }
-
-  for at, byte in text {
-    if follows_percent and byte == '{' and at + 1 < text.size { folded[at + 1] = text[at + 1] }
-    follows_percent = byte == '%' and not follows_percent
-  }
-
-  folded
-}
-
 fn parse_number(word: [u8]) -> u16? { u16.of(try word.parse_digits(10)) }
 
 // Reads a number, or one of the names that stand for one.
@@ -230,8 +186,6 @@ fn parse_code(word: [u8], codes: Map<Text, u16>) -> Field? {
   code = try (parse_number(word) else codes.get(word_text(word).upper_ascii()))
   :other("{code}")
 }
-
-fn string_text(bytes: [u8]) -> Text { "\"{syntax.escape(bytes, `\"`)}\"" }
 
 fn word_text(word: [u8]) -> Text { syntax.escape(syntax.unescape(word), `\" `) }
 

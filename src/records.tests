@@ -133,11 +133,6 @@ test "values that differ in any one word stay different" {
   }
 }
 
-test "a text is joined, and keeps its case" {
-  expect value(:txt, `v=DKIM1\; |p=Ab|Cd`) == `"v=DKIM1; p=AbCd"`
-  expect value(:txt, "") == `""`
-}
-
 test "a malformed value is refused" {
   expect value(:a, each("::1", "192.0.2", "192.0.2.256", "192.0.2.1|x")) fails Invalid { .. }
   expect value(:aaaa, "192.0.2.1") fails Invalid { .. }
@@ -146,52 +141,7 @@ test "a malformed value is refused" {
   expect value(:txt, `\#|2|0141`) fails Invalid { .. }
 }
 
-test "the names in a sender policy or a CAA record lose their case too" {
-  expect value(:txt, "v=spf1 Include:|Mail.Example.NET -ALL")
-    == `"v=spf1 include:mail.example.net -all"`
-  expect value(:txt, `v=spf1 exists:%{L}.example.net`) == `"v=spf1 exists:%{L}.example.net"`
+test "the issuer in a CAA record loses its case too" {
   expect value(:caa, "0|issue|CA.Example; id=Ab") == `0 "issue" "ca.example; id=Ab"`
   expect value(:caa, "0|iodef|https://ca.example/Ab") == `0 "iodef" "https://ca.example/Ab"`
-}
-
-test "a macro doesn't make the case of a sender policy's names count" {
-  expect value(:txt, `v=spf1 exists:%{i}.Example.NET`) == `"v=spf1 exists:%{i}.example.net"`
-}
-
-test "in a sender policy, only the case of a macro's letter counts" {
-  policy = `v=spf1 include:a.net exists:%{ir}.%%{x.%{l1r-}.b.net -all`
-  at = each(0..policy.size)
-  respelled = policy[..at] + policy[at..at + 1].upper_ascii() + policy[at + 1..]
-  is_macro_letter = policy[at..].starts_with("ir}") or policy[at..].starts_with("l1r-}")
-  expect (value(:txt, respelled) != value(:txt, policy)) == is_macro_letter
-}
-
-test "the domain in a DMARC address loses its case" {
-  expect value(:txt, "v=DMARC1; p=none; rua=mailto:a@|Ex.com")
-    == `"v=DMARC1; p=none; rua=mailto:a@ex.com"`
-}
-
-// In these texts, the letters q and z are only in the domains whose case doesn't count.
-test "in a DMARC text, the case of each letter counts but in a report address's domain" {
-  text = each(
-    "v=DMARC1;p=none;rua=mailto:a@q.z,mailto:b@z-1.q!10m;ruf=mailto:c@q.z",
-    "V = DMARC1 ; RUF = MAILTO:a@q.z , https://a@b.net/c@d, mailto:e%40f@z?cc=g@h ; p=none",
-    "v=DMARC1; rua=https://a.net/mailto:b@c; ruf=mailto:d; x=mailto:e@f; arua=mailto:g@h",
-    "v=DMARC1; ruf=mailto:@q; rua; rua=; =,@",
-    "v=DMARC10; rua=mailto:a@b.net",
-    "v=dmarc1; rua=mailto:a@b.net",
-    "v=TLSRPTv1; rua=mailto:a@b.net",
-    "p=none; v=DMARC1; rua=mailto:a@b.net",
-  )
-  for at in 0..text.size {
-    respelled = text[..at] + text[at..at + 1].upper_ascii() + text[at + 1..]
-    is_same = respelled == text or text[at] is 'q' | 'z'
-    expect (value(:txt, respelled) == value(:txt, text)) == is_same
-  }
-}
-
-test "a DMARC text changes in nothing but case, whatever it holds" (pieces: List<u8>) {
-  parts = [";rua=", ";p=", "mailto:", "A", "@", ",", "!", "?", " ", "="]
-  text = "v=DMARC1" + pieces.map(piece => parts[Int(piece) % parts.size]).join("")
-  expect value(:txt, text).lower_ascii() == "\"{text.lower_ascii()}\""
 }

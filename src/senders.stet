@@ -7,6 +7,7 @@ import ./names { Name }
 import ./policies { Policies }
 import ./records
 import ./terms { Verdict }
+import ./texts
 import ./zones { Zone }
 
 // `sender` passed the name's old policy. It's now at `address`, which gets `verdict`.
@@ -96,7 +97,7 @@ fn compare(
 }
 
 fn is_checked(before: Zone, after: Zone, name: Name) -> Bool {
-  before.values(name, :txt).any(terms.is_policy)
+  before.values(name, :txt).any(texts.is_policy)
     and before.locate(name) is :explicit
     and not (name.labels.last() is some(label) and label.starts_with("_"))
     and not look_up(after, name, :txt).answer.is_elsewhere()

@@ -59,6 +59,9 @@ pub fn escape(bytes: [u8], special: [u8]) -> Text {
   text
 }
 
+// Writes a string in a record's value as a zone file would.
+pub fn in_quotes(bytes: [u8]) -> Text { "\"{escape(bytes, `\"`)}\"" }
+
 // Shows a word of the input in a message.
 pub fn quote(word: [u8]) -> Text { "\"{escape(word, "")}\"" }
 

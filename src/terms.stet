@@ -3,6 +3,7 @@ import addr { Net }
 import ./names { Name }
 import ./records { Field, Value }
 import ./syntax
+import ./texts
 
 pub table Verdict | word: Str {
   pass            | "pass"
@@ -77,24 +78,16 @@ pub fn words(policy: Value) -> List<Word> {
 }
 
 // The mentions in the policies among these texts.
-pub fn mentions(texts: Set<Value>) -> List<Mention> {
-  texts.keys().flat_map(words).filter_map(word => word.mention)
-}
-
-// Whether a TXT record's value is a policy. Its text is stored in quotes.
-pub fn is_policy(value: Value) -> Bool {
-  [:txt(text, _)] = value.fields else return false
-  start = text.first_bytes(8)
-  start.equals_no_case_ascii(`"v=spf1 `) or start.equals_no_case_ascii(`"v=spf1"`)
+pub fn mentions(values: Set<Value>) -> List<Mention> {
+  values.keys().flat_map(words).filter_map(word => word.mention)
 }
 
 // Returns a term for each word of a policy, which was put in lower case as its record was read. Any
 // other text has no terms.
 pub fn parse(value: Value) -> List<Term> {
-  if not is_policy(value) { return [] }
+  if not texts.is_policy(value) { return [] }
 
-  quoted = syntax.unescape(value.text()) catch _ { panic("a stored text's escapes are valid") }
-  quoted[1..quoted.size - 1].split(' ').map(word => parse_term(word))
+  texts.contents(value).split(' ').map(word => parse_term(word))
 }
 
 fn parse_term(word: [u8]) -> Term {

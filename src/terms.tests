@@ -6,11 +6,6 @@ fn text_value(text: [u8]) -> Value {
 
 fn term(word: Str) -> Term { parse(text_value("v=spf1 {word}"))[1] }
 
-test "a policy's first word is v=spf1" {
-  expect is_policy(text_value(each("v=spf1", "V=SPF1", "v=spf1 ", "V=spf1 nonsense")))
-  expect not is_policy(text_value(each("", "v=spf10 a", " v=spf1 a", "v=spf1\ta", `v=spf1"`)))
-}
-
 test "a qualifier gives a term's verdict" {
   expect ["a", "+a", "-a", "~a", "?a"].map(word => copy term(word).verdict.word)
     == ["pass", "pass", "fail", "softfail", "neutral"]

@@ -3,7 +3,8 @@ import ./dead_ends
 import ./moves { Moves }
 import ./names { Name }
 import ./records { Field, Value }
-import ./terms { is_policy }
+import ./terms
+import ./texts { is_policy }
 import ./zones { RecordKey, Zone }
 
 // `lost_hosts` are those that kept a listed finding from being accepted.
