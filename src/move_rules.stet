@@ -191,28 +191,35 @@ spec fn Moves.carry_glue(self, was: Referral, now: Referral, to: Delegation, ser
 // Each old text has become a new one, and each new text comes from an old one.
 spec fn Moves.carry_texts(self, was: Set<Value>, now: Set<Value>) -> Bool {
   now.size <= was.size
-    and every from in was { @has_heirs(from, now) }
-    and every to in now { @has_sources(was, to) }
+    and every from in was { @has_heirs(was, now, from) }
+    and every to in now { @has_sources(was, now, to) }
 }
 
 // Policies that are alike need as many on the other side, and any other text has to be there
 // itself.
-spec fn Moves.has_heirs(self, from: Value, now: Set<Value>) -> Bool {
+spec fn Moves.has_heirs(self, was: Set<Value>, now: Set<Value>, from: Value) -> Bool {
   opaque
   if is_policy(from) {
-    now.keys().count(to => @carry_text(from, to)) > from.twins()
+    now.keys().count(to => @carry_text(from, to)) >= copies(was, from)
   } else {
     now.has(from)
   }
 }
 
-spec fn Moves.has_sources(self, was: Set<Value>, to: Value) -> Bool {
+spec fn Moves.has_sources(self, was: Set<Value>, now: Set<Value>, to: Value) -> Bool {
   opaque
   if is_policy(to) {
-    was.keys().count(from => @carry_text(from, to)) > to.twins()
+    was.keys().count(from => @carry_text(from, to)) >= copies(now, to)
   } else {
     was.has(to)
   }
+}
+
+// How many of the texts are shown just as this one is.
+spec fn copies(values: Set<Value>, text: Value) -> Int {
+  values.keys().count(other => {
+    other.fields is [:txt(shown, _)] and text.fields is [:txt(wanted, _)] and shown == wanted
+  })
 }
 
 spec fn Moves.carry_text(self, from: Value, to: Value) -> Bool {

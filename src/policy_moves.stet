@@ -16,33 +16,47 @@ fn Moves.explain_texts(self, was: Set<Value>, now: Set<Value>) -> Bool {
     return false
   }
 
-  prove every text in was { is_policy(text) or (now.has(text) and @has_heirs(text, now)) }
+  prove every text in was {
+    is_policy(text) or (now.has(text) and @has_heirs(was, now, text))
+  }
+
   prove every text in now {
-    is_policy(text) or (was.has(text) and @has_sources(was, text))
+    is_policy(text) or (was.has(text) and @has_sources(was, now, text))
   }
 
   // Policies that are alike each need one of their own on the other side.
   old_policies = read_policies(was)
   new_policies = read_policies(now)
+  old_texts = was.keys()
+  new_texts = now.keys()
   for from, old_words in old_policies {
-    invariant every done, _ in old_policies { _rest.has(done) or @has_heirs(done, now) }
+    invariant every done, _ in old_policies { _rest.has(done) or @has_heirs(was, now, done) }
 
-    heirs = now.keys()
-      .count(to => new_policies.get(to) is some(words) and @explain_policy(old_words, words))
+    heirs = new_texts.count(
+      to => new_policies.get(to) is some(words) and @explain_policy(old_words, words)
+    )
     prove heirs <= now.keys().count(to => @carry_text(from, to))
-    if heirs <= from.twins() { return false }
+    if heirs < count_alike(was, from) { return false }
   }
 
   for to, new_words in new_policies {
-    invariant every done, _ in new_policies { _rest.has(done) or @has_sources(was, done) }
+    invariant every done, _ in new_policies { _rest.has(done) or @has_sources(was, now, done) }
 
-    sources = was.keys()
-      .count(from => old_policies.get(from) is some(words) and @explain_policy(words, new_words))
+    sources = old_texts.count(
+      from => old_policies.get(from) is some(words) and @explain_policy(words, new_words)
+    )
     prove sources <= was.keys().count(from => @carry_text(from, to))
-    if sources <= to.twins() { return false }
+    if sources < count_alike(now, to) { return false }
   }
 
   true
+}
+
+// Counts the text itself too.
+fn count_alike(values: Set<Value>, text: Value) -> Size {
+  claim result == copies(values, text)
+
+  values.count(other => texts.are_alike(other, text))
 }
 
 fn read_policies(values: Set<Value>) -> Map<Value, List<Word>> {

@@ -94,10 +94,6 @@ pub fn Value.hosts(self) -> List<Name> {
   @fields.filter_map(field => if field is :host(name) { name } else { none })
 }
 
-pub fn Value.twins(self) -> Size {
-  if @fields is [:txt(_, twins)] { twins } else { 0 }
-}
-
 pub fn Value.addresses(self) -> List<Addr> { @fields.filter_map(field => field.as_address()) }
 
 // The names that any of these values points at.

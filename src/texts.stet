@@ -27,6 +27,10 @@ fn between_quotes(value: Value) -> [u8]? {
   (try shown.bytes.strip_prefix(`"`)).strip_suffix(`"`)
 }
 
+pub fn are_alike(one: Value, other: Value) -> Bool {
+  one.fields is [:txt(shown, _)] and other.fields is [:txt(also_shown, _)] and shown == also_shown
+}
+
 // How a text begins, in any case. The columns are meant to differ. Only a text whose whole first
 // word is v=spf1 is a policy (RFC 7208, section 4.5). One that lacks the space was probably meant
 // to be, so a change to it still ranks as a change to mail. And NOTES.md has it that case counts in
