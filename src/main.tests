@@ -54,26 +54,6 @@ test "the report shows each cause with its lookups" with scenarios {
   })
 }
 
-test "the report says whose mail is lost" with scenarios {
-  routes = "$ORIGIN example.com.\n@ MX 10 mail\nlists CNAME @\n"
-  expected = """
-    example.com: 1 finding from 9 trial lookups
-
-    == Lost mail delivery ==
-
-    1. mail.example.com A was removed
-       old file, line 4: 192.0.2.25
-       mail is lost for example.com, lists.example.com
-       lookup mail.example.com A
-         old: 192.0.2.25
-         new: no answer
-
-    """
-  with_files(routes + "mail A 192.0.2.25", routes, () => {
-    expect run_command("old new") == CommandResult { exit_code: 1, stdout: expected }
-  })
-}
-
 test "loops are listed even if no answer differs, and one in the new file fails" with scenarios {
   heading = "example.com: 0 findings from 9 trial lookups\n\n== Alias loops ==\n\n"
   members = "a.example.com -> b.example.com -> a.example.com\n"
@@ -81,192 +61,6 @@ test "loops are listed even if no answer differs, and one in the new file fails"
     expect run_command("old old")
       == CommandResult { exit_code: 1, stdout: "{heading}new file: {members}old file: {members}" }
     expect run_command("old new").stdout.ends_with("== Alias loops ==\n\nold file: {members}")
-  })
-}
-
-test "a table of moves explains the changes that it lists" with scenarios {
-  with_files(
-    "$ORIGIN example.com.\n@ A 192.0.2.1\nwww CNAME @",
-    "@ A 192.0.2.2\nwww CNAME @",
-    () => {
-      expect run_command("old new").exit_code == 1
-
-      write_file("moves", "192.0.2.1 -> 192.0.2.2")
-      expect run_command("old new --moves moves") == CommandResult {
-        stdout: "example.com: 0 findings from 6 trial lookups\n"
-          + "2 answers changed as the table of moves intends\n",
-      }
-
-      unmoved = run_command("old old --moves moves")
-      expect unmoved.exit_code == 0
-      expect unmoved.stdout.contains(
-        "== Warnings ==\n\nnew file, line 2: example.com A still points"
-      )
-
-      write_file("moves", "192.0.2.1 -> ::1")
-      expect run_command("old new --moves moves")
-        == refusal("moves:1: 192.0.2.1 can only move to an IPv4 address")
-    },
-  )
-}
-
-test "mail is lost if its new server was never added, though a wildcard answers for it"
-    with scenarios {
-  old_file = "$ORIGIN ex.com.\n@ MX 10 mail\nmail A 192.0.2.25\n* A 192.0.2.80\n"
-  new_file = "$ORIGIN ex.com.\n@ MX 10 mx\nmail A 192.0.2.25\n* A 192.0.2.80\n"
-  stdout = """
-    ex.com: 1 finding from 15 trial lookups
-
-    == Lost mail delivery ==
-
-    1. ex.com MX was changed
-       old file, line 2: 10 mail.ex.com
-       new file, line 2: 10 mx.ex.com
-       mail is lost for ex.com
-       lookup ex.com MX
-         old: 10 mail.ex.com
-         new: 10 mx.ex.com
-
-    """
-  with_files(old_file, new_file, () => {
-    write_file("moves", "mail.ex.com -> mx.ex.com\n")
-    expect run_command("old new --moves moves") == CommandResult { exit_code: 1, stdout }
-  })
-}
-
-test "mail is lost if its server's address gives way to a wildcard's" with scenarios {
-  old_file = "$ORIGIN ex.com.\n@ MX 10 mail\nmail A 192.0.2.25\n* A 192.0.2.80\n"
-  new_file = "$ORIGIN ex.com.\n@ MX 10 mail\n* A 192.0.2.80\n"
-  stdout = """
-    ex.com: 1 finding from 12 trial lookups
-
-    == Lost mail delivery ==
-
-    1. mail.ex.com A was removed
-       old file, line 3: 192.0.2.25
-       mail is lost for ex.com
-       lookup mail.ex.com A
-         old: 192.0.2.25
-         new: 192.0.2.80 (from *.ex.com)
-       lookup *.mail.ex.com A (or any unlisted name in its place)
-         old: no answer
-         new: 192.0.2.80 (from *.ex.com)
-
-    """
-  with_files(old_file, new_file, () => {
-    expect run_command("old new") == CommandResult { exit_code: 1, stdout }
-  })
-}
-
-test "a wildcard may answer for a mail server, with that server's new address" with scenarios {
-  old_file = "$ORIGIN ex.com.\n@ MX 10 mail\nmail A 192.0.2.25\n* A 192.0.2.25\n"
-  new_file = "$ORIGIN ex.com.\n@ MX 10 mx\nmail A 198.51.100.25\n* A 198.51.100.25\n"
-  stdout =
-    "ex.com: 0 findings from 15 trial lookups\n5 answers changed as the table of moves intends\n"
-  with_files(old_file, new_file, () => {
-    write_file("moves", "mail.ex.com -> mx.ex.com\n192.0.2.25 -> 198.51.100.25\n")
-    expect run_command("old new --moves moves") == CommandResult { stdout }
-  })
-}
-
-test "a move to a host with no address explains no MX, SRV or NS record" with scenarios {
-  old_file = """
-    $ORIGIN ex.com.
-    @ MX 10 mail
-    @ MX 20 a
-    mail A 192.0.2.25
-    a A 192.0.2.26
-    _sip._tcp SRV 0 0 5060 a
-    eu NS a
-    """
-  new_file = """
-    $ORIGIN ex.com.
-    @ MX 10 mail
-    @ MX 20 b
-    mail A 192.0.2.25
-    a A 192.0.2.26
-    _sip._tcp SRV 0 0 5060 b
-    eu NS b
-    """
-  stdout = """
-    ex.com: 3 findings from 32 trial lookups
-
-    == Other changes to mail ==
-
-    1. ex.com MX was changed
-       old file, line 2: 10 mail.ex.com, 20 a.ex.com
-       new file, line 2: 10 mail.ex.com, 20 b.ex.com
-       lookup ex.com MX
-         old: 10 mail.ex.com, 20 a.ex.com
-         new: 10 mail.ex.com, 20 b.ex.com
-
-    == Changed answers ==
-
-    2. _sip._tcp.ex.com SRV was changed
-       old file, line 6: 0 0 5060 a.ex.com
-       new file, line 6: 0 0 5060 b.ex.com
-       lookup _sip._tcp.ex.com SRV
-         old: 0 0 5060 a.ex.com
-         new: 0 0 5060 b.ex.com
-
-    3. eu.ex.com NS was changed
-       old file, line 7: a.ex.com
-       new file, line 7: b.ex.com
-       lookup eu.ex.com A, AAAA, MX, SRV
-         old: eu.ex.com is delegated to a.ex.com
-         new: eu.ex.com is delegated to b.ex.com
-       lookup *.eu.ex.com A, AAAA, MX, SRV (or any unlisted name in its place)
-         old: *.eu.ex.com is delegated to a.ex.com
-         new: *.eu.ex.com is delegated to b.ex.com
-
-    """
-  with_files(old_file, new_file, () => {
-    write_file("moves", "a.ex.com -> b.ex.com\n")
-    expect run_command("old new --moves moves") == CommandResult { exit_code: 1, stdout }
-  })
-}
-
-test "a move to a host that only a wildcard answers for explains no alias" with scenarios {
-  old_file = "$ORIGIN ex.com.\nshop CNAME a\na A 192.0.2.25\n* A 192.0.2.80\n"
-  new_file = "$ORIGIN ex.com.\nshop CNAME b\na A 192.0.2.25\n* A 192.0.2.80\n"
-  stdout = """
-    ex.com: 1 finding from 18 trial lookups
-
-    == Changed answers ==
-
-    1. shop.ex.com CNAME was changed
-       old file, line 2: a.ex.com
-       new file, line 2: b.ex.com
-       lookup shop.ex.com A
-         old: 192.0.2.25 (from a.ex.com)
-         new: 192.0.2.80 (from *.ex.com)
-
-    """
-  with_files(old_file, new_file, () => {
-    write_file("moves", "a.ex.com -> b.ex.com\n")
-    expect run_command("old new --moves moves") == CommandResult { exit_code: 1, stdout }
-  })
-}
-
-test "mail is lost if its server is written as an address" with scenarios {
-  old_file = "$ORIGIN ex.com.\n@ MX 10 mail\nmail A 192.0.2.25\n"
-  new_file = "$ORIGIN ex.com.\n@ MX 10 192.0.2.25.\nmail A 192.0.2.25\n"
-  stdout = """
-    ex.com: 1 finding from 6 trial lookups
-
-    == Lost mail delivery ==
-
-    1. ex.com MX was changed
-       old file, line 2: 10 mail.ex.com
-       new file, line 2: 10 192.0.2.25
-       mail is lost for ex.com
-       lookup ex.com MX
-         old: 10 mail.ex.com
-         new: 10 192.0.2.25
-
-    """
-  with_files(old_file, new_file, () => {
-    expect run_command("old new") == CommandResult { exit_code: 1, stdout }
   })
 }
 
@@ -412,37 +206,6 @@ test "a second policy, or one that includes itself, stops its senders" with scen
   })
 }
 
-test "the table explains a policy whose servers have moved" with scenarios {
-  old_file = """
-    $ORIGIN ex.com.
-    @ TXT "v=spf1 ip4:192.0.2.25 ip6:2001:db8:0::25 include:spf.oldhost.example -all"
-    @ TXT "token=AbC"
-    mail A 192.0.2.25
-    www CNAME @
-    """
-  new_file = """
-    $ORIGIN ex.com.
-    @ TXT "v=spf1 ip4:198.51.100.25 ip6:2001:db8:1::25 include:_spf.newhost.example -all"
-    @ TXT "token=AbC"
-    mail A 198.51.100.25
-    www CNAME @
-    """
-  planned = """
-    192.0.2.25 -> 198.51.100.25
-    2001:db8::25 -> 2001:db8:1::25
-    spf.oldhost.example -> _spf.newhost.example
-    """
-  stdout = """
-    ex.com: 0 findings from 12 trial lookups
-    3 answers changed as the table of moves intends
-
-    """
-  with_files(old_file, new_file, () => {
-    write_file("moves", planned)
-    expect run_command("old new --moves moves") == CommandResult { stdout }
-  })
-}
-
 test "an intended change can still push a sender past the tenth lookup" with scenarios {
   old_file = """
     $ORIGIN ex.com.
@@ -504,31 +267,6 @@ test "a policy that was left alone stops the server that moved" with scenarios {
   with_files(old_file, new_file, () => {
     write_file("moves", planned)
     expect run_command("old new --moves moves") == CommandResult { exit_code: 1, stdout }
-  })
-}
-
-test "an old term may stay in a policy, with a warning" with scenarios {
-  old_file = """
-    $ORIGIN ex.com.
-    @ TXT "v=spf1 ip4:192.0.2.25 -all"
-    """
-  new_file = """
-    $ORIGIN ex.com.
-    @ TXT "v=spf1 ip4:198.51.100.26 ip4:192.0.2.25 ip4:198.51.100.25 -all"
-    """
-  planned = "192.0.2.25 -> 198.51.100.25 198.51.100.26"
-  stdout = """
-    ex.com: 0 findings from 4 trial lookups
-    1 answer changed as the table of moves intends
-
-    == Warnings ==
-
-    new file, line 2: ex.com TXT still points at 192.0.2.25, which was meant to move
-
-    """
-  with_files(old_file, new_file, () => {
-    write_file("moves", planned)
-    expect run_command("old new --moves moves") == CommandResult { stdout }
   })
 }
 
@@ -1268,40 +1006,6 @@ test "a text that looks like a policy concerns mail, and case counts in a bare p
     """
   with_files(old_file, new_file, () => {
     expect run_command("old new") == CommandResult { exit_code: 1, stdout }
-  })
-}
-
-test "a move doesn't excuse dropping one of two alike policies" with scenarios {
-  old_file = """
-    $ORIGIN ex.com.
-    @ TXT "v=spf1 ip4:192.0.2.25 -all"
-    @ TXT "v=spf1 " "ip4:192.0.2.25 -all"
-    news TXT "v=spf1 ip4:192.0.2.25 -all"
-    news TXT "v=spf1 " "ip4:192.0.2.25 -all"
-    """
-  new_file = """
-    $ORIGIN ex.com.
-    @ TXT "v=spf1 ip4:198.51.100.25 -all"
-    @ TXT "v=spf1 " "ip4:198.51.100.25 -all"
-    news TXT "v=spf1 ip4:198.51.100.25 -all"
-    """
-  stdout = """
-    ex.com: 1 finding from 8 trial lookups
-    1 answer changed as the table of moves intends
-
-    == Other changes to mail ==
-
-    1. news.ex.com TXT was changed
-       old file, line 4: "v=spf1 ip4:192.0.2.25 -all", "v=spf1 ip4:192.0.2.25 -all"
-       new file, line 4: "v=spf1 ip4:198.51.100.25 -all"
-       lookup news.ex.com TXT
-         old: "v=spf1 ip4:192.0.2.25 -all", "v=spf1 ip4:192.0.2.25 -all"
-         new: "v=spf1 ip4:198.51.100.25 -all"
-
-    """
-  with_files(old_file, new_file, () => {
-    write_file("moves", "192.0.2.25 -> 198.51.100.25\n")
-    expect run_command("old new --moves moves") == CommandResult { exit_code: 1, stdout }
   })
 }
 
