@@ -1,4 +1,5 @@
-// These tests run the real main on a simulated machine.
+// These tests run the real main on a simulated machine. This file has the helpers and the report as
+// a whole, and each other topic has a file of its own, such as main_senders.tests.
 import server/scenarios { CommandResult, run_command, start_command, write_file }
 
 pub fn with_files(old_file: Str, new_file: Str, scene: fn()) {
@@ -61,223 +62,6 @@ test "loops are listed even if no answer differs, and one in the new file fails"
     expect run_command("old old")
       == CommandResult { exit_code: 1, stdout: "{heading}new file: {members}old file: {members}" }
     expect run_command("old new").stdout.ends_with("== Alias loops ==\n\nold file: {members}")
-  })
-}
-
-test "a quoted # and the case of a DMARC address's domain make no finding" with scenarios {
-  old_file = """
-    $ORIGIN ex.com.
-    @ TXT "\\#"
-    _dmarc TXT "v=DMARC1; p=none; rua=mailto:a@Ex.com,mailto:b@Reports.Example; ruf=mailto:c@EX.COM"
-    """
-  new_file = """
-    $ORIGIN ex.com.
-    @ TXT "#"
-    _dmarc TXT "v=DMARC1; p=none; rua=mailto:a@ex.com,mailto:b@reports.example; ruf=mailto:c@ex.com"
-    """
-  stdout = "ex.com: 0 findings from 8 trial lookups\n"
-  with_files(old_file, new_file, () => {
-    expect run_command("old new") == CommandResult { stdout }
-  })
-}
-
-test "a second policy counts, though it differs only in case or in its cuts" with scenarios {
-  old_file = """
-    $ORIGIN ex.com.
-    @ A 192.0.2.1
-    @ MX 10 mail
-    mail A 192.0.2.25
-    @ TXT "v=spf1 mx -all"
-    _dmarc TXT "v=DMARC1; p=reject"
-    """
-  new_file = """
-    $ORIGIN ex.com.
-    @ A 192.0.2.1
-    @ MX 10 mail
-    mail A 192.0.2.25
-    @ TXT "v=spf1 mx -all"
-    _dmarc TXT "v=DMARC1; p=reject"
-    @ TXT "v=spf1 MX -all"
-    _dmarc TXT "v=DMARC1; " "p=reject"
-    """
-  stdout = """
-    ex.com: 2 findings from 12 trial lookups
-
-    == Senders no longer allowed ==
-
-    ex.com: 192.0.2.25 gets permerror
-
-    == Other changes to mail ==
-
-    1. ex.com TXT was changed
-       old file, line 5: "v=spf1 mx -all"
-       new file, line 5: "v=spf1 mx -all", "v=spf1 mx -all"
-       lookup ex.com TXT
-         old: "v=spf1 mx -all"
-         new: "v=spf1 mx -all", "v=spf1 mx -all"
-
-    2. _dmarc.ex.com TXT was changed
-       old file, line 6: "v=DMARC1; p=reject"
-       new file, line 6: "v=DMARC1; p=reject", "v=DMARC1; p=reject"
-       lookup _dmarc.ex.com TXT
-         old: "v=DMARC1; p=reject"
-         new: "v=DMARC1; p=reject", "v=DMARC1; p=reject"
-
-    """
-  with_files(old_file, new_file, () => {
-    expect run_command("old new") == CommandResult { exit_code: 1, stdout }
-  })
-}
-
-test "a key that the new file lacks gets a warning" with scenarios {
-  old_file = """
-    $ORIGIN ex.com.
-    @ A 192.0.2.1
-    @ MX 10 mail
-    mail A 192.0.2.25
-    @ DNSKEY 256 3 13 wxyz
-    @ DNSKEY 257 3 13 abcd
-    @ DNSKEY 257 3 13 efgh
-    """
-  new_file = """
-    $ORIGIN ex.com.
-    @ A 192.0.2.1
-    @ MX 10 mail
-    mail A 192.0.2.25
-    @ DNSKEY 256 3 13 wxyz
-    @ DNSKEY 257 3 13 ABCD
-    """
-  stdout = """
-    ex.com: 0 findings from 6 trial lookups
-
-    == Warnings ==
-
-    old file, line 6: ex.com is signed with a key that the new file lacks, so check its DS record at the registrar
-
-    """
-  with_files(old_file, new_file, () => {
-    expect run_command("old new") == CommandResult { stdout }
-  })
-}
-
-test "a key may be cut another way, and an exact repeat of a text is one record" with scenarios {
-  old_file = """
-    $ORIGIN ex.com.
-    @ A 192.0.2.1
-    @ MX 10 mail
-    mail A 192.0.2.25
-    @ TXT "v=spf1 mx -all"
-    @ DNSKEY 257 3 13 abcdefgh
-    """
-  new_file = """
-    $ORIGIN ex.com.
-    @ A 192.0.2.1
-    @ MX 10 mail
-    mail A 192.0.2.25
-    @ TXT "v=spf1 " "MX -all"
-    EX.com. TXT "v=spf1 " "MX -all"
-    @ DNSKEY 256 3 13 wxyz
-    @ DNSKEY 257 3 13 ( abcd efgh )
-    """
-  stdout = """
-    ex.com: 0 findings from 8 trial lookups
-
-    """
-  with_files(old_file, new_file, () => {
-    expect run_command("old new") == CommandResult { stdout }
-  })
-}
-
-test "warnings come in order: moves, lost addresses, a lost key, and records outside the domain"
-    with scenarios {
-  old_file = """
-    $ORIGIN ex.com.
-    @ A 192.0.2.1
-    @ DNSKEY 257 3 13 abcd
-    www CNAME cpanel
-    cpanel A 192.0.2.9
-    x.example. A 192.0.2.7
-    """
-  new_file = """
-    $ORIGIN ex.com.
-    @ A 192.0.2.1
-    y.example. A 192.0.2.7
-    www CNAME cpanel
-    """
-  stdout = """
-    ex.com: 1 finding from 9 trial lookups
-
-    == Lost answers ==
-
-    1. cpanel.ex.com A was removed
-       old file, line 5: 192.0.2.9
-       lookup cpanel.ex.com A
-         old: 192.0.2.9
-         new: no answer
-       lookup www.ex.com A
-         old: 192.0.2.9 (from cpanel.ex.com)
-         new: no answer (from cpanel.ex.com)
-
-    == Warnings ==
-
-    new file, line 2: ex.com A still points at 192.0.2.1, which was meant to move
-    new file, line 4: www.ex.com CNAME still points at cpanel.ex.com, which has lost its address
-    old file, line 3: ex.com is signed with a key that the new file lacks, so check its DS record at the registrar
-    new file, line 3: y.example A is outside ex.com, so it was ignored
-    old file, line 6: x.example A is outside ex.com, so it was ignored
-
-    """
-  with_files(old_file, new_file, () => {
-    write_file("moves", "192.0.2.1 -> 198.51.100.1\n")
-    write_file("accept", "cpanel A\n")
-    expect run_command("old new --moves moves --accept accept --domain ex.com")
-      == CommandResult { exit_code: 1, stdout }
-  })
-}
-
-test "a text that looks like a policy concerns mail, and case counts in a bare policy"
-    with scenarios {
-  old_file = """
-    $ORIGIN ex.com.
-    @ A 192.0.2.1
-    a TXT "v=spf1mx +all"
-    b SPF "v=spf1 +all"
-    c TXT "V=SPF1"
-    d TXT "V=SPF1 -ALL"
-    """
-  new_file = """
-    $ORIGIN ex.com.
-    @ A 192.0.2.1
-    c TXT "v=spf1"
-    d TXT "v=spf1 -all"
-    """
-  stdout = """
-    ex.com: 3 findings from 25 trial lookups
-
-    == Other changes to mail ==
-
-    1. a.ex.com TXT was removed
-       old file, line 3: "v=spf1mx +all"
-       lookup a.ex.com TXT
-         old: "v=spf1mx +all"
-         new: no answer
-
-    2. b.ex.com SPF was removed
-       old file, line 4: "v=spf1 +all"
-       lookup b.ex.com SPF
-         old: "v=spf1 +all"
-         new: no answer
-
-    3. c.ex.com TXT was changed
-       old file, line 5: "V=SPF1"
-       new file, line 3: "v=spf1"
-       lookup c.ex.com TXT
-         old: "V=SPF1"
-         new: "v=spf1"
-
-    """
-  with_files(old_file, new_file, () => {
-    expect run_command("old new") == CommandResult { exit_code: 1, stdout }
   })
 }
 
