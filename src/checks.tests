@@ -1,6 +1,8 @@
 // These tests hold the whole check to the rules in NOTES.md, on random zones.
 import random { Rng }
 import ./model { Line, Reply, answer, every_name, has_address, is_stand_in, resolve }
+import ./model_accepting
+import ./model_mail
 import ./model_moves { Migration, Move }
 import ./model_senders
 import ./report
@@ -219,58 +221,6 @@ test "a name server's address can't change unnoticed, wherever it's written" (se
   })
 }
 
-// Those of the name's MX hosts that have an address.
-fn mail_servers(lines: [Line], name: Str) -> List<Text> {
-  :found(values) = resolve(lines, name, "MX").end else return []
-  values.map(value => model.server_of(value)).filter(host => has_address(lines, host))
-}
-
-fn has_mail_server(lines: [Line], name: Str) -> Bool { not mail_servers(lines, name).is_empty() }
-
-fn bounces(lines: [Line], name: Str) -> Bool {
-  mx = answer(lines, name, "MX")
-  if mx == "no answer" { return not has_address(lines, name) }
-  mx == "an alias loop" or (mx.starts_with("10 ") and not has_mail_server(lines, name))
-}
-
-// With no MX record, a sender tries the name's own address.
-fn falls_back(lines: [Line], name: Str) -> Bool {
-  answer(lines, name, "MX") == "no answer" and has_address(lines, name)
-}
-
-// With no MX record, the domain is its own mail server.
-fn receivers(lines: [Line], name: Str) -> List<Text> {
-  if name == model.apex and falls_back(lines, name) { [name] } else { mail_servers(lines, name) }
-}
-
-fn keeps_addresses(made: Migration, host: Str) -> Bool {
-  ["A", "AAAA"].all(kind => answer(made.before, host, kind) == answer(made.after, host, kind))
-}
-
-fn is_numeric(host: Str) -> Bool { host.starts_with("192.0.2.") }
-
-// Whether a host that has an address in the new zone counts as the name's mail server.
-fn counts(made: Migration, name: Str, host: Str) -> Bool {
-  old_servers = receivers(made.before, name)
-  if is_numeric(host) { return old_servers.has(host) }
-
-  not is_stand_in(made.after, host)
-    or old_servers.any(server => model_moves.is_same_server(made, server, host))
-    or (old_servers.has(host) and (keeps_addresses(made, host) or is_stand_in(made.before, host)))
-}
-
-fn loses_mail(made: Migration, name: Str) -> Bool {
-  old_servers = receivers(made.before, name)
-  if old_servers.is_empty() { return false }
-  if bounces(made.after, name) { return true }
-  if has_mail_server(made.before, name) and falls_back(made.after, name) {
-    return not old_servers.any(server => model_moves.is_same_server(made, server, name))
-  }
-
-  hosts = receivers(made.after, name)
-  not hosts.is_empty() and not hosts.any(host => counts(made, name, host))
-}
-
 // Expects the report to begin with the lost mail, and to name just those who lose it.
 fn expect_lost_mail(made: Migration, check: Check) {
   first = check.findings[..check.findings.count(finding => finding.severity() is :lost_mail)]
@@ -279,17 +229,17 @@ fn expect_lost_mail(made: Migration, check: Check) {
 
   lost = first.flat_map(finding => finding.changes).flat_map(change => change.lost_mail)
   for name in every_name() {
-    if loses_mail(made, name) {
+    if model_mail.loses_mail(made, name) {
       shown = shown_name(made.before + made.after, name)
       expect lost.any(reported => reported.text() == shown)
     }
   }
 
   for name in lost.map(each => each.text()) {
-    expect loses_mail(made, name)
-    expect not bounces(made.before, name)
-    expect mail_servers(made.after, name)
-      .all(host => is_stand_in(made.after, host) or is_numeric(host))
+    expect model_mail.loses_mail(made, name)
+    expect not model_mail.bounces(made.before, name)
+    expect model_mail.mail_servers(made.after, name)
+      .all(host => is_stand_in(made.after, host) or model_mail.is_numeric(host))
   }
 }
 
@@ -357,10 +307,11 @@ test "renumbering every server as planned doesn't change whose mail is lost" (se
 
     // A stand-in that's renumbered back to its old addresses shows no change, so it counts again.
     lost = compare(made.before, made.after).losers().filter(name => {
-      not receivers(renumbered, name).any(host => {
-        receivers(made.before, name).has(host)
-          and not (has_mail_server(made.before, name) and falls_back(renumbered, name))
-          and keeps_addresses(Migration { ..made, after: renumbered }, host)
+      not model_mail.receivers(renumbered, name).any(host => {
+        model_mail.receivers(made.before, name).has(host)
+          and not (model_mail.has_mail_server(made.before, name)
+            and model_mail.falls_back(renumbered, name))
+          and model_mail.keeps_addresses(Migration { ..made, after: renumbered }, host)
       })
     })
 
@@ -544,63 +495,6 @@ test "an answer has a text for each record that a server sends, and each one cou
   }
 }
 
-// Does to a printed report what a list of these records should, each written as in a heading.
-fn with_accepted(plain: Str, listed: [Text]) -> Text {
-  paragraphs = plain.trim_end().split_text("\n\n").list()
-  var kept = List<Text>(), accepted = List<Text>(), closing = List<Text>()
-  var heading: Text = "", kept_heading: Text = "", count = 0
-  for paragraph in paragraphs[1..] {
-    if paragraph.starts_with("== ") {
-      heading = paragraph
-    } else if heading == "== Alias loops ==" or heading == "== Warnings ==" {
-      closing.append([heading, paragraph])
-    } else if heading == "== Senders no longer allowed ==" {
-      kept.append([heading, paragraph])
-    } else {
-      finding = paragraph.cut(' ').1 else panic("a finding begins with its number")
-      if heading != "== Lost mail delivery ==" and listed.has(finding.cut_text(" was ").0) {
-        accepted.push(finding)
-        continue
-      }
-
-      if heading != kept_heading { kept.push(heading) }
-      kept_heading = heading
-      count += 1
-      kept.push("{count}. {finding}")
-    }
-  }
-
-  rest = paragraphs[0].cut_text(" from ").1 else panic("the first line counts the lookups")
-  var opening = "{model.apex}: {count.with_noun("finding", "findings")} from {rest}"
-  if not accepted.is_empty() {
-    opening.add("\n{accepted.size.with_noun("finding", "findings")} accepted")
-    kept.push("== Accepted ==")
-  }
-
-  for at, finding in accepted { kept.push("{count + at + 1}. {finding}") }
-  kept.insert(0, opening)
-  (kept + closing).join("\n\n") + "\n"
-}
-
-fn relies_on_host(line: Line) -> Bool { ["CNAME", "ALIAS", "MX", "SRV", "NS"].has(line.kind) }
-
-// The warnings that a finding gives if it's listed. With any, it isn't accepted.
-fn dead_end_warnings(after: [Line], finding: findings.Finding) -> List<Text> {
-  after.filter(relies_on_host).filter_map(line => {
-    host = model.server_of(line.value)
-    is_shown = finding.changes.any(change => {
-      change.name.text() == host and ["A", "AAAA"].has(change.kind.text())
-    })
-
-    is_dead = ["A", "AAAA"].all(kind => answer(after, host, kind) == "no answer")
-    if not is_shown or not is_dead { return none }
-
-    first = try after.find_where(each => each.owner == line.owner and each.kind == line.kind)
-    "new file, line {first + 1}: {line.owner} {line.kind} still points at {host}, "
-      + "which has lost its address"
-  })
-}
-
 fn expect_accepted(made: Migration, plain: Check, edit rng: Rng) {
   share = rng.below(4)
   listed = (made.before + made.after)
@@ -617,14 +511,15 @@ fn expect_accepted(made: Migration, plain: Check, edit rng: Rng) {
   var accepted = copy listed, warned = Set<Text>()
   for finding in plain.findings.filter(each => each.severity() is not :lost_mail) {
     heading = "{finding.cause().owner.text()} {finding.cause().kind.text()}"
-    lines = dead_end_warnings(made.after, finding)
+    asked = finding.changes.map(change => "{change.name.text()} {change.kind.text()}")
+    lines = model_accepting.dead_end_warnings(made.after, asked)
     if listed.has(heading) and not lines.is_empty() {
       accepted.retain(record => record != heading)
       warned.extend(lines)
     }
   }
 
-  expected = with_accepted(report.write(plain), accepted)
+  expected = model_accepting.with_accepted(report.write(plain), accepted)
   expect check.warnings.sorted() == (plain.warnings + warned.keys()).sorted()
   other_warnings = check.warnings.filter(line => not warned.has(line))
   expect report.write(Check { ..check, warnings: other_warnings }) == expected
@@ -652,7 +547,8 @@ test "no list passes an alias, MX, SRV or NS record whose host has lost its addr
       accept_list.parse(everything, samples.domain()),
     )
 
-    for host in made.after.filter(relies_on_host).map(line => model.server_of(line.value)) {
+    for host in made.after.filter(model_accepting.relies_on_host)
+        .map(line => model.server_of(line.value)) {
       if has_address(made.before, host) and not has_address(made.after, host) {
         expect not check.passed()
         expect not check.new_loops.is_empty()
