@@ -10,24 +10,18 @@ import ./samples { zone }
 
 const zones_per_seed = 5
 
-fn for_random_pairs<E>(seed: u64, test_pair: fn([Line], [Line], edit Rng) fails E) {
+// Runs a test on several cases that `make` draws. The test may draw more from the same generator.
+fn for_random<T, E>(seed: u64, make: fn(edit Rng) -> T, test_case: fn(T, edit Rng) fails E) {
   var rng = random.new(seed)
-  for _ in 0..zones_per_seed {
-    (before, after) = model.random_pair(edit rng)
-    test_pair(before, after, edit rng)
-  }
+  for _ in 0..zones_per_seed { test_case(make(edit rng), edit rng) }
 }
 
 fn compare(before: [Line], after: [Line], planned: Str = "") -> Check {
   run(zone(model.write(before)), zone(model.write(after)), moves.parse(planned))
 }
 
-fn for_random_migrations<E>(seed: u64, test_migration: fn(Migration, Check) fails E) {
-  var rng = random.new(seed)
-  for _ in 0..zones_per_seed {
-    made = model_moves.random_migration(edit rng)
-    test_migration(made, compare(made.before, made.after, model_moves.write(made.plan)))
-  }
+fn check_migration(made: Migration) -> Check {
+  compare(made.before, made.after, model_moves.write(made.plan))
 }
 
 fn Check.changes(self) -> List<findings.Change> { @findings.flat_map(finding => finding.changes) }
@@ -63,13 +57,14 @@ fn expect_true_findings(before: [Line], after: [Line], found: [findings.Finding]
 }
 
 test "each finding shows the model's answers, and blames a record that differs" (seed: u64) {
-  for_random_pairs(seed, (before, after, _) => {
+  for_random(seed, model.random_pair, ((before, after), _) => {
     expect_true_findings(before, after, compare(before, after).findings)
   })
 }
 
 test "the findings are as true where servers have moved" (seed: u64) {
-  for_random_migrations(seed, (made, check) => {
+  for_random(seed, model_moves.random_migration, (made, _) => {
+    check = check_migration(made)
     expect_true_findings(made.before, made.after, check.findings)
   })
 }
@@ -90,7 +85,8 @@ fn printed_lookups(text: Str) -> List<Text> {
 }
 
 test "the printed report has every change, loss of mail and loop, in order" (seed: u64) {
-  for_random_migrations(seed, (made, check) => {
+  for_random(seed, model_moves.random_migration, (made, _) => {
+    check = check_migration(made)
     text = report.write(check)
     expect printed_lookups(text) == check.changes().map(change => {
       name = change.name.text()
@@ -145,7 +141,7 @@ fn expect_reported(
 }
 
 test "every changed answer is reported, unless a move explains it" (seed: u64, has_move: Bool) {
-  for_random_pairs(seed, (before, after, _) => {
+  for_random(seed, model.random_pair, ((before, after), _) => {
     check = compare(before, after, if has_move { "192.0.2.1 -> 192.0.2.2" } else { "" })
     expect_reported(before, after, check, (_, was, now) => {
       has_move and parts(was.text().replace("192.0.2.1", "192.0.2.2")) == parts(now.text())
@@ -154,7 +150,8 @@ test "every changed answer is reported, unless a move explains it" (seed: u64, h
 }
 
 test "with any table of moves, just the changes that it explains are left out" (seed: u64) {
-  for_random_migrations(seed, (made, check) => {
+  for_random(seed, model_moves.random_migration, (made, _) => {
+    check = check_migration(made)
     expect_reported(made.before, made.after, check, (kind, was, now) => {
       model_moves.explains(made, kind, was, now)
     })
@@ -168,7 +165,8 @@ test "with any table of moves, just the changes that it explains are left out" (
 }
 
 test "no table of moves passes a new MX, SRV or NS host that has no address" (seed: u64) {
-  for_random_migrations(seed, (made, check) => {
+  for_random(seed, model_moves.random_migration, (made, _) => {
+    check = check_migration(made)
     for line in made.after {
       kind: Text = if line.kind == "SRV" { "SRV" } else { "MX" }
       host = model.server_of(line.value)
@@ -184,14 +182,12 @@ test "no table of moves passes a new MX, SRV or NS host that has no address" (se
 }
 
 test "a host that moves to a wildcard for some other server is never intended" (seed: u64) {
-  var rng = random.new(seed)
-  for _ in 0..zones_per_seed {
-    made = model_moves.random_migration(edit rng)
+  for_random(seed, model_moves.random_migration, (made, rng) => {
     record = rng.choice(
       made.before.filter(line => ["MX", "SRV", "NS", "CNAME", "ALIAS"].has(line.kind))
-    ) else continue
+    ) else return
     host = model.server_of(record.value)
-    if host.contains("*") { continue }
+    if host.contains("*") { return }
 
     before = made.before + [Line { owner: "*.z.example.com", kind: "A", value: "203.0.113.80" }]
     after = before.map(line => {
@@ -206,11 +202,11 @@ test "a host that moves to a wildcard for some other server is never intended" (
     })
 
     expect compare(before, after, "{host} -> new.z.example.com").intended_count == 0
-  }
+  })
 }
 
 test "a name server's address can't change unnoticed, wherever it's written" (seed: u64) {
-  for_random_pairs(seed, (lines, _, rng) => {
+  for_random(seed, model.random_pair, ((lines, _), rng) => {
     server = "ns.{model.random_name(edit rng)}"
     served = lines + [Line { owner: "lab.example.com", kind: "NS", value: server }]
     check = compare(
@@ -249,14 +245,16 @@ test "mail that starts to bounce is reported first, whatever was planned" (seed:
     Move { from: "x.net", to: "a.example.com" },
     Move { from: "b.example.com", to: "a.b.example.com" },
   ]
-  for_random_pairs(seed, (before, after, _) => {
+  for_random(seed, model.random_pair, ((before, after), _) => {
     check = compare(before, after, model_moves.write(plan))
     expect_lost_mail(Migration { before, after, plan }, check)
   })
 }
 
 test "mail that bounces or falls back to another server is lost, with any moves" (seed: u64) {
-  for_random_migrations(seed, expect_lost_mail)
+  for_random(seed, model_moves.random_migration, (made, _) => {
+    expect_lost_mail(made, check_migration(made))
+  })
 }
 
 // Writes some of the MX hosts as addresses.
@@ -268,20 +266,16 @@ fn with_numeric_hosts(lines: [Line], edit rng: Rng) -> List<Line> {
 }
 
 test "an address is a mail server only for a name that already had it as one" (seed: u64) {
-  var rng = random.new(seed)
-  for _ in 0..zones_per_seed {
-    made = model_moves.random_migration(edit rng)
+  for_random(seed, model_moves.random_migration, (made, rng) => {
     before = with_numeric_hosts(made.before, edit rng)
     after = with_numeric_hosts(made.after, edit rng)
     check = compare(before, after, model_moves.write(made.plan))
     expect_lost_mail(Migration { before, after, plan: made.plan }, check)
-  }
+  })
 }
 
 test "a new wildcard for some other server hides no lost mail" (seed: u64) {
-  var rng = random.new(seed)
-  for _ in 0..zones_per_seed {
-    made = model_moves.random_migration(edit rng)
+  for_random(seed, model_moves.random_migration, (made, rng) => {
     before = made.before.filter(line => not model.write([line]).contains("*"))
     after = made.after.filter(line => not model.write([line]).contains("*"))
     (kind, value) = [("A", "203.0.113.80"), ("ALIAS", "web.net")][rng.below(2)]
@@ -289,7 +283,7 @@ test "a new wildcard for some other server hides no lost mail" (seed: u64) {
     planned = model_moves.write(made.plan)
     lost = compare(before, after, planned).losers()
     expect compare(before, after + wildcards, planned).losers().has_all(lost)
-  }
+  })
 }
 
 test "renumbering every server as planned doesn't change whose mail is lost" (seed: u64) {
@@ -301,7 +295,7 @@ test "renumbering every server as planned doesn't change whose mail is lost" (se
     ("::2", "::1"),
   ])
   planned = next.map((from, to) => "{from} -> {to}").join("\n")
-  for_random_migrations(seed, (made, _) => {
+  for_random(seed, model_moves.random_migration, (made, _) => {
     renumbered =
       made.after.map(line => Line { ..line, value: next.get(line.value) else line.value })
 
@@ -320,7 +314,7 @@ test "renumbering every server as planned doesn't change whose mail is lost" (se
 }
 
 test "a loop is reported just where a lookup goes round one" (seed: u64) {
-  for_random_pairs(seed, (before, after, _) => {
+  for_random(seed, model.random_pair, ((before, after), _) => {
     check = compare(before, after)
     for (lines, reported) in [(before, check.old_loops[..]), (after, check.new_loops[..])] {
       goes_round = every_name().filter(name => {
@@ -339,9 +333,7 @@ fn links(members: [Text]) -> List<Text> {
 }
 
 test "each of several loops is reported once, with just its own names in order" (seed: u64) {
-  var rng = random.new(seed)
-  for _ in 0..zones_per_seed {
-    before = model.random_aliases(edit rng)
+  for_random(seed, model.random_aliases, (before, rng) => {
     after = model.random_aliases(edit rng)
     check = compare(before, after)
     for (lines, reported) in [(before[..], check.old_loops[..]), (after[..], check.new_loops[..])] {
@@ -351,7 +343,7 @@ test "each of several loops is reported once, with just its own names in order" 
     }
 
     expect check.passed() == (check.findings.is_empty() and model.loops(after).is_empty())
-  }
+  })
 }
 
 // Writes the same lines in another order and another case, with some of a zone's names relative.
@@ -377,7 +369,7 @@ fn without_line_numbers(text: Str) -> List<Text> {
 }
 
 test "record order and letter case change nothing in the report but line numbers" (seed: u64) {
-  for_random_pairs(seed, (before, after, rng) => {
+  for_random(seed, model.random_pair, ((before, after), rng) => {
     expect run(
       zone(model.write(before)),
       zone(respell(model.write(before), edit rng)),
@@ -394,29 +386,21 @@ test "record order and letter case change nothing in the report but line numbers
   })
 }
 
-fn expect_same_when_respelled(made: Migration, check: Check, edit rng: Rng) {
+fn expect_same_when_respelled(made: Migration, edit rng: Rng) {
   before = zone(respell(model.write(made.before), edit rng))
   after = zone(respell(model.write(made.after), edit rng))
   planned = moves.parse(respell(model_moves.write(made.plan), edit rng))
   expect without_line_numbers(report.write(run(before, after, planned)))
-    == without_line_numbers(report.write(check))
+    == without_line_numbers(report.write(check_migration(made)))
 }
 
 test "order and letter case change nothing with a table of moves, or in it" (seed: u64) {
-  var rng = random.new(seed)
-  for_random_migrations(seed, (made, check) => expect_same_when_respelled(made, check, edit rng))
-}
-
-fn for_random_policies<E>(seed: u64, test_migration: fn(Migration, Check) fails E) {
-  var rng = random.new(seed)
-  for _ in 0..zones_per_seed {
-    made = model_senders.random_migration(edit rng)
-    test_migration(made, compare(made.before, made.after, model_moves.write(made.plan)))
-  }
+  for_random(seed, model_moves.random_migration, expect_same_when_respelled)
 }
 
 test "the report has just the senders that the model refuses" (seed: u64) {
-  for_random_policies(seed, (made, check) => {
+  for_random(seed, model_senders.random_migration, (made, _) => {
+    check = check_migration(made)
     expected = model_senders.refusals(made)
     text = report.write(check)
     expect text.lines().filter(line => line.contains(" get")).map(line => copy line) == expected
@@ -425,7 +409,8 @@ test "the report has just the senders that the model refuses" (seed: u64) {
 }
 
 test "a changed text is left out just if the model says that the table explains it" (seed: u64) {
-  for_random_policies(seed, (made, check) => {
+  for_random(seed, model_senders.random_migration, (made, _) => {
+    check = check_migration(made)
     reported =
       check.changes().filter(change => change.kind is :txt).map(change => change.name.text())
     for owner in Set.of(made.before.map(line => line.owner)) {
@@ -437,8 +422,7 @@ test "a changed text is left out just if the model says that the table explains 
 }
 
 test "order and letter case change nothing that's said of policies" (seed: u64) {
-  var rng = random.new(seed)
-  for_random_policies(seed, (made, check) => expect_same_when_respelled(made, check, edit rng))
+  for_random(seed, model_senders.random_migration, expect_same_when_respelled)
 }
 
 // For each text as a report shows it, these are the records that are alike, and the ways to write
@@ -495,7 +479,8 @@ test "an answer has a text for each record that a server sends, and each one cou
   }
 }
 
-fn expect_accepted(made: Migration, plain: Check, edit rng: Rng) {
+fn expect_accepted(made: Migration, edit rng: Rng) {
+  plain = check_migration(made)
   share = rng.below(4)
   listed = (made.before + made.after)
     .map(line => "{line.owner} {line.kind}")
@@ -531,14 +516,11 @@ fn expect_accepted(made: Migration, plain: Check, edit rng: Rng) {
 }
 
 test "an accept list moves just its findings down the report, and hides no lost mail" (seed: u64) {
-  var rng = random.new(seed)
-  for_random_migrations(seed, (made, plain) => expect_accepted(made, plain, edit rng))
+  for_random(seed, model_moves.random_migration, expect_accepted)
 }
 
 test "no list passes an alias, MX, SRV or NS record whose host has lost its address" (seed: u64) {
-  var rng = random.new(seed)
-  for _ in 0..zones_per_seed {
-    made = model_moves.random_migration(edit rng)
+  for_random(seed, model_moves.random_migration, (made, _) => {
     everything = (made.before + made.after).map(line => "{line.owner}. {line.kind}").join("\n")
     check = run(
       zone(model.write(made.before)),
@@ -555,12 +537,11 @@ test "no list passes an alias, MX, SRV or NS record whose host has lost its addr
           or check.changes().any(change => change.name.text() == host and change.kind.is_address())
       }
     }
-  }
+  })
 }
 
 test "an accept list hides no refused sender" (seed: u64) {
-  var rng = random.new(seed)
-  for_random_policies(seed, (made, plain) => expect_accepted(made, plain, edit rng))
+  for_random(seed, model_senders.random_migration, expect_accepted)
 }
 
 const sample = """
