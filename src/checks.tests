@@ -1,8 +1,6 @@
 // These tests hold the whole check to the rules in NOTES.md, on random zones.
 import random { Rng }
 import ./model { Line, Reply, answer, every_name, has_address, is_stand_in, resolve }
-import ./model_accepting
-import ./model_mail
 import ./model_moves { Migration, Move }
 import ./model_senders
 import ./report
@@ -11,27 +9,25 @@ import ./samples { zone }
 const zones_per_seed = 5
 
 // Runs a test on several cases that `make` draws. The test may draw more from the same generator.
-fn for_random<T, E>(seed: u64, make: fn(edit Rng) -> T, test_case: fn(T, edit Rng) fails E) {
+pub fn for_random<T, E>(seed: u64, make: fn(edit Rng) -> T, test_case: fn(T, edit Rng) fails E) {
   var rng = random.new(seed)
   for _ in 0..zones_per_seed { test_case(make(edit rng), edit rng) }
 }
 
-fn compare(before: [Line], after: [Line], planned: Str = "") -> Check {
+pub fn compare(before: [Line], after: [Line], planned: Str = "") -> Check {
   run(zone(model.write(before)), zone(model.write(after)), moves.parse(planned))
 }
 
-fn check_migration(made: Migration) -> Check {
+pub fn check_migration(made: Migration) -> Check {
   compare(made.before, made.after, model_moves.write(made.plan))
 }
 
-fn Check.changes(self) -> List<findings.Change> { @findings.flat_map(finding => finding.changes) }
-
-fn Check.losers(self) -> Set<Text> {
-  Set.of(@changes().flat_map(change => change.lost_mail).map(name => name.text()))
+pub fn all_changes(check: Check) -> List<findings.Change> {
+  check.findings.flat_map(finding => finding.changes)
 }
 
 // The name that speaks for another in a report: itself if a file lists it, or else its gap.
-fn shown_name(lines: [Line], name: Str) -> Text {
+pub fn shown_name(lines: [Line], name: Str) -> Text {
   var listed: Text = name
   while listed != model.apex and not lines.any(line => line.mentions(listed)) {
     listed = model.parent(listed)
@@ -88,7 +84,7 @@ test "the printed report has every change, loss of mail and loop, in order" (see
   for_random(seed, model_moves.random_migration, (made, _) => {
     check = check_migration(made)
     text = report.write(check)
-    expect printed_lookups(text) == check.changes().map(change => {
+    expect printed_lookups(text) == all_changes(check).map(change => {
       name = change.name.text()
       kind = change.kind.text()
       "{name} {kind}: {answer(made.before, name, kind)} -> {answer(made.after, name, kind)}"
@@ -97,7 +93,7 @@ test "the printed report has every change, loss of mail and loop, in order" (see
     printed_losses = text.lines()
       .filter_map(line => line.strip_prefix("   mail is lost for "))
       .flat_map(rest => rest.split_text(", ").map(name => copy name))
-    lost = check.changes().flat_map(change => change.lost_mail).map(name => name.text())
+    lost = all_changes(check).flat_map(change => change.lost_mail).map(name => name.text())
     expect Set.of(printed_losses) == Set.of(lost)
 
     expect text.count("\nold file: ") == check.old_loops.size
@@ -122,7 +118,7 @@ fn expect_reported(
   check: Check,
   is_excused: fn(Str, Reply, Reply) -> Bool,
 ) {
-  changes = check.changes()
+  changes = all_changes(check)
   rare_kinds = ["DS", "SRV", "PTR"].filter(kind => (before + after).any(line => line.kind == kind))
   for kind in ["A", "AAAA", "MX"] + rare_kinds {
     reported =
@@ -156,7 +152,7 @@ test "with any table of moves, just the changes that it explains are left out" (
       model_moves.explains(made, kind, was, now)
     })
 
-    for change in check.changes().filter(change => change.lost_mail.is_empty()) {
+    for change in all_changes(check).filter(change => change.lost_mail.is_empty()) {
       was = resolve(made.before, change.name.text(), change.kind.text())
       now = resolve(made.after, change.name.text(), change.kind.text())
       expect not model_moves.explains(made, change.kind.text(), was, now)
@@ -173,7 +169,7 @@ test "no table of moves passes a new MX, SRV or NS host that has no address" (se
       is_new = model_moves.servers(resolve(made.after, line.owner, kind), kind).has(host)
         and not model_moves.servers(resolve(made.before, line.owner, kind), kind).has(host)
       if ["MX", "SRV", "NS"].has(line.kind) and is_new and not has_address(made.after, host) {
-        expect check.changes().any(change => {
+        expect all_changes(check).any(change => {
           change.name.text() == line.owner and change.kind.text() == kind
         })
       }
@@ -217,102 +213,6 @@ test "a name server's address can't change unnoticed, wherever it's written" (se
   })
 }
 
-// Expects the report to begin with the lost mail, and to name just those who lose it.
-fn expect_lost_mail(made: Migration, check: Check) {
-  first = check.findings[..check.findings.count(finding => finding.severity() is :lost_mail)]
-  expect first.all(finding => finding.severity() is :lost_mail)
-  expect first.all(finding => finding.changes.any(change => not change.lost_mail.is_empty()))
-
-  lost = first.flat_map(finding => finding.changes).flat_map(change => change.lost_mail)
-  for name in every_name() {
-    if model_mail.loses_mail(made, name) {
-      shown = shown_name(made.before + made.after, name)
-      expect lost.any(reported => reported.text() == shown)
-    }
-  }
-
-  for name in lost.map(each => each.text()) {
-    expect model_mail.loses_mail(made, name)
-    expect not model_mail.bounces(made.before, name)
-    expect model_mail.mail_servers(made.after, name)
-      .all(host => is_stand_in(made.after, host) or model_mail.is_numeric(host))
-  }
-}
-
-test "mail that starts to bounce is reported first, whatever was planned" (seed: u64) {
-  plan = [
-    Move { from: "a.example.com", to: "b.example.com" },
-    Move { from: "x.net", to: "a.example.com" },
-    Move { from: "b.example.com", to: "a.b.example.com" },
-  ]
-  for_random(seed, model.random_pair, ((before, after), _) => {
-    check = compare(before, after, model_moves.write(plan))
-    expect_lost_mail(Migration { before, after, plan }, check)
-  })
-}
-
-test "mail that bounces or falls back to another server is lost, with any moves" (seed: u64) {
-  for_random(seed, model_moves.random_migration, (made, _) => {
-    expect_lost_mail(made, check_migration(made))
-  })
-}
-
-// Writes some of the MX hosts as addresses.
-fn with_numeric_hosts(lines: [Line], edit rng: Rng) -> List<Line> {
-  lines.map(line => {
-    is_changed = line.kind == "MX" and rng.below(2) == 0
-    if is_changed { Line { ..line, value: "10 192.0.2.{1 + rng.below(2)}" } } else { line }
-  })
-}
-
-test "an address is a mail server only for a name that already had it as one" (seed: u64) {
-  for_random(seed, model_moves.random_migration, (made, rng) => {
-    before = with_numeric_hosts(made.before, edit rng)
-    after = with_numeric_hosts(made.after, edit rng)
-    check = compare(before, after, model_moves.write(made.plan))
-    expect_lost_mail(Migration { before, after, plan: made.plan }, check)
-  })
-}
-
-test "a new wildcard for some other server hides no lost mail" (seed: u64) {
-  for_random(seed, model_moves.random_migration, (made, rng) => {
-    before = made.before.filter(line => not model.write([line]).contains("*"))
-    after = made.after.filter(line => not model.write([line]).contains("*"))
-    (kind, value) = [("A", "203.0.113.80"), ("ALIAS", "web.net")][rng.below(2)]
-    wildcards = ["*", "*.a", "*.b"].map(name => Line { owner: "{name}.example.com", kind, value })
-    planned = model_moves.write(made.plan)
-    lost = compare(before, after, planned).losers()
-    expect compare(before, after + wildcards, planned).losers().has_all(lost)
-  })
-}
-
-test "renumbering every server as planned doesn't change whose mail is lost" (seed: u64) {
-  next = Map.of_pairs<Text, Text>([
-    ("192.0.2.1", "192.0.2.2"),
-    ("192.0.2.2", "192.0.2.3"),
-    ("192.0.2.3", "192.0.2.1"),
-    ("::1", "::2"),
-    ("::2", "::1"),
-  ])
-  planned = next.map((from, to) => "{from} -> {to}").join("\n")
-  for_random(seed, model_moves.random_migration, (made, _) => {
-    renumbered =
-      made.after.map(line => Line { ..line, value: next.get(line.value) else line.value })
-
-    // A stand-in that's renumbered back to its old addresses shows no change, so it counts again.
-    lost = compare(made.before, made.after).losers().filter(name => {
-      not model_mail.receivers(renumbered, name).any(host => {
-        model_mail.receivers(made.before, name).has(host)
-          and not (model_mail.has_mail_server(made.before, name)
-            and model_mail.falls_back(renumbered, name))
-          and model_mail.keeps_addresses(Migration { ..made, after: renumbered }, host)
-      })
-    })
-
-    expect compare(made.before, renumbered, planned).losers() == lost
-  })
-}
-
 test "a loop is reported just where a lookup goes round one" (seed: u64) {
   for_random(seed, model.random_pair, ((before, after), _) => {
     check = compare(before, after)
@@ -347,7 +247,7 @@ test "each of several loops is reported once, with just its own names in order" 
 }
 
 // Writes the same lines in another order and another case, with some of a zone's names relative.
-fn respell(file: Str, edit rng: Rng) -> Text {
+pub fn respell(file: Str, edit rng: Rng) -> Text {
   var written = file.lines().map(line => {
     // Case counts in a text that isn't a policy, and between a policy and its repeat.
     is_repeated_text = line.contains(" TXT ") and file.count(line) > 1
@@ -412,7 +312,7 @@ test "a changed text is left out just if the model says that the table explains 
   for_random(seed, model_senders.random_migration, (made, _) => {
     check = check_migration(made)
     reported =
-      check.changes().filter(change => change.kind is :txt).map(change => change.name.text())
+      all_changes(check).filter(change => change.kind is :txt).map(change => change.name.text())
     for owner in Set.of(made.before.map(line => line.owner)) {
       :found(was) = resolve(made.before, owner, "TXT").end else continue
       :found(now) = resolve(made.after, owner, "TXT").end else continue
@@ -477,71 +377,6 @@ test "an answer has a text for each record that a server sends, and each one cou
     expected: List<Text> = if was == now { [] } else { ["example.com {kind}: {was} -> {now}"] }
     expect printed_lookups(report.write(run(zone(old_file), zone(new_file), Moves()))) == expected
   }
-}
-
-fn expect_accepted(made: Migration, edit rng: Rng) {
-  plain = check_migration(made)
-  share = rng.below(4)
-  listed = (made.before + made.after)
-    .map(line => "{line.owner} {line.kind}")
-    .filter(_ => rng.below(3) < share)
-  file = respell(listed.map(record => record.replace(" ", ". ")).join("\n"), edit rng)
-  check = run(
-    plain.before,
-    plain.after,
-    moves.parse(model_moves.write(made.plan)),
-    accept_list.parse(file, samples.domain()),
-  )
-
-  var accepted = copy listed, warned = Set<Text>()
-  for finding in plain.findings.filter(each => each.severity() is not :lost_mail) {
-    heading = "{finding.cause().owner.text()} {finding.cause().kind.text()}"
-    asked = finding.changes.map(change => "{change.name.text()} {change.kind.text()}")
-    lines = model_accepting.dead_end_warnings(made.after, asked)
-    if listed.has(heading) and not lines.is_empty() {
-      accepted.retain(record => record != heading)
-      warned.extend(lines)
-    }
-  }
-
-  expected = model_accepting.with_accepted(report.write(plain), accepted)
-  expect check.warnings.sorted() == (plain.warnings + warned.keys()).sorted()
-  other_warnings = check.warnings.filter(line => not warned.has(line))
-  expect report.write(Check { ..check, warnings: other_warnings }) == expected
-  expect check.passed()
-    == (expected.contains(": 0 findings")
-      and not expected.contains("== Senders no longer allowed ==")
-      and plain.new_loops.is_empty())
-  expect_lost_mail(made, check)
-}
-
-test "an accept list moves just its findings down the report, and hides no lost mail" (seed: u64) {
-  for_random(seed, model_moves.random_migration, expect_accepted)
-}
-
-test "no list passes an alias, MX, SRV or NS record whose host has lost its address" (seed: u64) {
-  for_random(seed, model_moves.random_migration, (made, _) => {
-    everything = (made.before + made.after).map(line => "{line.owner}. {line.kind}").join("\n")
-    check = run(
-      zone(model.write(made.before)),
-      zone(model.write(made.after)),
-      moves.parse(model_moves.write(made.plan)),
-      accept_list.parse(everything, samples.domain()),
-    )
-
-    for host in made.after.filter(model_accepting.relies_on_host)
-        .map(line => model.server_of(line.value)) {
-      if has_address(made.before, host) and not has_address(made.after, host) {
-        expect not check.passed()
-        expect not check.new_loops.is_empty()
-          or check.changes().any(change => change.name.text() == host and change.kind.is_address())
-      }
-    }
-  })
-}
-
-test "an accept list hides no refused sender" (seed: u64) {
-  for_random(seed, model_senders.random_migration, expect_accepted)
 }
 
 const sample = """
