@@ -1,8 +1,9 @@
-// These tests hold the whole check to the rules in NOTES.md, on random zones.
+// These tests hold the whole check to the rules in NOTES.md, on random zones. This file has the
+// helpers, findings, loops, and order and case. Each other topic has its own, such as
+// checks_mail.tests.
 import random { Rng }
 import ./model { Line, Reply, answer, every_name, has_address, is_stand_in, resolve }
 import ./model_moves { Migration, Move }
-import ./model_senders
 import ./report
 import ./samples { zone }
 
@@ -66,7 +67,7 @@ test "the findings are as true where servers have moved" (seed: u64) {
 }
 
 // Reads each lookup back from a printed report, as "NAME TYPE: OLD -> NEW".
-fn printed_lookups(text: Str) -> List<Text> {
+pub fn printed_lookups(text: Str) -> List<Text> {
   lines = text.lines().map(line => line.cut_text(" (").0)
   var shown = List<Text>()
   for at, line in lines {
@@ -112,7 +113,7 @@ fn parts(text: Str) -> Set<Text> {
 }
 
 // Expects each lookup whose answers differ to be reported, or one that goes the same way.
-fn expect_reported(
+pub fn expect_reported(
   before: [Line],
   after: [Line],
   check: Check,
@@ -142,62 +143,6 @@ test "every changed answer is reported, unless a move explains it" (seed: u64, h
     expect_reported(before, after, check, (_, was, now) => {
       has_move and parts(was.text().replace("192.0.2.1", "192.0.2.2")) == parts(now.text())
     })
-  })
-}
-
-test "with any table of moves, just the changes that it explains are left out" (seed: u64) {
-  for_random(seed, model_moves.random_migration, (made, _) => {
-    check = check_migration(made)
-    expect_reported(made.before, made.after, check, (kind, was, now) => {
-      model_moves.explains(made, kind, was, now)
-    })
-
-    for change in all_changes(check).filter(change => change.lost_mail.is_empty()) {
-      was = resolve(made.before, change.name.text(), change.kind.text())
-      now = resolve(made.after, change.name.text(), change.kind.text())
-      expect not model_moves.explains(made, change.kind.text(), was, now)
-    }
-  })
-}
-
-test "no table of moves passes a new MX, SRV or NS host that has no address" (seed: u64) {
-  for_random(seed, model_moves.random_migration, (made, _) => {
-    check = check_migration(made)
-    for line in made.after {
-      kind: Text = if line.kind == "SRV" { "SRV" } else { "MX" }
-      host = model.server_of(line.value)
-      is_new = model_moves.servers(resolve(made.after, line.owner, kind), kind).has(host)
-        and not model_moves.servers(resolve(made.before, line.owner, kind), kind).has(host)
-      if ["MX", "SRV", "NS"].has(line.kind) and is_new and not has_address(made.after, host) {
-        expect all_changes(check).any(change => {
-          change.name.text() == line.owner and change.kind.text() == kind
-        })
-      }
-    }
-  })
-}
-
-test "a host that moves to a wildcard for some other server is never intended" (seed: u64) {
-  for_random(seed, model_moves.random_migration, (made, rng) => {
-    record = rng.choice(
-      made.before.filter(line => ["MX", "SRV", "NS", "CNAME", "ALIAS"].has(line.kind))
-    ) else return
-    host = model.server_of(record.value)
-    if host.contains("*") { return }
-
-    before = made.before + [Line { owner: "*.z.example.com", kind: "A", value: "203.0.113.80" }]
-    after = before.map(line => {
-      is_moved = line.owner == record.owner
-        and line.kind == record.kind
-        and model.server_of(line.value) == host
-      if is_moved {
-        Line { ..line, value: "{line.value.trim_suffix(host)}new.z.example.com" }
-      } else {
-        line
-      }
-    })
-
-    expect compare(before, after, "{host} -> new.z.example.com").intended_count == 0
   })
 }
 
@@ -286,97 +231,12 @@ test "record order and letter case change nothing in the report but line numbers
   })
 }
 
-fn expect_same_when_respelled(made: Migration, edit rng: Rng) {
+pub fn expect_same_when_respelled(made: Migration, edit rng: Rng) {
   before = zone(respell(model.write(made.before), edit rng))
   after = zone(respell(model.write(made.after), edit rng))
   planned = moves.parse(respell(model_moves.write(made.plan), edit rng))
   expect without_line_numbers(report.write(run(before, after, planned)))
     == without_line_numbers(report.write(check_migration(made)))
-}
-
-test "order and letter case change nothing with a table of moves, or in it" (seed: u64) {
-  for_random(seed, model_moves.random_migration, expect_same_when_respelled)
-}
-
-test "the report has just the senders that the model refuses" (seed: u64) {
-  for_random(seed, model_senders.random_migration, (made, _) => {
-    check = check_migration(made)
-    expected = model_senders.refusals(made)
-    text = report.write(check)
-    expect text.lines().filter(line => line.contains(" get")).map(line => copy line) == expected
-    expect expected.is_empty() or not check.passed()
-  })
-}
-
-test "a changed text is left out just if the model says that the table explains it" (seed: u64) {
-  for_random(seed, model_senders.random_migration, (made, _) => {
-    check = check_migration(made)
-    reported =
-      all_changes(check).filter(change => change.kind is :txt).map(change => change.name.text())
-    for owner in Set.of(made.before.map(line => line.owner)) {
-      :found(was) = resolve(made.before, owner, "TXT").end else continue
-      :found(now) = resolve(made.after, owner, "TXT").end else continue
-      expect reported.has(owner) == (was != now and not model_senders.explains(made, was, now))
-    }
-  })
-}
-
-test "order and letter case change nothing that's said of policies" (seed: u64) {
-  for_random(seed, model_senders.random_migration, expect_same_when_respelled)
-}
-
-// For each text as a report shows it, these are the records that are alike, and the ways to write
-// each of those.
-const alike_texts: List<(Text, List<List<Text>>)> = [
-  (
-    `"v=spf1 mx"`,
-    [
-      [`"v=spf1 mx"`, `v=spf1\ mx`, `"v=spf1 \109x"`],
-      [`"v=spf1 MX"`],
-      [`"v=spf1 " "mx"`, `"v=spf1 ""mx"`, `"v=spf1 "mx`, `( "v=spf1 " mx )`],
-      [`"v=spf1" " mx"`, `v=spf1" mx"`],
-      [`"v=spf1 mx" ""`, `"v=spf1 mx"""`],
-    ],
-  ),
-  (
-    `"v=DMARC1;rua=mailto:a@b.net"`,
-    [
-      [`"v=DMARC1;rua=mailto:a@b.net"`],
-      [`"v=DMARC1;rua=mailto:a@B.net"`],
-      [`"v=DMARC1;" "rua=mailto:a@b.net"`],
-    ],
-  ),
-  (`"ab"`, [["ab", `"ab"`], ["a b", `"a""b"`]]),
-  (`"aB"`, [["aB"]]),
-]
-
-// Returns a file with some of those records, and the answer that it gives.
-fn random_texts(kind: Str, edit rng: Rng) -> (Text, Text) {
-  var lines: List<Text> = ["@ {kind} z"], shown: List<Text> = [`"z"`]
-  for (text, alike) in alike_texts {
-    for ways in alike {
-      if rng.below(alike.size + 1) > 0 { continue }
-
-      shown.push(text)
-      for _ in 0..=rng.below(2) {
-        lines.push("{["@", "EXAMPLE.com."][rng.below(2)]} {kind} {ways[rng.below(ways.size)]}")
-      }
-    }
-  }
-
-  rng.shuffle(edit lines)
-  (lines.join("\n"), shown.sorted().join(", "))
-}
-
-test "an answer has a text for each record that a server sends, and each one counts" (seed: u64) {
-  kind = each("TXT", "SPF")
-  var rng = random.new(seed)
-  for _ in 0..20 {
-    (old_file, was) = random_texts(kind, edit rng)
-    (new_file, now) = random_texts(kind, edit rng)
-    expected: List<Text> = if was == now { [] } else { ["example.com {kind}: {was} -> {now}"] }
-    expect printed_lookups(report.write(run(zone(old_file), zone(new_file), Moves()))) == expected
-  }
 }
 
 const sample = """
