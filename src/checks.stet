@@ -1,5 +1,5 @@
 // The whole check, from two zones to all that the report says.
-import ./accept_list
+import ./accepting { meets_dead_end }
 import ./dead_ends
 import ./findings { Finding }
 import ./lookups { is_reachable, look_up }
@@ -26,17 +26,11 @@ pub data Check {
   warnings: List<Text>,
 }
 
-spec fn meets_dead_end(finding: Finding, after: Zone) -> Bool {
-  any change in finding.changes {
-    change.kind is :a | :aaaa and dead_ends.is_dead_end(after, change.name)
-  }
-}
-
 pub fn run(
   take before: Zone,
   take after: Zone,
   planned: Moves,
-  listed: Set<RecordKey> = Set(),
+  to_accept: Set<RecordKey>,
 ) -> Check {
   claim terminates
 
@@ -49,13 +43,13 @@ pub fn run(
 
   // Just the listed findings are accepted, apart from those that lose mail or meet a dead end.
   claim every finding in result.accepted {
-    listed.has(finding.cause())
+    to_accept.has(finding.cause())
       and every change in finding.changes { change.severity is not :lost_mail }
       and not meets_dead_end(finding, old after)
   }
 
   claim every finding in result.findings {
-    not listed.has(finding.cause())
+    not to_accept.has(finding.cause())
       or finding.severity() is :lost_mail
       or meets_dead_end(finding, old after)
   }
@@ -73,22 +67,20 @@ pub fn run(
 
   tried = trials.choose(before, after)
   outcome = findings.find(before, after, planned, tried)
-  dead_hosts = if listed.is_empty() { Set<Name>() } else { dead_ends.find(after) }
-  (remaining, accepted) = accept_list.set_aside(listed, dead_hosts, take outcome.findings)
+  judged = accepting.set_aside(take outcome.findings, to_accept, after)
   old_loops = loops.find(before, tried.names)
   new_loops = loops.find(after, tried.names)
   proof loops.members_are_listed(before)
   proof loops.members_are_listed(after)
   sending = senders.find(before, after, planned)
-  lost_hosts = accept_list.obstacles(listed, dead_hosts, remaining)
-  warned = warnings.find(before, after, planned, lost_hosts)
+  warned = warnings.find(before, after, planned, judged.blocking_dead_ends)
   Check {
     before,
     after,
     trial_count: tried.count(),
     intended_count: outcome.intended_count,
-    findings: remaining,
-    accepted,
+    findings: take judged.remaining,
+    accepted: take judged.accepted,
     refusals: take sending.refusals,
     broken_policies: take sending.broken,
     old_loops,
@@ -109,10 +101,10 @@ pub proof fn passes_no_lost_host(
   before: Zone,
   after: Zone,
   planned: Moves,
-  listed: Set<RecordKey>,
+  to_accept: Set<RecordKey>,
   host: Name,
 ) {
-  require run(before, after, planned, listed) returns _, trials.choose(before, after) returns _
+  require run(before, after, planned, to_accept) returns _, trials.choose(before, after) returns _
   require every kind in address_kinds {
     look_up(before, host, kind) returns _ and look_up(after, host, kind) returns _
   }
@@ -120,9 +112,9 @@ pub proof fn passes_no_lost_host(
   require dead_ends.is_relied_on(after, host)
   require is_reachable(before, host), not is_reachable(after, host)
 
-  claim not run(before, after, planned, listed).passed()
+  claim not run(before, after, planned, to_accept).passed()
 
-  check = run(before, after, planned, listed)
+  check = run(before, after, planned, to_accept)
   if look_up(after, host, :a).answer is :alias_loop {
     loops.is_not_empty(check.new_loops, after, host, :a)
   } else if look_up(after, host, :aaaa).answer is :alias_loop {

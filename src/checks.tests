@@ -16,7 +16,7 @@ pub fn for_random<T, E>(seed: u64, make: fn(edit Rng) -> T, test_case: fn(T, edi
 }
 
 pub fn compare(before: [Line], after: [Line], planned: Str = "") -> Check {
-  run(zone(model.write(before)), zone(model.write(after)), moves.parse(planned))
+  run(zone(model.write(before)), zone(model.write(after)), moves.parse(planned), Set())
 }
 
 pub fn check_migration(made: Migration) -> Check {
@@ -219,12 +219,14 @@ test "record order and letter case change nothing in the report but line numbers
       zone(model.write(before)),
       zone(respell(model.write(before), edit rng)),
       Moves(),
+      Set(),
     ).findings.is_empty()
 
     respelled = run(
       zone(respell(model.write(before), edit rng)),
       zone(respell(model.write(after), edit rng)),
       Moves(),
+      Set(),
     )
     expect without_line_numbers(report.write(respelled))
       == without_line_numbers(report.write(compare(before, after)))
@@ -235,7 +237,7 @@ pub fn expect_same_when_respelled(made: Migration, edit rng: Rng) {
   before = zone(respell(model.write(made.before), edit rng))
   after = zone(respell(model.write(made.after), edit rng))
   planned = moves.parse(respell(model_moves.write(made.plan), edit rng))
-  expect without_line_numbers(report.write(run(before, after, planned)))
+  expect without_line_numbers(report.write(run(before, after, planned, Set())))
     == without_line_numbers(report.write(check_migration(made)))
 }
 
@@ -261,6 +263,6 @@ test "a damaged file is compared or refused" (damage: List<(u16, u8?)>) {
 
   _ = moves.parse(file) catch _ { Moves() }
   damaged = zone(file.utf8_lossy()) catch _ { return }
-  expect report.write(run(zone(sample), damaged, Moves())).bytes
+  expect report.write(run(zone(sample), damaged, Moves(), Set())).bytes
     .all(byte => byte is '\n' | ' '..='~')
 }

@@ -55,6 +55,7 @@ test "an answer has a text for each record that a server sends, and each one cou
     (old_file, was) = random_texts(kind, edit rng)
     (new_file, now) = random_texts(kind, edit rng)
     expected: List<Text> = if was == now { [] } else { ["example.com {kind}: {was} -> {now}"] }
-    expect printed_lookups(report.write(run(zone(old_file), zone(new_file), Moves()))) == expected
+    expect printed_lookups(report.write(run(zone(old_file), zone(new_file), Moves(), Set())))
+      == expected
   }
 }

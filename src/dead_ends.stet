@@ -1,4 +1,4 @@
-// Finds the hosts that a file's records rely on, though it gives them no address.
+// Finds a file's *dead ends*: the hosts that its records rely on, though it gives them no address.
 import ./lookups { look_up }
 import ./names { Name }
 import ./records { Kind }

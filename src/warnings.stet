@@ -7,15 +7,15 @@ import ./terms
 import ./texts { is_policy }
 import ./zones { RecordKey, Zone }
 
-// `lost_hosts` are those that kept a listed finding from being accepted.
+// `blocking_dead_ends` are those that kept a listed finding from being accepted.
 pub fn find(
   before: Zone,
   after: Zone,
   planned: Moves,
-  lost_hosts: Set<Name> = Set(),
+  blocking_dead_ends: Set<Name>,
 ) -> List<Text> {
   moves_not_made(before, after, planned)
-    + lost_addresses(after, lost_hosts)
+    + records_at_dead_ends(after, blocking_dead_ends)
     + lost_key(before, after)
     + strays("new", after)
     + strays("old", before)
@@ -25,13 +25,13 @@ fn still_points(key: RecordKey, line: Int, server: Str) -> Text {
   "new file, line {line}: {key.owner.text()} {key.kind.text()} still points at {server}"
 }
 
-fn lost_addresses(after: Zone, lost_hosts: Set<Name>) -> List<Text> {
-  if lost_hosts.is_empty() { return [] }
+fn records_at_dead_ends(after: Zone, blocking_dead_ends: Set<Name>) -> List<Text> {
+  if blocking_dead_ends.is_empty() { return [] }
 
   after.record_keys().filter(key => dead_ends.pointer_kinds.has(key.kind)).flat_map(key => {
     set = after.records(key.owner, key.kind) else panic("a zone has the records that it lists")
     Set.of(records.hosts(set.values))
-      .filter(host => lost_hosts.has(host))
+      .filter(host => blocking_dead_ends.has(host))
       .map(host => "{still_points(key, set.line, host.text())}, which has lost its address")
       .sorted()
   })

@@ -2,7 +2,7 @@ import random { Rng }
 import ./samples { zone }
 
 fn warn(old_file: Str, new_file: Str, planned: Str) -> List<Text> {
-  find(zone(old_file), zone(new_file), moves.parse(planned))
+  find(zone(old_file), zone(new_file), moves.parse(planned), Set())
 }
 
 test "a new record that points at a server that moves gets a warning" {
