@@ -20,7 +20,6 @@ pub data Check {
   findings: List<Finding>,  // those that weren't accepted
   accepted: List<Finding>,
   refusals: List<Refusal>,
-  broken_policies: List<Name>,  // the names at which just other senders are refused
   old_loops: List<Loop>,
   new_loops: List<Loop>,
   warnings: List<Text>,
@@ -72,7 +71,7 @@ pub fn run(
   new_loops = loops.find(after, tried.names)
   proof loops.members_are_listed(before)
   proof loops.members_are_listed(after)
-  sending = senders.find(before, after, planned)
+  refusals = senders.find(before, after, planned)
   warned = warnings.find(before, after, planned, judged.blocking_dead_ends)
   Check {
     before,
@@ -81,8 +80,7 @@ pub fn run(
     intended_count: outcome.intended_count,
     findings: take judged.remaining,
     accepted: take judged.accepted,
-    refusals: take sending.refusals,
-    broken_policies: take sending.broken,
+    refusals,
     old_loops,
     new_loops,
     warnings: warned,
@@ -90,10 +88,7 @@ pub fn run(
 }
 
 pub fn Check.passed(self) -> Bool {
-  @findings.is_empty()
-    and @refusals.is_empty()
-    and @broken_policies.is_empty()
-    and @new_loops.is_empty()
+  @findings.is_empty() and @refusals.is_empty() and @new_loops.is_empty()
 }
 
 // No list and no table passes an alias, MX, SRV or NS record whose host has lost its address.

@@ -100,7 +100,7 @@ fn Term.is_single_address(self) -> Bool {
   @keyword.starts_with("ip") and ["", "/32", "/128"].has(@lengths)
 }
 
-fn is_broken(lines: [Line], name: Str) -> Bool {
+fn gives_stranger_permerror(lines: [Line], name: Str) -> Bool {
   var trail = Trail {}
   check_host(lines, name, stranger, edit trail) == "permerror"
 }
@@ -134,8 +134,8 @@ pub fn refusals(made: Migration) -> List<Text> {
     }
 
     if lines.size == earlier_count
-        and is_broken(made.after, name)
-        and not is_broken(made.before, name) {
+        and gives_stranger_permerror(made.after, name)
+        and not gives_stranger_permerror(made.before, name) {
       lines.push("{name}: other senders get permerror")
     }
   }

@@ -22,7 +22,7 @@ pub fn write(check: Check) -> Text {
 
   lost_count = check.findings.count(finding => finding.severity() is :lost_mail)
   text.add(describe_findings(check, check.findings[..lost_count], 1))
-  text.add(section("Senders no longer allowed", describe_senders(check)))
+  text.add(section("Senders no longer allowed", describe_senders(check.refusals)))
   text.add(describe_findings(check, check.findings[lost_count..], lost_count + 1))
   text.add(describe_accepted(check))
 
@@ -67,16 +67,18 @@ fn describe_finding(check: Check, finding: Finding, number: Int) -> Text {
     + describe_changes(check, finding)
 }
 
-fn describe_senders(check: Check) -> List<Text> {
-  var lines = check.refusals.map(describe_refusal)
-  for name in check.broken_policies { lines.push("{name.text()}: other senders get permerror") }
+fn describe_senders(refusals: [Refusal]) -> List<Text> {
+  var lines = refusals.map(describe_refusal)
   lines.sort()
   lines
 }
 
 fn describe_refusal(refusal: Refusal) -> Text {
-  var line = "{refusal.name.text()}: {refusal.address}"
-  if refusal.address != refusal.sender { line.add(" (moved from {refusal.sender})") }
+  :known(old_address, new_address) =
+    refusal.sender else return "{refusal.name.text()}: other senders get {refusal.verdict.word}"
+
+  var line = "{refusal.name.text()}: {new_address}"
+  if new_address != old_address { line.add(" (moved from {old_address})") }
   line.add(" gets {refusal.verdict.word}")
   if not refusal.unchecked.is_empty() { line.add("; not checked: {refusal.unchecked.join(" ")}") }
   line

@@ -10,67 +10,39 @@ import ./terms { Verdict }
 import ./texts
 import ./zones { Zone }
 
-// `sender` passed the name's old policy. It's now at `address`, which gets `verdict`.
-pub data Refusal {
-  name: Name,
-  sender: Addr,
-  address: Addr,
-  verdict: Verdict,
-  unchecked: List<Text>,
-}
+pub type Sender =
+  | known(old_address: Addr, new_address: Addr)  // before the moves, and after them
+  | stranger                                     // an address that no term but `all` matches
 
-// `broken` has the names with no refusal at which other senders now get permerror.
-pub data Outcome { refusals: List<Refusal> = [], broken: List<Name> = [] }
+// A line of the section "Senders no longer allowed". `verdict` is what the sender gets in the new
+// file.
+pub data Refusal { name: Name, sender: Sender, verdict: Verdict, unchecked: List<Text> = [] }
 
-pub fn find(before: Zone, after: Zone, planned: Moves) -> Outcome {
+pub fn find(before: Zone, after: Zone, planned: Moves) -> List<Refusal> {
   checked = before.owners(:txt).filter(name => is_checked(before, after, name))
-  if checked.is_empty() { return Outcome {} }
+  if checked.is_empty() { return [] }
 
   old_policies = Policies(before, checked)
   new_policies = Policies(after, checked)
-  refusals = compare(old_policies, new_policies, planned, checked, candidates(before, planned))
-  broken = find_broken(old_policies, new_policies, checked, refusals)
-  Outcome { refusals, broken }
-}
-
-fn find_broken(
-  before: Policies,
-  after: Policies,
-  checked: [Name],
-  refusals: [Refusal],
-) -> List<Name> {
-  claim every name: Name {
-    result.has(name)
-      == (checked.has(name)
-        and after.verdict(name, stranger) is :permerror
-        and before.verdict(name, stranger) is not :permerror
-        and every each in refusals { each.name != name })
-  }
-
-  var broken = Set.of(checked.filter(name => {
-    after.judge_stranger(name) is :permerror and before.judge_stranger(name) is not :permerror
-  }))
-
-  spec suspects = broken
-  for at, refusal in refusals {
-    invariant every name: Name {
-      broken.has(name)
-        == (suspects.has(name) and every done in refusals[..at] { done.name != name })
-    }
-
-    _ = broken.swap_remove(refusal.name)
-  }
-
-  broken.into_list()
+  compare(old_policies, new_policies, planned, checked, candidates(before, planned))
 }
 
 spec fn is_refused(before: Policies, after: Policies, name: Name, from: Addr, to: Addr) -> Bool {
   before.verdict(name, rank(from)) is :pass and after.verdict(name, rank(to)) is not :pass
 }
 
-spec fn reports(found: [Refusal], name: Name, from: Addr, to: Addr) -> Bool {
-  any each in found {
-    each.name == name and each.sender == from and each.address == to
+spec fn is_stranger_refused(before: Policies, after: Policies, name: Name) -> Bool {
+  after.verdict(name, stranger) is :permerror and before.verdict(name, stranger) is not :permerror
+}
+
+spec fn reports(found: [Refusal], name: Name, sender: Sender) -> Bool {
+  any each in found { each.name == name and each.sender == sender }
+}
+
+spec fn has_true_verdict(refusal: Refusal, after: Policies) -> Bool {
+  match refusal.sender {
+    :known(_, to) => refusal.verdict == after.verdict(refusal.name, rank(to))
+    :stranger => refusal.verdict == after.verdict(refusal.name, stranger)
   }
 }
 
@@ -83,14 +55,22 @@ fn compare(
 ) -> List<Refusal> {
   // Every sender that no longer passes after the moves is reported, and no other.
   claim every name: Name, from: Addr, to: Addr {
-    reports(result, name, from, to)
+    reports(result, name, :known(from, to))
       == (checked.has(name)
         and senders.has(from)
         and planned.allow(:address(from), :address(to))
         and is_refused(before, after, name, from, to))
   }
 
-  claim every each in result { each.verdict == after.verdict(each.name, rank(each.address)) }
+  // So is a stranger that newly gets permerror, just if the name has no other line.
+  claim every name: Name {
+    reports(result, name, :stranger)
+      == (checked.has(name)
+        and is_stranger_refused(before, after, name)
+        and every from: Addr, to: Addr { not reports(result, name, :known(from, to)) })
+  }
+
+  claim every each in result { has_true_verdict(each, after) }
 
   roster = Roster(planned.apply_to_addresses(senders.keys()))
   checked.flat_map(name => roster.refusals(before, after, name))
@@ -149,22 +129,42 @@ fn Roster.new(moved: [(Addr, Addr)]) -> Roster {
 
 fn Roster.refusals(self, before: Policies, after: Policies, name: Name) -> List<Refusal> {
   claim every from: Addr, to: Addr {
-    reports(result, name, from, to)
+    reports(result, name, :known(from, to))
+      == (@has(from, to) and is_refused(before, after, name, from, to))
+  }
+
+  claim reports(result, name, :stranger)
+    == (is_stranger_refused(before, after, name)
+      and every from: Addr, to: Addr { not reports(result, name, :known(from, to)) })
+  claim every each in result { each.name == name and has_true_verdict(each, after) }
+
+  known = @known_refusals(before, after, name)
+  if known.is_empty()
+      and after.judge_stranger(name) is :permerror
+      and before.judge_stranger(name) is not :permerror {
+    return [Refusal { name, sender: :stranger, verdict: :permerror }]
+  }
+
+  known
+}
+
+fn Roster.known_refusals(self, before: Policies, after: Policies, name: Name) -> List<Refusal> {
+  claim every from: Addr, to: Addr {
+    reports(result, name, :known(from, to))
       == (@has(from, to) and is_refused(before, after, name, from, to))
   }
 
   claim every each in result {
-    each.name == name and each.verdict == after.verdict(name, rank(each.address))
+    each.name == name and each.sender is :known(_, _) and has_true_verdict(each, after)
   }
 
-  passed = @passes(before, name)
-  passes = @passes(after, name)
-  @pairs.filter(((from, to)) => passed[from] and not passes[to]).map(((from, to)) => {
+  old_passes = @passes(before, name)
+  new_passes = @passes(after, name)
+  @pairs.filter(((from, to)) => old_passes[from] and not new_passes[to]).map(((from, to)) => {
     judgment = after.judge(name, @addresses[to])
     Refusal {
       name,
-      sender: @addresses[from],
-      address: @addresses[to],
+      sender: :known(@addresses[from], @addresses[to]),
       verdict: judgment.verdict,
       unchecked: judgment.unchecked,
     }

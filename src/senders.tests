@@ -1,9 +1,12 @@
 import ./samples { short, zone }
 
+fn outline(refusal: Refusal) -> Text {
+  sender: Text = if refusal.sender is :known(from, to) { "{from} {to}" } else { "stranger" }
+  "{short(refusal.name)} {sender} {refusal.verdict.word}"
+}
+
 fn refused(old_file: Str, new_file: Str, planned: Str = "") -> List<Text> {
-  find(zone(old_file), zone(new_file), moves.parse(planned)).refusals
-    .map(each => "{short(each.name)} {each.sender} {each.address} {each.verdict.word}")
-    .sorted()
+  find(zone(old_file), zone(new_file), moves.parse(planned)).map(outline).sorted()
 }
 
 test "senders come from the old addresses, the policies' single addresses and the table" {
@@ -49,23 +52,22 @@ test "moving a host's name moves no sender" {
   ) == ["@ ::1 ::1 fail"]
 }
 
-fn is_broken(was: Str, now: Str) -> Bool {
+fn reports_stranger(was: Str, now: Str) -> Bool {
   others = "\nall TXT \"v=spf1 +all\"\nweb A 192.0.2.1"
-  outcome =
-    find(zone("@ TXT \"v=spf1 {was}\"{others}"), zone("@ TXT \"v=spf1 {now}\"{others}"), Moves())
-  not outcome.broken.is_empty()
+  refused("@ TXT \"v=spf1 {was}\"{others}", "@ TXT \"v=spf1 {now}\"{others}")
+    .any(line => line.contains(" stranger "))
 }
 
 test "a stranger is in no network, however wide, but matches all in an included policy" {
   gone = "include:gone.example.com"
   wide = each("ip4:0.0.0.0/0 ip6:::/0", "-ip4:0.0.0.0", "-ip6:::", "a:web.example.com/0")
-  expect is_broken("-all", "{wide} {gone}")
-  expect not is_broken("-all", "{each("-all", "include:all.example.com")} {gone}")
+  expect reports_stranger("-all", "{wide} {gone}")
+  expect not reports_stranger("-all", "{each("-all", "include:all.example.com")} {gone}")
 }
 
 test "a stranger counts only if its permerror is new, and no sender at the name is refused" {
-  expect is_broken(each("-all", ""), each("bad", "ptr ".repeat(11)))
-  expect not is_broken("ptr ".repeat(11), "bad")
-  expect not is_broken("ip4:192.0.2.1", "bad")
-  expect not is_broken("?all", "-all")
+  expect reports_stranger(each("-all", ""), each("bad", "ptr ".repeat(11)))
+  expect not reports_stranger("ptr ".repeat(11), "bad")
+  expect not reports_stranger("ip4:192.0.2.1", "bad")
+  expect not reports_stranger("?all", "-all")
 }
