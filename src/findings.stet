@@ -59,7 +59,7 @@ pub spec fn is_worst_first(found: [Finding]) -> Bool {
 spec fn is_unexplained(before: Zone, after: Zone, planned: Moves, name: Name, kind: Kind) -> Bool {
   was = look_up(before, name, kind)
   now = look_up(after, name, kind)
-  was.answer != now.answer and not planned.account_for(before, after, kind, was, now)
+  was.answer != now.answer and not planned.rule_for_explain(before, after, kind, was, now)
 }
 
 pub spec fn shows(changes: [Change], name: Name, kind: Kind) -> Bool {
@@ -204,7 +204,7 @@ fn Judge.try_lookup(self, name: Name, kind: Kind) -> Verdict {
   spec new_lookup = look_up(@after.zone, name, kind)
   claim (result is :same) == (old_lookup.answer == new_lookup.answer)
   claim if result is :intended {
-    @plan.moves.account_for(@before.zone, @after.zone, kind, old_lookup, new_lookup)
+    @plan.moves.rule_for_explain(@before.zone, @after.zone, kind, old_lookup, new_lookup)
   }
 
   claim every recipient: Name {

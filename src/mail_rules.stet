@@ -30,7 +30,8 @@ spec fn receives_for(zone: Zone, name: Name, host: Name) -> Bool {
 // The host is where one of the name's old mail servers is after the moves.
 spec fn takes_over(before: Zone, after: Zone, planned: Moves, name: Name, host: Name) -> Bool {
   any server: Name {
-    receives_for(before, name, server) and planned.lead_server_to(before, after, server, host)
+    receives_for(before, name, server)
+      and planned.rule_for_is_same_server(before, after, server, host)
   }
 }
 

@@ -108,9 +108,9 @@ pub fn Reply.text(self) -> Text {
     :nothing => "no answer"
     :outside(name) => "whatever {name} answers"
     :goes_round => "an alias loop"
-    :referred(to) => {
-      text = "{to.name} is delegated to {to.servers.join(", ")}"
-      glue = Set.of(to.glue.map(line => "{line.owner} at {line.value}")).into_list().sorted()
+    :referred(referral) => {
+      text = "{referral.name} is delegated to {referral.servers.join(", ")}"
+      glue = Set.of(referral.glue.map(line => "{line.owner} at {line.value}")).into_list().sorted()
       if glue.is_empty() { text } else { "{text}, with {glue.join(", ")}" }
     }
   }

@@ -61,7 +61,7 @@ fn ends_as_planned(plan: [Move], was: Reply, now: Reply) -> Bool {
 pub fn servers(reply: Reply, kind: Str) -> List<Text> {
   match reply.end {
     :found(values) if kind == "MX" or kind == "SRV" => values.map(value => server_of(value))
-    :referred(to) => to.servers
+    :referred(referral) => referral.servers
     else => []
   }
 }

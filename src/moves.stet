@@ -33,19 +33,17 @@ pub fn parse(file: [u8]) -> Moves {
   moves
 }
 
-spec fn Moves.lists(self, from: Field, to: Field) -> Bool {
-  @destinations.get(from) is some(servers) and servers.has(to)
-}
-
 pub fn Moves.add_all(edit self, other: Moves) {
   claim every from: Field, to: Field {
-    @lists(from, to) == ((old self).lists(from, to) or other.lists(from, to))
+    @rule_has_move(from, to)
+      == ((old self).rule_has_move(from, to) or other.rule_has_move(from, to))
   }
 
   for from, servers in other.destinations {
     invariant every start: Field, to: Field {
-      @lists(start, to)
-        == ((old self).lists(start, to) or (other.lists(start, to) and not _rest.has(start)))
+      @rule_has_move(start, to)
+        == ((old self).rule_has_move(start, to)
+          or (other.rule_has_move(start, to) and not _rest.has(start)))
     }
 
     @destinations.get_or_insert(from, Set()).add_all(servers)
@@ -96,7 +94,7 @@ table family(server: Field) -> Str {
 
 // Returns what these values would be after the moves. Each is made once, so two servers can swap.
 pub fn Moves.apply(self, values: Set<Value>) -> Set<Value> {
-  claim @carry(values, result)
+  claim @rule_for_apply(values, result)
   claim every value in values {
     every field in value.fields {
       @destinations.has(field) or any moved in result { moved.fields.has(field) }
@@ -107,14 +105,19 @@ pub fn Moves.apply(self, values: Set<Value>) -> Set<Value> {
 }
 
 fn Moves.apply_to_value(self, value: Value) -> List<Value> {
-  claim every other: Value { result.has(other) == @turn(value.fields, other.fields) }
+  claim every other: Value {
+    result.has(other) == @rule_for_apply_to_value(value.fields, other.fields)
+  }
+
   claim result.size > 0
     and every field in value.fields { @destinations.has(field) or result[0].fields.has(field) }
 
   var moved: List<Value> = [Value { fields: [] }]
   for at, field in value.fields {
     // `moved` has all that the fields so far can turn into.
-    invariant every other: Value { moved.has(other) == @turn(value.fields[..at], other.fields) }
+    invariant every other: Value {
+      moved.has(other) == @rule_for_apply_to_value(value.fields[..at], other.fields)
+    }
 
     choices: List<Field> = if @destinations.get(field) is some(to) { to.keys() } else { [field] }
     moved = extend_each(moved, choices)
@@ -138,7 +141,7 @@ fn extend_each(starts: [Value], choices: [Field]) -> List<Value> {
 
 // Returns each move of a host that the lookup used to reach, to one that it now reaches instead.
 fn Moves.redirects(self, before: Lookup, after: Lookup) -> List<(Name, Name)> {
-  claim every (from, to) in result { @redirect(before, after, from, to) }
+  claim every (from, to) in result { @rule_for_redirects(before, after, from, to) }
 
   before.path.keys()
     .flat_map(from => @replacements(from).map(to => (from, to)))
@@ -146,7 +149,7 @@ fn Moves.redirects(self, before: Lookup, after: Lookup) -> List<(Name, Name)> {
 }
 
 fn Moves.replacements(self, host: Name) -> List<Name> {
-  claim every to: Name { result.has(to) == @replace_host(host, to) }
+  claim every to: Name { result.has(to) == @rule_for_replacements(host, to) }
 
   destinations = @destinations.get(:host(host)) else return []
   destinations.keys().filter_map(to => if to is :host(name) { name } else { none })
@@ -155,7 +158,7 @@ fn Moves.replacements(self, host: Name) -> List<Name> {
 // Pairs each address with each of its replacements, or with itself if it doesn't move.
 pub fn Moves.apply_to_addresses(self, addresses: [Addr]) -> List<(Addr, Addr)> {
   claim every from: Addr, to: Addr {
-    result.has((from, to)) == (addresses.has(from) and @allow(:address(from), :address(to)))
+    result.has((from, to)) == (addresses.has(from) and @rule_becomes(:address(from), :address(to)))
   }
 
   var pairs = List<(Addr, Addr)>()
@@ -166,7 +169,7 @@ pub fn Moves.apply_to_addresses(self, addresses: [Addr]) -> List<(Addr, Addr)> {
 
 fn Moves.apply_to_address(self, address: Addr) -> List<(Addr, Addr)> {
   claim every from: Addr, to: Addr {
-    result.has((from, to)) == (from == address and @allow(:address(from), :address(to)))
+    result.has((from, to)) == (from == address and @rule_becomes(:address(from), :address(to)))
   }
 
   servers = @destinations.get(:address(address)) else return [(address, address)]
@@ -175,7 +178,7 @@ fn Moves.apply_to_address(self, address: Addr) -> List<(Addr, Addr)> {
 
 // Whether the new answer is the old one, with each server in it moved.
 fn Moves.explain_answer(self, before: Lookup, after: Lookup) -> Bool {
-  claim if result { @carry_answer(before, after) }
+  claim if result { @rule_for_explain_answer(before, after) }
   claim every field: Field {
     if result and before.answer.has(field) { after.answer.has(field) or @destinations.has(field) }
   }
@@ -183,55 +186,64 @@ fn Moves.explain_answer(self, before: Lookup, after: Lookup) -> Bool {
   match (before.answer, after.answer) {
     (:records(was), :records(now)) => @apply(was) == now
     (:referral(was), :referral(now)) =>
-      after.delegation is some(to) and @explain_referral(was, now, to)
+      after.delegation is some(delegation) and @explain_referral(was, now, delegation)
     else => false
   }
 }
 
-// `to` is the new file's delegation.
-fn Moves.explain_referral(self, before: Referral, after: Referral, to: Delegation) -> Bool {
+// `delegation` is the new file's.
+fn Moves.explain_referral(self, before: Referral, after: Referral, delegation: Delegation) -> Bool {
   claim if result {
-    before.name == after.name and @carry(before.servers, after.servers) and every server: Name {
-      if before.names(server) { @carry_glue(before, after, to, server) }
-    }
+    before.name == after.name
+      and @rule_for_apply(before.servers, after.servers)
+      and every server: Name {
+        if before.names(server) { @rule_for_explain_glue(before, after, delegation, server) }
+      }
   }
 
   before.name == after.name
     and @apply(before.servers) == after.servers
-    and before.hosts().all(server => @explain_glue(before, after, to, server))
+    and before.hosts().all(server => @explain_glue(before, after, delegation, server))
 }
 
 fn Moves.explain_glue(
   self,
   before: Referral,
   after: Referral,
-  to: Delegation,
+  delegation: Delegation,
   server: Name,
 ) -> Bool {
-  claim if result { @carry_glue(before, after, to, server) }
+  claim if result { @rule_for_explain_glue(before, after, delegation, server) }
 
   old_servers = before.hosts()
   new_servers = after.hosts()
   expected = @apply(before.addresses_of([server]))
-  prove every value: Value { expected.has(value) == @moves_glue_to(before, server, value) }
+  prove every value: Value {
+    expected.has(value) == @rule_is_moved_glue(before, server, value)
+  }
+
   if new_servers.has(server) and after.addresses_of([server]) != expected { return false }
 
   // No lookup reaches a server in a delegated subdomain, so only here can its glue be checked.
   heirs = new_servers.filter(heir => {
-    @sends(server, heir) and to.hidden.has(heir) and not old_servers.has(heir)
+    @moves_host(server, heir) and delegation.hidden.has(heir) and not old_servers.has(heir)
   })
 
-  prove every heir: Name { heirs.has(heir) == @is_heir(before, after, to, server, heir) }
+  prove every heir: Name {
+    heirs.has(heir) == @rule_is_heir(before, after, delegation, server, heir)
+  }
 
   if heirs.is_empty() { return true }
 
   after.addresses_of(heirs) == expected
-    and heirs.all(heir => not heir.is_within(to.cut) or after.glue.any(glue => glue.server == heir))
+    and heirs.all(
+      heir => not heir.is_within(delegation.cut) or after.glue.any(glue => glue.server == heir)
+    )
 }
 
 // Whether a server is meant to leave the addresses, or the host, that an answer leads to.
 fn Moves.move_away_from(self, answer: Answer) -> Bool {
-  claim result == @vacate(answer)
+  claim result == @rule_for_move_away_from(answer)
 
   match answer {
     :records(values) => values.any(value => value.fields.any(field => @removes(field)))
@@ -242,9 +254,9 @@ fn Moves.move_away_from(self, answer: Answer) -> Bool {
 }
 
 fn Moves.removes(self, server: Field) -> Bool {
-  @destinations.get(server) is some(to) and not to.has(server)
+  @destinations.get(server) is some(servers) and not servers.has(server)
 }
 
-fn Moves.sends(self, from: Name, to: Name) -> Bool {
+fn Moves.moves_host(self, from: Name, to: Name) -> Bool {
   @destinations.get(:host(from)) is some(hosts) and hosts.has(:host(to))
 }

@@ -10,7 +10,7 @@ pub type Plan {
   sound_moves: Set<(Name, Name)>,  // all but those to a stand-in that leads to some other server
 }
   claim every host in @own_hosts { not is_stand_in(@after, host) }
-  claim every (from, to) in @sound_moves { @moves.may_replace(@before, @after, from, to) }
+  claim every (from, to) in @sound_moves { @moves.rule_for_sound_moves(@before, @after, from, to) }
 
 pub fn Plan.new(moves: Moves, before: Zone, after: Zone) -> Plan {
   claim identical(result.moves, moves)
@@ -32,11 +32,11 @@ pub fn Plan.new(moves: Moves, before: Zone, after: Zone) -> Plan {
 // Whether the table accounts for the whole of a change, from `was` in the old file to `now` in the
 // new.
 pub fn Plan.explain(self, kind: Kind, was: Lookup, now: Lookup) -> Bool {
-  claim if result { @moves.account_for(@before, @after, kind, was, now) }
+  claim if result { @moves.rule_for_explain(@before, @after, kind, was, now) }
 
   // A host may take new addresses as it moves. Anything else that an answer had, such as a mail
   // server or a text, is still there unless the table moves that very thing. A policy's words are
-  // held to the same by `account_for`.
+  // held to the same by `rule_for_explain`.
   claim every field: Field {
     if result and was.answer.has(field) and field is not :address(_) {
       now.answer.has(field)
@@ -62,8 +62,8 @@ pub fn Plan.explain(self, kind: Kind, was: Lookup, now: Lookup) -> Bool {
 // Whether the new file really has each host that a server moves to.
 fn Plan.has_replacements(self, server: Name) -> Bool {
   claim every to: Name {
-    if result and @moves.replace_host(server, to) {
-      is_reachable(@after, to) and @moves.may_replace(@before, @after, server, to)
+    if result and @moves.rule_for_replacements(server, to) {
+      is_reachable(@after, to) and @moves.rule_for_sound_moves(@before, @after, server, to)
     }
   }
 
@@ -72,7 +72,9 @@ fn Plan.has_replacements(self, server: Name) -> Bool {
 
 // Whether the new file's lookup of `host` ends where the old file's `server` is after the moves.
 pub fn Plan.is_same_server(self, server: Name, host: Name) -> Bool {
-  claim if result { @moves.lead_server_to(@before, @after, server, host) }
+  claim if result {
+    @moves.rule_for_is_same_server(@before, @after, server, host)
+  }
 
   address_kinds.any(kind => {
     @is_same_place(look_up(@before, server, kind), look_up(@after, host, kind))
@@ -80,7 +82,7 @@ pub fn Plan.is_same_server(self, server: Name, host: Name) -> Bool {
 }
 
 fn Plan.is_same_place(self, was: Lookup, now: Lookup) -> Bool {
-  claim if result { @moves.end_alike(@after, was, now) }
+  claim if result { @moves.rule_for_is_same_place(@after, was, now) }
 
   if was.answer.is_failure() or now.answer.is_failure() { return false }
 

@@ -58,7 +58,7 @@ fn compare(
     reports(result, name, :known(from, to))
       == (checked.has(name)
         and senders.has(from)
-        and planned.allow(:address(from), :address(to))
+        and planned.rule_becomes(:address(from), :address(to))
         and is_refused(before, after, name, from, to))
   }
 
