@@ -12,6 +12,9 @@ pub data Entry {
   strings: Map<Size, List<List<u8>>> = Map(),
 }
 
+// A zone file that has been cut into entries. `name` is for messages.
+pub data File { name: Text, entries: List<Entry> }
+
 // Returns the strings in the last `count` words, without their escapes.
 pub fn Entry.last_strings(self, count: Size) -> List<List<u8>> {
   var found = List<List<u8>>()

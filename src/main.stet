@@ -6,13 +6,12 @@ import io
 import system
 import ./accept_list
 import ./checks { Check }
-import ./entries { Entry }
+import ./domains { Domain }
+import ./entries
 import ./moves { Moves }
-import ./names { Name }
-import ./records { Record }
 import ./report
-import ./syntax { InvalidLine }
-import ./zone_file { Domain }
+import ./syntax { BadInput, InvalidLine, in_file }
+import ./zone_file
 import ./zones { RecordKey, Zone }
 
 // Compares a domain's old and new zone files by the answers that they would give.
@@ -32,101 +31,37 @@ Options is cli.Cli {
   domain as "-d --domain NAME"
 }
 
-// Why the files couldn't be compared.
-data BadInput { message: Text }
-
-// Runs `work`, and names the file in any mistake that it finds.
-fn in_file<T>(file: cli.File, work: fn() -> T fails InvalidLine) -> T {
-  work() catch e {
-    fail BadInput { message: "{file.text()}:{e.line}: {e.message}" }
-  }
+fn parse_file<T: Owned>(file: cli.File, parse: fn([u8]) -> T fails InvalidLine) -> T {
+  bytes = io.read(file.path()) catch e { fail BadInput { message: "{e.unquoted()}" } }
+  in_file(file.text(), () => parse(bytes))
 }
 
-fn read_file(file: cli.File) -> List<u8> {
-  io.read(file.path()) catch e { fail BadInput { message: "{e.unquoted()}" } }
+fn read_entries(file: cli.File) -> entries.File {
+  entries.File { name: file.text(), entries: parse_file(file, entries.split) }
 }
 
-fn read_moves(files: [cli.File]) -> Moves {
-  var planned = Moves()
-  for file in files {
-    bytes = read_file(file)
-    planned.add_all(in_file(file, () => moves.parse(bytes)))
-  }
-
-  planned
-}
-
-fn read_accept_lists(files: [cli.File], domain: Name) -> Set<RecordKey> {
-  var listed = Set<RecordKey>()
-  for file in files {
-    bytes = read_file(file)
-    listed.add_all(in_file(file, () => accept_list.parse(bytes, domain)))
-  }
-
-  listed
-}
-
-fn read_entries(file: cli.File) -> List<Entry> {
-  bytes = read_file(file)
-  in_file(file, () => entries.split(bytes))
-}
-
-fn choose_domain(options: Options, old_entries: [Entry], new_entries: [Entry]) -> Domain {
-  if options.domain is some(given) {
-    name = names.parse_full(given) catch e { fail BadInput { message: "--domain: {e.message}" } }
-    return Domain { name }
-  }
-
-  var guesses = Set<Name>()
-  for (file, listed) in [(options.old_file, old_entries), (options.new_file, new_entries)] {
-    domain = in_file(file, () => zone_file.find_domain(listed)) else continue
-    if not domain.is_guess { return domain }
-    guesses.add(domain.name)
-  }
-
-  if guesses.size == 1 { return Domain { name: guesses.key_at(0), is_guess: true } }
-
-  problem: Text = if guesses.is_empty() {
-    "neither file names its domain"
-  } else {
-    "the domain could be {guesses.map(name => name.text()).join(" or ")}"
-  }
-
-  fail BadInput { message: "{problem}, so give it with --domain" }
-}
-
-fn read_zone(file: cli.File, listed: [Entry], domain: Domain) -> Zone {
-  in_file(file, () => {
-    written = zone_file.read(listed, domain.name)
+fn read_zone(file: entries.File, domain: Domain) -> Zone {
+  in_file(file.name, () => {
+    written = zone_file.read(file.entries, domain.name)
     zone = zones.build(domain.name, written.records, written.keys)
-    if domain.is_guess { check_guess(zone, written.records) }
+    domain.check_guess(zone, written.records)
     zone
   })
 }
 
-// A guess below the real domain leaves records outside it, and one above makes them all seem
-// delegated. Either way they would go unchecked.
-fn check_guess(zone: Zone, written: [Record]) {
-  advice = "the $ORIGIN {zone.domain.text()}, so give the domain with --domain"
-  if zone.strays.first() is some(stray) {
-    fail InvalidLine { line: stray.line, message: "{stray.owner.text()} is outside {advice}" }
-  }
-
-  if written.first() is some(first)
-      and written.all(record => zone.locate(record.owner) is :delegated(_)) {
-    fail InvalidLine { line: first.line, message: "every record is delegated from {advice}" }
-  }
-}
-
 fn check_files(options: Options) -> Check {
-  old_entries = read_entries(options.old_file)
-  new_entries = read_entries(options.new_file)
-  domain = choose_domain(options, old_entries, new_entries)
-  before = read_zone(options.old_file, old_entries, domain)
-  after = read_zone(options.new_file, new_entries, domain)
-  planned = read_moves(options.moves)
-  listed = read_accept_lists(options.accept, domain.name)
-  checks.run(before, after, planned, listed)
+  zone_files = [read_entries(options.old_file), read_entries(options.new_file)]
+  domain = domains.choose(options.domain, zone_files)
+  before = read_zone(zone_files[0], domain)
+  after = read_zone(zone_files[1], domain)
+
+  var planned = Moves(), to_accept = Set<RecordKey>()
+  for file in options.moves { planned.add_all(parse_file(file, moves.parse)) }
+  for file in options.accept {
+    to_accept.add_all(parse_file(file, bytes => accept_list.parse(bytes, domain.name)))
+  }
+
+  checks.run(before, after, planned, to_accept)
 }
 
 fn report_error(exit_code: u8, message: Str) -> u8 {

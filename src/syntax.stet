@@ -6,6 +6,16 @@ pub data InvalidLine { line: Int, message: Text }
 
 pub fn Invalid.at(self, line: Int) -> InvalidLine { InvalidLine { line, message: @message } }
 
+// Why the files couldn't be compared.
+pub data BadInput { message: Text }
+
+// Runs `work`, and names the file in any mistake that it finds.
+pub fn in_file<T>(file_name: Str, work: fn() -> T fails InvalidLine) -> T {
+  work() catch e {
+    fail BadInput { message: "{file_name}:{e.line}: {e.message}" }
+  }
+}
+
 // A line may end in LF, CR LF or CR alone, and the first may begin with a byte order mark.
 pub fn lines(file: [u8]) -> List<[u8]> {
   text = file.strip_prefix("\u{feff}") else file

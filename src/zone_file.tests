@@ -6,10 +6,6 @@ fn listing(file: Str) -> List<Text> {
   })
 }
 
-fn domain_of(file: Str) -> Text? {
-  find_domain(entries.split(file)).map(domain => domain.name.text())
-}
-
 test "owners and targets are expanded by the origin that's in force" {
   file = """
     $TTL 1h
@@ -148,13 +144,4 @@ test "what can't be compared is refused, with its line" {
     "$TTL soon",
   )
   expect listing("; first\n{line}") fails InvalidLine { line: 2, .. }
-}
-
-test "a file names its domain by its SOA record, or by an opening $ORIGIN" {
-  expect domain_of("Example.com. SOA x") == "example.com"
-  expect domain_of("$ORIGIN com.\nexample SOA x") == "example.com"
-  expect domain_of("$ORIGIN example.com.\nwww A 192.0.2.1\n$ORIGIN lab") == "example.com"
-  expect domain_of("@ SOA x") is none
-  expect domain_of("$ORIGIN example.com.\n@ NS x\n SOA x") == "example.com"
-  expect domain_of("www A 192.0.2.1\n$ORIGIN lab.example.com.") is none
 }

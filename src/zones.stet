@@ -55,10 +55,10 @@ spec fn gives(record: Record, domain: Name, owner: Name, kind: Kind, value: Valu
     }
 }
 
-pub fn build(domain: Name, listed: [Record], signing_keys: [signing.Key]) -> Zone {
+pub fn build(domain: Name, written: [Record], signing_keys: [signing.Key]) -> Zone {
   // Each name in the domain that's listed exists.
   claim if succeeds {
-    every record in listed {
+    every record in written {
       if record.owner.is_within(domain) { result.has(record.owner) }
     }
   }
@@ -67,20 +67,20 @@ pub fn build(domain: Name, listed: [Record], signing_keys: [signing.Key]) -> Zon
   claim if succeeds {
     every owner: Name, kind: Kind, value: Value {
       result.holds(owner, kind, value)
-        == any record in listed { gives(record, domain, owner, kind, value) }
+        == any record in written { gives(record, domain, owner, kind, value) }
     }
   }
 
   var zone = Zone { ..Zone(domain), signing_keys }
-  for at, record in listed {
+  for at, record in written {
     invariant zone.domain == domain
     invariant every owner: Name, kind: Kind, value: Value {
       zone.holds(owner, kind, value)
-        == any done in listed[..at] { gives(done, domain, owner, kind, value) }
+        == any done in written[..at] { gives(done, domain, owner, kind, value) }
     }
 
     invariant zone.has(domain)
-    invariant every done in listed[..at] {
+    invariant every done in written[..at] {
       if done.owner.is_within(domain) { zone.has(done.owner) }
     }
 
@@ -92,7 +92,7 @@ pub fn build(domain: Name, listed: [Record], signing_keys: [signing.Key]) -> Zon
   }
 
   // Two files for some other domain would otherwise seem to agree.
-  if listed.first() is some(first) and zone.strays.size == listed.size {
+  if written.first() is some(first) and zone.strays.size == written.size {
     fail InvalidLine { line: first.line, message: "none of the records is in {domain.text()}" }
   }
 
@@ -176,10 +176,10 @@ pub fn Zone.hosts(self, kind: Kind) -> List<Name> {
   claim every host: Name { result.has(host) == @points_at(kind, host) }
 
   var found = List<Name>()
-  listed = @owners(kind)
-  for at, owner in listed {
+  owners = @owners(kind)
+  for at, owner in owners {
     invariant every host in found { @points_at(kind, host) }
-    invariant every done in listed[..at] {
+    invariant every done in owners[..at] {
       every value: Value, host: Name {
         if @holds(done, kind, value) and value.fields.has(:host(host)) { found.has(host) }
       }
