@@ -12,15 +12,18 @@ pub data Domain { name: Name, is_guess: Bool = false }
 
 // `given` is the value of --domain. That comes first, then an SOA record, and then an opening
 // $ORIGIN.
-pub fn choose(given: Text?, files: [entries.File]) -> Domain {
+pub fn choose(given: Text?, old_file: entries.File, new_file: entries.File) -> Domain {
   if given is some(word) {
     name = names.parse_full(word) catch e { fail BadInput { message: "--domain: {e.message}" } }
     return Domain { name }
   }
 
   var guesses = Set<Name>()
-  for file in files {
-    domain = in_file(file.name, () => named_by(file.entries)) else continue
+  for (name, file) in [
+    (old_file.name[..], old_file.entries[..]),
+    (new_file.name[..], new_file.entries[..]),
+  ] {
+    domain = in_file(name, () => named_by(file)) else continue
     if not domain.is_guess { return domain }
     guesses.add(domain.name)
   }

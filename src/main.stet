@@ -50,10 +50,11 @@ fn read_zone(file: entries.File, domain: Domain) -> Zone {
 }
 
 fn check_files(options: Options) -> Check {
-  zone_files = [read_entries(options.old_file), read_entries(options.new_file)]
-  domain = domains.choose(options.domain, zone_files)
-  before = read_zone(zone_files[0], domain)
-  after = read_zone(zone_files[1], domain)
+  old_file = read_entries(options.old_file)
+  new_file = read_entries(options.new_file)
+  domain = domains.choose(options.domain, old_file, new_file)
+  before = read_zone(old_file, domain)
+  after = read_zone(new_file, domain)
 
   var planned = Moves(), to_accept = Set<RecordKey>()
   for file in options.moves { planned.add_all(parse_file(file, moves.parse)) }
