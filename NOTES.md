@@ -2,27 +2,24 @@
 
 ## Rules that must always hold
 
-1. Every finding shows a lookup whose answers really differ between the two files.
+1. Every finding shows a lookup whose answers really differ between the two files, and blames a record
+   that really differs.
 2. No changed answer goes unreported, unless my table of moves explains it.
-3. The order of records and the letter case of names never make a difference, though two texts in one
-   file that differ only in case are two records.
-4. A name that's listed is never answered by a wildcard.
-5. Every alias loop is reported, and none hangs the check.
-6. Lost mail delivery comes first, and no wildcard, planned move or accept list hides it.
-7. The record that a finding blames really differs between the two files.
+3. The order of records, tables and lists never makes a difference, and nor does the letter case of names,
+   though two texts in one file that differ only in case are two records.
+4. No table or list that I name is ignored.
+5. A name that's listed is never answered by a wildcard.
+6. Every alias loop is reported, and no loop or policy hangs the check.
+7. Lost mail delivery comes first, and no wildcard or planned move hides it.
 8. A planned move never passes an MX, SRV or NS record whose new host the new file shows to have no
-   address.
+   address. It excuses no change in a text but that of the servers it moves.
 9. Every sender that no longer passes after the moves is reported, and no other, even if no answer
    changed or the table explains every change. So is a policy that now gives a stranger `permerror`.
-10. A move excuses no change in a text but that of the servers it moves.
-11. No policy hangs the check, and record order never changes its result.
-12. A finding is never accepted unless I listed its record.
-13. Without `--accept`, or with an empty list, nothing is accepted, and the report and the exit code
-    show no trace of the option.
-14. Two policies at a name are never taken for one.
-15. Accepting never passes an alias, MX, SRV or NS record whose host has lost its address. The exception
-    is glue that I list myself: with `lab NS ns.lab` kept, a dropped `ns.lab A` may be accepted.
-16. No table or list that I name is ignored, and their order makes no difference to the report.
+10. Two policies at a name are never taken for one.
+11. A finding is accepted only if I listed its record, so an empty list, or none, leaves no trace in the
+    report or the exit code. Accepting never hides lost mail, a refused sender, an alias loop or a warning.
+    Nor does it pass an alias, MX, SRV or NS record whose host has lost its address, except for glue that I
+    list myself: with `lab NS ns.lab` kept, a dropped `ns.lab A` may be accepted.
 
 ## Other rules
 
@@ -44,8 +41,7 @@ Answers:
   ignored in a CAA issuer, and in the domain of each `mailto:` address in the `rua` and `ruf` tags of a
   text whose first tag is `v=DMARC1`. It counts in the rest of that text, and in a URL.
 - Case does count in a policy that's only its first word, so `V=SPF1` alone differs from `v=spf1`.
-- An alias whose target lacks its final dot is relative, as the standard says. It usually leads nowhere, so
-  dropping it changes no answer. An MX or NS host may be an alias, and that's no finding in itself.
+- An alias whose target lacks its final dot is relative, as the standard says.
 - Other values are compared by what they mean. But a malformed LOC value, and an HTTPS or SVCB
   setting that's written by its number, as in `key3=`, are compared word for word.
 
@@ -74,6 +70,7 @@ Mail:
   `cpanel CNAME @` is lost mail, and under `* CNAME @`, so is adding `default._domainkey TXT`.
 - Other changes to MX records, to old mail servers' addresses, and to SPF, DKIM and DMARC come second. But a
   new address for a domain with no MX record is only a changed answer, unless mail is lost by it.
+- For that ranking, any TXT or SPF text that begins with `v=spf1` counts as SPF, even `v=spf1mx`.
 
 Policies:
 - A *policy* is a TXT text whose first word is `v=spf1`, in any case, with no space before it. Only spaces
@@ -81,9 +78,9 @@ Policies:
 - An address is judged as in RFC 7208, by that file's own lookups. It gets `permerror` for two policies at
   one name, a malformed term anywhere in a policy that's reached, a second `redirect` or `exp` there, an
   `include` or `redirect` of a name with no policy, or on reaching an eleventh term that needs a lookup.
-  The RFC's other limits, such as that of two empty lookups, don't apply.
+  The RFC's other limits don't apply.
 - `exists`, `ptr`, a term with a macro, and one whose lookup leaves the domain or meets a delegation are
-  *unchecked*. Each counts toward the ten, and is passed over. But `mx` still matches by any host whose
+  *unchecked*. Each counts once toward the ten, and is passed over. But `mx` still matches by any host whose
   lookup gives the address. `exp` and unknown modifiers are ignored, even with a macro.
 - An alias loop, a null MX's host `.`, and a host with an empty or overlong label all have no records.
 - An IPv4-mapped address, such as `::ffff:192.0.2.1`, is judged as any other IPv6 address is.
@@ -95,27 +92,22 @@ Senders:
   finding, but gives no line under "Senders no longer allowed".
 - Its *senders* are the addresses that get `pass` there, among the old file's A and AAAA records, the
   `ip4` and `ip6` terms for a single address in any of that file's policies, and the table's left sides.
-- In the new file, each of a sender's replacements must get `pass`, or the sender itself if the table
-  doesn't move that address. Moving a host's name moves no sender.
-- Each that doesn't gets a line under "Senders no longer allowed", just after lost mail, with the unchecked
-  terms that were passed over. The lines are sorted as text. They give exit code 1, but aren't findings.
+- A sender that the table moves is tried at each of its replacements, and no longer at its old address.
+  Moving a host's name moves no sender.
 - A *stranger* is an address that no term but `all` matches, not even `ip4:0.0.0.0/0`. An `include` matches
   it if the included policy passes it by `all`.
-- If a stranger gets `permerror` at a checked name in the new file but not the old, and the name has no other
-  line, it gets `ex.com: other senders get permerror`. That's sorted with the rest, gives exit code 1, lists
-  no unchecked terms, and is never accepted.
+- A checked name gets the line for other senders if a stranger gets `permerror` there in the new file but not
+  the old, and the name has no other line. That line lists no unchecked terms.
+- The section's lines are sorted as text, and aren't counted as findings.
 
 Moves:
 - Each move is made once, so servers can swap. Lines with the same left side add up.
-- An answer that's only partly moved is a finding. A move that wasn't made at all changes no answer, so
-  it's a warning. An old address in an HTTPS hint gets no warning, and a new HTTPS host needs no address.
+- An answer that's only partly moved is a finding.
 - An alias that now leads to a moved host's replacement is intended, if it still gets an answer. That
   excuses new addresses, but no change to other records that the old file gave, such as MX or TXT. It
   also excuses records of a type that the old file didn't give there, such as a new CAA.
-- A delegation that moves may keep its old DS record, with no warning.
-- A move explains an MX, SRV or NS record only if each replacement host has an address in the new file.
-  It explains one of those, or an alias, whose replacement is a stand-in only if that ends where the old
-  host is after the moves.
+- A move explains an MX, SRV or NS record or an alias whose replacement is a stand-in only if that ends where
+  the old host is after the moves.
 - A name server's replacements in delegated subdomains need, between them, just the old server's glue,
   after the moves. Each one inside the subdomain that it serves needs some. So glue for a server that
   had none is a finding.
@@ -127,44 +119,41 @@ Moves:
   in one file need at least as many in the other that they come from, or turn into.
 - A policy may not be tidied as its servers move. It's a finding if the spaces between terms change, if a
   `+` comes or goes, or if two terms whose servers merge become one.
-- That's still a finding if the new file shows that a replacement host lacks what its term needs: an
-  address, an MX record or exactly one policy. A wildcard may supply them.
-- A policy that still names a moved server gets the warning. As in other records, a server that others
-  move to gets it only if the name's policies are as they were, though the moves would change their terms.
+- A moved policy is still a finding if the new file shows that a replacement host lacks what its term needs:
+  an address, an MX record or exactly one policy. A wildcard may supply them.
 
 Accepted findings:
-- A finding is *accepted* if the list has the name and type in its heading, whether that record was added,
-  removed or changed, unless it's under "Lost mail delivery". Listing a name that's only among its lookups
-  does nothing. All its lookups are accepted with it, even those that another record has a part in.
-- Nor is it accepted if one of its A or AAAA lookups is of a name that now gets "no answer" to both, and
-  is the host of a CNAME, ALIAS, MX, SRV or delegating NS record in the new file. It stays in its usual
-  place. A host that's in an alias loop doesn't count, since the loop already gives exit code 1.
-- Unless that finding is lost mail, each name and type that points at the host gets one warning for it. A
-  finding that isn't listed gives none.
-- Accepted findings move, whole and in their order, to "Accepted", after the other findings and before
-  alias loops. Their numbers run on. They don't give exit code 1, and the first line doesn't count them.
-  If there are any, `2 findings accepted` or the like ends the opening lines.
-- Refused senders, alias loops and warnings are never accepted, even if their record is listed.
+- A listed record is accepted whether it was added, removed or changed, and with all the lookups in its
+  finding, even those that another record has a part in. Listing a name that's only among those does nothing.
+- A *dead end* is the host of a CNAME, ALIAS, MX, SRV or delegating NS record in the new file that gets "no
+  answer" there to both A and AAAA. A host in an alias loop isn't one, since the loop already gives exit code 1.
+- A listed finding with an A or AAAA lookup of a dead end stays in its usual place. Unless it's lost mail, each
+  name and type that points at the host gets one warning that the host "has lost its address". A finding that
+  isn't listed gives none.
+- Accepted findings stay whole and in their order, and their numbers run on. The first line doesn't count
+  them. If there are any, `2 findings accepted` or the like ends the opening lines.
 - A line of the list has a name and a type that's compared, written as in a zone file, with its escapes
   and quotes. Any other line is refused, unless it's blank or a comment. A comment begins with `#` or `;`,
   so a `#` in a name is written `\#`.
 - A name with no final dot is taken in full if that's within the domain, and is otherwise relative. So
   `www.example.com` never stands for `www.example.com.example.com`. `*` is only the wildcard's own record.
 - As in a zone file, ANAME is ALIAS, and so is `@ CNAME`.
-- A line that's repeated, or that matches no finding, gets no warning. That includes `@ NS`, and a name
-  outside the domain.
+- A line gets no warning for being repeated, or for naming `@ NS` or a name outside the domain.
 
 Warnings:
 - One that says a record "still points at" a server is for a name and a type, and gives the line of the first
   such record, which may not be the one that names that server.
+- A moved server that others move to gets that warning only if the name's records of that type are as they
+  were, though the moves would change them. For TXT, only the policies count.
+- If the old file has a DNSKEY at the domain itself whose key isn't in one there in the new file, there's one
+  warning to check the DS record at the registrar, at the first such record's line. Only the key is compared:
+  its case counts, and its spaces don't. One that's written in hex is compared as its base64 would be.
 - Moves that weren't made come first, then lost addresses, a lost key, and records outside the domain.
 
 Files:
 - `--domain` names the domain, or else an SOA record in either file. An opening `$ORIGIN` does only if
   the files don't open with different ones, and neither has a record outside it or only delegated ones.
-  A `--domain` is taken as it's given, even if every record is then delegated.
-- Every table that's given is read as one table, and every list as one list. A mistake names its own file
-  and line. A second `--domain` is refused, even if it's the same.
+  A `--domain` is taken as it's given, and a second is refused, even if it's the same.
 - A record outside the domain is ignored with a warning, and a file with only those is refused.
 - A CNAME beside other records, an alias with two targets, a delegated wildcard and a name that isn't
   ASCII are refused.
@@ -173,8 +162,8 @@ Files:
 - A line may end in LF, CR LF or CR alone.
 - A word after the value of an SOA or NSEC3PARAM record is refused. So is one that can't belong in a
   signing record's key, signature, digest or list of types. Nothing else in those records is refused.
-- If the old file has a DNSKEY at the domain itself whose key isn't in one there in the new file, there's
-  one warning, at the first such record's line. It changes no exit code. Only the key is compared: its case
-  counts, and its spaces don't. One that's written in hex is compared as its base64 would be.
+- So some slips are skipped unseen: `www CNAME web` or `www TXT "hello"` after a key with no `=` at its end,
+  `mx CNAME ns` after a list of types, and any words that fill the missing fields of a signing or SOA record.
+- A list of types takes IANA's names. A newer type is written by its number, as in `TYPE300`.
 - In quotes, `\#` is the text `#`. Unquoted, it begins a value in hex, which is refused in any record
   that's compared.

@@ -1,5 +1,5 @@
-// A plain reading of the rules for moves in NOTES.md, and random moves to try it on. Like the plain
-// name server, it works on text and calls nothing of the program's.
+// A plain reading of the rules for moves in README.md and NOTES.md, and random moves to try it on.
+// Like the plain name server, it works on text and calls nothing of the program's.
 import random { Rng }
 import ./model { Delegation, Line, Reply, is_under, server_of }
 

@@ -1,5 +1,6 @@
-// A plain reading of the rules for policies and senders in NOTES.md, and random policies to try it
-// on. It works on text, one address at a time, and calls nothing of the program's.
+// A plain reading of the rules for policies and senders in README.md and NOTES.md, and random
+// policies to try it on. It works on text, one address at a time, and calls nothing of the
+// program's.
 import random { Rng }
 import ./model { Line, Reply, resolve }
 import ./model_moves { Migration, Move, destinations }
